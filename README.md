@@ -1,0 +1,3 @@
+# Gardens Over the Fence
+
+A shared garden game, served over HTTP. SPEC.md describes it.

@@ -1,0 +1,87 @@
+// These tests run the real server on a simulated network, disk and clock.
+import server/access_test { Customer }
+import server/request_search
+import server/scenarios { TestClient, anonymous, as_user, day, kill, start, wait }
+
+with scenarios
+
+fn with_server(scene: fn()) {
+  settings = ["STEWARD_NAME=steward", "STEWARD_PASSWORD=steward password"]
+  scenarios.run(main, settings: settings, scene)
+}
+
+fn sign_up(name: Str) -> TestClient {
+  as_user(name).with_login(anonymous().post("/join", "name={name}&password={name}+password", :form))
+}
+
+fn log_in(name: Str) -> TestClient {
+  as_user(name)
+    .with_login(anonymous().post("/login", "name={name}&password={name}+password", :form))
+}
+
+const radish = `{"water":1,"nutrient":1,"light":1,"reach":0,"days_to_ripen":2,"full_yield":10}`
+
+// Returns the steward, who has defined the radish. Its needs are small enough to be met on any day.
+fn steward_with_radish() -> TestClient {
+  steward = log_in("steward")
+  expect steward.put("/crops/radish", radish).status() == 200
+  steward
+}
+
+// ## Crops
+
+test "the steward defines and removes crops, and they outlast a crash" {
+  with_server(() => {
+    (steward, ann) = (steward_with_radish(), sign_up("ann"))
+    kill()
+    start([])
+    expect ann.get("/crops").int_at("crops.radish.days_to_ripen") == 2
+    expect ann.put("/crops/kale", radish).status() == 403
+    expect ann.delete("/crops/radish").status() == 403
+    expect anonymous().get("/crops").status() == 401
+    expect steward.delete("/crops/radish").status() == 204
+    expect steward.delete("/crops/radish").status() == 404
+  })
+}
+
+test "a crop's name and numbers are checked" {
+  with_server(() => {
+    steward = log_in("steward")
+    expect steward.put("/crops/Big%20Kale", radish).text_at("field") == "name"
+    instant = radish.replace(`"days_to_ripen":2`, `"days_to_ripen":0`)
+    expect steward.put("/crops/kale", instant).text_at("field") == "days_to_ripen"
+  })
+}
+
+// ## Accounts
+
+test "an old session needs the password to delete the account" {
+  with_server(() => {
+    ann = sign_up("ann")
+    wait(day)
+    expect ann.delete("/me").status() == 403
+    expect ann.call("DELETE", "/me", `{"password":"ann password"}`).status() == 204
+  })
+}
+
+// ## Every route
+
+fn set_up_gardener(name: Str) -> Customer {
+  steward = steward_with_radish()
+  (owner, spare) = (sign_up(name), log_in(name))
+  Customer {
+    people: [owner],
+    staff: [steward],
+    staff_only: ["PUT /crops/:name", "DELETE /crops/:name"],
+    leavers: [(spare, spare.new_request("POST", "/logout", ""))],
+  }
+}
+
+test "each route keeps gardeners apart" {
+  set_time_limit(5m)
+  access_test.run(with_server, set_up_gardener, [:shared("GET /crops")])
+}
+
+test "no sequence of requests breaks a rule" (seed: request_search.Seed) {
+  request_search.run(with_server, seed, set_up_gardener)
+}

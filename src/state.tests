@@ -1,0 +1,27 @@
+// These tests break each rule in `State.rules` on purpose. The routes never do, so nothing else
+// would notice if a rule were weakened or removed.
+
+const radish = Crop { water: 1, nutrient: 1, light: 1, reach: 0, days_to_ripen: 2, full_yield: 10 }
+
+// Returns the rule that `user_id` would break by making this edit.
+fn broken_by(before: State, user_id: Str, make_edit: fn(edit State)) -> Text? {
+  role = if user_id == "steward" { steward_role } else { 0 }
+  var after = copy before, tx = saved_state.fake_tx(user_id, Moment.epoch(), role)
+  make_edit(edit after)
+  saved_state.run_rules(before, after, edit tx)
+  tx.broken_rule.map(broken => "{broken.text()}")
+}
+
+test "only the steward defines crops" {
+  expect broken_by(State {}, "steward", state => state.crops.put("radish", radish)) is none
+  expect broken_by(State {}, "ann", state => state.crops.put("radish", radish))
+    == "only the steward defines crops"
+}
+
+test "there are at most 200 crops" {
+  var full = State {}
+  for number in 0..200 { full.crops.put("crop-{number}", radish) }
+  expect broken_by(full, "steward", state => state.crops.remove("crop-0")) is none
+  expect broken_by(full, "steward", state => state.crops.put("radish", radish))
+    == "There are too many crops. Remove one first."
+}
