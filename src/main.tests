@@ -1,4 +1,5 @@
 // These tests run the real server on a simulated network, disk and clock.
+import tasks
 import server/access_test { Customer }
 import server/request_search
 import server/scenarios { TestClient, anonymous, as_user, day, kill, start, wait }
@@ -53,7 +54,31 @@ test "a crop's name and numbers are checked" {
   })
 }
 
-// ## Accounts
+// ## Coming and going
+
+test "members who join at once each get a plot of their own" {
+  with_server(() => {
+    names = ["ann", "bo", "cy"]
+    gardeners = simulate(only: [], () => tasks.map_index(3, at => sign_up(names[at])))
+    plots = gardeners.map(gardener => gardener.get("/garden").int_at("your_plot"))
+    expect plots.sorted() == [0, 1, 2]
+    expect gardeners[0].get("/plots/{plots[1]}").text_at("owner") == "bo"
+    expect gardeners[0].get("/plots/3").status() == 404
+  })
+}
+
+test "the steward can remove a member, whose plot goes to the next to join" {
+  with_server(() => {
+    (steward, ann, bo) = (log_in("steward"), sign_up("ann"), sign_up("bo"))
+    expect bo.delete("/members/ann").status() == 403
+    expect steward.delete("/members/steward").status() == 403
+    expect steward.delete("/members/ann").status() == 204
+    expect ann.get("/garden").status() == 401
+    wait(10s)
+    expect bo.get("/plots/0").json_at("owner") == "null"
+    expect sign_up("cy").get("/garden").int_at("your_plot") == 0
+  })
+}
 
 test "an old session needs the password to delete the account" {
   with_server(() => {
@@ -72,14 +97,22 @@ fn set_up_gardener(name: Str) -> Customer {
   Customer {
     people: [owner],
     staff: [steward],
-    staff_only: ["PUT /crops/:name", "DELETE /crops/:name"],
+    staff_only: ["PUT /crops/:name", "DELETE /crops/:name", "DELETE /members/:name"],
     leavers: [(spare, spare.new_request("POST", "/logout", ""))],
   }
 }
 
+const open_to_all: List<access_test.Exception> = [
+  :shared("GET /crops"),
+  :shared("GET /garden"),
+  :shared("GET /plots/:plot"),
+  // A plot passes to a newcomer once its owner has left. `State.rules` says who may change one.
+  :shared_table("plots"),
+]
+
 test "each route keeps gardeners apart" {
   set_time_limit(5m)
-  access_test.run(with_server, set_up_gardener, [:shared("GET /crops")])
+  access_test.run(with_server, set_up_gardener, open_to_all)
 }
 
 test "no sequence of requests breaks a rule" (seed: request_search.Seed) {

@@ -1,11 +1,27 @@
 // The stored data, and the rules that every change to it has to follow.
+import error
 import server/saved_state { Tx }
 import server/store
 import ./crops { Crop }
+import ./hillside { PlotNumber, max_plots }
+import ./plots { Plot }
 
 pub const steward_role = 1
 
-pub type State { pub crops: store.Table<Text, Crop> = store.Table() }  // by name
+pub data PlotIndexes { owner: store.Index<Text> }
+
+pub PlotIndexes is store.Indexes<Int, Plot> {
+  fn add_keys(edit self, _number: Int, plot: Plot) {
+    if plot.owner is some(owner) { @owner.add_unique(owner) }  // Nobody has two plots.
+  }
+}
+
+pub type State {
+  pub crops: store.Table<Text, Crop> = store.Table(),  // by name
+  // By number, from 0 with no gaps. A plot is laid out when it's first needed, and never removed.
+  pub plots: store.Table<Int, Plot, store.InMemory, PlotIndexes> = store.Table(),
+}
+
 pub State is store.Tables
 
 pub const database = saved_state.Database<State>.new()
@@ -14,7 +30,7 @@ pub State is saved_state.Stored {
   keeps_members = true
 
   fn rules(before: State, after: State, edit tx: Tx) {
-    State { crops } = after  // A new table won't compile until it's listed here.
+    State { crops, plots } = after  // A new table won't compile until it's listed here.
 
     is_steward = tx.role >= steward_role
     only_steward = crops.all_changes(before.crops, (_, _, _) => is_steward)
@@ -25,5 +41,44 @@ pub State is saved_state.Stored {
       crops.size() <= 200,
       message: "There are too many crops. Remove one first.",
     )
+
+    stays_with_owner = plots.all_changes(before.plots, (_, old_plot, new_plot) => {
+      new_plot is some(plot) and may_hand_over(tx.user_id, from: old_plot?.owner, to: plot.owner)
+    })
+
+    tx.guard_rule("nobody's plot is taken from them", stays_with_owner)
   }
+}
+
+// A member can take a plot that has no owner, or give up their own.
+fn may_hand_over(member: Str, from: Text?, to: Text?) -> Bool {
+  from == to or (from is none and to == member) or (from == member and to is none)
+}
+
+// ## Coming and going
+
+pub fn State.plot_owned_by(self, member: Str) -> Int? { @plots.find(it => it.owner, member)?.0 }
+
+// Gives a newcomer the first vacant plot, or else lays out a new one.
+pub fn State.assign_plot(edit self, member: Str) -> PlotNumber {
+  for number in 0..max_plots {
+    var plot = @plots.get(number) else {
+      @plots.insert(number, Plot(member))
+      return number
+    }
+
+    if plot.owner is none {
+      plot.owner = member
+      @plots.put(number, plot)
+      return number
+    }
+  }
+
+  fail error.conflict("Every plot is taken.", code: "garden_full")
+}
+
+// The library calls this as the member who was removed.
+pub fn State.remove_member(edit self, edit tx: Tx, _member_id: Str) {
+  State { crops: _, plots: _ } = self  // A new table won't compile until it's listed here.
+  if @plot_owned_by(tx.user_id) is some(number) { _ = @plots.update(number, plot => plot.vacate()) }
 }

@@ -25,3 +25,27 @@ test "there are at most 200 crops" {
   expect broken_by(full, "steward", state => state.crops.put("radish", radish))
     == "There are too many crops. Remove one first."
 }
+
+// Ann has plot 0, and Bo has plot 1.
+fn two_neighbors() -> State {
+  var state = State {}
+  for member in ["ann", "bo"] { _ = state.assign_plot(member) }
+  state
+}
+
+test "nobody's plot is taken from them" {
+  rule = "nobody's plot is taken from them"
+  garden = two_neighbors()
+  expect broken_by(garden, "cy", state => state.plots.put(2, Plot("cy"))) is none
+  expect broken_by(garden, "cy", state => state.plots.put(0, Plot("cy"))) == rule
+  expect broken_by(garden, "cy", state => state.plots.put(2, Plot("di"))) == rule
+  expect broken_by(garden, "ann", state => state.plots.remove(0)) == rule
+  expect broken_by(garden, "ann", state => _ = state.plots.update(0, plot => plot.vacate())) is none
+  expect broken_by(garden, "bo", state => _ = state.plots.update(0, plot => plot.vacate())) == rule
+}
+
+test "the garden has 120 plots" {
+  var state = State {}
+  for number in 0..120 { expect state.assign_plot("member {number}") == number }
+  expect state.assign_plot("latecomer") fails error.Error { status: 409, .. }
+}

@@ -1,0 +1,54 @@
+// The lie of the land. Plots are numbered left to right, and then down the hill, and so are the
+// squares within a plot. A *spot* numbers a square within the whole garden, one plot after another.
+
+pub const plots_across = 3
+pub const max_plots = 120
+pub const plot_side = 4
+pub const squares_per_plot = plot_side * plot_side
+
+pub type PlotNumber = Int where 0 <= it < max_plots
+pub type SquareNumber = Int where 0 <= it < squares_per_plot
+
+pub fn spot_of(plot: PlotNumber, square: SquareNumber) -> Size { plot * squares_per_plot + square }
+pub fn plot_of(spot: Size) -> PlotNumber { spot / squares_per_plot }
+
+// Counted in squares from the top left of the garden, so a higher row is further downhill.
+data Position { column: Int, row: Int }
+
+fn position_of(spot: Size) -> Position {
+  (plot, square) = (plot_of(spot), spot % squares_per_plot)
+  Position {
+    column: plot % plots_across * plot_side + square % plot_side,
+    row: plot / plots_across * plot_side + square / plot_side,
+  }
+}
+
+// Returns none outside a garden that has `spot_count` squares.
+pub fn spot_at(column: Int, row: Int, spot_count: Size) -> Size? {
+  if not 0 <= column < plots_across * plot_side or row < 0 { return none }
+  plot = row / plot_side * plots_across + column / plot_side
+  spot = plot * squares_per_plot + row % plot_side * plot_side + column % plot_side
+  if spot < spot_count { spot } else { none }
+}
+
+pub fn uphill_of(spot: Size, spot_count: Size) -> Size? {
+  here = position_of(spot)
+  spot_at(here.column, here.row - 1, spot_count)
+}
+
+// Returns the spots that are at most `steps` steps up, down or sideways, whatever fences are in the
+// way. That includes `spot` itself.
+pub fn within(steps: Size, spot: Size, spot_count: Size) -> List<Size> {
+  here = position_of(spot)
+  var spots = List<Size>()
+  for down in -steps..=steps {
+    sideways = steps - down.abs()
+    for across in -sideways..=sideways {
+      if spot_at(here.column + across, here.row + down, spot_count) is some(found) {
+        spots.push(found)
+      }
+    }
+  }
+
+  spots
+}

@@ -1,0 +1,51 @@
+// Looking at the garden. Any member may look over any fence.
+import error
+import json { Json }
+import server/http { Request, SignedIn }
+import server/members { Members }
+import server/verbs { Verbs }
+import /src/hillside { PlotNumber }
+import /src/plots { Plot }
+import /src/state { database }
+
+pub fn add_routes(edit router: http.Router<Text>) {
+  router.read("GET /garden", show_garden)
+  router.read("GET /plots/:plot", show_plot)
+}
+
+data GardenView { your_plot: Int?, plots: List<PlotListing> }
+GardenView is Json { writes_null = true }
+
+data PlotListing { plot: Int, owner: Text? }
+PlotListing is Json { writes_null = true }
+
+fn show_garden(caller: SignedIn<Text>, request: Request) -> GardenView {
+  people = database.members()
+  database.read(request, state => GardenView {
+    your_plot: state.plot_owned_by(caller.id),
+    plots: state.plots.all().to_list().map(((number, plot)) => {
+      PlotListing { plot: number, owner: owner_name(plot, people) }
+    }),
+  })
+}
+
+fn show_plot(_: SignedIn<Text>, request: Request, plot: PlotNumber) -> PlotView {
+  people = database.members()
+  database.read(request, state => view_plot(plot, error.found(state.plots.get(plot)), people))
+}
+
+pub data PlotView { plot: Int, owner: Text?, squares: List<SquareView> }
+pub PlotView is Json { writes_null = true }
+
+pub data SquareView is Json { square: Int, water: Int, nutrient: Int }
+
+pub fn view_plot(number: PlotNumber, plot: Plot, people: Members) -> PlotView {
+  var squares = List<SquareView>()
+  for at, square in plot.squares {
+    squares.push(SquareView { square: at, water: square.water, nutrient: square.nutrient })
+  }
+
+  PlotView { plot: number, owner: owner_name(plot, people), squares }
+}
+
+fn owner_name(plot: Plot, people: Members) -> Text? { people.get(try plot.owner)?.name }
