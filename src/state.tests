@@ -1,7 +1,6 @@
 // These tests break each rule in `State.rules` on purpose. The routes never do, so nothing else
 // would notice if a rule were weakened or removed.
-
-const radish = Crop { water: 1, nutrient: 1, light: 1, reach: 0, days_to_ripen: 2, full_yield: 10 }
+import ./samples { radish }
 
 // Returns the rule that `user_id` would break by making this edit.
 fn broken_by(before: State, user_id: Str, make_edit: fn(edit State)) -> Text? {

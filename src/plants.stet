@@ -1,0 +1,70 @@
+// A plant, and how it grows.
+import ./crops { Crop }
+
+pub type Percent = Int where 0 <= it <= 100
+
+// How well each of a plant's needs was met on one day.
+pub data Met { water: Percent, nutrient: Percent, light: Percent }
+
+// What a plant got on one day.
+pub data Supply { water: Size, nutrient: Size, light: Size }
+
+pub data Plant {
+  id: Text,
+  owner: Text,
+  crop_name: Text,
+  crop: Crop,  // as it was at planting, so that the steward's later edits don't change this plant
+  age: Size = 0,  // in days
+  growth: Size = 0,  // A day on which every need is met adds 100.
+} where age <= crop.days_to_ripen, growth <= 100 * age
+
+pub fn Plant.is_ripe(self) -> Bool { @age == @crop.days_to_ripen }
+
+// What the plant has earned so far, in whole units.
+pub fn Plant.harvest(self) -> Size {
+  claim result <= @crop.full_yield
+  claim (result == @crop.full_yield) == (@growth == 100 * @crop.days_to_ripen)
+
+  @crop.full_yield * @growth / (100 * @crop.days_to_ripen)
+}
+
+// Grows the plant by one day, and returns how well its needs were met.
+pub fn Plant.grow(edit self, supply: Supply) -> Met {
+  require not @is_ripe()
+
+  // The day's growth is the greatest percentage of every need that the plant got.
+  claim covers(supply, @crop, @growth - old @growth)
+  claim @growth - old @growth == 100 or not covers(supply, @crop, @growth - old @growth + 1)
+  claim @growth - old @growth == result.least()
+  claim self == Plant { ..old self, age: old @age + 1, growth: @growth }
+
+  // Plenty of one thing never makes up for having none of another.
+  claim if (supply.water == 0 and @crop.water > 0)
+      or (supply.nutrient == 0 and @crop.nutrient > 0)
+      or (supply.light == 0 and @crop.light > 0) {
+    @growth == old @growth
+  }
+
+  met = Met {
+    water: percent_met(supply.water, @crop.water),
+    nutrient: percent_met(supply.nutrient, @crop.nutrient),
+    light: percent_met(supply.light, @crop.light),
+  }
+
+  @age += 1
+  @growth += met.least()
+  met
+}
+
+// Whether `supply` is at least `percent` of each of the crop's needs.
+spec fn covers(supply: Supply, crop: Crop, percent: Int) -> Bool {
+  100 * supply.water >= percent * crop.water
+    and 100 * supply.nutrient >= percent * crop.nutrient
+    and 100 * supply.light >= percent * crop.light
+}
+
+fn percent_met(got: Size, needed: Size) -> Percent {
+  if got >= needed { 100 } else { 100 * got / needed }
+}
+
+pub fn Met.least(self) -> Percent { min(@water, min(@nutrient, @light)) }
