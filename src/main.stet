@@ -12,12 +12,14 @@ import server/saved_state
 import ./routes/accounts
 import ./routes/catalog
 import ./routes/garden
+import ./routes/tending
 import ./state { database, steward_role }
 
 fn add_routes(edit router: http.Router<Text>) {
   accounts.add_routes(edit router)
   catalog.add_routes(edit router)
   garden.add_routes(edit router)
+  tending.add_routes(edit router)
   router.health("/healthz", () => true)
 }
 

@@ -2,7 +2,7 @@
 import tasks
 import server/access_test { Customer }
 import server/request_search
-import server/scenarios { TestClient, anonymous, as_user, day, kill, start, wait }
+import server/scenarios { Reply, TestClient, anonymous, as_user, day, kill, start, wait }
 
 with scenarios
 
@@ -89,11 +89,61 @@ test "an old session needs the password to delete the account" {
   })
 }
 
+// ## Tending
+
+// Has a gardener do a job, such as "water", on some of a plot's squares.
+fn tend(gardener: TestClient, job: Str, plot: Int, squares: [Int]) -> Reply {
+  gardener.post("/plots/{plot}/{job}", "\{\"squares\":{squares}}")
+}
+
+fn sow(gardener: TestClient, crop: Str, plot: Int, squares: [Int]) -> Reply {
+  gardener.post("/plots/{plot}/plant", "\{\"crop\":\"{crop}\",\"squares\":{squares}}")
+}
+
+test "a gardener plants and uproots, on their own plot alone" {
+  with_server(() => {
+    (_, ann, bo) = (steward_with_radish(), sign_up("ann"), sign_up("bo"))
+    expect sow(ann, "radish", 0, [3, 5]).text_at("squares.5.plant.crop") == "radish"
+    expect sow(bo, "radish", 0, [4]).status() == 403
+    expect tend(bo, "uproot", 0, [3]).status() == 403
+    expect tend(ann, "uproot", 0, [3]).status() == 200
+    expect tend(ann, "uproot", 0, [3]).text_at("error") == "no_plant"
+  })
+}
+
+test "a planting that can't be done in full plants nothing" {
+  with_server(() => {
+    (_, ann) = (steward_with_radish(), sign_up("ann"))
+    expect sow(ann, "radish", 0, [1, 2, 1]).text_at("error") == "occupied"
+    expect sow(ann, "radish", 0, [1, 16]).status() == 400
+    expect sow(ann, "radish", 0, []).status() == 400
+    expect sow(ann, "kale", 0, [1]).text_at("field") == "crop"
+    expect sow(ann, "radish", 1, [1]).status() == 404
+    expect not ann.get("/plots/0").contains("radish")
+  })
+}
+
+test "editing or removing a crop leaves what's planted as it was" {
+  with_server(() => {
+    (steward, ann) = (steward_with_radish(), sign_up("ann"))
+    _ = sow(ann, "radish", 0, [0])
+    _ = steward.put("/crops/radish", radish.replace(`"full_yield":10`, `"full_yield":1`))
+    _ = sow(ann, "radish", 0, [1])
+    expect steward.delete("/crops/radish").status() == 204
+    plot = ann.get("/plots/0")
+    expect plot.int_at("squares.0.plant.full_yield") == 10
+    expect plot.int_at("squares.1.plant.full_yield") == 1
+  })
+}
+
 // ## Every route
 
 fn set_up_gardener(name: Str) -> Customer {
   steward = steward_with_radish()
   (owner, spare) = (sign_up(name), log_in(name))
+  plot = owner.get("/garden").int_at("your_plot")
+  _ = sow(owner, "radish", plot, [0, 1, 2])
+  _ = tend(owner, "uproot", plot, [2])
   Customer {
     people: [owner],
     staff: [steward],

@@ -47,6 +47,15 @@ pub State is saved_state.Stored {
     })
 
     tx.guard_rule("nobody's plot is taken from them", stays_with_owner)
+
+    only_tenders = plots.all_changes(before.plots, (_, old_plot, new_plot) => {
+      match old_plot?.owner {
+        some(owner) => owner == tx.user_id
+        none => new_plot?.owner == tx.user_id
+      }
+    })
+
+    tx.guard_rule("only its owner tends a plot", only_tenders)
   }
 }
 

@@ -43,6 +43,16 @@ test "nobody's plot is taken from them" {
   expect broken_by(garden, "bo", state => _ = state.plots.update(0, plot => plot.vacate())) == rule
 }
 
+fn dry_out(edit state: State, number: Int) {
+  _ = state.plots.update(number, plot => plot.squares[0].water = 0)
+}
+
+test "only its owner tends a plot" {
+  expect broken_by(two_neighbors(), "ann", state => dry_out(edit state, 0)) is none
+  expect broken_by(two_neighbors(), each("bo", "steward", ""), state => dry_out(edit state, 0))
+    == "only its owner tends a plot"
+}
+
 test "the garden has 120 plots" {
   var state = State {}
   for number in 0..120 { expect state.assign_plot("member {number}") == number }

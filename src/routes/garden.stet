@@ -5,7 +5,8 @@ import server/http { Request, SignedIn }
 import server/members { Members }
 import server/verbs { Verbs }
 import /src/hillside { PlotNumber }
-import /src/plots { Plot }
+import /src/plants { Plant }
+import /src/plots { Plot, Square }
 import /src/state { database }
 
 pub fn add_routes(edit router: http.Router<Text>) {
@@ -37,15 +38,33 @@ fn show_plot(_: SignedIn<Text>, request: Request, plot: PlotNumber) -> PlotView 
 pub data PlotView { plot: Int, owner: Text?, squares: List<SquareView> }
 pub PlotView is Json { writes_null = true }
 
-pub data SquareView is Json { square: Int, water: Int, nutrient: Int }
+pub data SquareView is Json { square: Int, water: Int, nutrient: Int, plant: PlantView? }
+
+pub data PlantView is Json { crop: Text, days_left: Int, harvest_so_far: Int, full_yield: Int }
 
 pub fn view_plot(number: PlotNumber, plot: Plot, people: Members) -> PlotView {
   var squares = List<SquareView>()
-  for at, square in plot.squares {
-    squares.push(SquareView { square: at, water: square.water, nutrient: square.nutrient })
-  }
+  for at, square in plot.squares { squares.push(view_square(at, square)) }
 
   PlotView { plot: number, owner: owner_name(plot, people), squares }
+}
+
+fn view_square(number: Int, square: Square) -> SquareView {
+  SquareView {
+    square: number,
+    water: square.water,
+    nutrient: square.nutrient,
+    plant: square.plant.map(plant => view_plant(plant)),
+  }
+}
+
+fn view_plant(plant: Plant) -> PlantView {
+  PlantView {
+    crop: plant.crop_name,
+    days_left: plant.crop.days_to_ripen - plant.age,
+    harvest_so_far: plant.harvest(),
+    full_yield: plant.crop.full_yield,
+  }
 }
 
 fn owner_name(plot: Plot, people: Members) -> Text? { people.get(try plot.owner)?.name }

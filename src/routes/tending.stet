@@ -1,0 +1,51 @@
+// Working on a plot. A request that names several squares is done for all of them or for none.
+import error
+import json { Json }
+import server/http { Request, Response, SignedIn }
+import server/saved_state { Tx }
+import server/verbs { Verbs }
+import /src/access
+import /src/crops { CropName }
+import /src/hillside { PlotNumber, SquareNumber, squares_per_plot }
+import /src/plants { Plant }
+import /src/plots { Plot }
+import /src/state { State, database }
+import ./garden
+
+pub fn add_routes(edit router: http.Router<Text>) {
+  router.write("POST /plots/:plot/plant", plant)
+  router.write("POST /plots/:plot/uproot", uproot)
+}
+
+type Squares = List<SquareNumber>
+  where 1 <= it.size <= squares_per_plot, "must list 1 to 16 squares"
+
+data Chosen is Json { squares: Squares }
+data Planting is Json { crop: CropName, squares: Squares }
+
+fn plant(caller: SignedIn<Text>, request: Request, plot: PlotNumber, wanted: Planting) -> Response {
+  database.write(request, caller, (state, tx) => {
+    var tended = access.own_plot(state, tx, plot)
+    owner = tended.owner else panic("a plot that someone may tend has an owner")
+    crop = error.check_field("crop", state.crops.get(wanted.crop), "isn't one of the crops")
+    for square in wanted.squares {
+      tended.plant(square, Plant { id: tx.new_id(), owner, crop_name: wanted.crop, crop })
+    }
+
+    save(edit state, tx, plot, tended)
+  })
+}
+
+fn uproot(caller: SignedIn<Text>, request: Request, plot: PlotNumber, chosen: Chosen) -> Response {
+  database.write(request, caller, (state, tx) => {
+    var tended = access.own_plot(state, tx, plot)
+    for square in chosen.squares { _ = tended.uproot(square) }
+    save(edit state, tx, plot, tended)
+  })
+}
+
+// Saves a plot, and responds with how it looks now.
+fn save(edit state: State, tx: Tx, number: PlotNumber, plot: Plot) -> Response {
+  state.plots.put(number, plot)
+  http.json_of(200, garden.view_plot(number, plot, tx.members))
+}
