@@ -7,7 +7,7 @@ import server/scenarios { Reply, TestClient, anonymous, as_user, day, kill, star
 with scenarios
 
 fn with_server(scene: fn()) {
-  settings = ["STEWARD_NAME=steward", "STEWARD_PASSWORD=steward password"]
+  settings = ["SEED=7", "STEWARD_NAME=steward", "STEWARD_PASSWORD=steward password"]
   scenarios.run(main, settings: settings, scene)
 }
 
@@ -136,6 +136,49 @@ test "editing or removing a crop leaves what's planted as it was" {
   })
 }
 
+// ## Days
+
+fn end_days(steward: TestClient, count: Int) {
+  for _ in 0..count { expect steward.post("/day/end", "").status() == 200 }
+}
+
+test "a day ends at midnight, or when the steward says" {
+  with_server(() => {
+    (steward, ann) = (log_in("steward"), sign_up("ann"))
+    wait(14h)
+    expect ann.get("/day").int_at("day") == 1
+    wait(2h)
+    expect ann.get("/day").int_at("day") == 2
+    expect ann.post("/day/end", "").status() == 403
+    end_days(steward, 1)
+    expect ann.get("/day").int_at("day") == 3
+  })
+}
+
+test "only one day passes while the server is down, and a restart repeats none" {
+  with_server(() => {
+    ann = sign_up("ann")
+    kill()
+    wait(day * 5)
+    for _ in 0..2 {
+      start([])
+      wait(1m)
+      expect ann.get("/day").int_at("day") == 2
+      kill()
+    }
+  })
+}
+
+test "the forecast is the weather that falls" {
+  with_server(() => {
+    (steward, ann) = (log_in("steward"), sign_up("ann"))
+    forecast = ann.get("/day")
+    end_days(steward, 1)
+    change = forecast.int_at("weather.rain") - forecast.int_at("weather.evaporation")
+    expect ann.get("/plots/0").int_at("squares.15.water") == 12 + change
+  })
+}
+
 // ## Every route
 
 fn set_up_gardener(name: Str) -> Customer {
@@ -147,13 +190,19 @@ fn set_up_gardener(name: Str) -> Customer {
   Customer {
     people: [owner],
     staff: [steward],
-    staff_only: ["PUT /crops/:name", "DELETE /crops/:name", "DELETE /members/:name"],
+    staff_only: [
+      "PUT /crops/:name",
+      "DELETE /crops/:name",
+      "DELETE /members/:name",
+      "POST /day/end",
+    ],
     leavers: [(spare, spare.new_request("POST", "/logout", ""))],
   }
 }
 
 const open_to_all: List<access_test.Exception> = [
   :shared("GET /crops"),
+  :shared("GET /day"),
   :shared("GET /garden"),
   :shared("GET /plots/:plot"),
   // A plot passes to a newcomer once its owner has left. `State.rules` says who may change one.

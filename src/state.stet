@@ -3,7 +3,9 @@ import error
 import server/saved_state { Tx }
 import server/store
 import ./crops { Crop }
+import ./day
 import ./hillside { PlotNumber, max_plots }
+import ./luck { Luck }
 import ./plots { Plot }
 
 pub const steward_role = 1
@@ -17,6 +19,8 @@ pub PlotIndexes is store.Indexes<Int, Plot> {
 }
 
 pub type State {
+  pub seed: Int? = none,                               // set at the first start
+  pub day: Size = 1,                                   // the day that's under way
   pub crops: store.Table<Text, Crop> = store.Table(),  // by name
   // By number, from 0 with no gaps. A plot is laid out when it's first needed, and never removed.
   pub plots: store.Table<Int, Plot, store.InMemory, PlotIndexes> = store.Table(),
@@ -28,11 +32,22 @@ pub const database = saved_state.Database<State>.new()
 
 pub State is saved_state.Stored {
   keeps_members = true
+  keeps_jobs = true
 
   fn rules(before: State, after: State, edit tx: Tx) {
-    State { crops, plots } = after  // A new table won't compile until it's listed here.
+    // A new table won't compile until it's listed here.
+    State { seed, day: today, crops, plots } = after
 
     is_steward = tx.role >= steward_role
+    tx.guard_rule("the seed never changes", before.seed is none or seed == before.seed)
+
+    ends_day = today != before.day
+    is_clock = tx.user_id == ""
+    tx.guard_rule(
+      "days pass one at a time, by the clock or the steward",
+      not ends_day or (today == before.day + 1 and (is_clock or is_steward)),
+    )
+
     only_steward = crops.all_changes(before.crops, (_, _, _) => is_steward)
     tx.guard_rule("only the steward defines crops", only_steward)
 
@@ -55,13 +70,26 @@ pub State is saved_state.Stored {
       }
     })
 
-    tx.guard_rule("only its owner tends a plot", only_tenders)
+    tx.guard_rule("only its owner tends a plot", ends_day or only_tenders)
   }
 }
 
 // A member can take a plot that has no owner, or give up their own.
 fn may_hand_over(member: Str, from: Text?, to: Text?) -> Bool {
   from == to or (from is none and to == member) or (from == member and to is none)
+}
+
+// ## Days
+
+pub fn State.luck(self) -> Luck {
+  Luck { seed: @seed else panic("main sets the seed before serving"), day: @day }
+}
+
+pub fn State.end_day(edit self) {
+  var plots = @plots.all().values()
+  day.pass(edit plots, @luck())
+  for number, plot in plots { @plots.put(number, plot) }
+  @day += 1
 }
 
 // ## Coming and going
@@ -88,6 +116,7 @@ pub fn State.assign_plot(edit self, member: Str) -> PlotNumber {
 
 // The library calls this as the member who was removed.
 pub fn State.remove_member(edit self, edit tx: Tx, _member_id: Str) {
-  State { crops: _, plots: _ } = self  // A new table won't compile until it's listed here.
+  // A new table won't compile until it's listed here.
+  State { seed: _, day: _, crops: _, plots: _ } = self
   if @plot_owned_by(tx.user_id) is some(number) { _ = @plots.update(number, plot => plot.vacate()) }
 }

@@ -58,3 +58,16 @@ test "the garden has 120 plots" {
   for number in 0..120 { expect state.assign_plot("member {number}") == number }
   expect state.assign_plot("latecomer") fails error.Error { status: 409, .. }
 }
+
+test "the seed never changes" {
+  expect broken_by(State {}, "", state => state.seed = 1) is none
+  expect broken_by(State { seed: 1 }, "", state => state.seed = 2) == "the seed never changes"
+}
+
+test "days pass one at a time, by the clock or the steward" {
+  rule = "days pass one at a time, by the clock or the steward"
+  garden = State { ..two_neighbors(), seed: 1 }
+  expect broken_by(garden, each("", "steward"), state => state.end_day()) is none
+  expect broken_by(garden, "ann", state => state.end_day()) == rule
+  expect broken_by(garden, "", state => state.day = each(0, 3)) == rule
+}

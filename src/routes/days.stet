@@ -1,0 +1,31 @@
+// The passing of days, by the clock or at the steward's word.
+import json { Json }
+import server/http { Request, Response, SignedIn, Staff }
+import server/jobs
+import server/verbs { Verbs }
+import /src/state { State, database }
+import /src/weather { Weather }
+
+pub fn add_routes(edit router: http.Router<Text>, day_length: Duration) {
+  router.read("GET /day", show)
+  router.write("POST /day/end", end_day)
+  router.background(() => jobs.every(database, "end the day", day_length, (state, _) => {
+    state.end_day()
+  }))
+}
+
+// `weather` is what the garden will get when this day ends, so gardeners can plan for it.
+data Today is Json { day: Int, weather: Weather }
+
+fn today(state: State) -> Today { Today { day: state.day, weather: weather.on(state.luck()) } }
+
+fn show(_: SignedIn<Text>, request: Request) -> Today {
+  database.read(request, state => today(state))
+}
+
+fn end_day(steward: Staff<Text>, request: Request) -> Response {
+  database.write(request, steward, (state, _) => {
+    state.end_day()
+    http.json_of(200, today(state))
+  })
+}
