@@ -13,3 +13,9 @@ pub fn Luck.dice(self, purpose: Purpose, spot: Size = 0) -> random.Rng {
   rolls_per_purpose = max_plots * squares_per_plot
   random.stream(@seed, (@day * 8 + Int(purpose)) * rolls_per_purpose + spot)
 }
+
+// A number that's large enough to be divided among any few choices without favoring one.
+pub fn Luck.roll(self, purpose: Purpose, spot: Size) -> Size {
+  var dice = @dice(purpose, spot)
+  dice.below(1 << 48)
+}

@@ -11,6 +11,23 @@ pub type Nutrient = Int where 0 <= it <= max_nutrient
 
 pub data Square { water: Water = 12, nutrient: Nutrient = 30, plant: Plant? = none }
 
+// What roots take from the soil.
+pub type Resource = water | nutrient
+
+pub fn Square.holds(self, resource: Resource) -> Size {
+  match resource {
+    :water => @water
+    :nutrient => @nutrient
+  }
+}
+
+pub fn Square.lose(edit self, resource: Resource, units: Size) {
+  match resource {
+    :water => @water -= units
+    :nutrient => @nutrient -= units
+  }
+}
+
 pub data Plot {
   owner: Text?,  // a member's id, or none once they've left
   squares: List<Square>,

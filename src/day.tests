@@ -1,0 +1,48 @@
+import ./crops { Crop }
+import ./samples { pumpkin, radish, seedling }
+
+// With seed 7, days 20 to 24 are sunny.
+const dry_spell = 20
+
+// Plots 0, 1 and 2 are side by side, and plot 3 is below plot 0.
+fn four_plots() -> List<Plot> { ["ann", "bo", "cy", "di"].map(owner => Plot(owner)) }
+
+fn sow(edit plot: Plot, crop: Crop, squares: [Int]) {
+  for square in squares { plot.plant(square, seedling(plot.owner else "nobody", crop)) }
+}
+
+fn pass_days(edit plots: [Plot], first: Size, count: Size) {
+  for day in first..first + count { pass(edit plots, Luck { seed: 7, day }) }
+}
+
+fn Plot.growth(self) -> Int { @squares.sum(square => square.plant?.growth else 0) }
+
+test "a plant feeds until it's ripe, and then waits" {
+  var plots = four_plots()
+  sow(edit plots[0], radish, [5])
+  pass_days(edit plots, dry_spell, 5)
+  expect plots[0].squares[5].nutrient == 28
+  expect plots[0].squares[5].plant is some(plant) and plant.is_ripe() and plant.harvest() == 10
+}
+
+test "a neighbor's hungry crop exhausts the soil over the fence" {
+  leek = Crop { ..radish, water: 0, nutrient: 2, days_to_ripen: 15 }
+  var alone = four_plots()
+  sow(edit alone[0], leek, [7])
+  var crowded = copy alone
+  sow(edit crowded[1], Crop { ..pumpkin, water: 0, nutrient: 10 }, [0, 4, 8])
+  pass_days(edit alone, 1, 15)
+  pass_days(edit crowded, 1, 15)
+  expect alone[0].growth() == 1500 and crowded[0].growth() < 1200
+}
+
+test "a thirsty crop uphill leaves less water for the plot below" {
+  cress = Crop { ..radish, water: 4, nutrient: 0, days_to_ripen: 20 }
+  var alone = four_plots()
+  sow(edit alone[3], cress, [0, 1, 2, 3])
+  var below_crop = copy alone
+  sow(edit below_crop[0], Crop { ..cress, water: 10 }, [12, 13, 14, 15])
+  pass_days(edit alone, 5, 20)
+  pass_days(edit below_crop, 5, 20)
+  expect below_crop[3].growth() < alone[3].growth()
+}
