@@ -10,6 +10,7 @@ fn is_crop_name(text: Str) -> Bool {
 pub type Appetite = Int where 0 <= it <= 20
 pub type Light = Int where 0 <= it <= 10
 pub type Reach = Int where 0 <= it <= 2
+pub type Enrichment = Int where 0 <= it <= 5
 pub type Season = Int where 1 <= it <= 120
 pub type Yield = Int where 1 <= it <= 10_000
 
@@ -20,7 +21,8 @@ pub data Crop {
   light: Light,
   reach: Reach,  // how many steps its roots go from its own square
   days_to_ripen: Season,
-  full_yield: Yield,  // what it gives if every need is met on every day
+  full_yield: Yield,         // what it gives if every need is met on every day
+  enriches: Enrichment = 0,  // the nutrient that it adds each day to each square beside it
 }
 
 pub Crop is Json

@@ -6,14 +6,20 @@ import ./plants { Supply }
 import ./plots { Plot, Square }
 import ./roots { Roots }
 import ./runoff
+import ./soil
 import ./weather { Weather }
 
 pub fn pass(edit plots: [Plot], luck: Luck) {
   var ground = plots.flat_map(plot => plot.squares)
   today = weather.on(luck)
   _ = runoff.rain_on(edit ground, today)
+  soil.enrich(edit ground)
   grow_plants(edit ground, today, luck)
-  for number, squares in ground.chunks(squares_per_plot) { plots[number].squares = copy squares }
+  soil.rest(edit ground)
+  for number, squares in ground.chunks(squares_per_plot) {
+    plots[number].squares = copy squares
+    plots[number].restock()
+  }
 }
 
 fn grow_plants(edit ground: [Square], today: Weather, luck: Luck) {
@@ -32,11 +38,10 @@ fn grow_plants(edit ground: [Square], today: Weather, luck: Luck) {
   }
 }
 
-// A ripe plant takes nothing more.
 fn find_roots(ground: [Square]) -> List<Roots> {
   var found = List<Roots>()
   for spot, square in ground {
-    if square.plant is some(plant) and not plant.is_ripe() {
+    if square.growing_plant() is some(plant) {
       reach = hillside.within(plant.crop.reach, spot, ground.size)
       found.push(Roots { spot, reach, water: plant.crop.water, nutrient: plant.crop.nutrient })
     }

@@ -46,3 +46,19 @@ test "a thirsty crop uphill leaves less water for the plot below" {
   pass_days(edit below_crop, 5, 20)
   expect below_crop[3].growth() < alone[3].growth()
 }
+
+test "beans enrich the soil beside them, even over the fence" {
+  var plots = four_plots()
+  sow(edit plots[0], Crop { ..radish, nutrient: 0, enriches: 2 }, [7])
+  pass_days(edit plots, 1, 5)
+  expect plots[1].squares[4].nutrient == 34 and plots[0].squares[6].nutrient == 34
+  expect plots.sum(plot => plot.squares.count(square => square.nutrient != 30)) == 4
+}
+
+test "a bare square recovers a unit a day, up to what it began with" {
+  var plots = four_plots()
+  plots[0].squares[0].nutrient = 0
+  plots[0].squares[1].nutrient = 28
+  pass_days(edit plots, 1, 5)
+  expect plots[0].squares[0].nutrient == 5 and plots[0].squares[1].nutrient == 30
+}

@@ -9,6 +9,11 @@ pub const squares_per_plot = plot_side * plot_side
 pub type PlotNumber = Int where 0 <= it < max_plots
 pub type SquareNumber = Int where 0 <= it < squares_per_plot
 
+// What gardeners call a square: its column, and then its row. Row 1 is the furthest uphill.
+pub type SquareName = a1 | b1 | c1 | d1 | a2 | b2 | c2 | d2 | a3 | b3 | c3 | d3 | a4 | b4 | c4 | d4
+
+pub fn name_of(square: SquareNumber) -> SquareName { SquareName.all[square] }
+
 pub fn spot_of(plot: PlotNumber, square: SquareNumber) -> Size { plot * squares_per_plot + square }
 pub fn plot_of(spot: Size) -> PlotNumber { spot / squares_per_plot }
 

@@ -1,4 +1,5 @@
 // These tests run the real server on a simulated network, disk and clock.
+import json
 import tasks
 import server/access_test { Customer }
 import server/request_search
@@ -91,19 +92,24 @@ test "an old session needs the password to delete the account" {
 
 // ## Tending
 
+// Returns the names of the squares that are at these places in a plot's reply.
+fn named(squares: [Int]) -> List<Text> { squares.map(at => "{Char("abcd"[at % 4])}{at / 4 + 1}") }
+
 // Has a gardener do a job, such as "water", on some of a plot's squares.
 fn tend(gardener: TestClient, job: Str, plot: Int, squares: [Int]) -> Reply {
-  gardener.post("/plots/{plot}/{job}", "\{\"squares\":{squares}}")
+  gardener.post("/plots/{plot}/{job}", json.object().put("squares", named(squares)).finish())
 }
 
 fn sow(gardener: TestClient, crop: Str, plot: Int, squares: [Int]) -> Reply {
-  gardener.post("/plots/{plot}/plant", "\{\"crop\":\"{crop}\",\"squares\":{squares}}")
+  body = json.object().put("crop", crop).put("squares", named(squares)).finish()
+  gardener.post("/plots/{plot}/plant", body)
 }
 
 test "a gardener plants and uproots, on their own plot alone" {
   with_server(() => {
     (_, ann, bo) = (steward_with_radish(), sign_up("ann"), sign_up("bo"))
     expect sow(ann, "radish", 0, [3, 5]).text_at("squares.5.plant.crop") == "radish"
+    expect ann.get("/plots/0").text_at("squares.6.square") == "c2"
     expect sow(bo, "radish", 0, [4]).status() == 403
     expect tend(bo, "uproot", 0, [3]).status() == 403
     expect tend(ann, "uproot", 0, [3]).status() == 200
@@ -133,6 +139,19 @@ test "editing or removing a crop leaves what's planted as it was" {
     plot = ann.get("/plots/0")
     expect plot.int_at("squares.0.plant.full_yield") == 10
     expect plot.int_at("squares.1.plant.full_yield") == 1
+  })
+}
+
+test "watering and composting use up the plot's stores, or else do nothing" {
+  with_server(() => {
+    ann = sign_up("ann")
+    expect tend(ann, "water", 0, [0, 0, 1]).int_at("cans") == 5
+    expect tend(ann, "water", 0, [2, 3, 4, 5, 6, 7]).text_at("error") == "no_water"
+    expect tend(ann, "compost", 0, [0, 1, 2, 3, 4]).text_at("error") == "no_compost"
+    plot = tend(ann, "compost", 0, [1])
+    expect plot.int_at("cans") == 5 and plot.int_at("scoops") == 3
+    expect plot.int_at("squares.1.water") == 22 and plot.int_at("squares.2.water") == 12
+    expect plot.int_at("squares.1.nutrient") == 45 and plot.int_at("squares.2.nutrient") == 30
   })
 }
 
@@ -186,7 +205,6 @@ fn set_up_gardener(name: Str) -> Customer {
   (owner, spare) = (sign_up(name), log_in(name))
   plot = owner.get("/garden").int_at("your_plot")
   _ = sow(owner, "radish", plot, [0, 1, 2])
-  _ = tend(owner, "uproot", plot, [2])
   Customer {
     people: [owner],
     staff: [steward],

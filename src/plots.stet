@@ -1,15 +1,29 @@
 // A plot and its squares.
 import error
-import ./hillside { SquareNumber, squares_per_plot }
+import ./hillside { SquareNumber, name_of, squares_per_plot }
 import ./plants { Plant }
 
 pub const max_water = 30
 pub const max_nutrient = 60
+pub const fresh_nutrient = 30
+
+const cans_per_day = 8
+const water_per_can = 10
+const scoops_per_day = 2
+const max_scoops = 16
+const nutrient_per_scoop = 15
 
 pub type Water = Int where 0 <= it <= max_water
 pub type Nutrient = Int where 0 <= it <= max_nutrient
 
-pub data Square { water: Water = 12, nutrient: Nutrient = 30, plant: Plant? = none }
+pub data Square { water: Water = 12, nutrient: Nutrient = fresh_nutrient, plant: Plant? = none }
+
+pub fn Square.is_bare(self) -> Bool { @plant is none }
+
+// A ripe plant only waits to be picked. It takes nothing from the soil, and gives nothing.
+pub fn Square.growing_plant(self) -> read Plant? {
+  if @plant is some(plant) and not plant.is_ripe() { plant } else { none }
+}
 
 // What roots take from the soil.
 pub type Resource = water | nutrient
@@ -28,9 +42,23 @@ pub fn Square.lose(edit self, resource: Resource, units: Size) {
   }
 }
 
+// Adds as much as there's room for, and returns how much that was.
+pub fn Square.gain(edit self, resource: Resource, units: Size) -> Size {
+  before = @holds(resource)
+  match resource {
+    :water => @water = min(@water + units, max_water)
+    :nutrient => @nutrient = min(@nutrient + units, max_nutrient)
+  }
+
+  @holds(resource) - before
+}
+
 pub data Plot {
   owner: Text?,  // a member's id, or none once they've left
   squares: List<Square>,
+  // These belong to the plot, so having helpers doesn't bring more.
+  cans: Size = cans_per_day,  // of water
+  scoops: Size = 4,           // of compost
 } where squares.size == squares_per_plot
 
 pub fn Plot.new(owner: Str) -> Plot {
@@ -43,11 +71,17 @@ pub fn Plot.vacate(edit self) {
   for edit square in @squares { square.plant = none }
 }
 
+// The barrel is refilled each day, and the compost heap grows.
+pub fn Plot.restock(edit self) {
+  @cans = cans_per_day
+  @scoops = min(@scoops + scoops_per_day, max_scoops)
+}
+
 // ## Tending
 
 pub fn Plot.plant(edit self, square: SquareNumber, take plant: Plant) {
   if @squares[square].plant is not none {
-    fail error.conflict("Square {square} already has a plant.", code: "occupied")
+    fail error.conflict("Square {name_of(square)} already has a plant.", code: "occupied")
   }
 
   @squares[square].plant = plant
@@ -56,11 +90,34 @@ pub fn Plot.plant(edit self, square: SquareNumber, take plant: Plant) {
 // A ripe plant is refused, so that a slip can't throw a harvest away.
 pub fn Plot.uproot(edit self, square: SquareNumber) -> Plant {
   plant = @squares[square].plant
-    else fail error.conflict("Square {square} has no plant.", code: "no_plant")
+    else fail error.conflict("Square {name_of(square)} has no plant.", code: "no_plant")
   if plant.is_ripe() {
-    fail error.conflict("The plant in square {square} is ripe, so pick it.", code: "ripe")
+    fail error.conflict("The plant in square {name_of(square)} is ripe, so pick it.", code: "ripe")
   }
 
   @squares[square].plant = none
   plant
+}
+
+pub type Chore = water | compost
+
+pub fn Plot.do_chore(edit self, chore: Chore, square: SquareNumber) {
+  match chore {
+    :water => {
+      if @cans == 0 {
+        fail error.conflict("There aren't enough cans left.", code: "no_water")
+      }
+
+      @cans -= 1
+      _ = @squares[square].gain(:water, water_per_can)
+    }
+    :compost => {
+      if @scoops == 0 {
+        fail error.conflict("There isn't enough compost.", code: "no_compost")
+      }
+
+      @scoops -= 1
+      _ = @squares[square].gain(:nutrient, nutrient_per_scoop)
+    }
+  }
 }

@@ -4,7 +4,7 @@ import json { Json }
 import server/http { Request, SignedIn }
 import server/members { Members }
 import server/verbs { Verbs }
-import /src/hillside { PlotNumber }
+import /src/hillside { PlotNumber, SquareName, name_of }
 import /src/plants { Plant }
 import /src/plots { Plot, Square }
 import /src/state { database }
@@ -35,10 +35,10 @@ fn show_plot(_: SignedIn<Text>, request: Request, plot: PlotNumber) -> PlotView 
   database.read(request, state => view_plot(plot, error.found(state.plots.get(plot)), people))
 }
 
-pub data PlotView { plot: Int, owner: Text?, squares: List<SquareView> }
+pub data PlotView { plot: Int, owner: Text?, cans: Int, scoops: Int, squares: List<SquareView> }
 pub PlotView is Json { writes_null = true }
 
-pub data SquareView is Json { square: Int, water: Int, nutrient: Int, plant: PlantView? }
+pub data SquareView is Json { square: SquareName, water: Int, nutrient: Int, plant: PlantView? }
 
 pub data PlantView is Json { crop: Text, days_left: Int, harvest_so_far: Int, full_yield: Int }
 
@@ -46,12 +46,18 @@ pub fn view_plot(number: PlotNumber, plot: Plot, people: Members) -> PlotView {
   var squares = List<SquareView>()
   for at, square in plot.squares { squares.push(view_square(at, square)) }
 
-  PlotView { plot: number, owner: owner_name(plot, people), squares }
+  PlotView {
+    plot: number,
+    owner: owner_name(plot, people),
+    cans: plot.cans,
+    scoops: plot.scoops,
+    squares,
+  }
 }
 
 fn view_square(number: Int, square: Square) -> SquareView {
   SquareView {
-    square: number,
+    square: name_of(number),
     water: square.water,
     nutrient: square.nutrient,
     plant: square.plant.map(plant => view_plant(plant)),

@@ -6,19 +6,20 @@ import server/saved_state { Tx }
 import server/verbs { Verbs }
 import /src/access
 import /src/crops { CropName }
-import /src/hillside { PlotNumber, SquareNumber, squares_per_plot }
+import /src/hillside { PlotNumber, SquareName, squares_per_plot }
 import /src/plants { Plant }
-import /src/plots { Plot }
+import /src/plots { Chore, Plot }
 import /src/state { State, database }
 import ./garden
 
 pub fn add_routes(edit router: http.Router<Text>) {
   router.write("POST /plots/:plot/plant", plant)
   router.write("POST /plots/:plot/uproot", uproot)
+  router.write("POST /plots/:plot/water", water)
+  router.write("POST /plots/:plot/compost", compost)
 }
 
-type Squares = List<SquareNumber>
-  where 1 <= it.size <= squares_per_plot, "must list 1 to 16 squares"
+type Squares = List<SquareName> where 1 <= it.size <= squares_per_plot, "must list 1 to 16 squares"
 
 data Chosen is Json { squares: Squares }
 data Planting is Json { crop: CropName, squares: Squares }
@@ -29,7 +30,7 @@ fn plant(caller: SignedIn<Text>, request: Request, plot: PlotNumber, wanted: Pla
     owner = tended.owner else panic("a plot that someone may tend has an owner")
     crop = error.check_field("crop", state.crops.get(wanted.crop), "isn't one of the crops")
     for square in wanted.squares {
-      tended.plant(square, Plant { id: tx.new_id(), owner, crop_name: wanted.crop, crop })
+      tended.plant(Int(square), Plant { id: tx.new_id(), owner, crop_name: wanted.crop, crop })
     }
 
     save(edit state, tx, plot, tended)
@@ -39,9 +40,23 @@ fn plant(caller: SignedIn<Text>, request: Request, plot: PlotNumber, wanted: Pla
 fn uproot(caller: SignedIn<Text>, request: Request, plot: PlotNumber, chosen: Chosen) -> Response {
   database.write(request, caller, (state, tx) => {
     var tended = access.own_plot(state, tx, plot)
-    for square in chosen.squares { _ = tended.uproot(square) }
+    for square in chosen.squares { _ = tended.uproot(Int(square)) }
     save(edit state, tx, plot, tended)
   })
+}
+
+fn water(caller: SignedIn<Text>, request: Request, plot: PlotNumber, chosen: Chosen) -> Response {
+  database.write(request, caller, (state, tx) => do_chore(edit state, tx, plot, :water, chosen))
+}
+
+fn compost(caller: SignedIn<Text>, request: Request, plot: PlotNumber, chosen: Chosen) -> Response {
+  database.write(request, caller, (state, tx) => do_chore(edit state, tx, plot, :compost, chosen))
+}
+
+fn do_chore(edit state: State, tx: Tx, plot: PlotNumber, chore: Chore, chosen: Chosen) -> Response {
+  var tended = access.own_plot(state, tx, plot)
+  for square in chosen.squares { tended.do_chore(chore, Int(square)) }
+  save(edit state, tx, plot, tended)
 }
 
 // Saves a plot, and responds with how it looks now.
