@@ -4,10 +4,11 @@ import ./hillside { squares_per_plot }
 import ./luck { Luck }
 import ./plants { Supply }
 import ./plots { Plot, Square }
-import ./roots { Roots }
+import ./roots
 import ./runoff
 import ./soil
 import ./weather { Weather }
+import ./weeds
 
 pub fn pass(edit plots: [Plot], luck: Luck) {
   var ground = plots.flat_map(plot => plot.squares)
@@ -16,6 +17,7 @@ pub fn pass(edit plots: [Plot], luck: Luck) {
   soil.enrich(edit ground)
   grow_plants(edit ground, today, luck)
   soil.rest(edit ground)
+  weeds.spread(edit ground, luck)
   for number, squares in ground.chunks(squares_per_plot) {
     plots[number].squares = copy squares
     plots[number].restock()
@@ -23,29 +25,13 @@ pub fn pass(edit plots: [Plot], luck: Luck) {
 }
 
 fn grow_plants(edit ground: [Square], today: Weather, luck: Luck) {
-  feeding = find_roots(ground)
+  feeding = roots.find(ground)
   water = roots.draw(edit ground, :water, feeding, luck)
   nutrient = roots.draw(edit ground, :nutrient, feeding, luck)
   for at, these in feeding {
+    if these.kind is :weeds { continue }
+    light = max(today.sunshine - ground[these.spot].weed_height(), 0)
     edit plant = ground[these.spot].plant else panic("these are a plant's roots")
-    supply = Supply {
-      water: water.totals[at],
-      nutrient: nutrient.totals[at],
-      light: today.sunshine,
-    }
-
-    _ = plant.grow(supply)
+    _ = plant.grow(Supply { water: water.totals[at], nutrient: nutrient.totals[at], light })
   }
-}
-
-fn find_roots(ground: [Square]) -> List<Roots> {
-  var found = List<Roots>()
-  for spot, square in ground {
-    if square.growing_plant() is some(plant) {
-      reach = hillside.within(plant.crop.reach, spot, ground.size)
-      found.push(Roots { spot, reach, water: plant.crop.water, nutrient: plant.crop.nutrient })
-    }
-  }
-
-  found
 }

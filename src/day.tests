@@ -1,4 +1,5 @@
 import ./crops { Crop }
+import ./plots { Weeds }
 import ./samples { pumpkin, radish, seedling }
 
 // With seed 7, days 20 to 24 are sunny.
@@ -11,8 +12,14 @@ fn sow(edit plot: Plot, crop: Crop, squares: [Int]) {
   for square in squares { plot.plant(square, seedling(plot.owner else "nobody", crop)) }
 }
 
+// Every plot is weeded each day.
 fn pass_days(edit plots: [Plot], first: Size, count: Size) {
-  for day in first..first + count { pass(edit plots, Luck { seed: 7, day }) }
+  for day in first..first + count {
+    pass(edit plots, Luck { seed: 7, day })
+    for edit plot in plots {
+      for edit square in plot.squares { square.weeds = none }
+    }
+  }
 }
 
 fn Plot.growth(self) -> Int { @squares.sum(square => square.plant?.growth else 0) }
@@ -61,4 +68,14 @@ test "a bare square recovers a unit a day, up to what it began with" {
   plots[0].squares[1].nutrient = 28
   pass_days(edit plots, 1, 5)
   expect plots[0].squares[0].nutrient == 5 and plots[0].squares[1].nutrient == 30
+}
+
+test "tall weeds shade a plant, and feed on its square" {
+  var plots = four_plots()
+  sow(edit plots[0], Crop { ..radish, light: 10 }, [5])
+  plots[0].squares[5].weeds = Weeds { height: 4 }
+  pass_days(edit plots, dry_spell, 1)
+  expect plots[0].growth() == 60
+  expect plots[0].squares[5].nutrient == 30 - 1 - 2
+  expect plots[0].squares[5].water == plots[0].squares[6].water - 1 - 2
 }

@@ -198,6 +198,15 @@ test "the forecast is the weather that falls" {
   })
 }
 
+test "weeds take over an untended plot, until they're pulled" {
+  with_server(() => {
+    (steward, ann) = (log_in("steward"), sign_up("ann"))
+    end_days(steward, 50)
+    plot = tend(ann, "weed", 0, [5])
+    expect plot.int_at("squares.5.weeds") == 0 and plot.int_at("squares.6.weeds") == 4
+  })
+}
+
 // ## Every route
 
 fn set_up_gardener(name: Str) -> Customer {

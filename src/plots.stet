@@ -1,6 +1,6 @@
 // A plot and its squares.
 import error
-import ./hillside { SquareNumber, name_of, squares_per_plot }
+import ./hillside { PlotNumber, SquareNumber, name_of, squares_per_plot }
 import ./plants { Plant }
 
 pub const max_water = 30
@@ -16,9 +16,27 @@ const nutrient_per_scoop = 15
 pub type Water = Int where 0 <= it <= max_water
 pub type Nutrient = Int where 0 <= it <= max_nutrient
 
-pub data Square { water: Water = 12, nutrient: Nutrient = fresh_nutrient, plant: Plant? = none }
+pub const seeding_height = 4  // Weeds grow no taller than this.
 
-pub fn Square.is_bare(self) -> Bool { @plant is none }
+pub type Height = Int where 1 <= it <= seeding_height
+
+pub data Weeds {
+  height: Height,  // Each unit of height takes a unit of light from the square's plant.
+  seeded_from: PlotNumber? = none,  // if the seed came over a fence
+}
+
+// How much water and how much nutrient they need each day.
+pub fn Weeds.appetite(self) -> Size { @height / 2 }
+
+pub data Square {
+  water: Water = 12,
+  nutrient: Nutrient = fresh_nutrient,
+  plant: Plant? = none,
+  weeds: Weeds? = none,
+}
+
+pub fn Square.is_bare(self) -> Bool { @plant is none and @weeds is none }
+pub fn Square.weed_height(self) -> Size { @weeds?.height else 0 }
 
 // A ripe plant only waits to be picked. It takes nothing from the soil, and gives nothing.
 pub fn Square.growing_plant(self) -> read Plant? {
@@ -99,7 +117,7 @@ pub fn Plot.uproot(edit self, square: SquareNumber) -> Plant {
   plant
 }
 
-pub type Chore = water | compost
+pub type Chore = water | compost | weed
 
 pub fn Plot.do_chore(edit self, chore: Chore, square: SquareNumber) {
   match chore {
@@ -119,5 +137,6 @@ pub fn Plot.do_chore(edit self, chore: Chore, square: SquareNumber) {
       @scoops -= 1
       _ = @squares[square].gain(:nutrient, nutrient_per_scoop)
     }
+    :weed => @squares[square].weeds = none
   }
 }

@@ -1,10 +1,33 @@
 // How roots draw water and nutrient from the squares that they reach, and share them.
+import ./crops { Crop }
+import ./hillside
 import ./luck { Luck }
 import ./plots { Resource, Square }
 import ./shares
 
-// The roots of whatever grows at `spot`.
-pub data Roots { spot: Size, reach: List<Size>, water: Size, nutrient: Size }
+pub type Kind = plant | weeds
+
+// The roots of the plant or the weeds at `spot`, with the spots that they reach and their needs.
+pub data Roots { kind: Kind, spot: Size, reach: List<Size>, water: Size, nutrient: Size }
+
+// Returns all the roots that are feeding.
+pub fn find(ground: [Square]) -> List<Roots> {
+  var found = List<Roots>()
+  for spot, square in ground {
+    if square.growing_plant() is some(plant) {
+      Crop { reach: steps, water, nutrient, .. } = plant.crop
+      reach = hillside.within(steps, spot, ground.size)
+      found.push(Roots { kind: :plant, spot, reach, water, nutrient })
+    }
+
+    if square.weeds is some(weeds) {
+      need = weeds.appetite()
+      found.push(Roots { kind: :weeds, spot, reach: [spot], water: need, nutrient: need })
+    }
+  }
+
+  found
+}
 
 fn Roots.need(self, resource: Resource) -> Size {
   match resource {

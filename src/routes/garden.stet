@@ -38,7 +38,13 @@ fn show_plot(_: SignedIn<Text>, request: Request, plot: PlotNumber) -> PlotView 
 pub data PlotView { plot: Int, owner: Text?, cans: Int, scoops: Int, squares: List<SquareView> }
 pub PlotView is Json { writes_null = true }
 
-pub data SquareView is Json { square: SquareName, water: Int, nutrient: Int, plant: PlantView? }
+pub data SquareView is Json {
+  square: SquareName,
+  water: Int,
+  nutrient: Int,
+  weeds: Int,
+  plant: PlantView?,
+}
 
 pub data PlantView is Json { crop: Text, days_left: Int, harvest_so_far: Int, full_yield: Int }
 
@@ -60,6 +66,7 @@ fn view_square(number: Int, square: Square) -> SquareView {
     square: name_of(number),
     water: square.water,
     nutrient: square.nutrient,
+    weeds: square.weed_height(),
     plant: square.plant.map(plant => view_plant(plant)),
   }
 }

@@ -17,6 +17,7 @@ pub fn add_routes(edit router: http.Router<Text>) {
   router.write("POST /plots/:plot/uproot", uproot)
   router.write("POST /plots/:plot/water", water)
   router.write("POST /plots/:plot/compost", compost)
+  router.write("POST /plots/:plot/weed", weed)
 }
 
 type Squares = List<SquareName> where 1 <= it.size <= squares_per_plot, "must list 1 to 16 squares"
@@ -51,6 +52,10 @@ fn water(caller: SignedIn<Text>, request: Request, plot: PlotNumber, chosen: Cho
 
 fn compost(caller: SignedIn<Text>, request: Request, plot: PlotNumber, chosen: Chosen) -> Response {
   database.write(request, caller, (state, tx) => do_chore(edit state, tx, plot, :compost, chosen))
+}
+
+fn weed(caller: SignedIn<Text>, request: Request, plot: PlotNumber, chosen: Chosen) -> Response {
+  database.write(request, caller, (state, tx) => do_chore(edit state, tx, plot, :weed, chosen))
 }
 
 fn do_chore(edit state: State, tx: Tx, plot: PlotNumber, chore: Chore, chosen: Chosen) -> Response {
