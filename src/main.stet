@@ -14,6 +14,7 @@ import ./routes/accounts
 import ./routes/catalog
 import ./routes/days
 import ./routes/garden
+import ./routes/harvest
 import ./routes/tending
 import ./state { database, steward_role }
 
@@ -22,6 +23,7 @@ fn add_routes(edit router: http.Router<Text>, day_length: Duration) {
   catalog.add_routes(edit router)
   days.add_routes(edit router, day_length)
   garden.add_routes(edit router)
+  harvest.add_routes(edit router)
   tending.add_routes(edit router)
   router.health("/healthz", () => true)
 }

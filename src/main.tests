@@ -207,12 +207,49 @@ test "weeds take over an untended plot, until they're pulled" {
   })
 }
 
+// ## Harvest
+
+test "only ripe plants are picked, and they wait for as long as it takes" {
+  with_server(() => {
+    (steward, ann, bo) = (steward_with_radish(), sign_up("ann"), sign_up("bo"))
+    _ = sow(ann, "radish", 0, [5, 6])
+    end_days(steward, 1)
+    expect ann.post("/plots/0/pick", "").json_at("picked") == `{}`
+    end_days(steward, 30)
+    _ = sow(ann, "radish", 0, [7])
+    expect bo.post("/plots/0/pick", "").status() == 403
+    expect ann.post("/plots/0/pick", "").json_at("picked") == `{"radish":20}`
+    expect ann.get("/basket").json_at("basket") == `{"radish":20}`
+    expect bo.get("/basket").json_at("basket") == `{}`
+    expect ann.get("/plots/0").int_at("squares.7.plant.days_left") == 2
+    expect sow(ann, "radish", 0, [5]).status() == 200
+  })
+}
+
+test "whatever fails, a harvest is neither lost nor doubled" {
+  with_server(() => {
+    (steward, ann) = (steward_with_radish(), sign_up("ann"))
+    _ = sow(ann, "radish", 0, [5, 6])
+    end_days(steward, 2)
+    replies = simulate(() => tasks.map_index(2, _ => ann.post("/plots/0/pick", "")))
+    if replies.any(reply => reply.end is :status(200)) {
+      expect ann.get("/basket").int_at("basket.radish") == 20
+    }
+
+    expect ann.post("/plots/0/pick", "").status() == 200
+    expect ann.get("/basket").int_at("basket.radish") == 20
+  })
+}
+
 // ## Every route
 
 fn set_up_gardener(name: Str) -> Customer {
   steward = steward_with_radish()
   (owner, spare) = (sign_up(name), log_in(name))
   plot = owner.get("/garden").int_at("your_plot")
+  _ = sow(owner, "radish", plot, [0])
+  end_days(steward, 2)
+  _ = owner.post("/plots/{plot}/pick", "")
   _ = sow(owner, "radish", plot, [0, 1, 2])
   Customer {
     people: [owner],
@@ -242,5 +279,6 @@ test "each route keeps gardeners apart" {
 }
 
 test "no sequence of requests breaks a rule" (seed: request_search.Seed) {
+  set_time_limit(5m)
   request_search.run(with_server, seed, set_up_gardener)
 }

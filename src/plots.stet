@@ -43,6 +43,15 @@ pub fn Square.growing_plant(self) -> read Plant? {
   if @plant is some(plant) and not plant.is_ripe() { plant } else { none }
 }
 
+// What picking this square would add to the basket's count of one crop.
+pub fn Square.ripe_amount(self, crop_name: Str) -> Size {
+  if @plant is some(plant) and plant.is_ripe() and plant.crop_name == crop_name {
+    plant.harvest()
+  } else {
+    0
+  }
+}
+
 // What roots take from the soil.
 pub type Resource = water | nutrient
 
@@ -115,6 +124,19 @@ pub fn Plot.uproot(edit self, square: SquareNumber) -> Plant {
 
   @squares[square].plant = none
   plant
+}
+
+// Takes out every ripe plant.
+pub fn Plot.pick(edit self) -> List<Plant> {
+  var picked = List<Plant>()
+  for edit square in @squares {
+    if square.plant is some(plant) and plant.is_ripe() {
+      picked.push(plant)
+      square.plant = none
+    }
+  }
+
+  picked
 }
 
 pub type Chore = water | compost | weed

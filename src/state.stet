@@ -6,6 +6,7 @@ import ./crops { Crop }
 import ./day
 import ./hillside { PlotNumber, max_plots }
 import ./luck { Luck }
+import ./plants { Plant }
 import ./plots { Plot }
 
 pub const steward_role = 1
@@ -24,6 +25,7 @@ pub type State {
   pub crops: store.Table<Text, Crop> = store.Table(),  // by name
   // By number, from 0 with no gaps. A plot is laid out when it's first needed, and never removed.
   pub plots: store.Table<Int, Plot, store.InMemory, PlotIndexes> = store.Table(),
+  pub baskets: store.Table<(Text, Text), Size> = store.Table(),  // by owner and crop name
 }
 
 pub State is store.Tables
@@ -36,7 +38,7 @@ pub State is saved_state.Stored {
 
   fn rules(before: State, after: State, edit tx: Tx) {
     // A new table won't compile until it's listed here.
-    State { seed, day: today, crops, plots } = after
+    State { seed, day: today, crops, plots, baskets } = after
 
     is_steward = tx.role >= steward_role
     tx.guard_rule("the seed never changes", before.seed is none or seed == before.seed)
@@ -71,12 +73,58 @@ pub State is saved_state.Stored {
     })
 
     tx.guard_rule("only its owner tends a plot", ends_day or only_tenders)
+
+    // Plants ripen as a day ends, and go with an owner who leaves. Otherwise a plot's ripe crop and
+    // its owner's basket change by opposite amounts.
+    none_lost = ends_day or plots.all_changes(before.plots, (_, old_plot, new_plot) => {
+      owner = new_plot?.owner else return true
+      (old_plot?.squares else []).all(square => {
+        square.plant is not some(plant) or is_harvest_kept(before, after, owner, plant.crop_name)
+      })
+    })
+
+    none_made = baskets.all_changes(before.baskets, ((owner, crop_name), _, amount) => {
+      has_left = owner == tx.user_id and amount is none and after.plot_owned_by(owner) is none
+      has_left or is_harvest_kept(before, after, owner, crop_name)
+    })
+
+    tx.guard_rule("what's picked goes to the plot's owner", none_lost and none_made)
   }
 }
 
 // A member can take a plot that has no owner, or give up their own.
 fn may_hand_over(member: Str, from: Text?, to: Text?) -> Bool {
   from == to or (from is none and to == member) or (from == member and to is none)
+}
+
+fn is_harvest_kept(before: State, after: State, owner: Str, crop_name: Str) -> Bool {
+  before.ripe_or_picked(owner, crop_name) == after.ripe_or_picked(owner, crop_name)
+}
+
+fn State.ripe_or_picked(self, owner: Str, crop_name: Str) -> Int {
+  picked = @in_basket(owner, crop_name)
+  (_, plot) = @plots.find(it => it.owner, owner) else return picked
+  picked + plot.squares.sum(square => square.ripe_amount(crop_name))
+}
+
+// ## Harvest
+
+fn State.in_basket(self, owner: Str, crop_name: Str) -> Size {
+  @baskets.get((owner, crop_name)) else 0
+}
+
+// Moves a plot's ripe plants to its owner's basket, and returns them. It isn't told who is picking,
+// so it can't favor them.
+pub fn State.pick(edit self, number: PlotNumber) -> List<Plant> {
+  var plot = @plots.get(number) else panic("the caller has found this plot")
+  owner = plot.owner else panic("a plot that's tended has an owner")
+  picked = plot.pick()
+  @plots.put(number, plot)
+  for plant in picked {
+    @baskets.put((owner, plant.crop_name), @in_basket(owner, plant.crop_name) + plant.harvest())
+  }
+
+  picked
 }
 
 // ## Days
@@ -117,6 +165,7 @@ pub fn State.assign_plot(edit self, member: Str) -> PlotNumber {
 // The library calls this as the member who was removed.
 pub fn State.remove_member(edit self, edit tx: Tx, _member_id: Str) {
   // A new table won't compile until it's listed here.
-  State { seed: _, day: _, crops: _, plots: _ } = self
+  State { seed: _, day: _, crops: _, plots: _, baskets: _ } = self
   if @plot_owned_by(tx.user_id) is some(number) { _ = @plots.update(number, plot => plot.vacate()) }
+  _ = @baskets.remove_range(:under(tx.user_id))
 }

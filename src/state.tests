@@ -1,6 +1,6 @@
 // These tests break each rule in `State.rules` on purpose. The routes never do, so nothing else
 // would notice if a rule were weakened or removed.
-import ./samples { radish }
+import ./samples { radish, seedling }
 
 // Returns the rule that `user_id` would break by making this edit.
 fn broken_by(before: State, user_id: Str, make_edit: fn(edit State)) -> Text? {
@@ -70,4 +70,39 @@ test "days pass one at a time, by the clock or the steward" {
   expect broken_by(garden, each("", "steward"), state => state.end_day()) is none
   expect broken_by(garden, "ann", state => state.end_day()) == rule
   expect broken_by(garden, "", state => state.day = each(0, 3)) == rule
+}
+
+// Ann has a ripe radish, which is worth 10.
+fn ripe_garden() -> State {
+  var state = State { ..two_neighbors(), seed: 1 }
+  _ = state.plots.update(0, plot => {
+    plot.squares[0].plant = Plant { ..seedling("ann", radish), age: 2, growth: 200 }
+  })
+
+  state
+}
+
+fn pick_into(edit state: State, member: Str, amount: Size) {
+  _ = state.plots.update(0, plot => _ = plot.pick())
+  state.baskets.put((member, "sample"), amount)
+}
+
+test "what's picked goes to the plot's owner" {
+  rule = "what's picked goes to the plot's owner"
+  garden = ripe_garden()
+  expect broken_by(garden, "ann", state => pick_into(edit state, "ann", 10)) is none
+  expect broken_by(garden, "ann", state => pick_into(edit state, "bo", 10)) == rule
+  expect broken_by(garden, "ann", state => pick_into(edit state, "ann", each(9, 11))) == rule
+  expect broken_by(garden, "ann", state => state.baskets.put(("ann", "sample"), 10)) == rule
+  expect broken_by(garden, "ann", state => _ = state.plots.update(0, plot => _ = plot.pick()))
+    == rule
+}
+
+test "a member who leaves takes their plants and their basket, and nobody else's" {
+  var garden = ripe_garden(), tx = saved_state.fake_tx("ann", Moment.epoch())
+  for member in ["ann", "bo"] { garden.baskets.put((member, "kale"), 3) }
+  expect broken_by(garden, "ann", state => state.remove_member(edit tx, "ann")) is none
+  garden.remove_member(edit tx, "ann")
+  expect garden.baskets.all().keys() == [("bo", "kale")]
+  expect garden.plots.get(0) == Plot { ..Plot("ann"), owner: none }
 }

@@ -1,0 +1,32 @@
+// Picking, and what a gardener has picked.
+import json { Json }
+import server/http { Request, Response, SignedIn }
+import server/verbs { Verbs }
+import /src/access
+import /src/hillside { PlotNumber }
+import /src/state { database }
+
+pub fn add_routes(edit router: http.Router<Text>) {
+  router.write("POST /plots/:plot/pick", pick)
+  router.read("GET /basket", show_basket)
+}
+
+data Picking is Json { basket_of: Text?, picked: Map<Text, Int> }
+
+fn pick(caller: SignedIn<Text>, request: Request, plot: PlotNumber) -> Response {
+  database.write(request, caller, (state, tx) => {
+    owner = access.own_plot(state, tx, plot).owner else panic("a plot that's tended has an owner")
+    var picked = Map<Text, Int>()
+    for plant in state.pick(plot) { picked.get_or_insert(plant.crop_name, 0) += plant.harvest() }
+    http.json_of(200, Picking { basket_of: tx.members.get(owner)?.name, picked })
+  })
+}
+
+data Basket is Json { basket: Map<Text, Int> }
+
+fn show_basket(caller: SignedIn<Text>, request: Request) -> Basket {
+  database.read(request, state => {
+    rows = state.baskets.all().under(caller.id).to_list()
+    Basket { basket: Map.of(rows, (((_, crop_name), amount)) => (crop_name, amount)) }
+  })
+}
