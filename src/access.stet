@@ -14,3 +14,13 @@ pub fn own_plot(state: State, tx: Tx, number: PlotNumber) -> Plot {
 
   plot
 }
+
+// Returns a plot that the caller owns or has on loan.
+pub fn plot_to_tend(state: State, tx: Tx, number: PlotNumber) -> Plot {
+  plot = error.found(state.plots.get(number))
+  if not (plot.owner is some(owner) and state.may_tend(tx.user_id, owner)) {
+    fail error.forbidden("This plot isn't yours, or on loan to you.", code: "not_your_plot")
+  }
+
+  plot
+}

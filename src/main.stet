@@ -15,6 +15,7 @@ import ./routes/catalog
 import ./routes/days
 import ./routes/garden
 import ./routes/harvest
+import ./routes/lending
 import ./routes/tending
 import ./state { database, steward_role }
 
@@ -24,6 +25,7 @@ fn add_routes(edit router: http.Router<Text>, day_length: Duration) {
   days.add_routes(edit router, day_length)
   garden.add_routes(edit router)
   harvest.add_routes(edit router)
+  lending.add_routes(edit router)
   tending.add_routes(edit router)
   router.health("/healthz", () => true)
 }

@@ -241,18 +241,102 @@ test "whatever fails, a harvest is neither lost nor doubled" {
   })
 }
 
+// ## Helpers
+
+fn lend(owner: TestClient, helper: Str, days: Int) -> Reply {
+  owner.put("/loans/{helper}", json.object().put("days", days).finish())
+}
+
+test "a helper plants, tends and picks, and the harvest is the owner's" {
+  with_server(() => {
+    (steward, ann, bo) = (steward_with_radish(), sign_up("ann"), sign_up("bo"))
+    expect lend(ann, "bo", 7).int_at("last_day") == 7
+    expect bo.get("/loans").json_at("borrowed") == `[{"plot":0,"owner":"ann","last_day":7}]`
+    expect sow(bo, "radish", 0, [5]).status() == 200
+    for chore in ["water", "compost", "weed"] { expect tend(bo, chore, 0, [5]).status() == 200 }
+    expect tend(bo, "uproot", 0, [5]).status() == 403
+    end_days(steward, 2)
+    expect bo.post("/plots/0/pick", "").text_at("basket_of") == "ann"
+    expect ann.get("/basket").json_at("basket") == `{"radish":10}`
+    expect bo.get("/basket").json_at("basket") == `{}`
+  })
+}
+
+test "a loan ends after its last day, or when it's taken back" {
+  with_server(() => {
+    (steward, ann, bo) = (log_in("steward"), sign_up("ann"), sign_up("bo"))
+    _ = lend(ann, "bo", 2)
+    end_days(steward, 1)
+    expect tend(bo, "water", 0, [0]).status() == 200
+    expect ann.get("/loans").json_at("lent") == `[{"helper":"bo","last_day":2}]`
+    end_days(steward, 1)
+    expect tend(bo, "water", 0, [0]).status() == 403
+    expect ann.get("/loans").int_at("lent.size") == 0
+    expect bo.get("/loans").int_at("borrowed.size") == 0
+
+    _ = lend(ann, "bo", 2)
+    expect tend(bo, "water", 0, [0]).status() == 200
+    expect ann.delete("/loans/bo").status() == 204
+    expect tend(bo, "water", 0, [0]).status() == 403
+  })
+}
+
+test "a loan goes one way, and can't be passed on or inherited" {
+  with_server(() => {
+    (ann, bo, cy) = (sign_up("ann"), sign_up("bo"), sign_up("cy"))
+    _ = lend(ann, "bo", 30)
+    _ = lend(bo, "cy", 30)
+    expect tend(ann, "water", 1, [0]).status() == 403
+    expect tend(cy, "water", 0, [0]).status() == 403
+
+    expect ann.delete("/me").status() == 204
+    wait(10s)
+    expect tend(bo, "water", 0, [0]).status() == 403
+    expect sign_up("ann").get("/garden").int_at("your_plot") == 0
+    expect tend(bo, "water", 0, [0]).status() == 403
+  })
+}
+
+test "a loan needs a plot, another member and some days" {
+  with_server(() => {
+    (steward, ann) = (log_in("steward"), sign_up("ann"))
+    expect lend(steward, "ann", 1).text_at("error") == "no_plot"
+    expect lend(ann, "ann", 1).text_at("error") == "own_plot"
+    expect lend(ann, "nobody", 1).status() == 404
+    expect lend(ann, "steward", 0).status() == 400
+  })
+}
+
+test "an owner and a helper who work at once share one barrel and one harvest" {
+  with_server(() => {
+    (steward, both) = (steward_with_radish(), [sign_up("ann"), sign_up("bo")])
+    _ = lend(both[0], "bo", 7)
+    _ = sow(both[0], "radish", 0, [5])
+    end_days(steward, 2)
+    statuses = simulate(only: [], () => tasks.map_index(2, at => {
+      expect both[at].post("/plots/0/pick", "").status() == 200
+      tend(both[at], "water", 0, [0, 1, 2, 3, 4]).status()
+    }))
+
+    expect statuses.sorted() == [200, 409]
+    expect both[0].get("/basket").json_at("basket") == `{"radish":10}`
+  })
+}
+
 // ## Every route
 
 fn set_up_gardener(name: Str) -> Customer {
   steward = steward_with_radish()
   (owner, spare) = (sign_up(name), log_in(name))
   plot = owner.get("/garden").int_at("your_plot")
-  _ = sow(owner, "radish", plot, [0])
+  _ = sow(owner, "radish", plot, [15])
   end_days(steward, 2)
   _ = owner.post("/plots/{plot}/pick", "")
-  _ = sow(owner, "radish", plot, [0, 1, 2])
+  _ = sow(owner, "radish", plot, [1, 2])
+  helper = sign_up("{name}-helper")
+  _ = lend(owner, "{name}-helper", 3)
   Customer {
-    people: [owner],
+    people: [owner, helper],
     staff: [steward],
     staff_only: [
       "PUT /crops/:name",
@@ -269,6 +353,7 @@ const open_to_all: List<access_test.Exception> = [
   :shared("GET /day"),
   :shared("GET /garden"),
   :shared("GET /plots/:plot"),
+  :shared_input("PUT /loans/:helper", "helper"),  // A plot can be lent to any member.
   // A plot passes to a newcomer once its owner has left. `State.rules` says who may change one.
   :shared_table("plots"),
 ]

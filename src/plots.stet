@@ -106,6 +106,8 @@ pub fn Plot.restock(edit self) {
 
 // ## Tending
 
+pub fn Plot.tended_for(self) -> Text { @owner else panic("nobody may tend a vacant plot") }
+
 pub fn Plot.plant(edit self, square: SquareNumber, take plant: Plant) {
   if @squares[square].plant is not none {
     fail error.conflict("Square {name_of(square)} already has a plant.", code: "occupied")

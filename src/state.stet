@@ -19,6 +19,17 @@ pub PlotIndexes is store.Indexes<Int, Plot> {
   }
 }
 
+// The right to tend someone else's plot.
+pub data Loan { last_day: Size }
+
+pub fn Loan.covers(self, today: Size) -> Bool { today <= @last_day }
+
+pub data LoanIndexes { helper: store.Index<Text> }
+
+pub LoanIndexes is store.Indexes<(Text, Text), Loan> {
+  fn add_keys(edit self, key: (Text, Text), _loan: Loan) { @helper.add(key.1) }
+}
+
 pub type State {
   pub seed: Int? = none,                               // set at the first start
   pub day: Size = 1,                                   // the day that's under way
@@ -26,6 +37,8 @@ pub type State {
   // By number, from 0 with no gaps. A plot is laid out when it's first needed, and never removed.
   pub plots: store.Table<Int, Plot, store.InMemory, PlotIndexes> = store.Table(),
   pub baskets: store.Table<(Text, Text), Size> = store.Table(),  // by owner and crop name
+  // By owner and helper. A loan goes with its owner, so a plot's next owner doesn't inherit it.
+  pub loans: store.Table<(Text, Text), Loan, store.InMemory, LoanIndexes> = store.Table(),
 }
 
 pub State is store.Tables
@@ -38,7 +51,7 @@ pub State is saved_state.Stored {
 
   fn rules(before: State, after: State, edit tx: Tx) {
     // A new table won't compile until it's listed here.
-    State { seed, day: today, crops, plots, baskets } = after
+    State { seed, day: today, crops, plots, baskets, loans } = after
 
     is_steward = tx.role >= steward_role
     tx.guard_rule("the seed never changes", before.seed is none or seed == before.seed)
@@ -67,12 +80,18 @@ pub State is saved_state.Stored {
 
     only_tenders = plots.all_changes(before.plots, (_, old_plot, new_plot) => {
       match old_plot?.owner {
-        some(owner) => owner == tx.user_id
+        some(owner) => before.may_tend(tx.user_id, owner)
         none => new_plot?.owner == tx.user_id
       }
     })
 
-    tx.guard_rule("only its owner tends a plot", ends_day or only_tenders)
+    tx.guard_rule("only its owner and their helpers tend a plot", ends_day or only_tenders)
+
+    only_lender = loans.all_changes(before.loans, ((owner, helper), _, loan) => {
+      owner == tx.user_id or (helper == tx.user_id and loan is none)
+    })
+
+    tx.guard_rule("only its owner lends a plot", only_lender)
 
     // Plants ripen as a day ends, and go with an owner who leaves. Otherwise a plot's ripe crop and
     // its owner's basket change by opposite amounts.
@@ -97,6 +116,14 @@ fn may_hand_over(member: Str, from: Text?, to: Text?) -> Bool {
   from == to or (from is none and to == member) or (from == member and to is none)
 }
 
+pub fn State.may_tend(self, member: Str, owner: Str) -> Bool {
+  // The rules and the routes both call this, so only this claim would notice a mistake in it.
+  claim result
+    == (member == owner or (@loans.row((owner, member)) is some(loan) and @day <= loan.last_day))
+
+  member == owner or (@loans.get((owner, member)) is some(loan) and loan.covers(@day))
+}
+
 fn is_harvest_kept(before: State, after: State, owner: Str, crop_name: Str) -> Bool {
   before.ripe_or_picked(owner, crop_name) == after.ripe_or_picked(owner, crop_name)
 }
@@ -117,7 +144,7 @@ fn State.in_basket(self, owner: Str, crop_name: Str) -> Size {
 // so it can't favor them.
 pub fn State.pick(edit self, number: PlotNumber) -> List<Plant> {
   var plot = @plots.get(number) else panic("the caller has found this plot")
-  owner = plot.owner else panic("a plot that's tended has an owner")
+  owner = plot.tended_for()
   picked = plot.pick()
   @plots.put(number, plot)
   for plant in picked {
@@ -165,7 +192,9 @@ pub fn State.assign_plot(edit self, member: Str) -> PlotNumber {
 // The library calls this as the member who was removed.
 pub fn State.remove_member(edit self, edit tx: Tx, _member_id: Str) {
   // A new table won't compile until it's listed here.
-  State { seed: _, day: _, crops: _, plots: _, baskets: _ } = self
+  State { seed: _, day: _, crops: _, plots: _, baskets: _, loans: _ } = self
   if @plot_owned_by(tx.user_id) is some(number) { _ = @plots.update(number, plot => plot.vacate()) }
   _ = @baskets.remove_range(:under(tx.user_id))
+  _ = @loans.remove_range(:under(tx.user_id))
+  for key in @loans.all_with_key(it => it.helper, tx.user_id).keys() { @loans.remove(key) }
 }

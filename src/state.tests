@@ -47,10 +47,27 @@ fn dry_out(edit state: State, number: Int) {
   _ = state.plots.update(number, plot => plot.squares[0].water = 0)
 }
 
-test "only its owner tends a plot" {
+test "only its owner and their helpers tend a plot" {
   expect broken_by(two_neighbors(), "ann", state => dry_out(edit state, 0)) is none
   expect broken_by(two_neighbors(), each("bo", "steward", ""), state => dry_out(edit state, 0))
-    == "only its owner tends a plot"
+    == "only its owner and their helpers tend a plot"
+}
+
+test "a helper may tend until the loan's last day is over" {
+  var garden = two_neighbors()
+  garden.loans.put(("ann", "bo"), Loan { last_day: 1 })
+  expect broken_by(garden, "bo", state => dry_out(edit state, 0)) is none
+  garden.day = 2
+  expect broken_by(garden, "bo", state => dry_out(edit state, 0)) is not none
+}
+
+test "only its owner lends a plot" {
+  var garden = two_neighbors()
+  garden.loans.put(("ann", "bo"), Loan { last_day: 1 })
+  longer = Loan { last_day: 9 }
+  expect broken_by(garden, "ann", state => state.loans.put(("ann", "bo"), longer)) is none
+  expect broken_by(garden, "bo", state => state.loans.put(("ann", each("bo", "cy")), longer))
+    == "only its owner lends a plot"
 }
 
 test "the garden has 120 plots" {
@@ -72,13 +89,14 @@ test "days pass one at a time, by the clock or the steward" {
   expect broken_by(garden, "", state => state.day = each(0, 3)) == rule
 }
 
-// Ann has a ripe radish, which is worth 10.
+// Ann has a ripe radish, which is worth 10, and Bo is her helper.
 fn ripe_garden() -> State {
   var state = State { ..two_neighbors(), seed: 1 }
   _ = state.plots.update(0, plot => {
     plot.squares[0].plant = Plant { ..seedling("ann", radish), age: 2, growth: 200 }
   })
 
+  state.loans.put(("ann", "bo"), Loan { last_day: 1 })
   state
 }
 
@@ -90,19 +108,21 @@ fn pick_into(edit state: State, member: Str, amount: Size) {
 test "what's picked goes to the plot's owner" {
   rule = "what's picked goes to the plot's owner"
   garden = ripe_garden()
-  expect broken_by(garden, "ann", state => pick_into(edit state, "ann", 10)) is none
-  expect broken_by(garden, "ann", state => pick_into(edit state, "bo", 10)) == rule
+  expect broken_by(garden, "bo", state => pick_into(edit state, "ann", 10)) is none
+  expect broken_by(garden, "bo", state => pick_into(edit state, "bo", 10)) == rule
   expect broken_by(garden, "ann", state => pick_into(edit state, "ann", each(9, 11))) == rule
   expect broken_by(garden, "ann", state => state.baskets.put(("ann", "sample"), 10)) == rule
   expect broken_by(garden, "ann", state => _ = state.plots.update(0, plot => _ = plot.pick()))
     == rule
 }
 
-test "a member who leaves takes their plants and their basket, and nobody else's" {
+test "a member who leaves takes their plants, basket and loans, and nobody else's" {
   var garden = ripe_garden(), tx = saved_state.fake_tx("ann", Moment.epoch())
   for member in ["ann", "bo"] { garden.baskets.put((member, "kale"), 3) }
+  for helper in ["ann", "cy"] { garden.loans.put(("bo", helper), Loan { last_day: 1 }) }
   expect broken_by(garden, "ann", state => state.remove_member(edit tx, "ann")) is none
   garden.remove_member(edit tx, "ann")
   expect garden.baskets.all().keys() == [("bo", "kale")]
+  expect garden.loans.all().keys() == [("bo", "cy")]
   expect garden.plots.get(0) == Plot { ..Plot("ann"), owner: none }
 }

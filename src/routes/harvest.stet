@@ -15,7 +15,7 @@ data Picking is Json { basket_of: Text?, picked: Map<Text, Int> }
 
 fn pick(caller: SignedIn<Text>, request: Request, plot: PlotNumber) -> Response {
   database.write(request, caller, (state, tx) => {
-    owner = access.own_plot(state, tx, plot).owner else panic("a plot that's tended has an owner")
+    owner = access.plot_to_tend(state, tx, plot).tended_for()
     var picked = Map<Text, Int>()
     for plant in state.pick(plot) { picked.get_or_insert(plant.crop_name, 0) += plant.harvest() }
     http.json_of(200, Picking { basket_of: tx.members.get(owner)?.name, picked })

@@ -27,8 +27,8 @@ data Planting is Json { crop: CropName, squares: Squares }
 
 fn plant(caller: SignedIn<Text>, request: Request, plot: PlotNumber, wanted: Planting) -> Response {
   database.write(request, caller, (state, tx) => {
-    var tended = access.own_plot(state, tx, plot)
-    owner = tended.owner else panic("a plot that someone may tend has an owner")
+    var tended = access.plot_to_tend(state, tx, plot)
+    owner = tended.tended_for()
     crop = error.check_field("crop", state.crops.get(wanted.crop), "isn't one of the crops")
     for square in wanted.squares {
       tended.plant(Int(square), Plant { id: tx.new_id(), owner, crop_name: wanted.crop, crop })
@@ -38,6 +38,7 @@ fn plant(caller: SignedIn<Text>, request: Request, plot: PlotNumber, wanted: Pla
   })
 }
 
+// A helper may not do this, since it would throw away what the owner has grown.
 fn uproot(caller: SignedIn<Text>, request: Request, plot: PlotNumber, chosen: Chosen) -> Response {
   database.write(request, caller, (state, tx) => {
     var tended = access.own_plot(state, tx, plot)
@@ -59,7 +60,7 @@ fn weed(caller: SignedIn<Text>, request: Request, plot: PlotNumber, chosen: Chos
 }
 
 fn do_chore(edit state: State, tx: Tx, plot: PlotNumber, chore: Chore, chosen: Chosen) -> Response {
-  var tended = access.own_plot(state, tx, plot)
+  var tended = access.plot_to_tend(state, tx, plot)
   for square in chosen.squares { tended.do_chore(chore, Int(square)) }
   save(edit state, tx, plot, tended)
 }
