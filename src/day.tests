@@ -1,3 +1,4 @@
+import ./causes { Rival }
 import ./crops { Crop }
 import ./plots { Weeds }
 import ./samples { pumpkin, radish, seedling }
@@ -15,7 +16,7 @@ fn sow(edit plot: Plot, crop: Crop, squares: [Int]) {
 // Every plot is weeded each day.
 fn pass_days(edit plots: [Plot], first: Size, count: Size) {
   for day in first..first + count {
-    pass(edit plots, Luck { seed: 7, day })
+    _ = pass(edit plots, Luck { seed: 7, day })
     for edit plot in plots {
       for edit square in plot.squares { square.weeds = none }
     }
@@ -78,4 +79,56 @@ test "tall weeds shade a plant, and feed on its square" {
   expect plots[0].growth() == 60
   expect plots[0].squares[5].nutrient == 30 - 1 - 2
   expect plots[0].squares[5].water == plots[0].squares[6].water - 1 - 2
+}
+
+// ## Reports
+
+// Returns the report on the garden's first plant.
+fn report_on(edit plots: [Plot], day: Size) -> Report { pass(edit plots, Luck { seed: 7, day })[0] }
+
+test "care is credited only to plants that it reached, and only that day" {
+  var plots = four_plots()
+  sow(edit plots[0], radish, [1])
+  plots[0].squares[1].weeds = Weeds { height: 1 }
+  plots[0].do_chore(:weed, 1, "ann")
+  plots[0].do_chore(:weed, 1, "bo")  // There's nothing left to pull.
+  plots[0].do_chore(:water, 1, "cy")
+  plots[0].do_chore(:compost, 2, "di")
+  expect report_on(edit plots, dry_spell).helped == [:weeded("ann"), :watered("cy")]
+  expect report_on(edit plots, dry_spell + 1).helped == []
+}
+
+test "rain, runoff and a neighbor's beans are credited" {
+  var plots = four_plots()
+  sow(edit plots[3], radish, [0])
+  sow(edit plots[0], Crop { ..radish, enriches: 1 }, [12])
+  reports = pass(edit plots, Luck { seed: 7, day: 5 })
+  expect reports[0].helped == [:rain]
+  expect reports[1].helped == [:rain, :runoff(0), :enriched("ann", "sample")]
+}
+
+test "roots over the fence help one plant, and are the other's rival" {
+  var plots = four_plots()
+  for edit square in plots[1].squares { square.nutrient = 0 }
+  for at, edit square in plots[0].squares {
+    square.nutrient = if at == 7 { 4 } else { 0 }
+  }
+
+  sow(edit plots[0], Crop { ..radish, water: 0, nutrient: 4 }, [7])
+  sow(edit plots[1], Crop { ..pumpkin, water: 0, nutrient: 4 }, [4])
+  reports = pass(edit plots, Luck { seed: 7, day: dry_spell })
+  expect reports[1].helped == [:soil_over_fence(0)]
+  expect reports[0].stunted == [:exhausted_soil]
+  by_bo = reports[0].taken.get(Rival { feeder: :crop("bo", "sample"), resource: :nutrient })
+  expect by_bo == 2 and reports[0].met.nutrient == 50 and reports[0].taken.size == 1
+}
+
+test "only the least-met need is blamed" {
+  var plots = four_plots()
+  sow(edit plots[0], Crop { ..radish, nutrient: 10, light: 10 }, [5])
+  plots[0].squares[5].weeds = Weeds { height: 1, seeded_from: 1 }
+  var starved = copy plots
+  starved[0].squares[5].nutrient = 5
+  expect report_on(edit plots, 2).stunted == [:clouds, :shade(1)]
+  expect report_on(edit starved, 2).stunted == [:exhausted_soil]
 }

@@ -332,7 +332,8 @@ fn set_up_gardener(name: Str) -> Customer {
   _ = sow(owner, "radish", plot, [15])
   end_days(steward, 2)
   _ = owner.post("/plots/{plot}/pick", "")
-  _ = sow(owner, "radish", plot, [1, 2])
+  _ = steward.put("/crops/leek", radish.replace(`"days_to_ripen":2`, `"days_to_ripen":120`))
+  _ = sow(owner, "leek", plot, [0, 1, 2, 3, 4, 5, 6, 7])
   helper = sign_up("{name}-helper")
   _ = lend(owner, "{name}-helper", 3)
   Customer {

@@ -68,3 +68,26 @@ fn percent_met(got: Size, needed: Size) -> Percent {
 }
 
 pub fn Met.least(self) -> Percent { min(@water, min(@nutrient, @light)) }
+
+pub type Need = water | nutrient | light
+
+// Whether this need held the plant back. Several do if they tie.
+pub fn Met.is_limited_by(self, need: Need) -> Bool {
+  claim if result {
+    @of(need) < 100 and every other: Need { @of(need) <= @of(other) }
+  }
+
+  claim if not result {
+    @of(need) == 100 or Need.all.any(other => @of(other) < @of(need))
+  }
+
+  @least() < 100 and @of(need) == @least()
+}
+
+fn Met.of(self, need: Need) -> Percent {
+  match need {
+    :water => @water
+    :nutrient => @nutrient
+    :light => @light
+  }
+}

@@ -1,5 +1,6 @@
 // A plot and its squares.
 import error
+import ./causes { Help }
 import ./hillside { PlotNumber, SquareNumber, name_of, squares_per_plot }
 import ./plants { Plant }
 
@@ -33,6 +34,7 @@ pub data Square {
   nutrient: Nutrient = fresh_nutrient,
   plant: Plant? = none,
   weeds: Weeds? = none,
+  helps: List<Help> = [],  // what it has been given today
 }
 
 pub fn Square.is_bare(self) -> Bool { @plant is none and @weeds is none }
@@ -69,15 +71,15 @@ pub fn Square.lose(edit self, resource: Resource, units: Size) {
   }
 }
 
-// Adds as much as there's room for, and returns how much that was.
-pub fn Square.gain(edit self, resource: Resource, units: Size) -> Size {
+// Adds as much as there's room for. If that's anything, `source` gets the credit.
+pub fn Square.gain(edit self, resource: Resource, units: Size, source: Help) {
   before = @holds(resource)
   match resource {
     :water => @water = min(@water + units, max_water)
     :nutrient => @nutrient = min(@nutrient + units, max_nutrient)
   }
 
-  @holds(resource) - before
+  if @holds(resource) > before { @helps.push_unique(source) }
 }
 
 pub data Plot {
@@ -143,7 +145,7 @@ pub fn Plot.pick(edit self) -> List<Plant> {
 
 pub type Chore = water | compost | weed
 
-pub fn Plot.do_chore(edit self, chore: Chore, square: SquareNumber) {
+pub fn Plot.do_chore(edit self, chore: Chore, square: SquareNumber, by: Str) {
   match chore {
     :water => {
       if @cans == 0 {
@@ -151,7 +153,7 @@ pub fn Plot.do_chore(edit self, chore: Chore, square: SquareNumber) {
       }
 
       @cans -= 1
-      _ = @squares[square].gain(:water, water_per_can)
+      @squares[square].gain(:water, water_per_can, :watered(by))
     }
     :compost => {
       if @scoops == 0 {
@@ -159,8 +161,10 @@ pub fn Plot.do_chore(edit self, chore: Chore, square: SquareNumber) {
       }
 
       @scoops -= 1
-      _ = @squares[square].gain(:nutrient, nutrient_per_scoop)
+      @squares[square].gain(:nutrient, nutrient_per_scoop, :composted(by))
     }
-    :weed => @squares[square].weeds = none
+    :weed => if @squares[square].weeds.take() is not none {
+      @squares[square].helps.push_unique(:weeded(by))
+    }
   }
 }

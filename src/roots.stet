@@ -1,14 +1,13 @@
 // How roots draw water and nutrient from the squares that they reach, and share them.
+import ./causes { Feeder }
 import ./crops { Crop }
 import ./hillside
 import ./luck { Luck }
 import ./plots { Resource, Square }
 import ./shares
 
-pub type Kind = plant | weeds
-
 // The roots of the plant or the weeds at `spot`, with the spots that they reach and their needs.
-pub data Roots { kind: Kind, spot: Size, reach: List<Size>, water: Size, nutrient: Size }
+pub data Roots { feeder: Feeder, spot: Size, reach: List<Size>, water: Size, nutrient: Size }
 
 // Returns all the roots that are feeding.
 pub fn find(ground: [Square]) -> List<Roots> {
@@ -17,12 +16,14 @@ pub fn find(ground: [Square]) -> List<Roots> {
     if square.growing_plant() is some(plant) {
       Crop { reach: steps, water, nutrient, .. } = plant.crop
       reach = hillside.within(steps, spot, ground.size)
-      found.push(Roots { kind: :plant, spot, reach, water, nutrient })
+      feeder = Feeder.crop(plant.owner, plant.crop_name)
+      found.push(Roots { feeder, spot, reach, water, nutrient })
     }
 
     if square.weeds is some(weeds) {
       need = weeds.appetite()
-      found.push(Roots { kind: :weeds, spot, reach: [spot], water: need, nutrient: need })
+      feeder = Feeder.weeds(hillside.plot_of(spot), weeds.seeded_from)
+      found.push(Roots { feeder, spot, reach: [spot], water: need, nutrient: need })
     }
   }
 

@@ -7,7 +7,7 @@ const some_day = Luck { seed: 1, day: 1 }
 fn soil(levels: [Nutrient]) -> List<Square> { levels.map(nutrient => Square { nutrient }) }
 
 fn hungry(spot: Size, nutrient: Size, reach: [Size]) -> Roots {
-  Roots { kind: :plant, spot, reach: copy reach, water: 0, nutrient }
+  Roots { feeder: :crop("ann", "kale"), spot, reach: copy reach, water: 0, nutrient }
 }
 
 test "roots draw most from the richest soil" {

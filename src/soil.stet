@@ -1,4 +1,5 @@
 // How nutrient comes back to the soil without compost.
+import ./causes { Help }
 import ./hillside
 import ./plots { Square, fresh_nutrient }
 
@@ -7,8 +8,9 @@ pub fn enrich(edit ground: [Square]) {
   for spot in 0..ground.size {
     plant = ground[spot].growing_plant() else continue
     units = plant.crop.enriches
+    source = Help.enriched(plant.owner, plant.crop_name)
     for beside in hillside.within(1, spot, ground.size) {
-      if beside != spot { _ = ground[beside].gain(:nutrient, units) }
+      if beside != spot { ground[beside].gain(:nutrient, units, source) }
     }
   }
 }

@@ -162,7 +162,7 @@ pub fn State.luck(self) -> Luck {
 
 pub fn State.end_day(edit self) {
   var plots = @plots.all().values()
-  day.pass(edit plots, @luck())
+  _ = day.pass(edit plots, @luck())
   for number, plot in plots { @plots.put(number, plot) }
   @day += 1
 }

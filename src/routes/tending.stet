@@ -61,7 +61,7 @@ fn weed(caller: SignedIn<Text>, request: Request, plot: PlotNumber, chosen: Chos
 
 fn do_chore(edit state: State, tx: Tx, plot: PlotNumber, chore: Chore, chosen: Chosen) -> Response {
   var tended = access.plot_to_tend(state, tx, plot)
-  for square in chosen.squares { tended.do_chore(chore, Int(square)) }
+  for square in chosen.squares { tended.do_chore(chore, Int(square), tx.user_id) }
   save(edit state, tx, plot, tended)
 }
 

@@ -1,0 +1,101 @@
+// Working out what helped and what stunted a plant on one day.
+import ./causes { Harm, Help, Rival }
+import ./hillside { plot_of }
+import ./plants { Met, Need, Plant }
+import ./plots { Resource, Square }
+import ./roots { Roots, Uptake }
+import ./weather { Weather }
+
+pub data Report {
+  owner: Text,
+  plant_id: Text,
+  met: Met,
+  helped: List<Help>,
+  stunted: List<Harm>,
+  taken: Map<Rival, Size>,  // in units, whether or not the plant went short today
+}
+
+// How the whole garden was fed on one day.
+pub data Feeding { weather: Weather, roots: List<Roots>, water: Uptake, nutrient: Uptake }
+
+fn Feeding.uptake(self, resource: Resource) -> read Uptake {
+  match resource {
+    :water => @water
+    :nutrient => @nutrient
+  }
+}
+
+// `at` is the plant's place in the list of roots.
+pub fn Feeding.report(self, ground: [Square], at: Size, plant: Plant, met: Met) -> Report {
+  square = ground[@roots[at].spot]
+  Report {
+    owner: plant.owner,
+    plant_id: plant.id,
+    met,
+    helped: @helps(ground, at),
+    stunted: harms(met, plant.crop.light, @weather.sunshine, square),
+    taken: @taken_by_rivals(at),
+  }
+}
+
+// Whatever fed a square today helped the plant if it drew the same resource from there.
+fn Feeding.helps(self, ground: [Square], at: Size) -> List<Help> {
+  home = @roots[at].spot
+  var found = ground[home].helps.filter(help => help is :weeded(_))
+  if @weather.rain > 0 and @water.totals[at] > 0 { found.push(:rain) }
+  for resource in Resource.all {
+    for spot in @roots[at].reach {
+      if not @uptake(resource).draws[spot].any(draw => draw.by == at and draw.units > 0) {
+        continue
+      }
+
+      if plot_of(spot) != plot_of(home) { found.push_unique(:soil_over_fence(plot_of(spot))) }
+      for help in ground[spot].helps {
+        is_own_runoff = help == :runoff(plot_of(home))
+        if resource_given(help) == resource and not is_own_runoff { found.push_unique(help) }
+      }
+    }
+  }
+
+  found
+}
+
+fn resource_given(help: Help) -> Resource? {
+  match help {
+    :rain | :runoff(_) | :watered(_) => :water
+    :composted(_) | :enriched(_, _) => :nutrient
+    :soil_over_fence(_) | :weeded(_) => none
+  }
+}
+
+// Only the least-met need is blamed, since more of the others would have changed nothing.
+fn harms(met: Met, light_needed: Size, sunshine: Size, square: Square) -> List<Harm> {
+  claim if met.least() == 100 { result.is_empty() }
+  claim result.has(:dry_soil) == met.is_limited_by(:water)
+  claim result.has(:exhausted_soil) == met.is_limited_by(:nutrient)
+  claim if result.any(harm => harm is :clouds | :shade(_)) { met.is_limited_by(:light) }
+
+  var found = List<Harm>()
+  if met.is_limited_by(:water) { found.push(:dry_soil) }
+  if met.is_limited_by(:nutrient) { found.push(:exhausted_soil) }
+  if met.is_limited_by(:light) {
+    if sunshine < light_needed { found.push(:clouds) }
+    if square.weeds is some(weeds) { found.push(:shade(weeds.seeded_from)) }
+  }
+
+  found
+}
+
+fn Feeding.taken_by_rivals(self, at: Size) -> Map<Rival, Size> {
+  var taken = Map<Rival, Size>()
+  for resource in Resource.all {
+    for spot in @roots[at].reach {
+      for draw in @uptake(resource).draws[spot] {
+        if draw.by == at or draw.units == 0 { continue }
+        taken.get_or_insert(Rival { feeder: @roots[draw.by].feeder, resource }, 0) += draw.units
+      }
+    }
+  }
+
+  taken
+}
