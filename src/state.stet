@@ -4,7 +4,8 @@ import server/saved_state { Tx }
 import server/store
 import ./crops { Crop }
 import ./day
-import ./hillside { PlotNumber, max_plots }
+import ./diary { Ending, Entry }
+import ./hillside { PlotNumber, SquareNumber, max_plots }
 import ./luck { Luck }
 import ./plants { Plant }
 import ./plots { Plot }
@@ -39,6 +40,7 @@ pub type State {
   pub baskets: store.Table<(Text, Text), Size> = store.Table(),  // by owner and crop name
   // By owner and helper. A loan goes with its owner, so a plot's next owner doesn't inherit it.
   pub loans: store.Table<(Text, Text), Loan, store.InMemory, LoanIndexes> = store.Table(),
+  pub diaries: store.Table<(Text, Text), Entry> = store.Table(),  // by owner and plant id
 }
 
 pub State is store.Tables
@@ -51,7 +53,7 @@ pub State is saved_state.Stored {
 
   fn rules(before: State, after: State, edit tx: Tx) {
     // A new table won't compile until it's listed here.
-    State { seed, day: today, crops, plots, baskets, loans } = after
+    State { seed, day: today, crops, plots, baskets, loans, diaries } = after
 
     is_steward = tx.role >= steward_role
     tx.guard_rule("the seed never changes", before.seed is none or seed == before.seed)
@@ -108,6 +110,18 @@ pub State is saved_state.Stored {
     })
 
     tx.guard_rule("what's picked goes to the plot's owner", none_lost and none_made)
+
+    own_diary = diaries.all_changes(before.diaries, ((owner, _), _, entry) => {
+      owner == tx.user_id or (entry is not none and before.may_tend(tx.user_id, owner))
+    })
+
+    tx.guard_rule("only tenders write in a diary, and only its owner erases", ends_day or own_diary)
+
+    tx.guard_rule(
+      "a diary has at most 2,000 plants",
+      diaries.all_changes(before.diaries, ((owner, _), _, _) => diaries.count_under(owner) <= 2000),
+      message: "The plot's diary is full. Its owner has to clear it.",
+    )
   }
 }
 
@@ -132,6 +146,18 @@ fn State.ripe_or_picked(self, owner: Str, crop_name: Str) -> Int {
   picked = @in_basket(owner, crop_name)
   (_, plot) = @plots.find(it => it.owner, owner) else return picked
   picked + plot.squares.sum(square => square.ripe_amount(crop_name))
+}
+
+// ## Diaries
+
+pub fn State.begin_entry(edit self, plant: Plant, plot: PlotNumber, square: SquareNumber) {
+  entry = Entry { crop_name: plant.crop_name, crop: plant.crop, plot, square, planted_on: @day }
+  @diaries.insert((plant.owner, plant.id), entry)
+}
+
+pub fn State.end_entry(edit self, plant: Plant, ending: Ending) {
+  is_found = @diaries.update((plant.owner, plant.id), entry => entry.ending = ending)
+  if not is_found { panic("every plant has an entry") }
 }
 
 // ## Harvest
@@ -162,8 +188,13 @@ pub fn State.luck(self) -> Luck {
 
 pub fn State.end_day(edit self) {
   var plots = @plots.all().values()
-  _ = day.pass(edit plots, @luck())
+  reports = day.pass(edit plots, @luck())
   for number, plot in plots { @plots.put(number, plot) }
+  for report in reports {
+    is_found = @diaries.update((report.owner, report.plant_id), entry => entry.record(report))
+    if not is_found { panic("every plant has an entry") }
+  }
+
   @day += 1
 }
 
@@ -192,9 +223,10 @@ pub fn State.assign_plot(edit self, member: Str) -> PlotNumber {
 // The library calls this as the member who was removed.
 pub fn State.remove_member(edit self, edit tx: Tx, _member_id: Str) {
   // A new table won't compile until it's listed here.
-  State { seed: _, day: _, crops: _, plots: _, baskets: _, loans: _ } = self
+  State { seed: _, day: _, crops: _, plots: _, baskets: _, loans: _, diaries: _ } = self
   if @plot_owned_by(tx.user_id) is some(number) { _ = @plots.update(number, plot => plot.vacate()) }
   _ = @baskets.remove_range(:under(tx.user_id))
+  _ = @diaries.remove_range(:under(tx.user_id))
   _ = @loans.remove_range(:under(tx.user_id))
   for key in @loans.all_with_key(it => it.helper, tx.user_id).keys() { @loans.remove(key) }
 }

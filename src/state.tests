@@ -116,13 +116,48 @@ test "what's picked goes to the plot's owner" {
     == rule
 }
 
-test "a member who leaves takes their plants, basket and loans, and nobody else's" {
+test "a member who leaves takes their plants, basket, diary and loans, and nobody else's" {
   var garden = ripe_garden(), tx = saved_state.fake_tx("ann", Moment.epoch())
-  for member in ["ann", "bo"] { garden.baskets.put((member, "kale"), 3) }
+  for member in ["ann", "bo"] {
+    garden.baskets.put((member, "kale"), 3)
+    garden.diaries.put((member, "1"), blank_entry)
+  }
+
   for helper in ["ann", "cy"] { garden.loans.put(("bo", helper), Loan { last_day: 1 }) }
   expect broken_by(garden, "ann", state => state.remove_member(edit tx, "ann")) is none
   garden.remove_member(edit tx, "ann")
   expect garden.baskets.all().keys() == [("bo", "kale")]
+  expect garden.diaries.all().keys() == [("bo", "1")]
   expect garden.loans.all().keys() == [("bo", "cy")]
   expect garden.plots.get(0) == Plot { ..Plot("ann"), owner: none }
+}
+
+const blank_entry = Entry { crop_name: "radish", crop: radish, plot: 0, square: 0, planted_on: 1 }
+
+test "only tenders write in a diary, and only its owner erases" {
+  rule = "only tenders write in a diary, and only its owner erases"
+  var garden = ripe_garden()
+  garden.diaries.put(("ann", "1"), blank_entry)
+  expect broken_by(garden, "bo", state => state.diaries.put(("ann", "2"), blank_entry)) is none
+  expect broken_by(garden, "cy", state => state.diaries.put(("ann", "2"), blank_entry)) == rule
+  expect broken_by(garden, "ann", state => state.diaries.remove(("ann", "1"))) is none
+  expect broken_by(garden, "bo", state => state.diaries.remove(("ann", "1"))) == rule
+}
+
+test "a diary has at most 2,000 plants" {
+  var garden = two_neighbors()
+  for id in 0..1999 { garden.diaries.put(("ann", "{id}"), blank_entry) }
+  expect broken_by(garden, "ann", state => state.diaries.put(("ann", "last"), blank_entry)) is none
+  garden.diaries.put(("ann", "last"), blank_entry)
+  expect broken_by(garden, "ann", state => state.diaries.put(("ann", "more"), blank_entry))
+    == "The plot's diary is full. Its owner has to clear it."
+}
+
+test "each day of a plant's life goes in its entry" {
+  var garden = State { ..two_neighbors(), seed: 1 }
+  plant = seedling("ann", radish)
+  _ = garden.plots.update(0, plot => plot.plant(5, plant))
+  garden.begin_entry(plant, 0, 5)
+  for _ in 0..3 { garden.end_day() }
+  expect garden.diaries.get(("ann", plant.id))?.days.size == 2
 }

@@ -17,7 +17,11 @@ fn pick(caller: SignedIn<Text>, request: Request, plot: PlotNumber) -> Response 
   database.write(request, caller, (state, tx) => {
     owner = access.plot_to_tend(state, tx, plot).tended_for()
     var picked = Map<Text, Int>()
-    for plant in state.pick(plot) { picked.get_or_insert(plant.crop_name, 0) += plant.harvest() }
+    for plant in state.pick(plot) {
+      picked.get_or_insert(plant.crop_name, 0) += plant.harvest()
+      state.end_entry(plant, :picked(tx.user_id, state.day, plant.harvest()))
+    }
+
     http.json_of(200, Picking { basket_of: tx.members.get(owner)?.name, picked })
   })
 }

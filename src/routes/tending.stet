@@ -31,7 +31,9 @@ fn plant(caller: SignedIn<Text>, request: Request, plot: PlotNumber, wanted: Pla
     owner = tended.tended_for()
     crop = error.check_field("crop", state.crops.get(wanted.crop), "isn't one of the crops")
     for square in wanted.squares {
-      tended.plant(Int(square), Plant { id: tx.new_id(), owner, crop_name: wanted.crop, crop })
+      seedling = Plant { id: tx.new_id(), owner, crop_name: wanted.crop, crop }
+      tended.plant(Int(square), seedling)
+      state.begin_entry(seedling, plot, Int(square))
     }
 
     save(edit state, tx, plot, tended)
@@ -42,7 +44,10 @@ fn plant(caller: SignedIn<Text>, request: Request, plot: PlotNumber, wanted: Pla
 fn uproot(caller: SignedIn<Text>, request: Request, plot: PlotNumber, chosen: Chosen) -> Response {
   database.write(request, caller, (state, tx) => {
     var tended = access.own_plot(state, tx, plot)
-    for square in chosen.squares { _ = tended.uproot(Int(square)) }
+    for square in chosen.squares {
+      state.end_entry(tended.uproot(Int(square)), :uprooted(state.day))
+    }
+
     save(edit state, tx, plot, tended)
   })
 }
