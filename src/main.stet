@@ -13,6 +13,7 @@ import server/saved_state
 import ./routes/accounts
 import ./routes/catalog
 import ./routes/days
+import ./routes/diaries
 import ./routes/garden
 import ./routes/harvest
 import ./routes/lending
@@ -23,6 +24,7 @@ fn add_routes(edit router: http.Router<Text>, day_length: Duration) {
   accounts.add_routes(edit router)
   catalog.add_routes(edit router)
   days.add_routes(edit router, day_length)
+  diaries.add_routes(edit router)
   garden.add_routes(edit router)
   harvest.add_routes(edit router)
   lending.add_routes(edit router)

@@ -323,6 +323,57 @@ test "an owner and a helper who work at once share one barrel and one harvest" {
   })
 }
 
+// ## Diaries
+
+test "a gardener comes back to a harvest, and a diary that names the helper and the rival" {
+  with_server(() => {
+    (steward, ann, bo, cy) = (log_in("steward"), sign_up("ann"), sign_up("bo"), sign_up("cy"))
+    kale = `{"water":1,"nutrient":5,"light":1,"reach":0,"days_to_ripen":5,"full_yield":50}`
+    squash = `{"water":1,"nutrient":20,"light":1,"reach":1,"days_to_ripen":5,"full_yield":50}`
+    _ = steward.put("/crops/kale", kale)
+    _ = steward.put("/crops/squash", squash)
+    _ = sow(ann, "kale", 0, [3])
+    _ = lend(ann, "cy", 10)
+    _ = sow(bo, "squash", 1, [0])
+    _ = tend(cy, "water", 0, [3])
+    end_days(steward, 5)
+    expect ann.get("/diary").text_at("plants.0.status") == "ripe"
+    harvest = cy.post("/plots/0/pick", "").int_at("picked.kale")
+
+    id = ann.get("/diary").text_at("plants.0.id")
+    entry = ann.get("/diary/{id}")
+    expect entry.int_at("harvest") == harvest and entry.text_at("picked_by") == "cy"
+    expect entry.text_at("helped.0.text") == "cy watered it on 1 day."
+    expect entry.text_at("stunted.0.text") == "It was short of nutrient on 2 days."
+    expect entry.text_at("stunted.1.text").starts_with("bo's squash took ")
+    expect entry.int_at("days.0.growth") == 100 and entry.int_at("days.4.day") == 5
+    expect entry.json_at("days.4.limited_by") == `["nutrient"]`
+    growth = List.filled_by(5, age => entry.int_at("days.{age}.growth")).sum()
+    expect harvest == growth / 10 and harvest < 50
+
+    for other in [bo, cy, steward] { expect other.get("/diary/{id}").status() == 404 }
+    expect cy.get("/diary").int_at("plants.size") == 0
+
+    _ = bo.delete("/me")
+    expect ann.get("/diary/{id}").text_at("stunted.1.text").starts_with("A former gardener's")
+  })
+}
+
+test "a diary is paged from the latest plant, and clearing it keeps those in the ground" {
+  with_server(() => {
+    (steward, ann) = (steward_with_radish(), sign_up("ann"))
+    _ = sow(ann, "radish", 0, [0, 1, 2])
+    _ = tend(ann, "uproot", 0, [0])
+    first = ann.get("/diary?limit=2")
+    expect first.text_at("plants.0.square") == "c1"
+    expect first.text_at("plants.0.status") == "growing"
+    expect ann.get("/diary?from={first.text_at("next")}").text_at("plants.0.status") == "uprooted"
+    expect ann.delete("/diary").status() == 204
+    end_days(steward, 1)
+    expect ann.get("/diary").int_at("plants.size") == 2
+  })
+}
+
 // ## Every route
 
 fn set_up_gardener(name: Str) -> Customer {

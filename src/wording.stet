@@ -1,0 +1,70 @@
+// The diary's sentences.
+import json { Json }
+import server/members { Members }
+import ./causes { Harm, Help, Rival }
+import ./diary { Entry }
+import ./hillside { PlotNumber }
+
+// `cause` is for programs, and `text` is for people.
+pub data Remark is Json { cause: Text, text: Text }
+
+// What helped most often comes first.
+pub fn helped(entry: Entry, people: Members) -> List<Remark> {
+  most_first(entry.helped).map(((help, days)) => describe_help(help, days, people))
+}
+
+// The shortages come first, and then those who had a hand in them.
+pub fn stunted(entry: Entry, people: Members) -> List<Remark> {
+  most_first(entry.stunted).map(((harm, days)) => describe_harm(harm, days))
+    + most_first(entry.blamed).map(((rival, units)) => describe_rival(rival, units, people))
+}
+
+fn most_first<K: Key + Copy>(counts: Map<K, Size>) -> List<(K, Size)> {
+  counts.map((key, count) => (key, count)).sorted_by(((_, count)) => -count)
+}
+
+fn describe_help(help: Help, days: Size, people: Members) -> Remark {
+  match help {
+    :rain => on_days("rain", "It rained", days)
+    :runoff(plot) => on_days("runoff", "Water ran down from plot {plot}", days)
+    :soil_over_fence(plot) => on_days("soil_over_fence", "Its roots fed in plot {plot}", days)
+    :watered(by) => on_days("watered", "{name(by, people)} watered it", days)
+    :composted(by) => on_days("composted", "{name(by, people)} gave it compost", days)
+    :weeded(by) => on_days("weeded", "{name(by, people)} weeded it", days)
+    :enriched(owner, crop) => on_days("enriched", "{name(owner, people)}'s {crop} fed it", days)
+  }
+}
+
+fn describe_harm(harm: Harm, days: Size) -> Remark {
+  match harm {
+    :dry_soil => on_days("dry_soil", "It was short of water", days)
+    :exhausted_soil => on_days("exhausted_soil", "It was short of nutrient", days)
+    :clouds => on_days("clouds", "The sky was too dark for it", days)
+    :shade(seeded_from) => on_days("shade", "Weeds{origin(seeded_from)} shaded it", days)
+  }
+}
+
+fn on_days(cause: Str, what: Str, days: Size) -> Remark {
+  Remark { cause, text: "{what} on {days.with_noun("day", "days")}." }
+}
+
+fn describe_rival(rival: Rival, units: Size, people: Members) -> Remark {
+  theft = "took {units} {rival.resource} from the soil that it reaches."
+  match rival.feeder {
+    :crop(owner, crop) => Remark {
+      cause: "rival_crop",
+      text: "{name(owner, people)}'s {crop} {theft}",
+    }
+    :weeds(plot, seeded_from) => Remark {
+      cause: "rival_weeds",
+      text: "Weeds in plot {plot}{origin(seeded_from)} {theft}",
+    }
+  }
+}
+
+fn origin(seeded_from: PlotNumber?) -> Text {
+  if seeded_from is some(plot) { " (seeded from plot {plot})" } else { "" }
+}
+
+// Names are looked up each time, so that a member who leaves isn't named afterward.
+pub fn name(id: Str, people: Members) -> Text { people.get(id)?.name else "A former gardener" }
