@@ -77,6 +77,7 @@ test "the steward can remove a member, whose plot goes to the next to join" {
     expect ann.get("/garden").status() == 401
     wait(10s)
     expect bo.get("/plots/0").json_at("owner") == "null"
+    expect bo.get("/garden/map").contains("0: (vacant)")
     expect sign_up("cy").get("/garden").int_at("your_plot") == 0
   })
 }
@@ -404,6 +405,7 @@ const open_to_all: List<access_test.Exception> = [
   :shared("GET /crops"),
   :shared("GET /day"),
   :shared("GET /garden"),
+  :shared("GET /garden/map"),
   :shared("GET /plots/:plot"),
   :shared_input("PUT /loans/:helper", "helper"),  // A plot can be lent to any member.
   // A plot passes to a newcomer once its owner has left. `State.rules` says who may change one.

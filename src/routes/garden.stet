@@ -1,16 +1,18 @@
 // Looking at the garden. Any member may look over any fence.
 import error
 import json { Json }
-import server/http { Request, SignedIn }
+import server/http { Request, Response, SignedIn }
 import server/members { Members }
 import server/verbs { Verbs }
 import /src/hillside { PlotNumber, SquareName, name_of }
 import /src/plants { Plant }
 import /src/plots { Plot, Square }
+import /src/sketch
 import /src/state { database }
 
 pub fn add_routes(edit router: http.Router<Text>) {
   router.read("GET /garden", show_garden)
+  router.read("GET /garden/map", show_map)
   router.read("GET /plots/:plot", show_plot)
 }
 
@@ -28,6 +30,16 @@ fn show_garden(caller: SignedIn<Text>, request: Request) -> GardenView {
       PlotListing { plot: number, owner: owner_name(plot, people) }
     }),
   })
+}
+
+fn show_map(_: SignedIn<Text>, request: Request) -> Response {
+  people = database.members()
+  page = database.read(request, state => {
+    plots = state.plots.all().values()
+    sketch.draw(plots, plots.map(plot => owner_name(plot, people) else "(vacant)"))
+  })
+
+  http.text(200, page)
 }
 
 fn show_plot(_: SignedIn<Text>, request: Request, plot: PlotNumber) -> PlotView {
