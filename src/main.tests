@@ -345,7 +345,7 @@ test "a gardener comes back to a harvest, and a diary that names the helper and 
     entry = ann.get("/diary/{id}")
     expect entry.int_at("harvest") == harvest and entry.text_at("picked_by") == "cy"
     expect entry.text_at("helped.0.text") == "cy watered it on 1 day."
-    expect entry.text_at("stunted.0.text") == "It was short of nutrient on 2 days."
+    expect entry.text_at("stunted.0.text") == "Lack of nutrient held it back on 2 days."
     expect entry.text_at("stunted.1.text").starts_with("bo's squash took ")
     expect entry.int_at("days.0.growth") == 100 and entry.int_at("days.4.day") == 5
     expect entry.json_at("days.4.limited_by") == `["nutrient"]`

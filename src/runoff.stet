@@ -14,7 +14,8 @@ pub fn rain_on(edit ground: [Square], weather: Weather) {
     var water = ground[spot].water + weather.rain - leaving[spot] - weather.evaporation
     if hillside.uphill_of(spot, ground.size) is some(above) and leaving[above] > 0 {
       water += leaving[above]
-      ground[spot].helps.push_unique(:runoff(hillside.plot_of(above)))
+      source = hillside.plot_of(above)
+      if source != hillside.plot_of(spot) { ground[spot].helps.push(:runoff(source)) }
     }
 
     ground[spot].water = water.clamp(0, max_water)

@@ -14,6 +14,12 @@ test "water runs downhill over the fence, one square a day, and nowhere else" {
   expect ground[spot_of(3, 1)].helps == [:runoff(0)] and ground.sum(it => it.helps.size) == 1
 }
 
+test "runoff is credited only where it crosses a fence" {
+  var ground = four_plots(20)
+  rain_on(edit ground, still)
+  expect ground.count(square => not square.helps.is_empty()) == 4
+}
+
 test "rain leaves the top of the hill drier than the rest" {
   var ground = four_plots(10)
   rain_on(edit ground, Weather { ..still, rain: 8, evaporation: 1 })

@@ -37,8 +37,8 @@ fn describe_help(help: Help, days: Size, people: Members) -> Remark {
 
 fn describe_harm(harm: Harm, days: Size) -> Remark {
   match harm {
-    :dry_soil => on_days("dry_soil", "It was short of water", days)
-    :exhausted_soil => on_days("exhausted_soil", "It was short of nutrient", days)
+    :dry_soil => on_days("dry_soil", "Lack of water held it back", days)
+    :exhausted_soil => on_days("exhausted_soil", "Lack of nutrient held it back", days)
     :clouds => on_days("clouds", "The sky was too dark for it", days)
     :shade(seeded_from) => on_days("shade", "Weeds{origin(seeded_from)} shaded it", days)
   }
@@ -49,15 +49,15 @@ fn on_days(cause: Str, what: Str, days: Size) -> Remark {
 }
 
 fn describe_rival(rival: Rival, units: Size, people: Members) -> Remark {
-  theft = "took {units} {rival.resource} from the soil that it reaches."
+  taking = "took {units} {rival.resource} from the soil that it reaches."
   match rival.feeder {
     :crop(owner, crop) => Remark {
       cause: "rival_crop",
-      text: "{name(owner, people)}'s {crop} {theft}",
+      text: "{name(owner, people)}'s {crop} {taking}",
     }
     :weeds(plot, seeded_from) => Remark {
       cause: "rival_weeds",
-      text: "Weeds in plot {plot}{origin(seeded_from)} {theft}",
+      text: "Weeds in plot {plot}{origin(seeded_from)} {taking}",
     }
   }
 }
