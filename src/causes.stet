@@ -1,6 +1,6 @@
-// What can help or stunt a plant. Gardeners appear by their ids.
+// What can help or stunt a plant. Gardeners appear by their ids, and a crop has no name if
+// the diary had no room for it.
 import ./hillside { PlotNumber }
-import ./plots { Resource }
 
 pub type Help =
   | rain
@@ -9,14 +9,19 @@ pub type Help =
   | watered(by: Text)
   | composted(by: Text)
   | weeded(by: Text)
-  | enriched(owner: Text, crop_name: Text)
+  | enriched(owner: Text, crop_name: Text?)
 
 pub type Harm = dry_soil | exhausted_soil | clouds | shade(seeded_from: PlotNumber?)
 
 // Something that has roots.
 pub type Feeder =
-  | crop(owner: Text, crop_name: Text)
+  | crop(owner: Text, crop_name: Text?)
   | weeds(plot: PlotNumber, seeded_from: PlotNumber?)
 
-// Other roots that take a resource from the squares which a plant reaches.
-pub data Rival { feeder: Feeder, resource: Resource }
+pub fn Help.unnamed(self) -> Help {
+  if self is :enriched(owner, _) { :enriched(owner, none) } else { self }
+}
+
+pub fn Feeder.unnamed(self) -> Feeder {
+  if self is :crop(owner, _) { :crop(owner, none) } else { self }
+}

@@ -1,6 +1,6 @@
-import ./causes { Rival }
 import ./crops { Crop }
 import ./plots { Weeds }
+import ./reports { Taking }
 import ./samples { pumpkin, radish, seedling }
 
 // With seed 7, days 20 to 24 are sunny.
@@ -119,8 +119,8 @@ test "roots over the fence help one plant, and are the other's rival" {
   reports = pass(edit plots, Luck { seed: 7, day: dry_spell })
   expect reports[1].helped == [:soil_over_fence(0)]
   expect reports[0].stunted == [:exhausted_soil]
-  by_bo = reports[0].taken.get(Rival { feeder: :crop("bo", "sample"), resource: :nutrient })
-  expect by_bo == 2 and reports[0].met.nutrient == 50 and reports[0].taken.size == 1
+  expect reports[0].met.nutrient == 50
+  expect reports[0].taken == [Taking { by: :crop("bo", "sample"), nutrient: 2 }]
 }
 
 test "only the least-met need is blamed" {

@@ -1,11 +1,21 @@
 // The life of one plant, as its owner's diary keeps it.
-import ./causes { Harm, Help, Rival }
+import ./causes { Feeder, Harm, Help }
 import ./crops { Crop }
 import ./hillside { PlotNumber, SquareNumber }
-import ./plants { Met, Need }
+import ./plants { Met }
 import ./reports { Report }
 
+// Every growing plant's entry is saved each day, so an entry has to stay small. Once one of its
+// lists is this long, a further crop is put down to its owner without its name.
+const max_named = 16
+
 pub type Ending = picked(by: Text, day: Size, amount: Size) | uprooted(day: Size)
+
+// Soil is exhausted slowly, and on the day that it runs out a rival has nothing left to take. So
+// what a rival takes is added up from the start, and is blamed once the plant goes short of it.
+pub data Toll { taken: Size = 0, blamed: Size = 0 }
+
+pub data Rivalry { water: Toll = Toll {}, nutrient: Toll = Toll {} }
 
 pub data Entry {
   crop_name: Text,
@@ -16,27 +26,40 @@ pub data Entry {
   days: List<Met> = [],              // from the day of planting until it ripened
   helped: Map<Help, Size> = Map(),   // in days
   stunted: Map<Harm, Size> = Map(),  // in days
-  // Soil is exhausted slowly, and on the day that it runs out a rival has nothing left to take. So
-  // what rivals take is added up from the start, and is blamed once the plant goes short of it.
-  taken: Map<Rival, Size> = Map(),   // in units
-  blamed: Map<Rival, Size> = Map(),  // what had been taken by the latest shortage
+  rivals: Map<Feeder, Rivalry> = Map(),
   ending: Ending? = none,
 }
 
 pub fn Entry.record(edit self, report: Report) {
-  // Nobody is blamed on a day when the plant had all it needed.
-  claim if report.met.least() == 100 { identical(@blamed, old @blamed) }
-
   @days.push(report.met)
-  for help in report.helped { @helped.get_or_insert(help, 0) += 1 }
+  @count_helps(report.helped)
   for harm in report.stunted { @stunted.get_or_insert(harm, 0) += 1 }
-  for rival, units in report.taken { @taken.get_or_insert(rival, 0) += units }
-  for rival, units in @taken {
-    need: Need = match rival.resource {
-      :water => :water
-      :nutrient => :nutrient
-    }
-
-    if report.met.is_limited_by(need) { @blamed[rival] = units }
+  for taking in report.taken {
+    has_room = @rivals.size < max_named or @rivals.has(taking.by)
+    edit rivalry =
+      @rivals.get_or_insert(if has_room { taking.by } else { taking.by.unnamed() }, Rivalry {})
+    rivalry.water.taken += taking.water
+    rivalry.nutrient.taken += taking.nutrient
   }
+
+  for _, edit rivalry in @rivals { rivalry.assign_blame(report.met) }
+}
+
+fn Entry.count_helps(edit self, helps: [Help]) {
+  var counted = List<Help>()  // Two crops that lose their names still helped on just one day.
+  for help in helps {
+    key = if @helped.size < max_named or @helped.has(help) { help } else { help.unnamed() }
+    if counted.has(key) { continue }
+    @helped.get_or_insert(key, 0) += 1
+    counted.push(key)
+  }
+}
+
+fn Rivalry.assign_blame(edit self, met: Met) {
+  // A rival is never blamed for taking what the plant had enough of.
+  claim if met.water == 100 { @water == old @water }
+  claim if met.nutrient == 100 { @nutrient == old @nutrient }
+
+  if met.is_limited_by(:water) { @water.blamed = @water.taken }
+  if met.is_limited_by(:nutrient) { @nutrient.blamed = @nutrient.taken }
 }

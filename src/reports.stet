@@ -1,10 +1,13 @@
 // Working out what helped and what stunted a plant on one day.
-import ./causes { Harm, Help, Rival }
+import ./causes { Feeder, Harm, Help }
 import ./hillside { plot_of }
 import ./plants { Met, Need, Plant }
 import ./plots { Resource, Square }
 import ./roots { Roots, Uptake }
 import ./weather { Weather }
+
+// What a rival took from the squares that a plant reaches.
+pub data Taking { by: Feeder, water: Size = 0, nutrient: Size = 0 }
 
 pub data Report {
   owner: Text,
@@ -12,7 +15,7 @@ pub data Report {
   met: Met,
   helped: List<Help>,
   stunted: List<Harm>,
-  taken: Map<Rival, Size>,  // in units, whether or not the plant went short today
+  taken: List<Taking>,  // whether or not the plant went short today
 }
 
 // How the whole garden was fed on one day.
@@ -86,16 +89,20 @@ fn harms(met: Met, light_needed: Size, sunshine: Size, square: Square) -> List<H
   found
 }
 
-fn Feeding.taken_by_rivals(self, at: Size) -> Map<Rival, Size> {
-  var taken = Map<Rival, Size>()
+fn Feeding.taken_by_rivals(self, at: Size) -> List<Taking> {
+  var taken = Map<Size, Taking>()  // by the rival's place in the list of roots
   for resource in Resource.all {
     for spot in @roots[at].reach {
       for draw in @uptake(resource).draws[spot] {
         if draw.by == at or draw.units == 0 { continue }
-        taken.get_or_insert(Rival { feeder: @roots[draw.by].feeder, resource }, 0) += draw.units
+        edit taking = taken.get_or_insert_by(draw.by, () => Taking { by: @roots[draw.by].feeder })
+        match resource {
+          :water => taking.water += draw.units
+          :nutrient => taking.nutrient += draw.units
+        }
       }
     }
   }
 
-  taken
+  taken.values()
 }

@@ -1,8 +1,8 @@
 // The diary's sentences.
 import json { Json }
 import server/members { Members }
-import ./causes { Harm, Help, Rival }
-import ./diary { Entry }
+import ./causes { Feeder, Harm, Help }
+import ./diary { Entry, Rivalry }
 import ./hillside { PlotNumber }
 
 // `cause` is for programs, and `text` is for people.
@@ -15,8 +15,10 @@ pub fn helped(entry: Entry, people: Members) -> List<Remark> {
 
 // The shortages come first, and then those who had a hand in them.
 pub fn stunted(entry: Entry, people: Members) -> List<Remark> {
+  var rivals = entry.rivals.map((feeder, rivalry) => (feeder, rivalry))
+  rivals.sort_by(((_, rivalry)) => -(rivalry.water.blamed + rivalry.nutrient.blamed))
   most_first(entry.stunted).map(((harm, days)) => describe_harm(harm, days))
-    + most_first(entry.blamed).map(((rival, units)) => describe_rival(rival, units, people))
+    + rivals.filter_map(((feeder, rivalry)) => describe_rival(feeder, rivalry, people))
 }
 
 fn most_first<K: Key + Copy>(counts: Map<K, Size>) -> List<(K, Size)> {
@@ -31,7 +33,7 @@ fn describe_help(help: Help, days: Size, people: Members) -> Remark {
     :watered(by) => on_days("watered", "{name(by, people)} watered it", days)
     :composted(by) => on_days("composted", "{name(by, people)} gave it compost", days)
     :weeded(by) => on_days("weeded", "{name(by, people)} weeded it", days)
-    :enriched(owner, crop) => on_days("enriched", "{name(owner, people)}'s {crop} fed it", days)
+    :enriched(owner, crop) => on_days("enriched", "{whose(owner, crop, people)} fed it", days)
   }
 }
 
@@ -48,18 +50,27 @@ fn on_days(cause: Str, what: Str, days: Size) -> Remark {
   Remark { cause, text: "{what} on {days.with_noun("day", "days")}." }
 }
 
-fn describe_rival(rival: Rival, units: Size, people: Members) -> Remark {
-  taking = "took {units} {rival.resource} from the soil that it reaches."
-  match rival.feeder {
+fn describe_rival(feeder: Feeder, rivalry: Rivalry, people: Members) -> Remark? {
+  var amounts = List<Text>()
+  if rivalry.water.blamed > 0 { amounts.push("{rivalry.water.blamed} water") }
+  if rivalry.nutrient.blamed > 0 { amounts.push("{rivalry.nutrient.blamed} nutrient") }
+  if amounts.is_empty() { return none }
+
+  took = "took {amounts.join(" and ")} from its soil."
+  match feeder {
     :crop(owner, crop) => Remark {
       cause: "rival_crop",
-      text: "{name(owner, people)}'s {crop} {taking}",
+      text: "{whose(owner, crop, people)} {took}",
     }
     :weeds(plot, seeded_from) => Remark {
       cause: "rival_weeds",
-      text: "Weeds in plot {plot}{origin(seeded_from)} {taking}",
+      text: "Weeds in plot {plot}{origin(seeded_from)} {took}",
     }
   }
+}
+
+fn whose(owner: Str, crop_name: Text?, people: Members) -> Text {
+  "{name(owner, people)}'s {crop_name else "other crops"}"
 }
 
 fn origin(seeded_from: PlotNumber?) -> Text {
