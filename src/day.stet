@@ -13,6 +13,8 @@ import ./weeds
 
 // Returns a report on each plant that was growing.
 pub fn pass(edit plots: [Plot], luck: Luck) -> List<Report> {
+  claim every number in 0..plots.size { plots[number].owner == (old plots)[number].owner }
+
   var ground = plots.flat_map(plot => plot.squares)
   today = weather.on(luck)
   runoff.rain_on(edit ground, today)

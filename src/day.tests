@@ -1,5 +1,5 @@
-import ./crops { Crop }
-import ./plots { Weeds }
+import ./crops { Crop, Reach }
+import ./plots { Nutrient, Weeds }
 import ./reports { Taking }
 import ./samples { pumpkin, radish, seedling }
 
@@ -131,4 +131,32 @@ test "only the least-met need is blamed" {
   starved[0].squares[5].nutrient = 5
   expect report_on(edit plots, 2).stunted == [:clouds, :shade(1)]
   expect report_on(edit starved, 2).stunted == [:exhausted_soil]
+}
+
+// ## Any garden
+
+// These all divide 100, so a percentage says exactly how many units a plant got.
+const appetites = [1, 2, 4, 5, 10, 20]
+
+type Pick = Int where 0 <= it < 6
+data Sown { nutrient: Nutrient, appetite: Pick, reach: Reach }
+
+test "the soil loses just what the plants grow by" (sown: [Sown; 32], seed: Int) {
+  var plots: List<Plot> = [Plot("ann"), Plot("bo")]
+  for spot, one in sown {
+    crop = Crop { ..radish, water: 0, nutrient: appetites[one.appetite], reach: one.reach }
+    sow(edit plots[spot / 16], crop, [spot % 16])
+    plots[spot / 16].squares[spot % 16].nutrient = one.nutrient
+  }
+
+  reports = pass(edit plots, Luck { seed, day: 1 })
+  var lost = 0, grown_by = 0
+  for spot, square in plots.flat_map(plot => plot.squares) {
+    growth = square.plant?.growth else panic("every square was sown")
+    lost += sown[spot].nutrient - square.nutrient
+    grown_by += growth * appetites[sown[spot].appetite] / 100
+    expect reports[spot].stunted == if growth < 100 { [:exhausted_soil] } else { [] }
+  }
+
+  expect lost == grown_by
 }

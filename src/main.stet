@@ -38,10 +38,9 @@ fn sign_in(request: http.SignInRequest) -> auth.SignIn<Text> {
 
 // Saves the seed at the first start. A garden keeps it for good.
 fn settle_seed(wanted: Int?) {
-  if database.state().seed is none {
-    seed = wanted else Random.below(Int.max_value())
-    database.change(rules.no_caller(), (state, _) => state.seed = seed)
-  } else if wanted is not none and wanted != database.state().seed {
+  seed = wanted else Random.below(Int.max_value())
+  database.change(rules.no_caller(), (state, _) => if state.seed is none { state.seed = seed })
+  if wanted is not none and wanted != database.state().seed {
     fail settings.invalid("SEED", "this garden was started with another seed")
   }
 }

@@ -22,8 +22,10 @@ pub fn Plant.is_ripe(self) -> Bool { @age == @crop.days_to_ripen }
 
 // What the plant has earned so far, in whole units.
 pub fn Plant.harvest(self) -> Size {
+  spec perfect = 100 * @crop.days_to_ripen
+  claim result * perfect <= @crop.full_yield * @growth < (result + 1) * perfect
   claim result <= @crop.full_yield
-  claim (result == @crop.full_yield) == (@growth == 100 * @crop.days_to_ripen)
+  claim (result == @crop.full_yield) == (@growth == perfect)
 
   @crop.full_yield * @growth / (100 * @crop.days_to_ripen)
 }

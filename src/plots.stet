@@ -130,17 +130,10 @@ pub fn Plot.uproot(edit self, square: SquareNumber) -> Plant {
   plant
 }
 
-// Takes out every ripe plant.
-pub fn Plot.pick(edit self) -> List<Plant> {
-  var picked = List<Plant>()
-  for edit square in @squares {
-    if square.plant is some(plant) and plant.is_ripe() {
-      picked.push(plant)
-      square.plant = none
-    }
-  }
-
-  picked
+// Takes out a plant if it's ripe.
+pub fn Plot.pick(edit self, square: SquareNumber) -> Plant? {
+  if @squares[square].growing_plant() is not none { return none }
+  @squares[square].plant.take()
 }
 
 pub type Chore = water | compost | weed

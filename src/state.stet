@@ -56,17 +56,20 @@ pub State is saved_state.Stored {
     State { seed, day: today, crops, plots, baskets, loans, diaries } = after
 
     is_steward = tx.role >= steward_role
-    tx.guard_rule("the seed never changes", before.seed is none or seed == before.seed)
+    kept_seed = tx.keeps_rule("the seed never changes", before.seed is none or seed == before.seed)
+    proved require kept_seed
 
     ends_day = today != before.day
     is_clock = tx.user_id == ""
-    tx.guard_rule(
+    kept_days = tx.keeps_rule(
       "days pass one at a time, by the clock or the steward",
       not ends_day or (today == before.day + 1 and (is_clock or is_steward)),
     )
+    proved require kept_days
 
     only_steward = crops.all_changes(before.crops, (_, _, _) => is_steward)
-    tx.guard_rule("only the steward defines crops", only_steward)
+    kept_only_steward = tx.keeps_rule("only the steward defines crops", only_steward)
+    proved require kept_only_steward
 
     tx.guard_rule(
       "there are at most 200 crops",
@@ -78,7 +81,8 @@ pub State is saved_state.Stored {
       new_plot is some(plot) and may_hand_over(tx.user_id, from: old_plot?.owner, to: plot.owner)
     })
 
-    tx.guard_rule("nobody's plot is taken from them", stays_with_owner)
+    kept_stays_with_owner = tx.keeps_rule("nobody's plot is taken from them", stays_with_owner)
+    proved require kept_stays_with_owner
 
     only_tenders = plots.all_changes(before.plots, (_, old_plot, new_plot) => {
       match old_plot?.owner {
@@ -87,13 +91,16 @@ pub State is saved_state.Stored {
       }
     })
 
-    tx.guard_rule("only its owner and their helpers tend a plot", ends_day or only_tenders)
+    kept_only_tenders =
+      tx.keeps_rule("only its owner and their helpers tend a plot", ends_day or only_tenders)
+    proved require kept_only_tenders
 
     only_lender = loans.all_changes(before.loans, ((owner, helper), _, loan) => {
       owner == tx.user_id or (helper == tx.user_id and loan is none)
     })
 
-    tx.guard_rule("only its owner lends a plot", only_lender)
+    kept_only_lender = tx.keeps_rule("only its owner lends a plot", only_lender)
+    proved require kept_only_lender
 
     // Plants ripen as a day ends, and go with an owner who leaves. Otherwise a plot's ripe crop and
     // its owner's basket change by opposite amounts.
@@ -155,8 +162,8 @@ pub fn State.begin_entry(edit self, plant: Plant, plot: PlotNumber, square: Squa
   @diaries.insert((plant.owner, plant.id), entry)
 }
 
-pub fn State.end_entry(edit self, plant: Plant, ending: Ending) {
-  is_found = @diaries.update((plant.owner, plant.id), entry => entry.ending = ending)
+pub fn State.end_entry(edit self, owner: Str, plant_id: Str, ending: Ending) {
+  is_found = @diaries.update((owner, plant_id), entry => entry.ending = ending)
   if not is_found { panic("every plant has an entry") }
 }
 
@@ -166,18 +173,39 @@ fn State.in_basket(self, owner: Str, crop_name: Str) -> Size {
   @baskets.get((owner, crop_name)) else 0
 }
 
-// Moves a plot's ripe plants to its owner's basket, and returns them. It isn't told who is picking,
-// so it can't favor them.
-pub fn State.pick(edit self, number: PlotNumber) -> List<Plant> {
-  var plot = @plots.get(number) else panic("the caller has found this plot")
-  owner = plot.tended_for()
-  picked = plot.pick()
-  @plots.put(number, plot)
-  for plant in picked {
-    @baskets.put((owner, plant.crop_name), @in_basket(owner, plant.crop_name) + plant.harvest())
+// If this square's plant is ripe, moves it to the basket of the plot's owner, and returns it.
+pub fn State.pick(edit self, number: PlotNumber, square: SquareNumber, by: Str) -> Plant? {
+  // A plant is picked just if it's ripe, and isn't left to be picked a second time.
+  spec found = plant_at(old self, number, square)
+  claim if found is some(plant) and plant.age == plant.crop.days_to_ripen {
+    result == found and plant_at(self, number, square) is none
+  } else {
+    result is none and plant_at(self, number, square) == found
   }
 
-  picked
+  // The owner's basket gains its whole harvest, whoever picks it, and no other basket changes.
+  claim every member: Text, crop_name: Text {
+    @in_basket(member, crop_name) - (old self).in_basket(member, crop_name)
+      == if result is some(plant)
+          and plant.crop_name == crop_name
+          and (old @plots).row(number)?.owner == member {
+            plant.harvest()
+          } else {
+            0
+          }
+  }
+
+  var plot = @plots.get(number) else panic("the caller has found this plot")
+  owner = plot.tended_for()
+  plant = try plot.pick(square)
+  @plots.put(number, plot)
+  @baskets.put((owner, plant.crop_name), @in_basket(owner, plant.crop_name) + plant.harvest())
+  @end_entry(owner, plant.id, :picked(by, @day, plant.harvest()))
+  plant
+}
+
+spec fn plant_at(state: State, number: PlotNumber, square: SquareNumber) -> Plant? {
+  (try state.plots.row(number)).squares[square].plant
 }
 
 // ## Days
@@ -187,7 +215,8 @@ pub fn State.luck(self) -> Luck {
 }
 
 pub fn State.end_day(edit self) {
-  var plots = @plots.all().values()
+  var plots =
+    List.filled_by(@plots.size(), number => @plots.get(number) else panic("plots have no gaps"))
   reports = day.pass(edit plots, @luck())
   for number, plot in plots { @plots.put(number, plot) }
   for report in reports {

@@ -101,7 +101,7 @@ fn ripe_garden() -> State {
 }
 
 fn pick_into(edit state: State, member: Str, amount: Size) {
-  _ = state.plots.update(0, plot => _ = plot.pick())
+  _ = state.plots.update(0, plot => _ = plot.pick(0))
   state.baskets.put((member, "sample"), amount)
 }
 
@@ -112,7 +112,7 @@ test "what's picked goes to the plot's owner" {
   expect broken_by(garden, "bo", state => pick_into(edit state, "bo", 10)) == rule
   expect broken_by(garden, "ann", state => pick_into(edit state, "ann", each(9, 11))) == rule
   expect broken_by(garden, "ann", state => state.baskets.put(("ann", "sample"), 10)) == rule
-  expect broken_by(garden, "ann", state => _ = state.plots.update(0, plot => _ = plot.pick()))
+  expect broken_by(garden, "ann", state => _ = state.plots.update(0, plot => _ = plot.pick(0)))
     == rule
 }
 

@@ -45,7 +45,8 @@ fn uproot(caller: SignedIn<Text>, request: Request, plot: PlotNumber, chosen: Ch
   database.write(request, caller, (state, tx) => {
     var tended = access.own_plot(state, tx, plot)
     for square in chosen.squares {
-      state.end_entry(tended.uproot(Int(square)), :uprooted(state.day))
+      uprooted = tended.uproot(Int(square))
+      state.end_entry(tx.user_id, uprooted.id, :uprooted(state.day))
     }
 
     save(edit state, tx, plot, tended)
