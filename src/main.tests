@@ -189,6 +189,21 @@ test "only one day passes while the server is down, and a restart repeats none" 
   })
 }
 
+test "whatever fails, a day ends once, for every plot or for none" {
+  with_server(() => {
+    (steward, both) = (steward_with_radish(), [sign_up("ann"), sign_up("bo")])
+    for plot, gardener in both { _ = sow(gardener, "radish", plot, [5]) }
+    retrying = steward.with_header("idempotency-key", "first day")
+    _ = simulate(() => retrying.post("/day/end", ""))
+    days_passed = steward.get("/day").int_at("day") - 1
+    for plot in 0..2 {
+      expect steward.get("/plots/{plot}").int_at("squares.5.plant.days_left") == 2 - days_passed
+    }
+
+    expect retrying.post("/day/end", "").int_at("day") == 2
+  })
+}
+
 test "the forecast is the weather that falls" {
   with_server(() => {
     (steward, ann) = (log_in("steward"), sign_up("ann"))

@@ -8,7 +8,9 @@ import /src/weather { Weather }
 
 pub fn add_routes(edit router: http.Router<Text>, day_length: Duration) {
   router.read("GET /day", show)
-  router.write("POST /day/end", end_day)
+
+  // A full garden's day takes about a quarter of a second, so this leaves room for a slow machine.
+  router.with(http.Options { cpu: 10s }, group => group.write("POST /day/end", end_day))
   router.background(() => jobs.every(database, "end the day", day_length, (state, _) => {
     state.end_day()
   }))
