@@ -20,4 +20,32 @@ SPEC.md is a brief, so these were decided here. The owner may want them otherwis
 4. Nobody tends my plot but me and the helpers I've lent it to, and only until the loan ends.
 5. Only the steward defines crops, and changing one doesn't change what I've already planted.
 6. Days pass one at a time, for the whole garden at once, and the same seed brings the same weather.
-7. My diary blames only what held my plant back, and only I can read it.
+7. My diary blames only a need that held my plant back, and only I can read it.
+
+## Other rules
+- A request that names several squares is done for all of them or for none. A square may be named
+  twice, to give it two cans or scoops. What a square has no room for is lost.
+- Cans and compost belong to the plot, so helpers share them. A new plot has 4 scoops, and each of
+  its squares has 12 water and 30 nutrient.
+- A square with no plant and no weeds regains 1 nutrient a day, up to 30.
+- Weeds need half their height in water and in nutrient, rounded down, and take their height from
+  the day's sunshine. Wild seed reaches a square about once in 60 days. Weeding is free.
+- A ripe plant takes nothing from the soil, and adds nothing to it.
+- Water that runs off the lowest plots is gone, and roots and seeds stay within the plots.
+- Where units don't divide evenly, the seed decides who gets the odd one.
+- A loan is for 1 to 365 garden days, counting the day that it's made. A new loan to the same helper
+  replaces the old one.
+- When needs tie for least met, the diary blames each of them.
+- The diary names a rival for the water or nutrient that it took from the squares that a plant
+  reaches, between the planting and the last day that a lack of it held the plant back. It doesn't
+  name a crop further uphill that drank water before it could run down.
+- The diary credits water, compost, runoff and an enriching crop on the day that they're given, if
+  the plant drew the same thing from that square. Weeding counts only on the plant's own square.
+- Once an entry lists 16 rivals or 16 helps, it puts further crops down as their owner's "other crops".
+- A diary holds 2,000 plants. Planting is then refused until its owner clears it.
+- There are at most 200 crops. A name has 1 to 30 of a to z, 0 to 9 and -.
+- A member who leaves or is removed loses their plants, basket, diary and loans, and other diaries
+  call them "A former gardener". Their plot keeps its soil and weeds, and goes to the next to join.
+- Ending a day early doesn't move the clock's next one.
+- The server refuses to start if `SEED` isn't the one that its garden began with, or if `DAY_LENGTH`
+  is under a second.

@@ -1,3 +1,106 @@
 # Gardens Over the Fence
 
-A shared garden game, served over HTTP. SPEC.md describes it.
+A shared garden game, served as a JSON API. Each member tends one plot on a hillside, and water,
+roots and weeds pay no attention to the fences. Come back after a while, and your diary says who and
+what helped or stunted each plant.
+
+## Running it
+
+    stet build
+    STEWARD_NAME=sam STEWARD_PASSWORD='a long password' SEED=7 tmp/main
+
+| Setting | Meaning | Default |
+|-|-|-|
+| `STEWARD_NAME`, `STEWARD_PASSWORD` | Add the steward's account | |
+| `SEED` | Decides the weather and all other chance, from the first start on | random |
+| `DAY_LENGTH` | How often a day ends, such as `10m` | `24h`, at midnight UTC |
+| `HOST`, `PORT`, `DATA` | Where it listens, and the folder for its data | `127.0.0.1`, `8080`, `data` |
+
+## A first harvest
+
+    token() { sed 's/.*"token":"\([^"]*\)".*/\1/'; }
+    api=127.0.0.1:8080
+    sam=$(curl -s $api/login --json '{"name":"sam","password":"a long password"}' | token)
+    ann=$(curl -s $api/join --json '{"name":"ann","password":"a long password"}' | token)
+
+    curl --oauth2-bearer $sam -X PUT $api/crops/radish \
+      --json '{"water":6,"nutrient":2,"light":8,"reach":0,"days_to_ripen":3,"full_yield":10}'
+    curl --oauth2-bearer $ann $api/plots/0/plant --json '{"crop":"radish","squares":["a1","b1"]}'
+    curl --oauth2-bearer $ann $api/plots/0/water --json '{"squares":["a1"]}'
+    for day in 1 2 3; do curl --oauth2-bearer $sam -X POST $api/day/end; done
+    curl --oauth2-bearer $ann $api/garden/map
+    curl --oauth2-bearer $ann -X POST $api/plots/0/pick
+    curl --oauth2-bearer $ann $api/diary
+
+## The game
+
+There are up to 120 plots, three to a terrace, numbered across and then downhill. A plot has 16
+squares, from `a1` to `d4`, and row 1 is uphill. When a day ends:
+
+1. **Rain falls** on every square. Half of a square's water over 10 runs to the square below, and
+   the sun dries a little. A square holds up to 30 water and 60 nutrient.
+2. **Roots feed.** A plant spreads its needs over the squares within its crop's `reach`, in
+   proportion to what they hold. A square that runs short is shared in proportion to what was asked.
+3. **Plants grow,** by the percentage of their least-met need: `water`, `nutrient` or `light`. A plant
+   is ripe after `days_to_ripen` days, and gives `full_yield` times its average growth, rounded down.
+4. **Weeds** grow to a height of 4, feeding on their square and shading its plant. At full height
+   they cast seed up to two squares away.
+
+Each day a plot gets 8 cans of 10 water, which can't be saved, and 2 scoops of compost with 15
+nutrient each, of which it can keep 16. Bare soil slowly recovers, and a crop that `enriches` adds
+that much nutrient to the four squares beside it on each day that it grows.
+
+## Routes
+
+`/join` and `/login` return the bearer token that the others need. A write may have an
+`idempotency-key` header, which makes it safe to send again.
+
+| Route | Who | What it does |
+|-|-|-|
+| `POST /join`, `POST /login` | anyone | Take `name` and `password`. Joining gives you a plot |
+| `POST /logout`, `DELETE /me` | member | Leaving takes `password`, ten minutes after logging in |
+| `GET /day` | member | The day's number, and the weather that it will end with |
+| `GET /garden`, `GET /garden/map` | member | Who has which plot, and a map in plain text |
+| `GET /plots/:plot` | member | Each square's water, nutrient, weeds and plant |
+| `GET /crops` | member | The crops and their needs |
+| `POST /plots/:plot/plant` | owner, helper | Takes `crop` and `squares` |
+| `POST /plots/:plot/water`, `/compost`, `/weed` | owner, helper | Take `squares` |
+| `POST /plots/:plot/pick` | owner, helper | Moves every ripe plant to the owner's basket |
+| `POST /plots/:plot/uproot` | owner | Takes `squares`, whose plants mustn't be ripe |
+| `PUT /loans/:helper`, `DELETE /loans/:helper` | owner | Lend your plot for `days`, or take it back |
+| `GET /loans` | member | What you've lent and borrowed |
+| `GET /basket` | member | Your harvest, by crop |
+| `GET /diary` | member | Your plants, latest first. Pass a page's `next` as `?from=` |
+| `GET /diary/:id` | member | One of them, day by day |
+| `DELETE /diary` | member | Erases the plants that were picked or uprooted |
+| `PUT /crops/:name`, `DELETE /crops/:name` | steward | Define or remove a crop |
+| `POST /day/end` | steward | Ends the day now |
+| `DELETE /members/:name` | steward | Removes a member, and frees their plot |
+
+A crop has `water` and `nutrient` (0 to 20), `light` (0 to 10), `reach` (0 to 2), `days_to_ripen`
+(1 to 120), `full_yield` (1 to 10,000), and optionally `enriches` (0 to 5).
+
+## What's proved, and what isn't
+
+**Proved,** taking the store library's word for how tables work:
+- Given what it got that day, a plant grows by exactly the percentage of its least-met need, and its
+  harvest is in proportion to its growth. Passing it the right amounts is only tested.
+- When roots feed, those in a square never take more than it holds. It loses just what they take,
+  and all the roots together get just that. The division of a short supply is within one unit of the
+  exact proportion. That each share goes to the right roots is only tested.
+- Picking a square takes its plant only if it's ripe, and adds its whole harvest to the basket of the
+  plot's owner and to no other.
+- No route lets anyone change a plot but its owner and their current helpers, apart from ending a
+  day or giving a newcomer a vacant one. Only a change made as its owner, as when they leave or are
+  removed, can give a plot up. Only an owner can make or extend a loan.
+- Only the steward changes crops. Days pass one at a time, and the seed never changes.
+- A day's report blames dry or exhausted soil just when that was the least-met need and fell short,
+  and clouds or shade only when light was. Turning reports into a diary is only tested.
+
+**Checked on every change,** which isn't saved otherwise: nobody has two plots. Outside the end of a
+day, a plot's ripe crop and its owner's basket change by opposite amounts, unless the owner is
+leaving, and only those who tend a plot write in its diary.
+
+**Only tested:** the weather, runoff, weeds and compost; which squares roots reach; who gets credit
+or blame in a diary; that a diary and a basket are private; that editing a crop leaves plants alone;
+and crashes and races. test/full_garden.py runs a full garden through the longest season.
