@@ -211,6 +211,33 @@ test "the forecast is the weather that falls" {
     end_days(steward, 1)
     change = forecast.int_at("weather.rain") - forecast.int_at("weather.evaporation")
     expect ann.get("/plots/0").int_at("squares.15.water") == 12 + change
+
+    // Day 5 has a storm, of which a square on the top row keeps 10 and half of the rest.
+    end_days(steward, 3)
+    plot = ann.get("/plots/0")
+    expect plot.int_at("squares.1.weeds") == 0
+    wet = plot.int_at("squares.1.water") + ann.get("/day").int_at("weather.rain")
+    end_days(steward, 1)
+    expect wet > 17 and ann.get("/plots/0").int_at("squares.1.water") == wet - (wet - 10) / 2
+  })
+}
+
+test "the seed brings the same rain, whatever gardeners do and however days end" {
+  is_busy = each(false, true)
+  with_server(() => {
+    (steward, ann) = (steward_with_radish(), sign_up("ann"))
+    for at, rain in [0, 0, 0, 0, 17, 15, 0, 18, 4] {
+      today = ann.get("/day")
+      expect today.int_at("day") == at + 1 and today.int_at("weather.rain") == rain
+      if is_busy {
+        expect sow(ann, "radish", 0, [at]).status() == 200
+        kill()
+        start([])
+        wait(day)
+      } else {
+        end_days(steward, 1)
+      }
+    }
   })
 }
 

@@ -211,6 +211,9 @@ spec fn plant_at(state: State, number: PlotNumber, square: SquareNumber) -> Plan
 // ## Days
 
 pub fn State.luck(self) -> Luck {
+  // The weather is worked out from this alone, so nothing that a gardener does can change it.
+  claim result.seed == @seed and result.day == @day
+
   Luck { seed: @seed else panic("main sets the seed before serving"), day: @day }
 }
 
