@@ -2,8 +2,9 @@
 import ./causes { Feeder, Harm, Help }
 import ./crops { Crop }
 import ./hillside { PlotNumber, SquareNumber }
-import ./plants { Met }
-import ./reports { Report }
+import ./plants { Met, Need }
+import ./plots { Resource }
+import ./reports { Report, Taking }
 
 // Every growing plant's entry is saved each day, so an entry has to stay small. Once one of its
 // lists is this long, a further crop is put down to its owner without its name.
@@ -30,19 +31,85 @@ pub data Entry {
   ending: Ending? = none,
 }
 
+// Whether every need that the entry blames, on the soil, the sky or a rival, held the plant back on
+// one of its days.
+pub fn Entry.is_fair(self) -> Bool {
+  (every harm, _ in @stunted { @was_limited_by(reports.need_behind(harm)) })
+    and (@was_limited_by(:water) or every _, rival in @rivals { rival.water.blamed == 0 })
+    and (@was_limited_by(:nutrient) or every _, rival in @rivals { rival.nutrient.blamed == 0 })
+}
+
+fn Entry.was_limited_by(self, need: Need) -> Bool { @days.any(met => met.is_limited_by(need)) }
+
 pub fn Entry.record(edit self, report: Report) {
+  claim @days == old @days + [report.met]
+  claim if (old self).is_fair() and report.is_fair() { @is_fair() }
+
+  // No rival gets more blame for a need that didn't hold the plant back today.
+  claim report.met.is_limited_by(:water) or same_blame(:water, old @rivals, @rivals)
+  claim report.met.is_limited_by(:nutrient) or same_blame(:nutrient, old @rivals, @rivals)
+
+  // Each harm is counted for today if the report names it, and not otherwise.
+  claim every harm: Harm {
+    (@stunted.get(harm) else 0) == ((old @stunted).get(harm) else 0) + report.stunted.count_of(harm)
+  }
+
   @days.push(report.met)
   @count_helps(report.helped)
-  for harm in report.stunted { @stunted.get_or_insert(harm, 0) += 1 }
-  for taking in report.taken {
-    has_room = @rivals.size < max_named or @rivals.has(taking.by)
+  count_harms(edit @stunted, report.stunted)
+  add_takings(edit @rivals, report.taken)
+  blame_rivals(edit @rivals, report.met)
+}
+
+spec fn same_blame(
+  resource: Resource,
+  was: Map<Feeder, Rivalry>,
+  now: Map<Feeder, Rivalry>,
+) -> Bool {
+  every feeder: Feeder {
+    blame_on(now, feeder, resource) == blame_on(was, feeder, resource)
+  }
+}
+
+spec fn blame_on(rivals: Map<Feeder, Rivalry>, feeder: Feeder, resource: Resource) -> Int {
+  rivalry = rivals.get(feeder) else return 0
+  if resource is :water { rivalry.water.blamed } else { rivalry.nutrient.blamed }
+}
+
+fn count_harms(edit days: Map<Harm, Size>, harms: [Harm]) {
+  claim every harm: Harm {
+    (days.get(harm) else 0) == ((old days).get(harm) else 0) + harms.count_of(harm)
+  }
+
+  claim every harm, _ in days { (old days).has(harm) or harms.has(harm) }
+
+  for harm in harms { days.get_or_insert(harm, 0) += 1 }
+}
+
+fn add_takings(edit rivals: Map<Feeder, Rivalry>, takings: [Taking]) {
+  claim same_blame(:water, old rivals, rivals) and same_blame(:nutrient, old rivals, rivals)
+
+  for taking in takings {
+    invariant same_blame(:water, old rivals, rivals) and same_blame(:nutrient, old rivals, rivals)
+
+    has_room = rivals.size < max_named or rivals.has(taking.by)
     edit rivalry =
-      @rivals.get_or_insert(if has_room { taking.by } else { taking.by.unnamed() }, Rivalry {})
+      rivals.get_or_insert(if has_room { taking.by } else { taking.by.unnamed() }, Rivalry {})
     rivalry.water.taken += taking.water
     rivalry.nutrient.taken += taking.nutrient
   }
+}
 
-  for _, edit rivalry in @rivals { rivalry.assign_blame(report.met) }
+fn blame_rivals(edit rivals: Map<Feeder, Rivalry>, met: Met) {
+  claim met.is_limited_by(:water) or same_blame(:water, old rivals, rivals)
+  claim met.is_limited_by(:nutrient) or same_blame(:nutrient, old rivals, rivals)
+
+  for _, edit rivalry in rivals {
+    invariant met.is_limited_by(:water) or same_blame(:water, old rivals, rivals)
+    invariant met.is_limited_by(:nutrient) or same_blame(:nutrient, old rivals, rivals)
+
+    rivalry.assign_blame(met)
+  }
 }
 
 fn Entry.count_helps(edit self, helps: [Help]) {
@@ -56,6 +123,14 @@ fn Entry.count_helps(edit self, helps: [Help]) {
 }
 
 fn Rivalry.assign_blame(edit self, met: Met) {
+  // A rival is blamed for all that it has taken of the least-met need, and for no more of another.
+  spec lacks_water = met.water < 100 and met.water <= met.nutrient and met.water <= met.light
+  spec lacks_nutrient =
+    met.nutrient < 100 and met.nutrient <= met.water and met.nutrient <= met.light
+  claim @water.blamed == if lacks_water { @water.taken } else { old @water.blamed }
+  claim @nutrient.blamed == if lacks_nutrient { @nutrient.taken } else { old @nutrient.blamed }
+  claim @water.taken == old @water.taken and @nutrient.taken == old @nutrient.taken
+
   // A rival is never blamed for taking what the plant had enough of.
   claim if met.water == 100 { @water == old @water }
   claim if met.nutrient == 100 { @nutrient == old @nutrient }

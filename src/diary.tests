@@ -1,4 +1,3 @@
-import ./reports { Taking }
 import ./samples { radish }
 
 const new_entry = Entry { crop_name: "radish", crop: radish, plot: 0, square: 0, planted_on: 1 }
@@ -36,4 +35,36 @@ test "a crowd of crops is put down to its owner, and nothing that it took is lef
   expect entry.rivals.get(:crop("bo", "crop-0"))?.nutrient.blamed == 2
   expect entry.rivals.get(:crop("bo", none))?.nutrient.blamed == 2 * 24
   expect entry.helped.get(:enriched("bo", none)) == 2
+}
+
+// Whether a rival that took some of each is blamed for water, and for nutrient.
+fn blame_for(water: Int, nutrient: Int, light: Int) -> (Bool, Bool) {
+  report = day_with(100, [Taking { by: :crop("bo", "kale"), water: 1, nutrient: 1 }])
+  var entry = new_entry
+  entry.record(Report { ..report, met: Met { water, nutrient, light } })
+  expect entry.is_fair()
+  rivalry = entry.rivals.values()[0]
+  (rivalry.water.blamed > 0, rivalry.nutrient.blamed > 0)
+}
+
+test blame_for {
+  100, 100, 100 => (false, false)
+  40, 50, 100   => (true, false)
+  50, 40, 100   => (false, true)
+  50, 50, 40    => (false, false)
+  40, 40, 40    => (true, true)
+}
+
+test "an entry is unfair if it blames a need that never held the plant back" {
+  shaded = Entry { ..new_entry, days: [Met { water: 50, nutrient: 50, light: 40 }] }
+  for harm in [Harm.dry_soil, :exhausted_soil, :clouds, :shade(none)] {
+    blaming = Entry { ..shaded, stunted: Map.of_pairs([(harm, Size(1))]) }
+    expect blaming.is_fair() == (harm is :clouds | :shade(_))
+    expect not Entry { ..blaming, days: [] }.is_fair()
+  }
+
+  toll = Toll { taken: 1, blamed: 1 }
+  var entry = shaded
+  entry.rivals[:crop("bo", "kale")] = each(Rivalry { water: toll }, Rivalry { nutrient: toll })
+  expect not entry.is_fair()
 }

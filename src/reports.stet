@@ -18,6 +18,17 @@ pub data Report {
   taken: List<Taking>,  // whether or not the plant went short today
 }
 
+// Whether it blames only needs that held the plant back.
+pub spec fn Report.is_fair(self) -> Bool {
+  every harm in @stunted { @met.is_limited_by(need_behind(harm)) }
+}
+
+pub table need_behind(harm: Harm) -> Need {
+  :dry_soil            => :water
+  :exhausted_soil      => :nutrient
+  :clouds or :shade(_) => :light
+}
+
 // How the whole garden was fed on one day.
 pub data Feeding { weather: Weather, roots: List<Roots>, water: Uptake, nutrient: Uptake }
 
@@ -30,6 +41,9 @@ fn Feeding.uptake(self, resource: Resource) -> read Uptake {
 
 // `at` is the plant's place in the list of roots.
 pub fn Feeding.report(self, ground: [Square], at: Size, plant: Plant, met: Met) -> Report {
+  claim result.owner == plant.owner and result.plant_id == plant.id and result.met == met
+  claim result.is_fair()
+
   square = ground[@roots[at].spot]
   Report {
     owner: plant.owner,
@@ -77,6 +91,11 @@ fn harms(met: Met, light_needed: Size, sunshine: Size, square: Square) -> List<H
   claim result.has(:dry_soil) == met.is_limited_by(:water)
   claim result.has(:exhausted_soil) == met.is_limited_by(:nutrient)
   claim if result.any(harm => harm is :clouds | :shade(_)) { met.is_limited_by(:light) }
+
+  // The sky is blamed just if it was too dark by itself, and weeds just if they're in this square.
+  claim result.has(:clouds) == (met.is_limited_by(:light) and sunshine < light_needed)
+  claim result.any(harm => harm is :shade(_))
+    == (met.is_limited_by(:light) and square.weeds is not none)
 
   var found = List<Harm>()
   if met.is_limited_by(:water) { found.push(:dry_soil) }
