@@ -59,18 +59,129 @@ pub fn draw(edit ground: [Square], resource: Resource, roots: [Roots], luck: Luc
   // Nobody is fed by anything but what was taken.
   claim result.totals.sum() == result.draws.sum(draws => taken(draws))
 
+  // Roots get just their own draws, which are from squares that they reach, and no more than they
+  // need.
+  claim every by in 0..roots.size { result.totals[by] == all_taken_by(by, result.draws) }
+  claim is_within_reach(result.draws, roots)
+  claim every by in 0..roots.size { result.totals[by] <= roots[by].need(resource) }
+
+  // Roots get nothing that wasn't within reach, and lose out to others only in a square that's
+  // emptied.
+  claim every by in 0..roots.size {
+    result.totals[by] <= within_reach(old ground, resource, roots[by])
+  }
+
+  claim every by in 0..roots.size {
+    result.totals[by]
+        == min(roots[by].need(resource), within_reach(old ground, resource, roots[by]))
+      or any spot in roots[by].reach { ground[spot].holds(resource) == 0 }
+  }
+
+  claim every spot in 0..ground.size { only_loses(resource, (old ground)[spot], ground[spot]) }
+
   asks = spread_needs(ground, resource, roots, luck)
   var all_draws = List<List<Draw>>(), totals = List<Size>.filled(roots.size, 0)
   for spot in 0..ground.size {
+    invariant all_draws.size == spot and totals.size == roots.size
+    invariant every by in 0..roots.size { totals[by] == all_taken_by(by, all_draws) }
+    invariant totals.sum() == all_draws.sum(draws => taken(draws))
+    invariant every later in spot..ground.size { ground[later] == (old ground)[later] }
+    invariant every done in 0..spot {
+      is_share_of(all_draws[done], asks[done])
+        and only_loses(resource, (old ground)[done], ground[done])
+        and ground[done].holds(resource)
+          == (old ground)[done].holds(resource) - taken(all_draws[done])
+        and (ground[done].holds(resource) == 0 or all_draws[done] == asks[done])
+    }
+
     draws = share_square(edit ground[spot], resource, asks[spot], luck.roll(:sharing, spot))
-    for each_draw in draws { totals[each_draw.by] += each_draw.units }
+    hand_out(edit totals, draws)
     all_draws.push(draws)
+  }
+
+  prove every by in 0..roots.size { totals[by] <= all_taken_by(by, asks) } by {
+    no_more_than_asked(by, all_draws, asks)
+  }
+
+  prove every by in 0..roots.size {
+    if every spot in roots[by].reach { ground[spot].holds(resource) > 0 } {
+      totals[by] == all_taken_by(by, asks)
+    }
+  } by {
+    as_much_as_asked(by, all_draws, asks, roots)
   }
 
   Uptake { draws: all_draws, totals }
 }
 
+fn hand_out(edit totals: [Size], draws: [Draw]) {
+  claim every by in 0..totals.size { totals[by] == (old totals)[by] + taken_by(by, draws) }
+  claim totals.sum() == (old totals).sum() + taken(draws)
+
+  for each_draw in draws { totals[each_draw.by] += each_draw.units }
+}
+
 spec fn taken(draws: [Draw]) -> Int { draws.sum(each_draw => each_draw.units) }
+
+spec fn taken_by(by: Int, draws: [Draw]) -> Int {
+  draws.sum(each_draw => if each_draw.by == by { each_draw.units } else { 0 })
+}
+
+// `all_draws` has a list for each spot.
+pub spec fn all_taken_by(by: Int, all_draws: [List<Draw>]) -> Int {
+  all_draws.sum(draws => taken_by(by, draws))
+}
+
+pub spec fn is_within_reach(all_draws: [List<Draw>], roots: [Roots]) -> Bool {
+  every spot in 0..all_draws.size {
+    every each_draw in all_draws[spot] {
+      each_draw.by < roots.size and roots[each_draw.by].reach.has(spot)
+    }
+  }
+}
+
+// How much there is in all the squares that some roots reach.
+pub spec fn within_reach(ground: [Square], resource: Resource, roots: Roots) -> Int {
+  roots.reach.sum(spot => if spot < ground.size { ground[spot].holds(resource) } else { 0 })
+}
+
+spec fn only_loses(resource: Resource, before: Square, after: Square) -> Bool {
+  match resource {
+    :water => after == Square { ..before, water: after.water }
+    :nutrient => after == Square { ..before, nutrient: after.nutrient }
+  }
+}
+
+// Whether each draw is for the roots that asked in its place, and is no more than they asked.
+spec fn is_share_of(draws: [Draw], asks: [Draw]) -> Bool {
+  draws.size == asks.size and every at in 0..asks.size {
+    draws[at].by == asks[at].by and draws[at].units <= asks[at].units
+  }
+}
+
+proof fn no_more_than_asked(by: Int, all_draws: [List<Draw>], asks: [List<Draw>]) {
+  require all_draws.size == asks.size
+  require every spot in 0..asks.size { is_share_of(all_draws[spot], asks[spot]) }
+  claim all_taken_by(by, all_draws) <= all_taken_by(by, asks)
+
+  prove every spot in 0..asks.size { taken_by(by, all_draws[spot]) <= taken_by(by, asks[spot]) }
+}
+
+proof fn as_much_as_asked(by: Int, all_draws: [List<Draw>], asks: [List<Draw>], roots: [Roots]) {
+  require all_draws.size == asks.size and 0 <= by < roots.size and is_within_reach(asks, roots)
+  require every spot in 0..asks.size { is_share_of(all_draws[spot], asks[spot]) }
+  claim if every spot in 0..asks.size {
+    not roots[by].reach.has(spot) or all_draws[spot] == asks[spot]
+  } {
+    all_taken_by(by, all_draws) == all_taken_by(by, asks)
+  }
+
+  prove every spot in 0..asks.size {
+    if not roots[by].reach.has(spot) {
+      taken_by(by, all_draws[spot]) == 0 and taken_by(by, asks[spot]) == 0
+    }
+  }
+}
 
 // Returns what is asked of each spot. Roots go where there's most to be had: they spread their need
 // over the squares in reach, in proportion to what those hold.
@@ -80,11 +191,43 @@ fn spread_needs(
   roots: [Roots],
   luck: Luck,
 ) -> List<List<Draw>> {
+  claim result.size == ground.size and is_within_reach(result, roots)
+  claim every by in 0..roots.size {
+    every spot in roots[by].reach { spot < ground.size }
+  }
+
+  claim every by in 0..roots.size {
+    all_taken_by(by, result)
+      == min(roots[by].need(resource), within_reach(ground, resource, roots[by]))
+  }
+
   var asks = List.filled(ground.size, List<Draw>())
   for by, these in roots {
+    invariant asks.size == ground.size and is_within_reach(asks, roots)
+    invariant every done in 0..by {
+      every spot in roots[done].reach { spot < ground.size }
+    }
+
+    invariant every other in 0..roots.size {
+      all_taken_by(other, asks)
+        == if other < by {
+          min(roots[other].need(resource), within_reach(ground, resource, roots[other]))
+        } else {
+          0
+        }
+    }
+
     holdings = these.reach.map(spot => ground[spot].holds(resource))
     parts = shares.divide(these.need(resource), holdings, luck.roll(:roots, these.spot))
+    prove holdings.sum() == within_reach(ground, resource, these)
+    spec earlier = asks
     for at, spot in these.reach {
+      invariant asks.size == ground.size and is_within_reach(asks, roots)
+      invariant every other in 0..roots.size {
+        all_taken_by(other, asks)
+          == all_taken_by(other, earlier) + if other == by { parts[..at].sum() } else { 0 }
+      }
+
       if parts[at] > 0 { asks[spot].push(Draw { by, units: parts[at] }) }
     }
   }
@@ -97,7 +240,17 @@ fn share_square(edit square: Square, resource: Resource, asks: [Draw], roll: Siz
   claim square.holds(resource) == (old square).holds(resource) - taken(result)
 
   // Nothing is left in the soil while roots that asked for it go short.
-  claim square.holds(resource) == 0 or taken(result) == taken(asks)
+  claim square.holds(resource) == 0 or result == asks
+
+  // Each share goes to the roots that asked for it, in proportion to what they asked.
+  claim is_share_of(result, asks)
+  claim if taken(asks) > (old square).holds(resource) {
+    every at in 0..asks.size {
+      shares.is_near(result[at].units, (old square).holds(resource) * asks[at].units, taken(asks))
+    }
+  }
+
+  claim only_loses(resource, old square, square)
 
   given = shares.divide(square.holds(resource), asks.map(ask => ask.units), roll)
   var draws = List<Draw>()

@@ -62,3 +62,9 @@ test "roots take only what they need, from where they reach" (
 
   expect ground.all(square => square.water == 12)
 }
+
+test "a rich square feeds only the roots that reach it, wherever they are in the list" {
+  var ground = soil([0, 0, 9])
+  uptake = draw(edit ground, :nutrient, [hungry(0, 4, [0, 1]), hungry(2, 5, [1, 2])], some_day)
+  expect uptake.totals == [0, 5] and uptake.draws == [[], [], [Draw { by: 1, units: 5 }]]
+}

@@ -6,6 +6,7 @@ pub fn divide(available: Size, asks: [Size], roll: Size) -> List<Size> {
   claim result.size == asks.size
   claim result.sum() == min(available, asks.sum())
   claim every at in 0..asks.size { result[at] <= asks[at] }
+  claim if asks.sum() <= available { result == asks }
 
   // Each share is less than one unit from the exact proportion.
   claim if asks.sum() > available {
@@ -34,6 +35,6 @@ pub fn divide(available: Size, asks: [Size], roll: Size) -> List<Size> {
   shares
 }
 
-spec fn is_near(share: Int, numerator: Int, denominator: Int) -> Bool {
+pub spec fn is_near(share: Int, numerator: Int, denominator: Int) -> Bool {
   numerator - denominator < share * denominator < numerator + denominator
 }
