@@ -20,7 +20,17 @@ pub fn plot_of(spot: Size) -> PlotNumber { spot / squares_per_plot }
 // Counted in squares from the top left of the garden, so a higher row is further downhill.
 data Position { column: Int, row: Int }
 
+// For claims. A plot has 16 spots in 4 rows, and a terrace has 3 plots.
+spec fn column_of(spot: Int) -> Int { spot / 16 % 3 * 4 + spot % 4 }
+spec fn row_of(spot: Int) -> Int { spot / 48 * 4 + spot % 16 / 4 }
+
+pub spec fn steps_between(one: Int, other: Int) -> Int {
+  (column_of(one) - column_of(other)).abs() + (row_of(one) - row_of(other)).abs()
+}
+
 fn position_of(spot: Size) -> Position {
+  claim result.column == column_of(spot) and result.row == row_of(spot)
+
   (plot, square) = (plot_of(spot), spot % squares_per_plot)
   Position {
     column: plot % plots_across * plot_side + square % plot_side,
@@ -30,6 +40,10 @@ fn position_of(spot: Size) -> Position {
 
 // Returns none outside a garden that has `spot_count` squares.
 pub fn spot_at(column: Int, row: Int, spot_count: Size) -> Size? {
+  claim every spot: Size {
+    (result == spot) == (spot < spot_count and column_of(spot) == column and row_of(spot) == row)
+  }
+
   if not 0 <= column < plots_across * plot_side or row < 0 { return none }
   plot = row / plot_side * plots_across + column / plot_side
   spot = plot * squares_per_plot + row % plot_side * plot_side + column % plot_side
@@ -44,11 +58,30 @@ pub fn uphill_of(spot: Size, spot_count: Size) -> Size? {
 // Returns the spots that are at most `steps` steps up, down or sideways, whatever fences are in the
 // way. That includes `spot` itself.
 pub fn within(steps: Size, spot: Size, spot_count: Size) -> List<Size> {
+  claim every other: Size {
+    result.has(other) == (other < spot_count and steps_between(spot, other) <= steps)
+  }
+
   here = position_of(spot)
   var spots = List<Size>()
   for down in -steps..=steps {
+    invariant every other: Size {
+      spots.has(other)
+        == (other < spot_count
+          and steps_between(spot, other) <= steps
+          and row_of(other) < here.row + down)
+    }
+
     sideways = steps - down.abs()
     for across in -sideways..=sideways {
+      invariant every other: Size {
+        spots.has(other)
+          == (other < spot_count
+            and steps_between(spot, other) <= steps
+            and (row_of(other) < here.row + down
+              or (row_of(other) == here.row + down and column_of(other) < here.column + across)))
+      }
+
       if spot_at(here.column + across, here.row + down, spot_count) is some(found) {
         spots.push(found)
       }

@@ -25,3 +25,11 @@ test "no step wraps around an edge, or leads to a plot that isn't there" {
   expect within(1, spot_of(2, 3), six_plots) == [spot_of(2, 2), spot_of(2, 3), spot_of(2, 7)]
   expect within(1, 15, squares_per_plot) == [11, 14, 15]
 }
+
+test "no spot is listed twice" {
+  spot_count = max_plots * squares_per_plot
+  for spot in 0..spot_count {
+    spots = within(2, spot, spot_count)
+    expect Set.of(spots).size == spots.size
+  }
+}

@@ -11,8 +11,12 @@ pub data Roots { feeder: Feeder, spot: Size, reach: List<Size>, water: Size, nut
 
 // Returns all the roots that are feeding.
 pub fn find(ground: [Square]) -> List<Roots> {
+  claim lists_roots(result, ground, ground.size)
+
   var found = List<Roots>()
   for spot, square in ground {
+    invariant lists_roots(found, ground, spot)
+
     if square.growing_plant() is some(plant) {
       Crop { reach: steps, water, nutrient, .. } = plant.crop
       reach = hillside.within(steps, spot, ground.size)
@@ -28,6 +32,44 @@ pub fn find(ground: [Square]) -> List<Roots> {
   }
 
   found
+}
+
+// Whether all these roots are real, and each growing plant before `end` has just one of them.
+pub spec fn lists_roots(all: [Roots], ground: [Square], end: Int) -> Bool {
+  (every these in all { these.spot < end and these.are_in(ground) })
+    and (every spot in 0..end {
+      spot >= ground.size
+        or ground[spot].growing_plant() is none
+        or any these in all { these.spot == spot and these.are_crop() }
+    })
+    and every later in 0..all.size {
+      every earlier in 0..later {
+        not all[later].are_crop() or all[earlier].spot < all[later].spot
+      }
+    }
+}
+
+pub spec fn Roots.are_crop(self) -> Bool { @feeder is :crop(_, _) }
+
+// Whether they have the name, the needs and the reach of what grows at their spot.
+pub spec fn Roots.are_in(self, ground: [Square]) -> Bool {
+  square = ground.get(@spot) else return false
+  match @feeder {
+    :crop(owner, crop_name) => square.plant is some(plant)
+      and not plant.is_ripe()
+      and owner == plant.owner
+      and crop_name == plant.crop_name
+      and @water == plant.crop.water
+      and @nutrient == plant.crop.nutrient
+      and every other: Size {
+        @reach.has(other)
+          == (other < ground.size and hillside.steps_between(@spot, other) <= plant.crop.reach)
+      }
+    :weeds(_, _) => square.weeds is some(weeds)
+      and @water == weeds.height / 2
+      and @nutrient == weeds.height / 2
+      and @reach == [@spot]
+  }
 }
 
 fn Roots.need(self, resource: Resource) -> Size {
