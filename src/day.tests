@@ -33,6 +33,17 @@ test "a plant feeds until it's ripe, and then waits" {
   expect plots[0].squares[5].plant is some(plant) and plant.is_ripe() and plant.harvest() == 10
 }
 
+test "a plant in bone-dry soil doesn't grow" {
+  var plots = four_plots()
+  for edit plot in plots {
+    for edit square in plot.squares { square.water = 0 }
+  }
+
+  sow(edit plots[0], each(radish, pumpkin), [5])
+  pass_days(edit plots, dry_spell, 2)
+  expect plots[0].squares[5].plant is some(plant) and plant.age == 2 and plant.growth == 0
+}
+
 test "a neighbor's hungry crop exhausts the soil over the fence" {
   leek = Crop { ..radish, water: 0, nutrient: 2, days_to_ripen: 15 }
   var alone = four_plots()

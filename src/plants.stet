@@ -38,6 +38,7 @@ pub fn Plant.grow(edit self, supply: Supply) -> Met {
   claim covers(supply, @crop, @growth - old @growth)
   claim @growth - old @growth == 100 or not covers(supply, @crop, @growth - old @growth + 1)
   claim @growth - old @growth == result.least()
+  claim result.measures(supply, @crop)
   claim self == Plant { ..old self, age: old @age + 1, growth: @growth }
 
   // Plenty of one thing never makes up for having none of another.
@@ -58,6 +59,19 @@ pub fn Plant.grow(edit self, supply: Supply) -> Met {
   met
 }
 
+// Whether a square's plant is just as one day may leave it. A growing plant is a day older and has
+// grown by at most a day's worth, a ripe one is as it was, and none has come or gone.
+pub fn is_a_day_on(before: Plant?, after: Plant?) -> Bool {
+  was = before else return after is none
+  now = after else return false
+  if was.age == was.crop.days_to_ripen { return now == was }
+  is_same_plant = now.id == was.id and now.owner == was.owner and now.crop_name == was.crop_name
+  is_same_plant
+    and now.crop == was.crop
+    and now.age == was.age + 1
+    and 0 <= now.growth - was.growth <= 100
+}
+
 // Whether `supply` is at least `percent` of each of the crop's needs.
 spec fn covers(supply: Supply, crop: Crop, percent: Int) -> Bool {
   100 * supply.water >= percent * crop.water
@@ -65,11 +79,27 @@ spec fn covers(supply: Supply, crop: Crop, percent: Int) -> Bool {
     and 100 * supply.light >= percent * crop.light
 }
 
+// Whether each figure is the percentage of that need that `supply` meets, rounded down.
+pub spec fn Met.measures(self, supply: Supply, crop: Crop) -> Bool {
+  is_percent_of(@water, supply.water, crop.water)
+    and is_percent_of(@nutrient, supply.nutrient, crop.nutrient)
+    and is_percent_of(@light, supply.light, crop.light)
+}
+
+spec fn is_percent_of(percent: Int, got: Int, needed: Int) -> Bool {
+  percent * needed <= 100 * got and (percent == 100 or 100 * got < (percent + 1) * needed)
+}
+
 fn percent_met(got: Size, needed: Size) -> Percent {
   if got >= needed { 100 } else { 100 * got / needed }
 }
 
-pub fn Met.least(self) -> Percent { min(@water, min(@nutrient, @light)) }
+pub fn Met.least(self) -> Percent {
+  claim result <= @water and result <= @nutrient and result <= @light
+  claim result == @water or result == @nutrient or result == @light
+
+  min(@water, min(@nutrient, @light))
+}
 
 pub type Need = water | nutrient | light
 
@@ -87,6 +117,9 @@ pub fn Met.is_limited_by(self, need: Need) -> Bool {
 }
 
 fn Met.of(self, need: Need) -> Percent {
+  claim result
+    == if need is :water { @water } else if need is :nutrient { @nutrient } else { @light }
+
   match need {
     :water => @water
     :nutrient => @nutrient

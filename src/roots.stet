@@ -163,6 +163,28 @@ fn hand_out(edit totals: [Size], draws: [Draw]) {
   for each_draw in draws { totals[each_draw.by] += each_draw.units }
 }
 
+// Whether all that the roots got is what they drew from squares in their reach, which lost just
+// that.
+pub spec fn Uptake.was_drawn(
+  self,
+  before: [Square],
+  after: [Square],
+  resource: Resource,
+  roots: [Roots],
+) -> Bool {
+  @draws.size == before.size
+    and after.size == before.size
+    and @totals.size == roots.size
+    and is_within_reach(@draws, roots)
+    and (every spot in 0..before.size {
+      after[spot].holds(resource) == before[spot].holds(resource) - taken(@draws[spot])
+    })
+    and every by in 0..roots.size {
+      @totals[by] == all_taken_by(by, @draws)
+        and @totals[by] <= within_reach(before, resource, roots[by])
+    }
+}
+
 spec fn taken(draws: [Draw]) -> Int { draws.sum(each_draw => each_draw.units) }
 
 spec fn taken_by(by: Int, draws: [Draw]) -> Int {
