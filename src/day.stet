@@ -14,8 +14,11 @@ import ./weeds
 // Returns a report on each plant that was growing.
 pub fn pass(edit plots: [Plot], luck: Luck) -> List<Report> {
   claim every number in 0..plots.size { plots[number].owner == (old plots)[number].owner }
+  claim every number in 0..plots.size { plots[number].is_a_day_on((old plots)[number]) }
+  claim every report in result { report.is_fair() }
 
-  var ground = plots.flat_map(plot => plot.squares)
+  var ground = join(plots)
+  spec at_dawn = ground
   today = weather.on(luck)
   runoff.rain_on(edit ground, today)
   soil.enrich(edit ground)
@@ -24,12 +27,28 @@ pub fn pass(edit plots: [Plot], luck: Luck) -> List<Report> {
   weeds.spread(edit ground, luck)
   for edit square in ground { square.helps.clear() }
 
-  for number, squares in ground.chunks(squares_per_plot) {
-    plots[number].squares = copy squares
+  prove every spot in 0..ground.size { is_a_day_on(at_dawn[spot].plant, ground[spot].plant) }
+  for number in 0..plots.size {
+    invariant every done in 0..number { plots[done].is_a_day_on((old plots)[done]) }
+    invariant every later in number..plots.size { plots[later] == (old plots)[later] }
+
+    first = number * squares_per_plot
+    plots[number].squares = copy ground[first..first + squares_per_plot]
     plots[number].restock()
   }
 
   reports
+}
+
+fn join(plots: [Plot]) -> List<Square> {
+  claim result.size == plots.size * squares_per_plot
+  claim every number in 0..plots.size {
+    every at in 0..squares_per_plot {
+      result[number * squares_per_plot + at] == plots[number].squares[at]
+    }
+  }
+
+  plots.flat_map(plot => plot.squares)
 }
 
 fn feed_and_grow(edit ground: [Square], today: Weather, luck: Luck) -> List<Report> {

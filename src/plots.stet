@@ -106,6 +106,19 @@ pub fn Plot.restock(edit self) {
   @scoops = min(@scoops + scoops_per_day, max_scoops)
 }
 
+// Whether it has the owner and the plants that `before` had, as one day leaves them.
+pub fn Plot.is_a_day_on(self, before: Plot) -> Bool {
+  @owner == before.owner and every at in 0..squares_per_plot {
+    plants.is_a_day_on(before.squares[at].plant, @squares[at].plant)
+  }
+}
+
+// Whether each square has the plant that it had.
+pub spec fn has_same_plants(before: [Square], after: [Square]) -> Bool {
+  after.size == before.size
+    and every spot in 0..before.size { after[spot].plant == before[spot].plant }
+}
+
 // ## Tending
 
 pub fn Plot.tended_for(self) -> Text { @owner else panic("nobody may tend a vacant plot") }

@@ -9,6 +9,8 @@ const held_fast = 10
 // Rain falls on every square, and half of what the soil can't hold fast runs one square downhill.
 // Then the sun dries the soil, and whatever it has no room for drains away.
 pub fn rain_on(edit ground: [Square], weather: Weather) {
+  claim plots.has_same_plants(old ground, ground)
+
   leaving = ground.map(square => max(square.water + weather.rain - held_fast, 0) / 2)
   for spot in 0..ground.size {
     var water = ground[spot].water + weather.rain - leaving[spot] - weather.evaporation

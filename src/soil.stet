@@ -5,6 +5,8 @@ import ./plots { Square, fresh_nutrient }
 
 // A crop such as beans adds nutrient to the four squares beside it, for as long as it's growing.
 pub fn enrich(edit ground: [Square]) {
+  claim plots.has_same_plants(old ground, ground)
+
   for spot in 0..ground.size {
     plant = ground[spot].growing_plant() else continue
     units = plant.crop.enriches
@@ -17,6 +19,8 @@ pub fn enrich(edit ground: [Square]) {
 
 // A bare square slowly gets back to what it had at the start.
 pub fn rest(edit ground: [Square]) {
+  claim plots.has_same_plants(old ground, ground)
+
   for edit square in ground {
     if square.is_bare() and square.nutrient < fresh_nutrient { square.nutrient += 1 }
   }

@@ -9,6 +9,8 @@ const days_per_wild_seed = 60  // on average, for each square
 // Weeds grow about every other day. Once they're tall, they cast a seed each day, which sprouts if
 // it lands where there are none yet. A few more blow in from outside.
 pub fn spread(edit ground: [Square], luck: Luck) {
+  claim plots.has_same_plants(old ground, ground)
+
   var seeds = List<(Size, PlotNumber?)>()  // where each lands, and the plot that it came from
   for spot in 0..ground.size {
     var dice = luck.dice(:weeds, spot)
