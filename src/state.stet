@@ -95,6 +95,21 @@ pub State is saved_state.Stored {
       tx.keeps_rule("only its owner and their helpers tend a plot", ends_day or only_tenders)
     proved require kept_only_tenders
 
+    // This looks at every plot, since one that a day skipped wouldn't be among the changes.
+    all_aged = not ends_day
+      or (plots.size() == before.plots.size() and every number in 0..plots.size() {
+        before.plots.get(number) is some(was)
+          and plots.get(number) is some(now)
+          and now.is_a_day_on(was)
+      })
+
+    kept_all_aged = tx.keeps_rule("a day keeps every plant, and ages each growing one", all_aged)
+    proved require kept_all_aged
+
+    none_picked = not ends_day or baskets.all_changes(before.baskets, (_, _, _) => false)
+    kept_none_picked = tx.keeps_rule("a day leaves baskets alone", none_picked)
+    proved require kept_none_picked
+
     only_lender = loans.all_changes(before.loans, ((owner, helper), _, loan) => {
       owner == tx.user_id or (helper == tx.user_id and loan is none)
     })
@@ -218,10 +233,24 @@ pub fn State.luck(self) -> Luck {
 }
 
 pub fn State.end_day(edit self) {
+  claim @plots.size() == (old @plots).size()
+  claim every number in 0..@plots.size() {
+    (old @plots).row(number) is some(was)
+      and @plots.row(number) is some(now)
+      and now.is_a_day_on(was)
+  }
+
   var plots =
     List.filled_by(@plots.size(), number => @plots.get(number) else panic("plots have no gaps"))
   reports = day.pass(edit plots, @luck())
-  for number, plot in plots { @plots.put(number, plot) }
+  for number, plot in plots {
+    invariant @plots.size() == plots.size
+    invariant every done in 0..number { @plots.row(done) == plots[done] }
+    invariant every later in number..plots.size { @plots.row(later) is not none }
+
+    @plots.put(number, plot)
+  }
+
   for report in reports {
     is_found = @diaries.update((report.owner, report.plant_id), entry => entry.record(report))
     if not is_found { panic("every plant has an entry") }

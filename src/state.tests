@@ -1,6 +1,6 @@
 // These tests break each rule in `State.rules` on purpose. The routes never do, so nothing else
 // would notice if a rule were weakened or removed.
-import ./samples { radish, seedling }
+import ./samples { pumpkin, radish, seedling }
 
 // Returns the rule that `user_id` would break by making this edit.
 fn broken_by(before: State, user_id: Str, make_edit: fn(edit State)) -> Text? {
@@ -160,4 +160,61 @@ test "each day of a plant's life goes in its entry" {
   garden.begin_entry(plant, 0, 5)
   for _ in 0..3 { garden.end_day() }
   expect garden.diaries.get(("ann", plant.id))?.days.size == 2
+}
+
+// As `ripe_garden`, and Ann has a pumpkin growing in square 5 too.
+fn growing_garden() -> State {
+  var state = ripe_garden()
+  plant = Plant { ..seedling("ann", pumpkin), id: "pumpkin" }
+  _ = state.plots.update(0, plot => plot.plant(5, plant))
+  state.begin_entry(plant, 0, 5)
+  state.end_day()
+  state.loans.put(("ann", "bo"), Loan { last_day: 9 })
+  state
+}
+
+type Tampering = remove | rename | give_away | swap_crop | age | overgrow | shrink
+
+// Changes the pumpkin in Ann's plot.
+fn tamper(edit state: State, how: Tampering) {
+  _ = state.plots.update(0, plot => {
+    was = plot.squares[5].plant else panic("the pumpkin is there")
+    plot.squares[5].plant = match how {
+      :remove => none
+      :rename => Plant { ..was, crop_name: "other" }
+      :give_away => Plant { ..was, owner: "bo" }
+      :swap_crop => Plant { ..was, crop: Crop { ..pumpkin, full_yield: 1 } }
+      :age => Plant { ..was, age: was.age + 1 }
+      :overgrow => Plant { ..was, age: was.age + 1, growth: was.growth + 100 }
+      :shrink => Plant { ..was, growth: 0 }
+    }
+  })
+}
+
+// Returns the rule that's broken by ending a day, and making this edit in the same change.
+fn broken_at_dusk(make_edit: fn(edit State)) -> Text? {
+  broken_by(growing_garden(), each("", "steward"), state => {
+    state.end_day()
+    make_edit(edit state)
+  })
+}
+
+test "a day keeps every plant, and ages each growing one" {
+  rule = "a day keeps every plant, and ages each growing one"
+  expect broken_at_dusk(_ => {}) is none
+  expect broken_at_dusk(state => tamper(edit state, each(Tampering.all))) == rule
+}
+
+test "a day skips no plot, picks nothing and plants nothing" {
+  rule = "a day keeps every plant, and ages each growing one"
+  expect broken_by(growing_garden(), "", state => state.day += 1) == rule
+  expect broken_at_dusk(state => _ = state.plots.update(0, plot => _ = plot.pick(0))) == rule
+  expect broken_at_dusk(state => {
+    _ = state.plots.update(1, plot => plot.plant(0, seedling("bo", radish)))
+  }) == rule
+}
+
+test "a day leaves baskets alone" {
+  expect broken_at_dusk(state => state.baskets.put(("ann", "sample"), 1))
+    == "a day leaves baskets alone"
 }
