@@ -5,7 +5,7 @@ import server/store
 import ./crops { Crop }
 import ./day
 import ./diary { Ending, Entry }
-import ./hillside { PlotNumber, SquareNumber, max_plots }
+import ./hillside { PlotNumber, SquareNumber, max_plots, squares_per_plot }
 import ./luck { Luck }
 import ./plants { Plant }
 import ./plots { Plot }
@@ -95,6 +95,31 @@ pub State is saved_state.Stored {
       tx.keeps_rule("only its owner and their helpers tend a plot", ends_day or only_tenders)
     proved require kept_only_tenders
 
+    stands = ends_day
+      or all_plant_changes(before, after, (_, was, now) => { was is none or was?.id != now?.id })
+
+    kept_stands = tx.keeps_rule("only a day changes a standing plant", stands)
+    proved require kept_stands
+
+    only_owner_uproots = ends_day or all_plant_changes(before, after, (number, was, _) => {
+      is_growing = was is some(plant) and plant.age < plant.crop.days_to_ripen
+      not is_growing or before.plots.get(number)?.owner == tx.user_id
+    })
+
+    kept_only_owner_uproots = tx.keeps_rule("only its owner uproots a plant", only_owner_uproots)
+    proved require kept_only_owner_uproots
+
+    only_seedlings = ends_day or all_plant_changes(before, after, (number, _, now) => {
+      plant = now else return true
+      plant.age == 0
+        and plots.get(number)?.owner == plant.owner
+        and crops.get(plant.crop_name) == plant.crop
+    })
+
+    kept_only_seedlings =
+      tx.keeps_rule("a new plant is the owner's seedling of one of the crops", only_seedlings)
+    proved require kept_only_seedlings
+
     // This looks at every plot, since one that a day skipped wouldn't be among the changes.
     all_aged = not ends_day
       or (plots.size() == before.plots.size() and every number in 0..plots.size() {
@@ -147,6 +172,20 @@ pub State is saved_state.Stored {
   }
 }
 
+// Whether `rule` holds for each square whose plant has changed. It's given the plot's number, and
+// the plant before and after.
+fn all_plant_changes(before: State, after: State, rule: fn(Int, Plant?, Plant?) -> Bool) -> Bool {
+  after.plots.all_changes(before.plots, (number, old_plot, new_plot) => {
+    every square in 0..squares_per_plot {
+      was = plant_in(old_plot, square)
+      now = plant_in(new_plot, square)
+      was == now or rule(number, was, now)
+    }
+  })
+}
+
+fn plant_in(plot: Plot?, square: SquareNumber) -> Plant? { (try plot).squares[square].plant }
+
 // A member can take a plot that has no owner, or give up their own.
 fn may_hand_over(member: Str, from: Text?, to: Text?) -> Bool {
   from == to or (from is none and to == member) or (from == member and to is none)
@@ -188,8 +227,64 @@ fn State.in_basket(self, owner: Str, crop_name: Str) -> Size {
   @baskets.get((owner, crop_name)) else 0
 }
 
+// Picks every ripe plant, and returns how much of each crop that came to.
+pub fn State.pick_plot(edit self, number: PlotNumber, by: Str) -> Map<Text, Int> {
+  claim is_picked_up_to(old self, self, number, squares_per_plot)
+
+  // What it reports is what the owner's basket gained.
+  claim every crop_name: Text {
+    (result.get(crop_name) else 0) == ripe_up_to(old self, number, squares_per_plot, crop_name)
+  }
+
+  if not @plots.has(number) { panic("the caller has found this plot") }
+  var picked = Map<Text, Int>()
+  for square in 0..squares_per_plot {
+    invariant is_picked_up_to(old self, self, number, square)
+    invariant every crop_name: Text {
+      (picked.get(crop_name) else 0) == ripe_up_to(old self, number, square, crop_name)
+    }
+
+    plant = @pick(number, square, by) else continue
+    picked.get_or_insert(plant.crop_name, 0) += plant.harvest()
+  }
+
+  picked
+}
+
+// Whether the ripe plants in a plot's squares before `end` have gone to its owner's basket, and
+// every other plant and basket is as it was.
+spec fn is_picked_up_to(before: State, after: State, number: PlotNumber, end: Int) -> Bool {
+  was = before.plots.row(number) else return false
+  now = after.plots.row(number) else return false
+  after.plots.differs_only_at(before.plots, number)
+    and now.owner == was.owner
+    and (every at in 0..squares_per_plot {
+      if at < end
+          and was.squares[at].plant is some(plant)
+          and plant.age == plant.crop.days_to_ripen {
+        now.squares[at].plant is none
+      } else {
+        now.squares[at].plant == was.squares[at].plant
+      }
+    })
+    and every member: Text, crop_name: Text {
+      (after.baskets.row((member, crop_name)) else 0)
+          - (before.baskets.row((member, crop_name)) else 0)
+        == if was.owner == member { ripe_up_to(before, number, end, crop_name) } else { 0 }
+    }
+}
+
+spec fn ripe_up_to(state: State, number: PlotNumber, end: Int, crop_name: Str) -> Int {
+  plot = state.plots.row(number) else return 0
+  if 0 <= end <= squares_per_plot {
+    plot.squares[..end].sum(square => square.ripe_amount(crop_name))
+  } else {
+    0
+  }
+}
+
 // If this square's plant is ripe, moves it to the basket of the plot's owner, and returns it.
-pub fn State.pick(edit self, number: PlotNumber, square: SquareNumber, by: Str) -> Plant? {
+fn State.pick(edit self, number: PlotNumber, square: SquareNumber, by: Str) -> Plant? {
   // A plant is picked just if it's ripe, and isn't left to be picked a second time.
   spec found = plant_at(old self, number, square)
   claim if found is some(plant) and plant.age == plant.crop.days_to_ripen {

@@ -218,3 +218,37 @@ test "a day leaves baskets alone" {
   expect broken_at_dusk(state => state.baskets.put(("ann", "sample"), 1))
     == "a day leaves baskets alone"
 }
+
+test "only a day changes a standing plant" {
+  how = each(Tampering.all.filter(how => how is not :remove))
+  expect broken_by(growing_garden(), each("ann", "bo"), state => tamper(edit state, how))
+    == "only a day changes a standing plant"
+}
+
+fn sow(edit state: State, square: SquareNumber, plant: Plant) {
+  _ = state.plots.update(0, plot => plot.squares[square].plant = plant)
+}
+
+test "only its owner uproots a plant" {
+  rule = "only its owner uproots a plant"
+  garden = growing_garden()
+  expect broken_by(garden, "ann", state => tamper(edit state, :remove)) is none
+  expect broken_by(garden, "bo", state => tamper(edit state, :remove)) == rule
+  expect broken_by(garden, "bo", state => sow(edit state, 5, seedling("ann", radish))) == rule
+}
+
+test "a new plant is the owner's seedling of one of the crops" {
+  var garden = growing_garden()
+  garden.crops.put("sample", radish)
+  plant = seedling("ann", radish)
+  expect broken_by(garden, each("ann", "bo"), state => sow(edit state, 6, plant)) is none
+  bad = each(
+    Plant { ..plant, owner: "bo" },
+    Plant { ..plant, age: 1 },
+    Plant { ..plant, crop: pumpkin },
+    Plant { ..plant, crop_name: "other" },
+  )
+
+  expect broken_by(garden, "bo", state => sow(edit state, 6, bad))
+    == "a new plant is the owner's seedling of one of the crops"
+}

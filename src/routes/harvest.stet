@@ -3,7 +3,7 @@ import json { Json }
 import server/http { Request, Response, SignedIn }
 import server/verbs { Verbs }
 import /src/access
-import /src/hillside { PlotNumber, squares_per_plot }
+import /src/hillside { PlotNumber }
 import /src/state { database }
 
 pub fn add_routes(edit router: http.Router<Text>) {
@@ -16,12 +16,7 @@ data Picking is Json { basket_of: Text?, picked: Map<Text, Int> }
 fn pick(caller: SignedIn<Text>, request: Request, plot: PlotNumber) -> Response {
   database.write(request, caller, (state, tx) => {
     owner = access.plot_to_tend(state, tx, plot).tended_for()
-    var picked = Map<Text, Int>()
-    for square in 0..squares_per_plot {
-      plant = state.pick(plot, square, by: tx.user_id) else continue
-      picked.get_or_insert(plant.crop_name, 0) += plant.harvest()
-    }
-
+    picked = state.pick_plot(plot, by: tx.user_id)
     http.json_of(200, Picking { basket_of: tx.members.get(owner)?.name, picked })
   })
 }

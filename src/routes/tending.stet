@@ -5,8 +5,8 @@ import server/http { Request, Response, SignedIn }
 import server/saved_state { Tx }
 import server/verbs { Verbs }
 import /src/access
-import /src/crops { CropName }
-import /src/hillside { PlotNumber, SquareName, squares_per_plot }
+import /src/crops { Crop, CropName }
+import /src/hillside { PlotNumber, SquareName, SquareNumber, squares_per_plot }
 import /src/plants { Plant }
 import /src/plots { Chore, Plot }
 import /src/state { State, database }
@@ -28,23 +28,60 @@ data Planting is Json { crop: CropName, squares: Squares }
 fn plant(caller: SignedIn<Text>, request: Request, plot: PlotNumber, wanted: Planting) -> Response {
   database.write(request, caller, (state, tx) => {
     var tended = access.plot_to_tend(state, tx, plot)
-    owner = tended.tended_for()
     crop = error.check_field("crop", state.crops.get(wanted.crop), "isn't one of the crops")
-    for square in wanted.squares {
-      seedling = Plant { id: tx.new_id(), owner, crop_name: wanted.crop, crop }
-      tended.plant(Int(square), seedling)
-      state.begin_entry(seedling, plot, Int(square))
+    for (square, seedling) in sow(edit tended, edit tx, wanted, crop) {
+      state.begin_entry(seedling, plot, square)
     }
 
     save(edit state, tx, plot, tended)
   })
 }
 
+// Returns each new plant, with its square.
+fn sow(edit plot: Plot, edit tx: Tx, wanted: Planting, crop: Crop) -> List<(SquareNumber, Plant)> {
+  claim has_only_new_seedlings(old plot, plot, wanted.crop, crop)
+  claim if succeeds {
+    every (_, seedling) in result { seedling.owner == plot.owner }
+  }
+
+  owner = plot.tended_for()
+  var sown = List<(SquareNumber, Plant)>()
+  for square in wanted.squares {
+    invariant has_only_new_seedlings(old plot, plot, wanted.crop, crop)
+
+    seedling = Plant { id: tx.new_id(), owner, crop_name: wanted.crop, crop }
+    plot.plant(Int(square), seedling)
+    sown.push((Int(square), seedling))
+  }
+
+  sown
+}
+
+spec fn has_only_new_seedlings(before: Plot, after: Plot, crop_name: Str, crop: Crop) -> Bool {
+  after.owner == before.owner and every at in 0..squares_per_plot {
+    after.squares[at].plant == before.squares[at].plant
+      or (before.squares[at].plant is none
+        and after.squares[at].plant is some(plant)
+        and plant.age == 0
+        and plant.owner == before.owner
+        and plant.crop_name == crop_name
+        and plant.crop == crop)
+  }
+}
+
 // A helper may not do this, since it would throw away what the owner has grown.
 fn uproot(caller: SignedIn<Text>, request: Request, plot: PlotNumber, chosen: Chosen) -> Response {
   database.write(request, caller, (state, tx) => {
     var tended = access.own_plot(state, tx, plot)
+    spec found = tended
     for square in chosen.squares {
+      invariant tended.owner == found.owner and every at in 0..squares_per_plot {
+        tended.squares[at].plant == found.squares[at].plant
+          or (tended.squares[at].plant is none
+            and found.squares[at].plant is some(was)
+            and not was.is_ripe())
+      }
+
       uprooted = tended.uproot(Int(square))
       state.end_entry(tx.user_id, uprooted.id, :uprooted(state.day))
     }
