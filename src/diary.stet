@@ -41,7 +41,18 @@ pub fn Entry.is_fair(self) -> Bool {
 
 fn Entry.was_limited_by(self, need: Need) -> Bool { @days.any(met => met.is_limited_by(need)) }
 
+// Whether it's about the same planting as `earlier`, and begins with all of that one's days.
+pub fn Entry.continues(self, earlier: Entry) -> Bool {
+  @crop_name == earlier.crop_name
+    and @crop == earlier.crop
+    and (@plot, @square, @planted_on) == (earlier.plot, earlier.square, earlier.planted_on)
+    and @ending == earlier.ending
+    and @days.size >= earlier.days.size
+    and every age in 0..earlier.days.size { @days[age] == earlier.days[age] }
+}
+
 pub fn Entry.record(edit self, report: Report) {
+  claim @continues(old self)
   claim @days == old @days + [report.met]
   claim if (old self).is_fair() and report.is_fair() { @is_fair() }
 

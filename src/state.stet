@@ -162,7 +162,26 @@ pub State is saved_state.Stored {
       owner == tx.user_id or (entry is not none and before.may_tend(tx.user_id, owner))
     })
 
-    tx.guard_rule("only tenders write in a diary, and only its owner erases", ends_day or own_diary)
+    kept_own_diary = tx.keeps_rule(
+      "only tenders write in a diary, and only its owner erases",
+      ends_day or own_diary,
+    )
+    proved require kept_own_diary
+
+    entries_stay = not ends_day
+      or diaries.all_changes(before.diaries, (_, old_entry, new_entry) => {
+        old_entry is some(was) and new_entry is some(now) and now.continues(was)
+      })
+
+    kept_entries_stay = tx.keeps_rule("a day only adds to the entries that there are", entries_stay)
+    proved require kept_entries_stay
+
+    is_fair = diaries.all_changes(before.diaries, (_, old_entry, new_entry) => {
+      new_entry is not some(now) or now.is_fair() or (old_entry is some(was) and not was.is_fair())
+    })
+
+    kept_is_fair = tx.keeps_rule("a diary blames only a need that held the plant back", is_fair)
+    proved require kept_is_fair
 
     tx.guard_rule(
       "a diary has at most 2,000 plants",
@@ -221,6 +240,28 @@ pub fn State.end_entry(edit self, owner: Str, plant_id: Str, ending: Ending) {
   if not is_found { panic("every plant has an entry") }
 }
 
+// Whether the diaries are as they were, but for the endings of some entries in `owner`'s.
+spec fn only_ends_entries(before: State, after: State, owner: Text?) -> Bool {
+  every key: (Text, Text) {
+    identical(after.diaries.row(key), before.diaries.row(key))
+      or (key.0 == owner
+        and before.diaries.row(key) is some(was)
+        and after.diaries.row(key) is some(now)
+        and identical(now, Entry { ..was, ending: now.ending }))
+  }
+}
+
+// Whether the diaries have the same entries, each of which has at most had days added, fairly.
+spec fn only_adds_days(before: State, after: State) -> Bool {
+  every key: (Text, Text) {
+    identical(after.diaries.row(key), before.diaries.row(key))
+      or (before.diaries.row(key) is some(was)
+        and after.diaries.row(key) is some(now)
+        and now.continues(was)
+        and (now.is_fair() or not was.is_fair()))
+  }
+}
+
 // ## Harvest
 
 fn State.in_basket(self, owner: Str, crop_name: Str) -> Size {
@@ -230,6 +271,7 @@ fn State.in_basket(self, owner: Str, crop_name: Str) -> Size {
 // Picks every ripe plant, and returns how much of each crop that came to.
 pub fn State.pick_plot(edit self, number: PlotNumber, by: Str) -> Map<Text, Int> {
   claim is_picked_up_to(old self, self, number, squares_per_plot)
+  claim only_ends_entries(old self, self, (old @plots).row(number)?.owner)
 
   // What it reports is what the owner's basket gained.
   claim every crop_name: Text {
@@ -240,6 +282,7 @@ pub fn State.pick_plot(edit self, number: PlotNumber, by: Str) -> Map<Text, Int>
   var picked = Map<Text, Int>()
   for square in 0..squares_per_plot {
     invariant is_picked_up_to(old self, self, number, square)
+    invariant only_ends_entries(old self, self, (old @plots).row(number)?.owner)
     invariant every crop_name: Text {
       (picked.get(crop_name) else 0) == ripe_up_to(old self, number, square, crop_name)
     }
@@ -328,6 +371,7 @@ pub fn State.luck(self) -> Luck {
 }
 
 pub fn State.end_day(edit self) {
+  claim only_adds_days(old self, self)
   claim @plots.size() == (old @plots).size()
   claim every number in 0..@plots.size() {
     (old @plots).row(number) is some(was)
@@ -347,6 +391,8 @@ pub fn State.end_day(edit self) {
   }
 
   for report in reports {
+    invariant only_adds_days(old self, self)
+
     is_found = @diaries.update((report.owner, report.plant_id), entry => entry.record(report))
     if not is_found { panic("every plant has an entry") }
   }

@@ -1,5 +1,6 @@
 // These tests break each rule in `State.rules` on purpose. The routes never do, so nothing else
 // would notice if a rule were weakened or removed.
+import ./diary { Rivalry, Toll }
 import ./samples { pumpkin, radish, seedling }
 
 // Returns the rule that `user_id` would break by making this edit.
@@ -251,4 +252,31 @@ test "a new plant is the owner's seedling of one of the crops" {
 
   expect broken_by(garden, "bo", state => sow(edit state, 6, bad))
     == "a new plant is the owner's seedling of one of the crops"
+}
+
+fn edit_entry(edit state: State, make_edit: fn(edit Entry)) {
+  _ = state.diaries.update(("ann", "pumpkin"), entry => make_edit(edit entry))
+}
+
+test "a day only adds to the entries that there are" {
+  rule = "a day only adds to the entries that there are"
+  expect broken_at_dusk(state => state.diaries.put(("bo", "1"), blank_entry)) == rule
+  expect broken_at_dusk(state => state.diaries.remove(("ann", "pumpkin"))) == rule
+  expect broken_at_dusk(state => edit_entry(edit state, entry => entry.days.clear())) == rule
+  expect broken_at_dusk(state => edit_entry(edit state, entry => entry.days[0].light = 1)) == rule
+  expect broken_at_dusk(state => edit_entry(edit state, entry => entry.crop = radish)) == rule
+  expect broken_at_dusk(state => edit_entry(edit state, entry => entry.ending = :uprooted(1)))
+    == rule
+}
+
+test "a diary blames only a need that held the plant back" {
+  rule = "a diary blames only a need that held the plant back"
+  expect broken_at_dusk(state => edit_entry(edit state, entry => entry.stunted[:dry_soil] = 1))
+    == rule
+  expect broken_at_dusk(state => edit_entry(edit state, entry => {
+    entry.rivals[:crop("bo", "kale")] = Rivalry { water: Toll { taken: 1, blamed: 1 } }
+  })) == rule
+
+  unfair = Entry { ..blank_entry, stunted: Map.of_pairs([(:clouds, Size(1))]) }
+  expect broken_by(two_neighbors(), "ann", state => state.diaries.put(("ann", "1"), unfair)) == rule
 }
