@@ -100,6 +100,8 @@ pub fn Plot.vacate(edit self) {
   for edit square in @squares { square.plant = none }
 }
 
+pub fn Plot.is_unplanted(self) -> Bool { @squares.all(square => square.plant is none) }
+
 // The barrel is refilled each day, and the compost heap grows.
 pub fn Plot.restock(edit self) {
   @cans = cans_per_day

@@ -84,6 +84,13 @@ pub State is saved_state.Stored {
     kept_stays_with_owner = tx.keeps_rule("nobody's plot is taken from them", stays_with_owner)
     proved require kept_stays_with_owner
 
+    none_inherited = plots.all_changes(before.plots, (_, old_plot, new_plot) => {
+      new_plot is not some(plot) or plot.owner == old_plot?.owner or plot.is_unplanted()
+    })
+
+    kept_none_inherited = tx.keeps_rule("plants go with their owner", none_inherited)
+    proved require kept_none_inherited
+
     only_tenders = plots.all_changes(before.plots, (_, old_plot, new_plot) => {
       match old_plot?.owner {
         some(owner) => before.may_tend(tx.user_id, owner)
@@ -147,16 +154,22 @@ pub State is saved_state.Stored {
     none_lost = ends_day or plots.all_changes(before.plots, (_, old_plot, new_plot) => {
       owner = new_plot?.owner else return true
       (old_plot?.squares else []).all(square => {
-        square.plant is not some(plant) or is_harvest_kept(before, after, owner, plant.crop_name)
+        crop_name = square.plant?.crop_name else return true
+        gained(before, after, owner, crop_name) == picked_from(old_plot, new_plot, crop_name)
       })
     })
 
     none_made = baskets.all_changes(before.baskets, ((owner, crop_name), _, amount) => {
       has_left = owner == tx.user_id and amount is none and after.plot_owned_by(owner) is none
-      has_left or is_harvest_kept(before, after, owner, crop_name)
+      gain = gained(before, after, owner, crop_name)
+      has_left or gain == 0 or any number in 0..max_plots {
+        plots.read(number, plot => plot.owner == owner) == true
+          and gain == picked_from(before.plots.get(number), plots.get(number), crop_name)
+      }
     })
 
-    tx.guard_rule("what's picked goes to the plot's owner", none_lost and none_made)
+    kept_harvest = tx.keeps_rule("what's picked goes to the plot's owner", none_lost and none_made)
+    proved require kept_harvest
 
     own_diary = diaries.all_changes(before.diaries, ((owner, _), _, entry) => {
       owner == tx.user_id or (entry is not none and before.may_tend(tx.user_id, owner))
@@ -218,14 +231,18 @@ pub fn State.may_tend(self, member: Str, owner: Str) -> Bool {
   member == owner or (@loans.get((owner, member)) is some(loan) and loan.covers(@day))
 }
 
-fn is_harvest_kept(before: State, after: State, owner: Str, crop_name: Str) -> Bool {
-  before.ripe_or_picked(owner, crop_name) == after.ripe_or_picked(owner, crop_name)
+// How much of a crop `owner`'s basket has gained.
+fn gained(before: State, after: State, owner: Str, crop_name: Str) -> Int {
+  after.in_basket(owner, crop_name) - before.in_basket(owner, crop_name)
 }
 
-fn State.ripe_or_picked(self, owner: Str, crop_name: Str) -> Int {
-  picked = @in_basket(owner, crop_name)
-  (_, plot) = @plots.find(it => it.owner, owner) else return picked
-  picked + plot.squares.sum(square => square.ripe_amount(crop_name))
+// How much less ripe crop a plot has than it had.
+fn picked_from(was: Plot?, now: Plot?, crop_name: Str) -> Int {
+  ripe_in(was, crop_name) - ripe_in(now, crop_name)
+}
+
+pub fn ripe_in(plot: Plot?, crop_name: Str) -> Int {
+  if plot is some(found) { found.squares.sum(square => square.ripe_amount(crop_name)) } else { 0 }
 }
 
 // ## Diaries
@@ -272,6 +289,12 @@ fn State.in_basket(self, owner: Str, crop_name: Str) -> Size {
 pub fn State.pick_plot(edit self, number: PlotNumber, by: Str) -> Map<Text, Int> {
   claim is_picked_up_to(old self, self, number, squares_per_plot)
   claim only_ends_entries(old self, self, (old @plots).row(number)?.owner)
+
+  claim every crop_name: Text {
+    ripe_in((old @plots).row(number), crop_name)
+        == ripe_up_to(old self, number, squares_per_plot, crop_name)
+      and ripe_in(@plots.row(number), crop_name) == 0
+  }
 
   // What it reports is what the owner's basket gained.
   claim every crop_name: Text {
@@ -413,6 +436,7 @@ pub fn State.assign_plot(edit self, member: Str) -> PlotNumber {
     }
 
     if plot.owner is none {
+      if not plot.is_unplanted() { panic("plants go with their owner") }
       plot.owner = member
       @plots.put(number, plot)
       return number
@@ -427,6 +451,7 @@ pub fn State.remove_member(edit self, edit tx: Tx, _member_id: Str) {
   // A new table won't compile until it's listed here.
   State { seed: _, day: _, crops: _, plots: _, baskets: _, loans: _, diaries: _ } = self
   if @plot_owned_by(tx.user_id) is some(number) { _ = @plots.update(number, plot => plot.vacate()) }
+  if @plot_owned_by(tx.user_id) is not none { panic("nobody has two plots") }
   _ = @baskets.remove_range(:under(tx.user_id))
   _ = @diaries.remove_range(:under(tx.user_id))
   _ = @loans.remove_range(:under(tx.user_id))

@@ -280,3 +280,12 @@ test "a diary blames only a need that held the plant back" {
   unfair = Entry { ..blank_entry, stunted: Map.of_pairs([(:clouds, Size(1))]) }
   expect broken_by(two_neighbors(), "ann", state => state.diaries.put(("ann", "1"), unfair)) == rule
 }
+
+test "plants go with their owner" {
+  var garden = growing_garden()
+  expect broken_by(garden, "ann", state => _ = state.plots.update(0, plot => plot.owner = none))
+    == "plants go with their owner"
+  _ = garden.plots.update(0, plot => plot.owner = none)
+  expect broken_by(garden, "cy", state => _ = state.plots.update(0, plot => plot.owner = "cy"))
+    == "plants go with their owner"
+}

@@ -9,7 +9,7 @@ import /src/crops { Crop, CropName }
 import /src/hillside { PlotNumber, SquareName, SquareNumber, squares_per_plot }
 import /src/plants { Plant }
 import /src/plots { Chore, Plot }
-import /src/state { State, database }
+import /src/state { State, database, ripe_in }
 import ./garden
 
 pub fn add_routes(edit router: http.Router<Text>) {
@@ -110,6 +110,26 @@ fn do_chore(edit state: State, tx: Tx, plot: PlotNumber, chore: Chore, chosen: C
 
 // Saves a plot, and responds with how it looks now.
 fn save(edit state: State, tx: Tx, number: PlotNumber, plot: Plot) -> Response {
+  proved require state.plots.row(number) is some(was) and has_same_harvest(was, plot)
+  claim every crop_name: Text {
+    ripe_in(plot, crop_name) == ripe_in((old state.plots).row(number), crop_name)
+  }
+
+  spec found = state.plots.row(number) else plot
+  prove every crop_name: Text { ripe_in(found, crop_name) == ripe_in(plot, crop_name) } by {
+    prove every at in 0..squares_per_plot {
+      found.squares[at].ripe_amount(crop_name) == plot.squares[at].ripe_amount(crop_name)
+    }
+  }
+
   state.plots.put(number, plot)
   http.json_of(200, garden.view_plot(number, plot, tx.members))
+}
+
+spec fn has_same_harvest(before: Plot, after: Plot) -> Bool {
+  after.owner == before.owner and every at in 0..squares_per_plot {
+    after.squares[at].plant == before.squares[at].plant
+      or (not (before.squares[at].plant?.is_ripe() else false)
+        and not (after.squares[at].plant?.is_ripe() else false))
+  }
 }
