@@ -138,6 +138,12 @@ pub State is saved_state.Stored {
     kept_all_aged = tx.keeps_rule("a day keeps every plant, and ages each growing one", all_aged)
     proved require kept_all_aged
 
+    // Nobody slips some tending into the change that ends a day. Testing this as the server runs
+    // would mean working the day out twice.
+    if not tx.skips_proof {
+      proved require if ends_day { has_plots(after, before.next_plots()) }
+    }
+
     none_picked = not ends_day or baskets.all_changes(before.baskets, (_, _, _) => false)
     kept_none_picked = tx.keeps_rule("a day leaves baskets alone", none_picked)
     proved require kept_none_picked
@@ -393,7 +399,24 @@ pub fn State.luck(self) -> Luck {
   Luck { seed: @seed else panic("main sets the seed before serving"), day: @day }
 }
 
+fn State.plot_list(self) -> List<Plot> {
+  List.filled_by(@plots.size(), number => @plots.get(number) else panic("plots have no gaps"))
+}
+
+// For claims: the plots as they'll be when this day has ended.
+fn State.next_plots(self) -> List<Plot> {
+  var plots = @plot_list()
+  _ = day.pass(edit plots, @luck())
+  plots
+}
+
+spec fn has_plots(state: State, plots: [Plot]) -> Bool {
+  state.plots.size() == plots.size
+    and every number in 0..plots.size { state.plots.row(number) == plots[number] }
+}
+
 pub fn State.end_day(edit self) {
+  claim has_plots(self, (old self).next_plots())
   claim only_adds_days(old self, self)
   claim @plots.size() == (old @plots).size()
   claim every number in 0..@plots.size() {
@@ -402,8 +425,7 @@ pub fn State.end_day(edit self) {
       and now.is_a_day_on(was)
   }
 
-  var plots =
-    List.filled_by(@plots.size(), number => @plots.get(number) else panic("plots have no gaps"))
+  var plots = @plot_list()
   reports = day.pass(edit plots, @luck())
   for number, plot in plots {
     invariant @plots.size() == plots.size
