@@ -4,6 +4,7 @@ import tasks
 import server/access_test { Customer }
 import server/request_search
 import server/scenarios { Reply, TestClient, anonymous, as_user, day, kill, start, wait }
+import server/two_worlds
 
 with scenarios
 
@@ -414,6 +415,67 @@ test "a diary is paged from the latest plant, and clearing it keeps those in the
     expect ann.delete("/diary").status() == 204
     end_days(steward, 1)
     expect ann.get("/diary").int_at("plants.size") == 2
+  })
+}
+
+// ## Privacy
+
+// Anyone can look over the fence, so each of these secrets leaves the garden itself the same in
+// both worlds. Bo is Ann's helper, and Cy is her neighbor.
+fn with_outsiders(scene: concurrent fn(edit two_worlds.Worlds, TestClient, [TestClient])) {
+  two_worlds.run(with_server, worlds => {
+    (steward, ann, bo, cy) = (steward_with_radish(), sign_up("ann"), sign_up("bo"), sign_up("cy"))
+    _ = lend(ann, "bo", 30)
+    for plot, gardener in [ann, bo, cy] { _ = sow(gardener, "radish", plot, [5, 6]) }
+    end_days(steward, 2)
+    for plot, gardener in [ann, bo, cy] { _ = gardener.post("/plots/{plot}/pick", "") }
+    scene(edit worlds, ann, [steward, bo, cy, anonymous()])
+
+    // What the others do afterward mustn't show it either.
+    _ = sow(bo, "radish", 0, [5])
+    _ = sow(cy, "radish", 2, [5])
+    end_days(steward, 2)
+    expect bo.post("/plots/0/pick", "").json_at("picked") == `{"radish":10}`
+    worlds.also_get(["/diary?limit=1"])
+  })
+}
+
+test "nobody else can tell that Ann's diary has another entry" {
+  set_time_limit(5m)
+  with_outsiders((worlds, ann, outsiders) => {
+    _ = worlds.secretly(owner: ann, outsiders: outsiders, () => {
+      _ = sow(ann, "radish", 0, [0])
+      _ = tend(ann, "uproot", 0, [0])
+      ann.get("/diary")
+    })
+  })
+}
+
+test "nobody else can tell that Ann has cleared her diary" {
+  set_time_limit(5m)
+  with_outsiders((worlds, ann, outsiders) => {
+    _ = worlds.secretly(owner: ann, outsiders: outsiders, () => ann.delete("/diary"))
+  })
+}
+
+// Has Ann grow and pick a radish while its full yield is `amount`.
+fn harvest_of(amount: Int, steward: TestClient, ann: TestClient) -> Reply {
+  _ = steward.put("/crops/radish", radish.replace(`"full_yield":10`, "\"full_yield\":{amount}"))
+  _ = sow(ann, "radish", 0, [6])
+  _ = steward.put("/crops/radish", radish)
+  end_days(steward, 2)
+  ann.post("/plots/0/pick", "")
+}
+
+test "nobody else can tell how much is in Ann's basket" {
+  set_time_limit(5m)
+  with_outsiders((worlds, ann, outsiders) => {
+    _ = worlds.secretly_either(
+      owner: ann,
+      outsiders: outsiders,
+      () => harvest_of(20, outsiders[0], ann),
+      () => harvest_of(70, outsiders[0], ann),
+    )
   })
 }
 
