@@ -10,6 +10,7 @@ import server/http
 import server/members
 import server/rules
 import server/saved_state
+import ./privacy
 import ./routes/accounts
 import ./routes/catalog
 import ./routes/days

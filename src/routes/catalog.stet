@@ -4,7 +4,7 @@ import json { Json }
 import server/http { Request, Response, SignedIn, Staff }
 import server/verbs { Verbs }
 import /src/crops { Crop, CropName }
-import /src/state { database }
+import /src/state { State, database }
 
 pub fn add_routes(edit router: http.Router<Text>) {
   router.read("GET /crops", list)
@@ -14,11 +14,13 @@ pub fn add_routes(edit router: http.Router<Text>) {
   router.write("DELETE /crops/:name", remove)
 }
 
-data Catalog is Json { crops: Map<Text, Crop> }
+pub data Catalog is Json { crops: Map<Text, Crop> }
 
 fn list(_: SignedIn<Text>, request: Request) -> Catalog {
-  database.read(request, state => Catalog { crops: state.crops.all().to_map() })
+  database.read(request, state => catalog(state))
 }
+
+pub fn catalog(state: State) -> Catalog { Catalog { crops: state.crops.all().to_map() } }
 
 fn define(steward: Staff<Text>, request: Request, name: Str, crop: Crop) -> Response {
   checked = error.check_field("name", CropName.of(name), "must be 1 to 30 of a to z, 0 to 9 and -")

@@ -17,9 +17,9 @@ pub fn add_routes(edit router: http.Router<Text>, day_length: Duration) {
 }
 
 // `weather` is what the garden will get when this day ends, so gardeners can plan for it.
-data Today is Json { day: Int, weather: Weather }
+pub data Today is Json { day: Int, weather: Weather }
 
-fn today(state: State) -> Today { Today { day: state.day, weather: weather.on(state.luck()) } }
+pub fn today(state: State) -> Today { Today { day: state.day, weather: weather.on(state.luck()) } }
 
 fn show(_: SignedIn<Text>, request: Request) -> Today {
   database.read(request, state => today(state))

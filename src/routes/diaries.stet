@@ -8,7 +8,7 @@ import server/verbs { Verbs }
 import /src/diary { Entry }
 import /src/hillside { SquareName, name_of }
 import /src/plants { Need }
-import /src/state { database }
+import /src/state { State, database }
 import /src/wording { Remark }
 
 pub fn add_routes(edit router: http.Router<Text>) {
@@ -17,9 +17,9 @@ pub fn add_routes(edit router: http.Router<Text>) {
   router.write("DELETE /diary", clear)
 }
 
-type Status = growing | ripe | picked | uprooted
+pub type Status = growing | ripe | picked | uprooted
 
-data EntryView is Json {
+pub data EntryView is Json {
   id: Text,
   crop: Text,
   square: SquareName,
@@ -35,7 +35,7 @@ data EntryView is Json {
 }
 
 // The three needs and `growth` are percentages.
-data DayView {
+pub data DayView {
   day: Int,
   water: Int,
   nutrient: Int,
@@ -44,28 +44,47 @@ data DayView {
   limited_by: List<Need>,
 }
 
-type PageSize = Int where 1 <= it <= 100
-data Wanted is http.Query { from: Text = "", limit: PageSize = 32 }
+pub type PageSize = Int where 1 <= it <= 100
+pub data Wanted is http.Query { from: Text = "", limit: PageSize = 32 }
 
-data DiaryPage { plants: List<EntryView>, next: Text? }
-DiaryPage is Json { writes_null = true }
+pub data DiaryPage { plants: List<EntryView>, next: Text? }
+pub DiaryPage is Json { writes_null = true }
 
 // The latest planting comes first.
 fn list(caller: SignedIn<Text>, request: Request, wanted: Wanted) -> DiaryPage {
   people = database.members()
-  database.read(request, state => {
-    entries = state.diaries.all().under(caller.id).reversed()
-    page = entries.page(wanted.from, wanted.limit, ((_, id), entry) => view(id, entry, people))
-    DiaryPage { plants: page.items, next: page.next }
-  })
+  database.read(request, state => page_for(state, people, caller.id, wanted))
+}
+
+pub fn page_for(state: State, people: Members, viewer: Str, wanted: Wanted) -> DiaryPage {
+  // Every entry that it shows is one of the viewer's own.
+  // Every entry that it shows is one of the viewer's own.
+  claim every shown in result.plants {
+    state.diaries.row((viewer, shown.id)) is some(entry)
+      and identical(shown, view(shown.id, entry, people))
+  }
+
+  entries = state.diaries.all().under(viewer).reversed()
+  page =
+    entries.page<((Text, Text), Entry)>(wanted.from, wanted.limit, (key, entry) => (key, entry))
+  prove every (key, entry) in page.items {
+    key.0 == viewer and identical(state.diaries.row(key), some(entry))
+  }
+
+  DiaryPage {
+    plants: page.items.map(((key, entry)) => view(key.1, entry, people)),
+    next: page.next,
+  }
 }
 
 fn show(caller: SignedIn<Text>, request: Request, id: Str) -> EntryView {
   people = database.members()
-  database.read(request, state => {
-    entry = error.found(state.diaries.get((caller.id, id)))
-    EntryView { ..view(id, entry, people), days: view_days(entry) }
-  })
+  database.read(request, state => entry_for(state, people, caller.id, id))
+}
+
+pub fn entry_for(state: State, people: Members, viewer: Str, id: Str) -> EntryView {
+  entry = error.found(state.diaries.get((viewer, id)))
+  EntryView { ..view(id, entry, people), days: view_days(entry) }
 }
 
 // Erases the entries of plants that are no longer in the ground.

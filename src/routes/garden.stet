@@ -8,7 +8,7 @@ import /src/hillside { PlotNumber, SquareName, name_of }
 import /src/plants { Plant }
 import /src/plots { Plot, Square }
 import /src/sketch
-import /src/state { database }
+import /src/state { State, database }
 
 pub fn add_routes(edit router: http.Router<Text>) {
   router.read("GET /garden", show_garden)
@@ -16,35 +16,43 @@ pub fn add_routes(edit router: http.Router<Text>) {
   router.read("GET /plots/:plot", show_plot)
 }
 
-data GardenView { your_plot: Int?, plots: List<PlotListing> }
-GardenView is Json { writes_null = true }
+pub data GardenView { your_plot: Int?, plots: List<PlotListing> }
+pub GardenView is Json { writes_null = true }
 
-data PlotListing { plot: Int, owner: Text? }
-PlotListing is Json { writes_null = true }
+pub data PlotListing { plot: Int, owner: Text? }
+pub PlotListing is Json { writes_null = true }
 
 fn show_garden(caller: SignedIn<Text>, request: Request) -> GardenView {
   people = database.members()
-  database.read(request, state => GardenView {
-    your_plot: state.plot_owned_by(caller.id),
+  database.read(request, state => garden_for(state, people, caller.id))
+}
+
+pub fn garden_for(state: State, people: Members, viewer: Str) -> GardenView {
+  GardenView {
+    your_plot: state.plot_owned_by(viewer),
     plots: state.plots.all().to_list().map(((number, plot)) => {
       PlotListing { plot: number, owner: owner_name(plot, people) }
     }),
-  })
+  }
 }
 
 fn show_map(_: SignedIn<Text>, request: Request) -> Response {
   people = database.members()
-  page = database.read(request, state => {
-    plots = state.plots.all().values()
-    sketch.draw(plots, plots.map(plot => owner_name(plot, people) else "(vacant)"))
-  })
+  http.text(200, database.read(request, state => draw_map(state, people)))
+}
 
-  http.text(200, page)
+pub fn draw_map(state: State, people: Members) -> Text {
+  plots = state.plots.all().values()
+  sketch.draw(plots, plots.map(plot => owner_name(plot, people) else "(vacant)"))
 }
 
 fn show_plot(_: SignedIn<Text>, request: Request, plot: PlotNumber) -> PlotView {
   people = database.members()
-  database.read(request, state => view_plot(plot, error.found(state.plots.get(plot)), people))
+  database.read(request, state => find_plot(state, people, plot))
+}
+
+pub fn find_plot(state: State, people: Members, number: PlotNumber) -> PlotView {
+  view_plot(number, error.found(state.plots.get(number)), people)
 }
 
 pub data PlotView { plot: Int, owner: Text?, cans: Int, scoops: Int, squares: List<SquareView> }

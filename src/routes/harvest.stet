@@ -4,7 +4,7 @@ import server/http { Request, Response, SignedIn }
 import server/verbs { Verbs }
 import /src/access
 import /src/hillside { PlotNumber }
-import /src/state { database }
+import /src/state { State, database }
 
 pub fn add_routes(edit router: http.Router<Text>) {
   router.write("POST /plots/:plot/pick", pick)
@@ -21,11 +21,18 @@ fn pick(caller: SignedIn<Text>, request: Request, plot: PlotNumber) -> Response 
   })
 }
 
-data Basket is Json { basket: Map<Text, Int> }
+pub data Basket is Json { basket: Map<Text, Int> }
 
 fn show_basket(caller: SignedIn<Text>, request: Request) -> Basket {
-  database.read(request, state => {
-    rows = state.baskets.all().under(caller.id).to_list()
-    Basket { basket: Map.of(rows, (((_, crop_name), amount)) => (crop_name, amount)) }
-  })
+  database.read(request, state => basket_for(state, caller.id))
+}
+
+pub fn basket_for(state: State, viewer: Str) -> Basket {
+  // It's the viewer's own basket, and nothing else.
+  claim every crop_name: Text {
+    result.basket.get(crop_name) == state.baskets.row((viewer, crop_name))
+  }
+
+  rows = state.baskets.all().under(viewer).to_list()
+  Basket { basket: Map.of(rows, (((_, crop_name), amount)) => (crop_name, amount)) }
 }

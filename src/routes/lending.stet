@@ -2,8 +2,9 @@
 import error
 import json { Json }
 import server/http { Request, Response, SignedIn }
+import server/members { Members }
 import server/verbs { Verbs }
-import /src/state { Loan, database }
+import /src/state { Loan, State, database }
 
 pub fn add_routes(edit router: http.Router<Text>) {
   router.read("GET /loans", list)
@@ -11,28 +12,30 @@ pub fn add_routes(edit router: http.Router<Text>) {
   router.write("DELETE /loans/:helper", take_back)
 }
 
-data Lent is Json { helper: Text, last_day: Int }
-data Borrowed is Json { plot: Int, owner: Text, last_day: Int }
-data Loans is Json { lent: List<Lent>, borrowed: List<Borrowed> }
+pub data Lent is Json { helper: Text, last_day: Int }
+pub data Borrowed is Json { plot: Int, owner: Text, last_day: Int }
+pub data Loans is Json { lent: List<Lent>, borrowed: List<Borrowed> }
 
-// A member who has just been removed has no name, and may still have loans for a moment.
 fn list(caller: SignedIn<Text>, request: Request) -> Loans {
   people = database.members()
-  database.read(request, state => {
-    lent = state.loans.all().under(caller.id).to_list()
-    borrowed = state.loans.all_with_key(it => it.helper, caller.id).to_list()
-    Loans {
-      lent: lent.filter_map((((_, helper), loan)) => {
-        if not loan.covers(state.day) { return none }
-        Lent { helper: try people.get(helper)?.name, last_day: loan.last_day }
-      }),
-      borrowed: borrowed.filter_map((((owner, _), loan)) => {
-        if not loan.covers(state.day) { return none }
-        plot = try state.plot_owned_by(owner)
-        Borrowed { plot, owner: try people.get(owner)?.name, last_day: loan.last_day }
-      }),
-    }
-  })
+  database.read(request, state => loans_for(state, people, caller.id))
+}
+
+// A member who has just been removed has no name, and may still have loans for a moment.
+pub fn loans_for(state: State, people: Members, viewer: Str) -> Loans {
+  lent = state.loans.all().under(viewer).to_list()
+  borrowed = state.loans.all_with_key(it => it.helper, viewer).to_list()
+  Loans {
+    lent: lent.filter_map((((_, helper), loan)) => {
+      if not loan.covers(state.day) { return none }
+      Lent { helper: try people.get(helper)?.name, last_day: loan.last_day }
+    }),
+    borrowed: borrowed.filter_map((((owner, _), loan)) => {
+      if not loan.covers(state.day) { return none }
+      plot = try state.plot_owned_by(owner)
+      Borrowed { plot, owner: try people.get(owner)?.name, last_day: loan.last_day }
+    }),
+  }
 }
 
 type LoanDays = Int where 1 <= it <= 365
