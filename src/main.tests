@@ -418,6 +418,17 @@ test "a diary is paged from the latest plant, and clearing it keeps those in the
   })
 }
 
+test "a ripe plant keeps its entry when the diary is cleared, and can still be picked" {
+  with_server(() => {
+    (steward, ann) = (steward_with_radish(), sign_up("ann"))
+    _ = sow(ann, "radish", 0, [5])
+    end_days(steward, 2)
+    expect ann.delete("/diary").status() == 204
+    expect ann.post("/plots/0/pick", "").json_at("picked") == `{"radish":10}`
+    expect ann.get("/diary").int_at("plants.0.harvest") == 10
+  })
+}
+
 // ## Privacy
 
 // Anyone can look over the fence, so each of these secrets leaves the garden itself the same in

@@ -202,6 +202,20 @@ pub State is saved_state.Stored {
     kept_is_fair = tx.keeps_rule("a diary blames only a need that held the plant back", is_fair)
     proved require kept_is_fair
 
+    // A plant without an entry couldn't be picked, and would stop every day from ending.
+    has_entry = ends_day or all_plant_changes(before, after, (_, _, now) => {
+      now is not some(plant) or diaries.has((plant.owner, plant.id))
+    })
+
+    keeps_entry = ends_day
+      or diaries.all_changes(before.diaries, ((_, id), old_entry, new_entry) => {
+        was = old_entry else return true
+        is_open = new_entry is some(now) and now.ending is none
+        is_open or plant_in(plots.get(was.plot), was.square)?.id != id
+      })
+
+    tx.guard_rule("a plant in the ground has an open entry", has_entry and keeps_entry)
+
     tx.guard_rule(
       "a diary has at most 2,000 plants",
       diaries.all_changes(before.diaries, ((owner, _), _, _) => diaries.count_under(owner) <= 2000),

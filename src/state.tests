@@ -228,6 +228,7 @@ test "only a day changes a standing plant" {
 
 fn sow(edit state: State, square: SquareNumber, plant: Plant) {
   _ = state.plots.update(0, plot => plot.squares[square].plant = plant)
+  state.begin_entry(plant, 0, square)
 }
 
 test "only its owner uproots a plant" {
@@ -288,4 +289,15 @@ test "plants go with their owner" {
   _ = garden.plots.update(0, plot => plot.owner = none)
   expect broken_by(garden, "cy", state => _ = state.plots.update(0, plot => plot.owner = "cy"))
     == "plants go with their owner"
+}
+
+test "a plant in the ground has an open entry" {
+  rule = "a plant in the ground has an open entry"
+  var garden = growing_garden()
+  garden.crops.put("sample", radish)
+  expect broken_by(garden, "ann", state => state.diaries.remove(("ann", "pumpkin"))) == rule
+  expect broken_by(garden, "ann", state => state.end_entry("ann", "pumpkin", :uprooted(2))) == rule
+  expect broken_by(garden, "ann", state => {
+    _ = state.plots.update(0, plot => plot.plant(6, seedling("ann", radish)))
+  }) == rule
 }
