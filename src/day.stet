@@ -18,7 +18,6 @@ pub fn pass(edit plots: [Plot], luck: Luck) -> List<Report> {
   claim every report in result { report.is_fair() }
 
   var ground = join(plots)
-  spec at_dawn = ground
   today = weather.on(luck)
   runoff.rain_on(edit ground, today)
   soil.enrich(edit ground)
@@ -27,11 +26,7 @@ pub fn pass(edit plots: [Plot], luck: Luck) -> List<Report> {
   weeds.spread(edit ground, luck)
   for edit square in ground { square.helps.clear() }
 
-  prove every spot in 0..ground.size { is_a_day_on(at_dawn[spot].plant, ground[spot].plant) }
   for number in 0..plots.size {
-    invariant every done in 0..number { plots[done].is_a_day_on((old plots)[done]) }
-    invariant every later in number..plots.size { plots[later] == (old plots)[later] }
-
     first = number * squares_per_plot
     plots[number].squares = copy ground[first..first + squares_per_plot]
     plots[number].restock()
@@ -139,11 +134,6 @@ fn grow_plants(edit ground: [Square], feeding: Feeding) -> List<Report> {
 
   var reports = List<Report>()
   for at, these in feeding.roots {
-    invariant every report in reports { report.is_fair() }
-    invariant every spot in 0..ground.size {
-      ground[spot] == Square { ..(old ground)[spot], plant: ground[spot].plant }
-    }
-
     invariant every spot in 0..ground.size {
       ground[spot].plant == (old ground)[spot].plant or any done in 0..at {
         feeding.roots[done].spot == spot and feeding.roots[done].are_crop()
@@ -165,7 +155,6 @@ fn grow_plants(edit ground: [Square], feeding: Feeding) -> List<Report> {
 
     reports.push(feeding.report(ground, at, plant, met))
     ground[these.spot].plant = plant
-    prove has_grown(old ground, ground, feeding, at, reports[reports.size - 1])
   }
 
   reports

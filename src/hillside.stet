@@ -65,13 +65,6 @@ pub fn within(steps: Size, spot: Size, spot_count: Size) -> List<Size> {
   here = position_of(spot)
   var spots = List<Size>()
   for down in -steps..=steps {
-    invariant every other: Size {
-      spots.has(other)
-        == (other < spot_count
-          and steps_between(spot, other) <= steps
-          and row_of(other) < here.row + down)
-    }
-
     sideways = steps - down.abs()
     for across in -sideways..=sideways {
       invariant every other: Size {

@@ -15,8 +15,6 @@ pub fn find(ground: [Square]) -> List<Roots> {
 
   var found = List<Roots>()
   for spot, square in ground {
-    invariant lists_roots(found, ground, spot)
-
     if square.growing_plant() is some(plant) {
       Crop { reach: steps, water, nutrient, .. } = plant.crop
       reach = hillside.within(steps, spot, ground.size)
@@ -126,8 +124,6 @@ pub fn draw(edit ground: [Square], resource: Resource, roots: [Roots], luck: Luc
   for spot in 0..ground.size {
     invariant all_draws.size == spot and totals.size == roots.size
     invariant every by in 0..roots.size { totals[by] == all_taken_by(by, all_draws) }
-    invariant totals.sum() == all_draws.sum(draws => taken(draws))
-    invariant every later in spot..ground.size { ground[later] == (old ground)[later] }
     invariant every done in 0..spot {
       is_share_of(all_draws[done], asks[done])
         and only_loses(resource, (old ground)[done], ground[done])
@@ -227,8 +223,6 @@ proof fn no_more_than_asked(by: Int, all_draws: [List<Draw>], asks: [List<Draw>]
   require all_draws.size == asks.size
   require every spot in 0..asks.size { is_share_of(all_draws[spot], asks[spot]) }
   claim all_taken_by(by, all_draws) <= all_taken_by(by, asks)
-
-  prove every spot in 0..asks.size { taken_by(by, all_draws[spot]) <= taken_by(by, asks[spot]) }
 }
 
 proof fn as_much_as_asked(by: Int, all_draws: [List<Draw>], asks: [List<Draw>], roots: [Roots]) {
@@ -238,12 +232,6 @@ proof fn as_much_as_asked(by: Int, all_draws: [List<Draw>], asks: [List<Draw>], 
     not roots[by].reach.has(spot) or all_draws[spot] == asks[spot]
   } {
     all_taken_by(by, all_draws) == all_taken_by(by, asks)
-  }
-
-  prove every spot in 0..asks.size {
-    if not roots[by].reach.has(spot) {
-      taken_by(by, all_draws[spot]) == 0 and taken_by(by, asks[spot]) == 0
-    }
   }
 }
 
@@ -267,7 +255,6 @@ fn spread_needs(
 
   var asks = List.filled(ground.size, List<Draw>())
   for by, these in roots {
-    invariant asks.size == ground.size and is_within_reach(asks, roots)
     invariant every done in 0..by {
       every spot in roots[done].reach { spot < ground.size }
     }

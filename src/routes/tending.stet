@@ -47,8 +47,6 @@ fn sow(edit plot: Plot, edit tx: Tx, wanted: Planting, crop: Crop) -> List<(Squa
   owner = plot.tended_for()
   var sown = List<(SquareNumber, Plant)>()
   for square in wanted.squares {
-    invariant has_only_new_seedlings(old plot, plot, wanted.crop, crop)
-
     seedling = Plant { id: tx.new_id(), owner, crop_name: wanted.crop, crop }
     plot.plant(Int(square), seedling)
     sown.push((Int(square), seedling))
@@ -108,7 +106,7 @@ fn do_chore(edit state: State, tx: Tx, plot: PlotNumber, chore: Chore, chosen: C
   save(edit state, tx, plot, tended)
 }
 
-// Saves a plot, and responds with how it looks now.
+// Saves a plot, and responds with how it looks now. Tending leaves the ripe plants alone.
 fn save(edit state: State, tx: Tx, number: PlotNumber, plot: Plot) -> Response {
   proved require state.plots.row(number) is some(was) and has_same_harvest(was, plot)
   claim every crop_name: Text {
@@ -116,11 +114,7 @@ fn save(edit state: State, tx: Tx, number: PlotNumber, plot: Plot) -> Response {
   }
 
   spec found = state.plots.row(number) else plot
-  prove every crop_name: Text { ripe_in(found, crop_name) == ripe_in(plot, crop_name) } by {
-    prove every at in 0..squares_per_plot {
-      found.squares[at].ripe_amount(crop_name) == plot.squares[at].ripe_amount(crop_name)
-    }
-  }
+  prove every crop_name: Text { ripe_in(found, crop_name) == ripe_in(plot, crop_name) }
 
   state.plots.put(number, plot)
   http.json_of(200, garden.view_plot(number, plot, tx.members))
