@@ -65,7 +65,6 @@ fn feed_and_grow(edit ground: [Square], today: Weather, luck: Luck) -> List<Repo
   }
 
   feeding = feed(edit ground, today, luck)
-  spec fed = ground
   reports = grow_plants(edit ground, feeding)
   prove was_fed(old ground, ground, feeding)
   prove have_grown(old ground, ground, feeding, reports)

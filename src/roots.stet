@@ -71,6 +71,9 @@ pub spec fn Roots.are_in(self, ground: [Square]) -> Bool {
 }
 
 fn Roots.need(self, resource: Resource) -> Size {
+  // The claims on `draw` call this too, so only this claim would notice a mistake in it.
+  claim result == if resource is :water { @water } else { @nutrient }
+
   match resource {
     :water => @water
     :nutrient => @nutrient
