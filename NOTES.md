@@ -9,6 +9,8 @@ SPEC.md is a brief, so these were decided here. The owner may want them otherwis
 - **Does the steward garden?** Not from the steward's account, which has no plot.
 - **What may a helper do?** Plant, water, compost, weed and pick. Only the owner may uproot a plant
   or lend the plot.
+- **May a helper learn that my diary is full?** Yes, since their planting is refused then, and they
+  need to know why. Nothing else about a diary or a basket shows to others.
 - **Can an absent gardener lose a crop?** No. Neglect stunts a plant but never kills it, and a ripe
   plant waits until it's picked.
 
@@ -20,7 +22,7 @@ SPEC.md is a brief, so these were decided here. The owner may want them otherwis
 4. Nobody tends my plot but me and the helpers I've lent it to, and only until the loan ends.
 5. Only the steward defines crops, and changing one doesn't change what I've already planted.
 6. Days pass one at a time, for the whole garden at once, and the same seed brings the same weather.
-7. My diary blames only a need that held my plant back, and only I can read it.
+7. My diary blames only a need that held my plant back, and only I can read it or my basket.
 
 ## Other rules
 - A request that names several squares is done for all of them or for none. A square may be named

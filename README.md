@@ -82,25 +82,52 @@ A crop has `water` and `nutrient` (0 to 20), `light` (0 to 10), `reach` (0 to 2)
 
 ## What's proved, and what isn't
 
-**Proved,** taking the store library's word for how tables work:
-- Given what it got that day, a plant grows by exactly the percentage of its least-met need, and its
-  harvest is in proportion to its growth. Passing it the right amounts is only tested.
-- When roots feed, those in a square never take more than it holds. It loses just what they take,
-  and all the roots together get just that. The division of a short supply is within one unit of the
-  exact proportion. That each share goes to the right roots is only tested.
-- Picking a square takes its plant only if it's ripe, and adds its whole harvest to the basket of the
-  plot's owner and to no other.
-- No route lets anyone change a plot but its owner and their current helpers, apart from ending a
-  day or giving a newcomer a vacant one. Only a change made as its owner, as when they leave or are
-  removed, can give a plot up. Only an owner can make or extend a loan.
-- Only the steward changes crops. Days pass one at a time, and the seed never changes.
-- A day's report blames dry or exhausted soil just when that was the least-met need and fell short,
-  and clouds or shade only when light was. Turning reports into a diary is only tested.
+**Proved** for calls that return, taking the store library's word for how tables work:
+- **Growth.** A plant grows by exactly the percentage of its least-met need, given the water and
+  nutrient that its own roots took from the soil, and the sunshine that its square's weeds let
+  through. With none of something within its reach, it doesn't grow. Its harvest is in proportion to
+  its growth. This starts from the soil as the roots find it: the rain, runoff and enriching before
+  that, and saving the soil afterward, are only tested.
+- **Roots.** Those in a square never take more than it holds, and it loses just what they take. Each
+  share goes to the roots that asked for it, from a square within their crop's reach, and they get
+  no more than they need. They lose out to others only in a square that's emptied, where each share
+  is within one unit of the exact proportion. How they spread their need is only tested.
+- **Harvest.** Picking takes every ripe plant of a plot and no other, and adds their whole harvest
+  to the basket of the plot's owner and to no other. No route adds to a basket except as that much
+  ripe crop goes from its owner's plot, or loses ripe crop or a basket unless its owner is leaving.
+- **Plots.** No route lets anyone change a plot but its owner and their current helpers, apart from
+  ending a day or giving a newcomer a vacant one. Only a change made as its owner, as when they
+  leave or are removed, can remove a growing plant or give a plot up, and its plants then go too.
+  Only an owner can make or extend a loan. Working out its last day is only tested.
+- **Crops.** Only the steward changes crops. A new plant is the plot owner's seedling of a crop as
+  it's then defined. It keeps that crop, and nothing but a day changes its age or growth.
+- **Days** pass one at a time, and the seed never changes. A day keeps every plant in every plot,
+  ages each growing one by exactly one day, and leaves ripe ones and baskets alone. The change that
+  ends a day does nothing else to the plots. When days end is only tested.
+- **Blame.** No route makes an entry blame a need, on the soil, the sky or a rival, unless it was the
+  least met and fell short on one of the entry's days. A day's report has the true percentage of
+  each need, and a rival gets more blame only for one that held the plant back that day. That each
+  report reaches its entry, who is named and for how much, and the wording, are only tested.
+- **Diaries.** Only those who tend a plot write in its diary, and only its owner erases an entry.
+  A day adds and erases no entry, and rewrites none of their earlier days.
+- **Privacy.** Nothing in someone else's diary or basket changes a reply or a refusal from the GET
+  routes above. Two cases have a claim of their own instead: `GET /basket` gives just your amounts,
+  and each entry on a page of `GET /diary` is yours, though where a page ends is only tested. This
+  covers the routes listed in src/privacy.stet, trusts each handler to pass the real caller, and
+  says nothing of timing.
 
-**Checked on every change,** which isn't saved otherwise: nobody has two plots. Outside the end of a
-day, a plot's ripe crop and its owner's basket change by opposite amounts, unless the owner is
-leaving, and only those who tend a plot write in its diary.
+**Checked on every change,** which isn't saved otherwise: nobody has two plots, a vacant plot has no
+plants when it's handed on, a plant in the ground has an open diary entry, and the limits on crops
+and on a diary's size.
 
-**Only tested:** the weather, runoff, weeds and compost; which squares roots reach; who gets credit
-or blame in a diary; that a diary and a basket are private; that editing a crop leaves plants alone;
-and crashes and races. test/full_garden.py runs a full garden through the longest season.
+**Only tested:**
+- That a seed always brings the same skies, rain and other luck.
+- Runoff, enriching, fallow soil, weeds, and who gets credit or blame. src/day_model.tests compares
+  whole days in random gardens with a plain version.
+- That fair requests are accepted, and others get the right refusal. src/main.tests compares the
+  server with a plain model of planting, lending, picking and leaving.
+- That the replies to others' writes don't depend on your diary or basket, by playing a scene with
+  and without a secret. There's one exception: a helper who tries to plant is told if your diary is
+  full.
+- Watering and compost, crashes and races. test/full_garden.py runs a full garden through the
+  longest season.
