@@ -83,6 +83,17 @@ test "the steward can remove a member, whose plot goes to the next to join" {
   })
 }
 
+test "the steward can remove a member whose name looks like an email address" {
+  name = each("eve@example.com", "e@x", "eve@")
+  with_server(() => {
+    (steward, eve) = (log_in("steward"), sign_up(name))
+    expect steward.delete("/members/{name}").status() == 204
+    expect eve.get("/garden").status() == 401
+    wait(10s)
+    expect steward.get("/plots/0").json_at("owner") == "null"
+  })
+}
+
 test "an old session needs the password to delete the account" {
   with_server(() => {
     ann = sign_up("ann")
@@ -348,6 +359,16 @@ test "a loan needs a plot, another member and some days" {
     expect lend(ann, "ann", 1).text_at("error") == "own_plot"
     expect lend(ann, "nobody", 1).status() == 404
     expect lend(ann, "steward", 0).status() == 400
+  })
+}
+
+test "a plot can be lent to a member whose name looks like an email address, and taken back" {
+  with_server(() => {
+    (ann, bo) = (sign_up("ann"), sign_up("bo@example.com"))
+    expect lend(ann, "bo@example.com", 7).status() == 200
+    expect tend(bo, "water", 0, [0]).status() == 200
+    expect ann.delete("/loans/bo@example.com").status() == 204
+    expect tend(bo, "water", 0, [0]).status() == 403
   })
 }
 
