@@ -46,6 +46,8 @@ SPEC.md is a brief, so these were decided here. The owner may want them otherwis
 - Once an entry lists 16 rivals or 16 helps, it puts further crops down as their owner's "other crops".
 - A diary holds 2,000 plants. Planting is then refused until its owner clears it.
 - There are at most 200 crops. A name has 1 to 30 of a to z, 0 to 9 and -.
+- A member's name is only a label, which every member can see. It may look like an email address, but
+  nothing checks that the address is theirs.
 - A member who leaves or is removed loses their plants, basket, diary and loans, and other diaries
   call them "A former gardener". Their plot keeps its soil and weeds, and goes to the next to join.
 - Ending a day early doesn't move the clock's next one.

@@ -8,5 +8,7 @@ limits src/main.stet
   may edit ($DATA or data) including $MORE_DATA
   // The rules take a change that has no user for the clock's, and so is one from a public route.
   only src/routes/days may use src/state.State.end_day
+  // It misses a member who has an @ in their name. Use access.member_named.
+  nobody may use members.Members.by_name
   // So that the rules in src/state.stet are proved for every change.
   nobody may use saved_state.Tx.skip_proof

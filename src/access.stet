@@ -1,9 +1,13 @@
 // Who may do what to a plot. Handlers don't test the caller themselves.
 import error
+import server/members { Member }
 import server/saved_state { Tx }
 import ./hillside { PlotNumber }
 import ./plots { Plot }
 import ./state { State }
+
+// Finds any member. A name is only a label here, even if it looks like an email address.
+pub fn member_named(tx: Tx, name: Str) -> Member { error.found(tx.members.any_by_name(name)) }
 
 // Returns a plot that the caller owns.
 pub fn own_plot(state: State, tx: Tx, number: PlotNumber) -> Plot {

@@ -1,10 +1,10 @@
 // Signing up, logging in and leaving.
-import error
 import json { Json }
 import server/account
 import server/http { Anyone, NoLimit, Request, Response, SignedIn, Staff }
 import server/members
 import server/verbs { Verbs }
+import /src/access
 import /src/state { State, database }
 
 pub fn add_routes(edit router: http.Router<Text>) {
@@ -49,7 +49,7 @@ fn leave(caller: SignedIn<Text>, request: Request) -> Response {
 // This is how the steward frees a plot whose gardener isn't coming back.
 fn remove(steward: Staff<Text>, request: Request, name: Str) -> Response {
   database.write(request, steward, (_, tx) => {
-    member = error.found(tx.members.by_name(name))
+    member = access.member_named(tx, name)
     members.remove_account(edit tx, member.id, members.as_staff(steward), database)
     http.empty(204)
   })

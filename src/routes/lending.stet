@@ -4,6 +4,7 @@ import json { Json }
 import server/http { Request, Response, SignedIn }
 import server/members { Members }
 import server/verbs { Verbs }
+import /src/access
 import /src/state { Loan, State, database }
 
 pub fn add_routes(edit router: http.Router<Text>) {
@@ -48,7 +49,7 @@ fn lend(caller: SignedIn<Text>, request: Request, helper: Str, terms: Terms) -> 
       fail error.conflict("You have no plot to lend.", code: "no_plot")
     }
 
-    member = error.found(tx.members.by_name(helper))
+    member = access.member_named(tx, helper)
     error.check(member.id != tx.user_id, "You can't lend your plot to yourself.", code: "own_plot")
     last_day = state.day + terms.days - 1
     state.loans.put((tx.user_id, member.id), Loan { last_day })
@@ -58,7 +59,7 @@ fn lend(caller: SignedIn<Text>, request: Request, helper: Str, terms: Terms) -> 
 
 fn take_back(caller: SignedIn<Text>, request: Request, helper: Str) -> Response {
   database.write(request, caller, (state, tx) => {
-    key = (tx.user_id, error.found(tx.members.by_name(helper)).id)
+    key = (tx.user_id, access.member_named(tx, helper).id)
     _ = error.found(state.loans.get(key))
     state.loans.remove(key)
     http.empty(204)
