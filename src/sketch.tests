@@ -26,3 +26,19 @@ test "the map shows crops, weeds and owners, a terrace at a time" {
 }
 
 expect draw([], []) == legend
+
+// Draws a square whose plant is growing, and one whose plant is ripe.
+fn growing_and_ripe(crop_name: Str) -> (Text, Text) {
+  growing = Plant { ..seedling("ann", radish), crop_name }
+  (
+    draw_square(Square { plant: growing }),
+    draw_square(Square { plant: Plant { ..growing, age: 2 } }),
+  )
+}
+
+test growing_and_ripe {
+  "kale"      => ("ka ", "KA ")
+  "3-sisters" => ("si ", "SI ")
+  "a-frame"   => ("af ", "AF ")
+  "42"        => ("x  ", "X  ")
+}
