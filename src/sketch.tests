@@ -1,3 +1,4 @@
+import ./crops { CropName }
 import ./plants { Plant }
 import ./plots { Weeds }
 import ./samples { radish, seedling }
@@ -41,4 +42,11 @@ test growing_and_ripe {
   "3-sisters" => ("si ", "SI ")
   "a-frame"   => ("af ", "AF ")
   "42"        => ("x  ", "X  ")
+}
+
+test "any crop looks different when it's ripe, and fits in its square" (name: CropName) {
+  (growing, ripe) = growing_and_ripe(name)
+  bare = draw_square(Square {})
+  expect growing != ripe and growing != bare and ripe != bare
+  expect growing.size == bare.size and ripe.size == bare.size
 }
