@@ -2,8 +2,9 @@
 import ./hillside { plot_side, plots_across }
 import ./plots { Plot, Square, seeding_height }
 
-const legend = "A crop shows as its first two letters, in capitals once it's ripe.\n"
-  + "Weeds show as , and then as * once they cast seed. Water runs down the page.\n"
+const legend =
+  "A crop shows as its first two letters, or x if it has none, in capitals once it's ripe.\n"
+    + "Weeds show as , and then as * once they cast seed. Water runs down the page.\n"
 
 // `owners` has a name for each plot.
 pub fn draw(plots: [Plot], owners: [Text]) -> Text {
@@ -36,6 +37,12 @@ fn draw_square(square: Square) -> Text {
   }
 
   plant = square.plant else return "..{weeds}"
-  letters = plant.crop_name.first_bytes(2).pad_end(2)
+  letters = first_letters(plant.crop_name).pad_end(2)
   "{if plant.is_ripe() { letters.upper_ascii() } else { letters }}{weeds}"
+}
+
+// A name may also have digits and -, but those have no capitals.
+fn first_letters(crop_name: Str) -> Text {
+  letters = crop_name.bytes.filter(byte => byte.is_letter())
+  if letters.is_empty() { "x" } else { letters.first_items(2).utf8_lossy() }
 }
