@@ -86,8 +86,9 @@ A crop has `water` and `nutrient` (0 to 20), `light` (0 to 10), `reach` (0 to 2)
 - **Growth.** A plant grows by exactly the percentage of its least-met need, given the water and
   nutrient that its own roots took from the soil, and the sunshine that its square's weeds let
   through. With none of something within its reach, it doesn't grow. Its harvest is in proportion to
-  its growth. This starts from the soil as the roots find it: the rain, runoff and enriching before
-  that, and saving the soil afterward, are only tested.
+  its growth. The growth that's saved is that growth, in that day's weather. This starts from the
+  soil as the roots find it: the rain, runoff and enriching before that, and saving the soil
+  afterward, are only tested.
 - **Roots.** Those in a square never take more than it holds, and it loses just what they take. Each
   share goes to the roots that asked for it, from a square within their crop's reach, and they get
   no more than they need. They lose out to others only in a square that's emptied, where each share

@@ -17,11 +17,23 @@ pub fn pass(edit plots: [Plot], luck: Luck) -> List<Report> {
   claim every number in 0..plots.size { plots[number].is_a_day_on((old plots)[number]) }
   claim every report in result { report.is_fair() }
 
+  // The plants that it leaves, and the reports, are those of one feeding in today's weather.
+  claim any found: List<Square>, left: List<Square>, feeding: Feeding {
+    has_plants_of(old plots, found)
+      and has_weeds_of(old plots, found)
+      and has_plants_of(plots, left)
+      and feeding.weather == weather.on(luck)
+      and was_fed(found, left, feeding)
+      and have_grown(found, left, feeding, result)
+  }
+
   var ground = join(plots)
   today = weather.on(luck)
   runoff.rain_on(edit ground, today)
   soil.enrich(edit ground)
+  spec found = ground
   reports = feed_and_grow(edit ground, today, luck)
+  spec left = ground
   soil.rest(edit ground)
   weeds.spread(edit ground, luck)
   for edit square in ground { square.helps.clear() }
@@ -32,7 +44,24 @@ pub fn pass(edit plots: [Plot], luck: Luck) -> List<Report> {
     plots[number].restock()
   }
 
+  prove has_plants_of(old plots, found) and has_plants_of(plots, left)
   reports
+}
+
+spec fn has_plants_of(plots: [Plot], ground: [Square]) -> Bool {
+  ground.size == plots.size * squares_per_plot and every number in 0..plots.size {
+    every at in 0..squares_per_plot {
+      ground[number * squares_per_plot + at].plant == plots[number].squares[at].plant
+    }
+  }
+}
+
+spec fn has_weeds_of(plots: [Plot], ground: [Square]) -> Bool {
+  ground.size == plots.size * squares_per_plot and every number in 0..plots.size {
+    every at in 0..squares_per_plot {
+      ground[number * squares_per_plot + at].weeds == plots[number].squares[at].weeds
+    }
+  }
 }
 
 fn join(plots: [Plot]) -> List<Square> {
