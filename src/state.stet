@@ -187,6 +187,15 @@ pub State is saved_state.Stored {
     )
     proved require kept_own_diary
 
+    // Otherwise a helper could erase an entry by writing over it.
+    only_ended = ends_day or diaries.all_changes(before.diaries, (_, old_entry, new_entry) => {
+      was = old_entry else return true
+      new_entry is not some(now) or now == Entry { ..was, ending: now.ending }
+    })
+
+    kept_only_ended = tx.keeps_rule("only a day changes an entry, but for its ending", only_ended)
+    proved require kept_only_ended
+
     entries_stay = not ends_day
       or diaries.all_changes(before.diaries, (_, old_entry, new_entry) => {
         old_entry is some(was) and new_entry is some(now) and now.continues(was)

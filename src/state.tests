@@ -259,6 +259,23 @@ fn edit_entry(edit state: State, make_edit: fn(edit Entry)) {
   _ = state.diaries.update(("ann", "pumpkin"), entry => make_edit(edit entry))
 }
 
+test "only a day changes an entry, but for its ending" {
+  rule = "only a day changes an entry, but for its ending"
+  (garden, tender) = (growing_garden(), each("ann", "bo"))
+  expect broken_by(garden, tender, state => state.diaries.put(("ann", "pumpkin"), blank_entry))
+    == rule
+  expect broken_by(garden, tender, state => edit_entry(edit state, entry => entry.days.clear()))
+    == rule
+  expect broken_by(garden, tender, state => {
+    edit_entry(edit state, entry => entry.helped[:watered("bo")] = 1)
+  }) == rule
+
+  expect broken_by(garden, "ann", state => {
+    tamper(edit state, :remove)
+    state.end_entry("ann", "pumpkin", :uprooted(2))
+  }) is none
+}
+
 test "a day only adds to the entries that there are" {
   rule = "a day only adds to the entries that there are"
   expect broken_at_dusk(state => state.diaries.put(("bo", "1"), blank_entry)) == rule
