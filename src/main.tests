@@ -262,6 +262,28 @@ test "weeds take over an untended plot, until they're pulled" {
   })
 }
 
+// The access test runs out of cans and scoops before it has tried every square.
+test "on every square, the owner's work lands there, and a stranger's is refused" {
+  with_server(() => {
+    (steward, ann, bo) = (steward_with_radish(), sign_up("ann"), sign_up("bo"))
+    for at in 0..16 {
+      before = ann.get("/plots/0")
+      expect sow(bo, "radish", 0, [at]).status() == 403
+      expect sow(ann, "radish", 0, [at]).text_at("squares.{at}.plant.crop") == "radish"
+      for job in ["water", "compost", "weed", "uproot"] {
+        expect tend(bo, job, 0, [at]).status() == 403
+        expect tend(ann, job, 0, [at]).status() == 200
+      }
+
+      (after, square) = (ann.get("/plots/0"), "squares.{at}")
+      expect after.int_at("{square}.water") == min(before.int_at("{square}.water") + 10, 30)
+      expect after.int_at("{square}.nutrient") == before.int_at("{square}.nutrient") + 15
+      expect after.int_at("{square}.weeds") == 0 and not after.contains("radish")
+      end_days(steward, 1)
+    }
+  })
+}
+
 // ## Harvest
 
 test "only ripe plants are picked, and they wait for as long as it takes" {
