@@ -10,7 +10,22 @@ SPEC.md is a brief, so these were decided here. The owner may want them otherwis
 - **What may a helper do?** Plant, water, compost, weed and pick. Only the owner may uproot a plant
   or lend the plot.
 - **May a helper learn that my diary is full?** Yes, since their planting is refused then, and they
-  need to know why. Nothing else about a diary or a basket shows to others.
+  need to know why. Nothing else about a diary or a basket shows to others. A helper can also fill
+  it, in 125 days of one-day crops, and then can't plant until I'm back to clear it. The alternative
+  is to drop the oldest finished entries, which I may not have read.
+- **Should my diary name a crop uphill that drank the water before it ran down?** It doesn't, and
+  says only that water was lacking, though such a crop can cost a quarter of a harvest or more. It
+  names just those whose roots share my plant's squares. Naming the others needs a rule for how much
+  of what they drank would have reached me.
+- **Should a diary name every helper?** It does, with a line for each, even once they've left. One
+  who keeps joining afresh can add hundreds of lines to an entry, and if that's done on every plot,
+  ending a day takes a second or so. The alternative is to put the rest down as "other gardeners".
+- **May the only steward leave?** Yes, by `DELETE /me`. The garden then has none until the server is
+  started with a `STEWARD_NAME` that it hasn't used, and anyone may join under the old name. The
+  alternative is to refuse, but leaving is the only way to retire a steward's password.
+- **May a name mislead?** Yes. A name is only a label, which every member can see. It may be an email
+  address that nobody has checked, or look like another's name, or be "A former gardener". The
+  alternative is to allow only a to z, 0 to 9 and -, as for crops.
 - **Can an absent gardener lose a crop?** No. Neglect stunts a plant but never kills it, and a ripe
   plant waits until it's picked.
 
@@ -39,17 +54,16 @@ SPEC.md is a brief, so these were decided here. The owner may want them otherwis
   replaces the old one.
 - When needs tie for least met, the diary blames each of them.
 - The diary names a rival for the water or nutrient that it took from the squares that a plant
-  reaches, between the planting and the last day that a lack of it held the plant back. It doesn't
-  name a crop further uphill that drank water before it could run down.
+  reaches, between the planting and the last day that a lack of it held the plant back.
 - The diary credits water, compost, runoff and an enriching crop on the day that they're given, if
   the plant drew the same thing from that square. Weeding counts only on the plant's own square.
 - Once an entry lists 16 rivals or 16 helps, it puts further crops down as their owner's "other crops".
 - A diary holds 2,000 plants. Planting is then refused until its owner clears it.
 - There are at most 200 crops. A name has 1 to 30 of a to z, 0 to 9 and -.
-- A member's name is only a label, which every member can see. It may look like an email address, but
-  nothing checks that the address is theirs.
 - A member who leaves or is removed loses their plants, basket, diary and loans, and other diaries
   call them "A former gardener". Their plot keeps its soil and weeds, and goes to the next to join.
+- No password can be changed, even by a new `STEWARD_PASSWORD`. A new `STEWARD_NAME` adds a second
+  steward, and neither can remove the other.
 - Ending a day early doesn't move the clock's next one.
 - The server refuses to start if `SEED` isn't the one that its garden began with, or if `DAY_LENGTH`
   is under a second.

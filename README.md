@@ -131,5 +131,5 @@ and on a diary's size.
 - That the replies to others' writes don't depend on your diary or basket, by playing a scene with
   and without a secret. There's one exception: a helper who tries to plant is told if your diary is
   full.
-- Watering and compost, crashes and races. test/full_garden.py runs a full garden through the
-  longest season.
+- Watering and compost, the map, crashes and races. test/full_garden.py runs a full garden through
+  the longest season.

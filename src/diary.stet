@@ -7,7 +7,8 @@ import ./plots { Resource }
 import ./reports { Report, Taking }
 
 // Every growing plant's entry is saved each day, so an entry has to stay small. Once one of its
-// lists is this long, a further crop is put down to its owner without its name.
+// lists is this long, a further crop is put down to its owner without its name. Gardeners are
+// always named, so only the cans, scoops and days of a season limit how many there are.
 const max_named = 16
 
 pub type Ending = picked(by: Text, day: Size, amount: Size) | uprooted(day: Size)

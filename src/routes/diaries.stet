@@ -58,7 +58,6 @@ fn list(caller: SignedIn<Text>, request: Request, wanted: Wanted) -> DiaryPage {
 
 pub fn page_for(state: State, people: Members, viewer: Str, wanted: Wanted) -> DiaryPage {
   // Every entry that it shows is one of the viewer's own.
-  // Every entry that it shows is one of the viewer's own.
   claim every shown in result.plants {
     state.diaries.row((viewer, shown.id)) is some(entry)
       and identical(shown, view(shown.id, entry, people))
