@@ -23,8 +23,8 @@ SPEC.md is a brief, so these were decided here. The owner may want them otherwis
 - **May the only steward leave?** Yes, by `DELETE /me`. The garden then has none until the server is
   started with a `STEWARD_NAME` that it hasn't used, and anyone may join under the old name. The
   alternative is to refuse, but leaving is the only way to retire a steward's password.
-- **May a name mislead?** Yes. A name is only a label, which every member can see. It may be an email
-  address that nobody has checked, or look like another's name, or be "A former gardener". The
+- **May a name mislead?** Yes. A name is only a label, which every member can see. It may be an
+  email address that nobody has checked, or look like another's name, or be "A former gardener". The
   alternative is to allow only a to z, 0 to 9 and -, as for crops.
 - **Can an absent gardener lose a crop?** No. Neglect stunts a plant but never kills it, and a ripe
   plant waits until it's picked.

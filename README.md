@@ -111,7 +111,8 @@ A crop has `water` and `nutrient` (0 to 20), `light` (0 to 10), `reach` (0 to 2)
   report reaches its entry, who is named and for how much, and the wording, are only tested.
 - **Diaries.** Only those who tend a plot write in its diary, and only its owner erases an entry.
   A day adds and erases no entry, and rewrites none of their earlier days. Nothing else changes an
-  entry, apart from how it ended. What that says, such as who picked it and how much, is only tested.
+  entry, apart from how it ended. What that says, such as who picked it and how much, is only
+  tested.
 - **Privacy.** Nothing in someone else's diary or basket changes a reply or a refusal from the GET
   routes above. Two cases have a claim of their own instead: `GET /basket` gives just your amounts,
   and each entry on a page of `GET /diary` is yours, though where a page ends is only tested. This

@@ -95,6 +95,8 @@ fn feed_and_grow(edit ground: [Square], today: Weather, luck: Luck) -> List<Repo
 
   feeding = feed(edit ground, today, luck)
   reports = grow_plants(edit ground, feeding)
+
+  // Growing leaves the soil as the feeding left it.
   prove was_fed(old ground, ground, feeding)
   prove have_grown(old ground, ground, feeding, reports)
   prove every spot in 0..ground.size {
@@ -103,6 +105,7 @@ fn feed_and_grow(edit ground: [Square], today: Weather, luck: Luck) -> List<Repo
     }
   } by {
     if feeding.roots.find_where(these => these.spot == spot and these.are_crop()) is some(at) {
+      // It may lack either one.
       starved_roots_get_nothing(old ground, feeding.roots[at], :water)
       starved_roots_get_nothing(old ground, feeding.roots[at], :nutrient)
     }

@@ -273,10 +273,8 @@ fn spread_needs(
 
     holdings = these.reach.map(spot => ground[spot].holds(resource))
     parts = shares.divide(these.need(resource), holdings, luck.roll(:roots, these.spot))
-    prove holdings.sum() == within_reach(ground, resource, these)
     spec earlier = asks
     for at, spot in these.reach {
-      invariant asks.size == ground.size and is_within_reach(asks, roots)
       invariant every other in 0..roots.size {
         all_taken_by(other, asks)
           == all_taken_by(other, earlier) + if other == by { parts[..at].sum() } else { 0 }
