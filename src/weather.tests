@@ -33,9 +33,19 @@ test "each sky has its own sunshine and drying, and every amount of rain in its 
 
 test "another seed brings other weather" { expect skies(1, 30) != skies(2, 30) }
 
-test "a year has every kind of day, and about 3 units of rain a day" (seed: Int) {
+test "a year has every kind of day" (seed: Int) {
   year = skies(seed, 365)
   expect Sky.all.all(sky => year.has(sky))
-  rain = List.filled_by(365, day => on(Luck { seed, day }).rain).sum()
-  expect 2 * 365 < rain < 5 * 365
+}
+
+// One year is too short, since about one seed in 7,000 begins with a drought or a flood.
+fn has_usual_rain(seed: Int) -> Bool {
+  rain = List.filled_by(3650, day => on(Luck { seed, day }).rain).sum()
+  2 * 3650 < rain < 5 * 3650
+}
+
+test "ten years have about 3 units of rain a day" (seed: Int) { expect has_usual_rain(seed) }
+
+test "that's so even after a very dry or a very wet first year" {
+  expect has_usual_rain(each(6844, -129656157877035008))
 }
