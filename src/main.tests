@@ -472,6 +472,121 @@ test "a ripe plant keeps its entry when the diary is cleared, and can still be p
   })
 }
 
+// ## Water that was drunk uphill
+
+const rice = `{"water":20,"nutrient":0,"light":0,"reach":0,"days_to_ripen":30,"full_yield":100}`
+const cress = rice.replace(`"water":20`, `"water":4`)
+const wide_cress = rice.replace(`"reach":0`, `"reach":1`)
+const whole_plot = List<Int>.filled_by(16, at => at)
+
+// Ann's plot 0 is above Dan's plot 3.
+data Slope { steward: TestClient, ann: TestClient, dan: TestClient }
+
+// Ann plants rice, and Dan plants one cress on a1.
+fn plant_slope(rice_squares: [Int], dans_crop: Str) -> Slope {
+  steward = log_in("steward")
+  (ann, _, _, dan) = (sign_up("ann"), sign_up("bob"), sign_up("cat"), sign_up("dan"))
+  expect steward.put("/crops/rice", rice).status() == 200
+  expect steward.put("/crops/cress", dans_crop).status() == 200
+  if not rice_squares.is_empty() { expect sow(ann, "rice", 0, rice_squares).status() == 200 }
+  expect sow(dan, "cress", 3, [0]).status() == 200
+  Slope { steward, ann, dan }
+}
+
+// Both weed all their squares before each day ends.
+fn Slope.pass_days(self, count: Int) {
+  for _ in 0..count {
+    expect tend(@ann, "weed", 0, whole_plot).status() == 200
+    expect tend(@dan, "weed", 3, whole_plot).status() == 200
+    end_days(@steward, 1)
+  }
+}
+
+// What Dan's diary says stunted his cress.
+fn Slope.stunted(self) -> List<Text> {
+  page = @dan.get("/diary")
+  count = page.int_at("plants.0.stunted.size")
+  List.filled_by(count, at => page.text_at("plants.0.stunted.{at}.text"))
+}
+
+fn Slope.pick_cress(self) -> Int { @dan.post("/plots/3/pick", "").int_at("picked.cress") }
+
+test "a diary names the crop that drank the water uphill, up to the last short day" {
+  with_server(() => {
+    slope = plant_slope(whole_plot, cress)
+    slope.pass_days(30)
+    lack = "Lack of water held it back on 10 days."
+    expect slope.stunted() == [lack, "ann's rice drank 315 water uphill of it."]
+    expect slope.pick_cress() == 69
+
+    page = slope.dan.get("/diary")
+    expect page.text_at("plants.0.stunted.1.cause") == "uphill_crop"
+    kill()
+    start([])
+    expect slope.dan.get("/diary").body == page.body
+
+    expect slope.steward.delete("/members/ann").status() == 204
+    wait(10s)
+    expect slope.stunted() == [lack, "A former gardener's rice drank 315 water uphill of it."]
+  })
+}
+
+test "nobody uphill is named for a shortage that came before any rain" {
+  with_server(() => {
+    slope = plant_slope(whole_plot, cress)
+    for days in [4, 5] {
+      slope.pass_days(days)
+      expect slope.stunted() == ["Lack of water held it back on 2 days."]
+    }
+  })
+}
+
+test "a crop in another column costs nothing, and isn't named" {
+  has_rice = each(true, false)
+  with_server(() => {
+    slope = plant_slope(whole_plot.filter(at => has_rice and at % 4 == 1), cress)
+    slope.pass_days(30)
+    expect slope.stunted() == ["Lack of water held it back on 4 days."]
+    expect slope.pick_cress() == 91
+  })
+}
+
+test "nobody uphill is named if the plant never lacked water" {
+  with_server(() => {
+    slope = plant_slope(whole_plot, cress)
+    for _ in 0..30 {
+      expect tend(slope.dan, "water", 3, [0]).status() == 200
+      slope.pass_days(1)
+    }
+
+    expect slope.stunted().is_empty()
+    expect slope.pick_cress() == 100
+  })
+}
+
+test "a crop within the plant's reach is a rival, and isn't uphill of it" {
+  with_server(() => {
+    slope = plant_slope([12], wide_cress)
+    slope.pass_days(30)
+    expect slope.stunted()
+      == ["Lack of water held it back on 22 days.", "ann's rice took 222 water from its soil."]
+  })
+}
+
+test "a crop may have both a rival's line and an uphill line" {
+  with_server(() => {
+    slope = plant_slope([8, 12], wide_cress)
+    slope.pass_days(30)
+    expect slope.stunted() == [
+      "Lack of water held it back on 23 days.",
+      "ann's rice took 101 water from its soil.",
+      "ann's rice drank 184 water uphill of it.",
+    ]
+
+    expect slope.pick_cress() == 73
+  })
+}
+
 // ## Against a plain model
 
 type Member = ann | bo | cy
