@@ -1,14 +1,17 @@
 // A slow, plain version of a day, from README.md and NOTES.md. It shares only the dice and the
 // weather with the real one, and their own tests pin those to the seed.
 import random
+import server/saved_state
 import ./causes { Feeder, Harm, Help }
 import ./crops { Crop }
 import ./day
+import ./diary { Entry }
 import ./luck { Luck }
 import ./plants { Met, Plant }
 import ./plots { Chore, Plot, Square, Weeds }
 import ./reports { Report, Taking }
 import ./weather { Weather }
+import ./wording { Remark }
 
 // A square, with its column and row on the hillside.
 data Cell { plot: Size, x: Int, y: Int, square: Square }
@@ -180,6 +183,24 @@ fn rivals_of(fed: Fed, who: Size) -> List<Taking> {
   taken
 }
 
+// What each eater drank, on a rainy day, from the squares uphill of `who`.
+fn uphill_drinks(cells: [Cell], fed: Fed, who: Size) -> List<Taking> {
+  Eater { home, reach, .. } = fed.eaters[who]
+  var drinks = List<Taking>()
+  for other, eater in fed.eaters {
+    var water = 0
+    for at, cell in cells {
+      if cell.plot == cells[home].plot - 3 and cell.x == cells[home].x and not reach.has(at) {
+        water += fed.water[other][at]
+      }
+    }
+
+    if fed.today.rain > 0 and water > 0 { drinks.push(Taking { by: eater.name, water }) }
+  }
+
+  drinks
+}
+
 fn spread_weeds(edit cells: [Cell], luck: Luck) {
   before = copy cells
   for at, cell in before {
@@ -206,7 +227,7 @@ fn spread_weeds(edit cells: [Cell], luck: Luck) {
   }
 }
 
-fn plain_day(edit plots: [Plot], luck: Luck) -> List<Report> {
+fn plain_day(edit plots: [Plot], luck: Luck) -> (List<Report>, Fed) {
   var cells = cells_of(plots)
   today = weather.on(luck)
   rain(edit cells, today)
@@ -239,7 +260,7 @@ fn plain_day(edit plots: [Plot], luck: Luck) -> List<Report> {
     plot = Plot { ..plot, cans: 8, scoops: min(plot.scoops + 2, 16) }
   }
 
-  reports
+  (reports, fed)
 }
 
 // ## Comparing the two
@@ -289,10 +310,81 @@ test "any garden's days agree with the plain version" (seed: Int, plot_count: Pl
     }
 
     var expected = copy plots
-    expected_reports = plain_day(edit expected, Luck { seed, day: today })
+    (expected_reports, _) = plain_day(edit expected, Luck { seed, day: today })
     reports = day.pass(edit plots, Luck { seed, day: today })
     expect reports.map(report => in_order(report))
       == expected_reports.map(report => in_order(report))
     expect plots == expected
+  }
+}
+
+// ## What a diary says of those uphill
+
+// `drinks` has a list for each of the plant's `days`. Nobody here is a member, so nobody has a
+// name.
+fn uphill_lines(days: [Met], drinks: [List<Taking>]) -> List<Remark> {
+  last_short_day = days.find_last_where(
+    met => met.water < 100 and met.water <= min(met.nutrient, met.light)
+  ) else return []
+  var totals = Map<Feeder, Int>()
+  for age in 0..=last_short_day {
+    for drink in drinks[age] { totals.get_or_insert(drink.by, 0) += drink.water }
+  }
+
+  totals.map((feeder, total) => {
+    who: Text = match feeder {
+      :crop(_, name) => "A former gardener's {name else panic("the model names every crop")}"
+      :weeds(plot, none) => "Weeds in plot {plot}"
+      :weeds(plot, some(source)) => "Weeds in plot {plot} (seeded from plot {source})"
+    }
+
+    Remark {
+      cause: if feeder is :crop(_, _) { "uphill_crop" } else { "uphill_weeds" },
+      text: "{who} drank {total} water uphill of it.",
+    }
+  })
+}
+
+// Its plants have longer seasons, and all have one name, so that an entry has room for every crop.
+fn plot_of_one_crop(edit dice: random.Rng, number: Size) -> Plot {
+  var plot = any_plot(edit dice, "owner {number}")
+  for edit square in plot.squares {
+    plant = square.plant else continue
+    crop = Crop { ..plant.crop, days_to_ripen: 2 * plant.crop.days_to_ripen }
+    square.plant = Plant { ..plant, crop_name: "crop-{number}", crop }
+  }
+
+  plot
+}
+
+// A plant's entry, and what the model says was drunk uphill of it on each of its days.
+data Life { home: Size, entry: Entry, drinks: List<List<Taking>> = [] }
+
+test "any diary names just those who drank uphill, for just what they drank" (seed: Int) {
+  var dice = random.new(seed)
+  var plots = List.filled_by(7, number => plot_of_one_crop(edit dice, number))
+  cells = cells_of(plots)
+  var lives = Map<(Text, Text), Life>()
+  for home, cell in cells {
+    Plant { owner, id, crop_name, crop, .. } = cell.square.plant else continue
+    entry = Entry { crop_name, crop, plot: cell.plot, square: home % 16, planted_on: 1 }
+    lives[(owner, id)] = Life { home, entry }
+  }
+
+  nobody = saved_state.fake_tx("", Moment.epoch()).members
+  for today in 1..=8 {
+    var modeled = copy plots
+    (_, fed) = plain_day(edit modeled, Luck { seed, day: today })
+    for report in day.pass(edit plots, Luck { seed, day: today }) {
+      edit life = lives.get((report.owner, report.plant_id)) else panic("every plant has a life")
+      who = fed.eaters.find_where(eater => eater.home == life.home and eater.name is :crop(_, _))
+        else panic("a growing plant eats")
+      life.drinks.push(uphill_drinks(cells, fed, who))
+      life.entry.record(report)
+
+      lines = wording.stunted(life.entry, nobody).filter(line => line.cause.starts_with("uphill"))
+      expect lines.sorted_by(line => line.text)
+        == uphill_lines(life.entry.days, life.drinks).sorted_by(line => line.text)
+    }
   }
 }
