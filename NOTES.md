@@ -13,10 +13,6 @@ SPEC.md is a brief, so these were decided here. The owner may want them otherwis
   need to know why. Nothing else about a diary or a basket shows to others. A helper can also fill
   it, in 125 days of one-day crops, and then can't plant until I'm back to clear it. The alternative
   is to drop the oldest finished entries, which I may not have read.
-- **Should my diary name a crop uphill that drank the water before it ran down?** It doesn't, and
-  says only that water was lacking, though such a crop can cost a quarter of a harvest or more. It
-  names just those whose roots share my plant's squares. Naming the others needs a rule for how much
-  of what they drank would have reached me.
 - **Should a diary name every helper?** It does, with a line for each, even once they've left. One
   who keeps joining afresh can add hundreds of lines to an entry, and if that's done on every plot,
   ending a day takes a second or so. The alternative is to put the rest down as "other gardeners".
@@ -38,6 +34,8 @@ SPEC.md is a brief, so these were decided here. The owner may want them otherwis
 5. Only the steward defines crops, and changing one doesn't change what I've already planted.
 6. Days pass one at a time, for the whole garden at once, and the same seed brings the same weather.
 7. My diary blames only a need that held my plant back, and only I can read it or my basket.
+8. My diary names someone uphill only if lack of water held my plant back, and never for more than
+   they drank. No unit of water is in both an uphill line and a rival's line of one entry.
 
 ## Other rules
 - A request that names several squares is done for all of them or for none. A square may be named
@@ -57,7 +55,10 @@ SPEC.md is a brief, so these were decided here. The owner may want them otherwis
   reaches, between the planting and the last day that a lack of it held the plant back.
 - The diary credits water, compost, runoff and an enriching crop on the day that they're given, if
   the plant drew the same thing from that square. Weeding counts only on the plant's own square.
-- Once an entry lists 16 rivals or 16 helps, it puts further crops down as their owner's "other crops".
+- Once an entry lists 16 rivals, 16 helps or 16 who drank uphill, that list puts further crops down
+  as their owner's "other crops". Weeds always have lines of their own.
+- A gardener's own crops get uphill lines too, if their roots reach the squares uphill.
+- A plant that was in the ground before diaries named those uphill is counted from that upgrade on.
 - A diary holds 2,000 plants. Planting is then refused until its owner clears it.
 - There are at most 200 crops. A name has 1 to 30 of a to z, 0 to 9 and -.
 - A member who leaves or is removed loses their plants, basket, diary and loans, and other diaries

@@ -50,6 +50,14 @@ Each day a plot gets 8 cans of 10 water, which can't be saved, and 2 scoops of c
 nutrient each, of which it can keep 16. Bare soil slowly recovers, and a crop that `enriches` adds
 that much nutrient to the four squares beside it on each day that it grows.
 
+If lack of water held a plant back, its diary also names the crops and weeds that drank uphill of it,
+as in "ann's rice drank 315 water uphill of it." That's what they drew on days with rain, from the
+planting to the last day that lack of water held it back, from the four squares of its column in the
+plot directly above. Squares within the plant's own reach are left out, since those who drink there
+are its rivals. These lines come last in `stunted`, largest first, with the cause `uphill_crop` or
+`uphill_weeds`. The figure is what was drunk, which may be more than would have arrived, and plots
+further up aren't named.
+
 ## Routes
 
 `/join` and `/login` return the bearer token that the others need. A write may have an

@@ -141,7 +141,8 @@ fn grow(edit cells: [Cell], fed: Fed, who: Size) -> Report {
   }
 
   (helped, taken) = (helps_of(cells, fed, who), rivals_of(fed, who))
-  Report { owner: plant.owner, plant_id: plant.id, met, helped, stunted, taken }
+  drunk_uphill = uphill_drinks(cells, fed, who)
+  Report { owner: plant.owner, plant_id: plant.id, met, helped, stunted, taken, drunk_uphill }
 }
 
 fn helps_of(cells: [Cell], fed: Fed, who: Size) -> List<Help> {
@@ -291,10 +292,12 @@ fn any_plot(edit dice: random.Rng, owner: Str) -> Plot {
   plot
 }
 
-// The order of a report's helps and rivals means nothing.
+// The order of a report's helps and takings means nothing.
 fn in_order(report: Report) -> Report {
   helped = report.helped.sorted_by(help => "{help}")
-  Report { ..report, helped, taken: report.taken.sorted_by(taking => "{taking}") }
+  taken = report.taken.sorted_by(taking => "{taking}")
+  drunk_uphill = report.drunk_uphill.sorted_by(taking => "{taking}")
+  Report { ..report, helped, taken, drunk_uphill }
 }
 
 type PlotCount = Int where 1 <= it <= 7

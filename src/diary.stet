@@ -30,14 +30,16 @@ pub data Entry {
   stunted: Map<Harm, Size> = Map(),  // in days
   rivals: Map<Feeder, Rivalry> = Map(),
   ending: Ending? = none,
+  uphill: Map<Feeder, Toll> = Map(),  // the water that each drank uphill of it, on days with rain
 }
 
-// Whether every need that the entry blames, on the soil, the sky or a rival, held the plant back on
-// one of its days.
+// Whether every need that the entry blames, on the soil, the sky, a rival or someone uphill, held
+// the plant back on one of its days.
 pub fn Entry.is_fair(self) -> Bool {
   (every harm, _ in @stunted { @was_limited_by(reports.need_behind(harm)) })
     and (@was_limited_by(:water) or every _, rival in @rivals { rival.water.blamed == 0 })
     and (@was_limited_by(:nutrient) or every _, rival in @rivals { rival.nutrient.blamed == 0 })
+    and (@was_limited_by(:water) or every _, toll in @uphill { toll.blamed == 0 })
 }
 
 fn Entry.was_limited_by(self, need: Need) -> Bool { @days.any(met => met.is_limited_by(need)) }
@@ -71,6 +73,10 @@ pub fn Entry.record(edit self, report: Report) {
   count_harms(edit @stunted, report.stunted)
   add_takings(edit @rivals, report.taken)
   blame_rivals(edit @rivals, report.met)
+  add_drinks(edit @uphill, report.drunk_uphill)
+  if report.met.is_limited_by(:water) {
+    for _, edit toll in @uphill { toll.blamed = toll.taken }
+  }
 }
 
 spec fn same_blame(
@@ -104,12 +110,20 @@ fn add_takings(edit rivals: Map<Feeder, Rivalry>, takings: [Taking]) {
   for taking in takings {
     invariant same_blame(:water, old rivals, rivals) and same_blame(:nutrient, old rivals, rivals)
 
-    has_room = rivals.size < max_named or rivals.has(taking.by)
-    edit rivalry =
-      rivals.get_or_insert(if has_room { taking.by } else { taking.by.unnamed() }, Rivalry {})
+    edit rivalry = rivals.get_or_insert(listed_as(taking.by, rivals), Rivalry {})
     rivalry.water.taken += taking.water
     rivalry.nutrient.taken += taking.nutrient
   }
+}
+
+fn add_drinks(edit uphill: Map<Feeder, Toll>, drinks: [Taking]) {
+  for drink in drinks {
+    uphill.get_or_insert(listed_as(drink.by, uphill), Toll {}).taken += drink.water
+  }
+}
+
+fn listed_as<V>(feeder: Feeder, listed: Map<Feeder, V>) -> Feeder {
+  if listed.size < max_named or listed.has(feeder) { feeder } else { feeder.unnamed() }
 }
 
 fn blame_rivals(edit rivals: Map<Feeder, Rivalry>, met: Met) {

@@ -1,10 +1,20 @@
+import server/saved_state
 import ./samples { radish }
+import ./wording
 
 const new_entry = Entry { crop_name: "radish", crop: radish, plot: 0, square: 0, planted_on: 1 }
 
 fn day_with(nutrient: Int, taken: [Taking]) -> Report {
   met = Met { water: 100, nutrient, light: 100 }
-  Report { owner: "ann", plant_id: "1", met, helped: [:rain], stunted: [], taken: copy taken }
+  Report {
+    owner: "ann",
+    plant_id: "1",
+    met,
+    helped: [:rain],
+    stunted: [],
+    taken: copy taken,
+    drunk_uphill: [],
+  }
 }
 
 test "a rival is blamed for what it took before a shortage, and for nothing else" {
@@ -66,5 +76,64 @@ test "an entry is unfair if it blames a need that never held the plant back" {
   toll = Toll { taken: 1, blamed: 1 }
   var entry = shaded
   entry.rivals[:crop("bo", "kale")] = each(Rivalry { water: toll }, Rivalry { nutrient: toll })
+  expect not entry.is_fair()
+}
+
+// ## Those uphill
+
+const dry = Met { water: 50, nutrient: 100, light: 100 }
+
+fn day_below(met: Met, drinks: [Taking]) -> Report {
+  Report { ..day_with(100, []), met, drunk_uphill: copy drinks }
+}
+
+// Nobody here is a member, so nobody has a name.
+fn Entry.lines(self) -> List<Text> {
+  nobody = saved_state.fake_tx("", Moment.epoch()).members
+  wording.stunted(self, nobody).map(line => "{line.cause}: {line.text}")
+}
+
+test "uphill lines come after the rivals, largest first" {
+  drinks = [
+    Taking { by: :weeds(0, none), water: 6 },
+    Taking { by: :crop("bo", "rice"), water: 20 },
+    Taking { by: :weeds(0, 1), water: 7 },
+  ]
+
+  rivals = [Taking { by: :crop("bo", "rice"), water: 2 }, Taking { by: :weeds(3, 0), water: 1 }]
+  var entry = new_entry
+  entry.record(Report { ..day_below(dry, drinks), stunted: [:dry_soil], taken: copy rivals })
+  expect entry.lines() == [
+    "dry_soil: Lack of water held it back on 1 day.",
+    "rival_crop: A former gardener's rice took 2 water from its soil.",
+    "rival_weeds: Weeds in plot 3 (seeded from plot 0) took 1 water from its soil.",
+    "uphill_crop: A former gardener's rice drank 20 water uphill of it.",
+    "uphill_weeds: Weeds in plot 0 (seeded from plot 1) drank 7 water uphill of it.",
+    "uphill_weeds: Weeds in plot 0 drank 6 water uphill of it.",
+  ]
+}
+
+test "a crowd uphill is put down to its owner, and takes no room from the rivals" {
+  crowd = List.filled_by(20, number => Taking { by: :crop("bo", "crop-{number}"), water: 1 })
+  var entry = new_entry
+  for _ in 0..2 {
+    entry.record(day_below(dry, crowd + [Taking { by: :weeds(0, none), water: 1 }]))
+  }
+
+  entry.record(day_with(0, [Taking { by: :crop("bo", "kale"), nutrient: 1 }]))
+
+  expect entry.uphill.size == 18 and entry.rivals.keys() == [:crop("bo", "kale")]
+  expect entry.uphill.get(each(Feeder.crop("bo", "crop-15"), :weeds(0, none)))?.blamed == 2
+  expect entry.lines()[1]
+    == "uphill_crop: A former gardener's other crops drank 8 water uphill of it."
+}
+
+test "nobody uphill is blamed if the plant lacked something else more than water" {
+  var entry = new_entry
+  met = each(Met { ..dry, nutrient: 49 }, Met { ..dry, light: 49 })
+  entry.record(day_below(met, [Taking { by: :crop("bo", "rice"), water: 5 }]))
+  expect entry.lines().is_empty() and entry.is_fair()
+
+  entry.uphill[:crop("bo", "rice")] = Toll { taken: 5, blamed: 5 }
   expect not entry.is_fair()
 }

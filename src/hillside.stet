@@ -55,6 +55,12 @@ pub fn uphill_of(spot: Size, spot_count: Size) -> Size? {
   spot_at(here.column, here.row - 1, spot_count)
 }
 
+// Returns the spots of the same column in the plot directly above. The top terrace has none.
+pub fn column_above(spot: Size) -> List<Size> {
+  plot = PlotNumber.of(plot_of(spot) - plots_across) else return []
+  List.filled_by(plot_side, row => spot_of(plot, row * plot_side + spot % plot_side))
+}
+
 // Returns the spots that are at most `steps` steps up, down or sideways, whatever fences are in the
 // way. That includes `spot` itself.
 pub fn within(steps: Size, spot: Size, spot_count: Size) -> List<Size> {

@@ -14,6 +14,11 @@ test "uphill leads over the fence, and ends at the top" {
   expect uphill_of(spot_of(1, 2), six_plots) is none
 }
 
+test "the column above is in the next plot up, and in no other" {
+  expect column_above(spot_of(7, each(2, 14))) == [2, 6, 10, 14].map(square => spot_of(4, square))
+  expect column_above(spot_of(2, 15)).is_empty()
+}
+
 test "a step from a corner leads into two other plots" {
   expect within(1, spot_of(0, 15), six_plots)
     == [spot_of(0, 11), spot_of(0, 14), spot_of(0, 15), spot_of(1, 12), spot_of(3, 3)]

@@ -6,7 +6,7 @@ import ./plots { Resource, Square }
 import ./roots { Roots, Uptake }
 import ./weather { Weather }
 
-// What a rival took from the squares that a plant reaches.
+// What other roots took from some squares that matter to a plant.
 pub data Taking { by: Feeder, water: Size = 0, nutrient: Size = 0 }
 
 pub data Report {
@@ -15,7 +15,9 @@ pub data Report {
   met: Met,
   helped: List<Help>,
   stunted: List<Harm>,
-  taken: List<Taking>,  // whether or not the plant went short today
+  // These two are listed whether or not the plant went short today.
+  taken: List<Taking>,  // by rivals, from the squares that it reaches
+  drunk_uphill: List<Taking>,
 }
 
 // Whether it blames only needs that held the plant back.
@@ -51,7 +53,8 @@ pub fn Feeding.report(self, ground: [Square], at: Size, plant: Plant, met: Met) 
     met,
     helped: @helps(ground, at),
     stunted: harms(met, plant.crop.light, @weather.sunshine, square),
-    taken: @taken_by_rivals(at),
+    taken: @taken_by_others(at, @roots[at].reach, Resource.all),
+    drunk_uphill: @drunk_uphill(at),
   }
 }
 
@@ -108,10 +111,22 @@ fn harms(met: Met, light_needed: Size, sunshine: Size, square: Square) -> List<H
   found
 }
 
-fn Feeding.taken_by_rivals(self, at: Size) -> List<Taking> {
-  var taken = Map<Size, Taking>()  // by the rival's place in the list of roots
-  for resource in Resource.all {
-    for spot in @roots[at].reach {
+// How much of this would have run down to the plant is a guess, so on a day with rain it all
+// counts.
+fn Feeding.drunk_uphill(self, at: Size) -> List<Taking> {
+  if @weather.rain == 0 { return [] }
+  @taken_by_others(at, squares_uphill(@roots[at]), [:water])
+}
+
+// What's taken within a plant's reach is put down to its rivals, so it mustn't count here too.
+fn squares_uphill(these: Roots) -> List<Size> {
+  hillside.column_above(these.spot).filter(spot => not these.reach.has(spot))
+}
+
+fn Feeding.taken_by_others(self, at: Size, spots: [Size], resources: [Resource]) -> List<Taking> {
+  var taken = Map<Size, Taking>()  // by the taker's place in the list of roots
+  for resource in resources {
+    for spot in spots {
       for draw in @uptake(resource).draws[spot] {
         if draw.by == at or draw.units == 0 { continue }
         edit taking = taken.get_or_insert_by(draw.by, () => Taking { by: @roots[draw.by].feeder })

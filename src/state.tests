@@ -295,6 +295,10 @@ test "a diary blames only a need that held the plant back" {
     entry.rivals[:crop("bo", "kale")] = Rivalry { water: Toll { taken: 1, blamed: 1 } }
   })) == rule
 
+  expect broken_at_dusk(state => edit_entry(edit state, entry => {
+    entry.uphill[:crop("bo", "kale")] = Toll { taken: 1, blamed: 1 }
+  })) == rule
+
   unfair = Entry { ..blank_entry, stunted: Map.of_pairs([(:clouds, Size(1))]) }
   expect broken_by(two_neighbors(), "ann", state => state.diaries.put(("ann", "1"), unfair)) == rule
 }

@@ -13,12 +13,15 @@ pub fn helped(entry: Entry, people: Members) -> List<Remark> {
   most_first(entry.helped).map(((help, days)) => describe_help(help, days, people))
 }
 
-// The shortages come first, and then those who had a hand in them.
+// The shortages come first, and then those who had a hand in them: its rivals, and those uphill.
 pub fn stunted(entry: Entry, people: Members) -> List<Remark> {
   var rivals = entry.rivals.map((feeder, rivalry) => (feeder, rivalry))
   rivals.sort_by(((_, rivalry)) => -(rivalry.water.blamed + rivalry.nutrient.blamed))
+  var uphill = entry.uphill.map((feeder, toll) => (feeder, toll.blamed))
+  uphill.sort_by(((_, water)) => -water)
   most_first(entry.stunted).map(((harm, days)) => describe_harm(harm, days))
     + rivals.filter_map(((feeder, rivalry)) => describe_rival(feeder, rivalry, people))
+    + uphill.filter_map(((feeder, water)) => describe_uphill(feeder, water, people))
 }
 
 fn most_first<K: Key + Copy>(counts: Map<K, Size>) -> List<(K, Size)> {
@@ -56,16 +59,30 @@ fn describe_rival(feeder: Feeder, rivalry: Rivalry, people: Members) -> Remark? 
   if rivalry.nutrient.blamed > 0 { amounts.push("{rivalry.nutrient.blamed} nutrient") }
   if amounts.is_empty() { return none }
 
-  took = "took {amounts.join(" and ")} from its soil."
+  Remark {
+    cause: "rival_{kind_of(feeder)}",
+    text: "{describe_feeder(feeder, people)} took {amounts.join(" and ")} from its soil.",
+  }
+}
+
+fn describe_uphill(feeder: Feeder, water: Size, people: Members) -> Remark? {
+  if water == 0 { return none }
+
+  Remark {
+    cause: "uphill_{kind_of(feeder)}",
+    text: "{describe_feeder(feeder, people)} drank {water} water uphill of it.",
+  }
+}
+
+table kind_of(feeder: Feeder) -> Str {
+  :crop(_, _)  => "crop"
+  :weeds(_, _) => "weeds"
+}
+
+fn describe_feeder(feeder: Feeder, people: Members) -> Text {
   match feeder {
-    :crop(owner, crop) => Remark {
-      cause: "rival_crop",
-      text: "{whose(owner, crop, people)} {took}",
-    }
-    :weeds(plot, seeded_from) => Remark {
-      cause: "rival_weeds",
-      text: "Weeds in plot {plot}{origin(seeded_from)} {took}",
-    }
+    :crop(owner, crop) => whose(owner, crop, people)
+    :weeds(plot, seeded_from) => "Weeds in plot {plot}{origin(seeded_from)}"
   }
 }
 
