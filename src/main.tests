@@ -103,6 +103,33 @@ test "an old session needs the password to delete the account" {
   })
 }
 
+// ## Stewards
+
+// Restarts the server so that it adds a steward.
+fn add_steward(name: Str) -> TestClient {
+  start(["STEWARD_NAME={name}", "STEWARD_PASSWORD={name} password"])
+  log_in(name)
+}
+
+fn leave(member: TestClient, name: Str) -> Reply {
+  member.call("DELETE", "/me", json.object().put("password", "{name} password").finish())
+}
+
+test "the last steward can't leave until there's another" {
+  with_server(() => {
+    (steward, _) = (log_in("steward"), sign_up("ann"))
+    refusal = leave(steward, "steward")
+    expect refusal.status() == 409 and refusal.text_at("error") == "last_steward"
+    expect refusal.text_at("message").contains("STEWARD_NAME")
+    end_days(steward, 1)
+
+    sue = add_steward("sue")
+    expect leave(steward, "steward").status() == 204
+    expect steward.get("/day").status() == 401
+    expect leave(sue, "sue").text_at("error") == "last_steward"
+  })
+}
+
 // ## Tending
 
 // Returns the names of the squares that are at these places in a plot's reply.
