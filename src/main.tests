@@ -130,6 +130,53 @@ test "the last steward can't leave until there's another" {
   })
 }
 
+test "whatever fails, a steward stays when two try to leave at once" {
+  with_server(() => {
+    (names, both) = (["steward", "sue"], [log_in("steward"), add_steward("sue")])
+    replies = simulate(() => tasks.map_index(2, at => leave(both[at], names[at])))
+    expect replies.count(reply => reply.end is :status(204)) <= 1
+
+    for at, steward in both { _ = leave(steward, names[at]) }
+    expect both.map(steward => steward.post("/day/end", "").status()).sorted() == [200, 401]
+  })
+}
+
+// Each number picks one of those who are members at the time.
+type Turnover = appoint | join | leave(u8) | remove(by: u8, whom: u8)
+data Account { name: Text, client: TestClient, is_steward: Bool }
+
+test "whoever comes and goes, there's a steward, and anyone else may leave" (
+  steps: [Turnover; 12],
+) {
+  with_server(() => {
+    var here: List<Account> = [
+      Account { name: "steward", client: log_in("steward"), is_steward: true },
+    ]
+    for number, step in steps {
+      name = "member-{number}"
+      match step {
+        :appoint => here.push(Account { name, client: add_steward(name), is_steward: true })
+        :join => here.push(Account { name, client: sign_up(name), is_steward: false })
+        :leave(who) => {
+          leaver = here.remove(Int(who) % here.size)
+          may_leave = here.any(other => other.is_steward)
+          expect leave(leaver.client, leaver.name).status() == if may_leave { 204 } else { 409 }
+          if not may_leave { here.push(leaver) }
+        }
+        :remove(by, whom) => {
+          (remover, at) = (here[Int(by) % here.size], Int(whom) % here.size)
+          may_remove = remover.is_steward and not here[at].is_steward
+          reply = remover.client.delete("/members/{here[at].name}")
+          expect reply.status() == if may_remove { 204 } else { 403 }
+          if may_remove { _ = here.remove(at) }
+        }
+      }
+
+      expect here.any(member => member.client.put("/crops/radish", radish).status() == 200)
+    }
+  })
+}
+
 // ## Tending
 
 // Returns the names of the squares that are at these places in a plot's reply.
