@@ -16,9 +16,6 @@ SPEC.md is a brief, so these were decided here. The owner may want them otherwis
 - **Should a diary name every helper?** It does, with a line for each, even once they've left. One
   who keeps joining afresh can add hundreds of lines to an entry, and if that's done on every plot,
   ending a day takes a second or so. The alternative is to put the rest down as "other gardeners".
-- **May the only steward leave?** Yes, by `DELETE /me`. The garden then has none until the server is
-  started with a `STEWARD_NAME` that it hasn't used, and anyone may join under the old name. The
-  alternative is to refuse, but leaving is the only way to retire a steward's password.
 - **May a name mislead?** Yes. A name is only a label, which every member can see. It may be an
   email address that nobody has checked, or look like another's name, or be "A former gardener". The
   alternative is to allow only a to z, 0 to 9 and -, as for crops.
@@ -36,6 +33,7 @@ SPEC.md is a brief, so these were decided here. The owner may want them otherwis
 7. My diary blames only a need that held my plant back, and only I can read it or my basket.
 8. My diary names someone uphill only if lack of water held my plant back, and never for more than
    they drank. No unit of water is in both an uphill line and a rival's line of one entry.
+9. A garden that has a steward always has one, even if two try to leave at once.
 
 ## Other rules
 - A request that names several squares is done for all of them or for none. A square may be named
@@ -64,7 +62,7 @@ SPEC.md is a brief, so these were decided here. The owner may want them otherwis
 - A member who leaves or is removed loses their plants, basket, diary and loans, and other diaries
   call them "A former gardener". Their plot keeps its soil and weeds, and goes to the next to join.
 - No password can be changed, even by a new `STEWARD_PASSWORD`. A new `STEWARD_NAME` adds a second
-  steward, and neither can remove the other.
+  steward, and neither can remove the other. Either may leave, which retires their password.
 - Ending a day early doesn't move the clock's next one.
 - The server refuses to start if `SEED` isn't the one that its garden began with, or if `DAY_LENGTH`
   is under a second.

@@ -10,5 +10,8 @@ limits src/main.stet
   only src/routes/days may use src/state.State.end_day
   // It misses a member who has an @ in their name. Use access.member_named.
   nobody may use members.Members.by_name
+  // So that a garden never loses its last steward.
+  only src/access may use members.remove_account
+  nobody may use members.delete_account, members.disable, members.set_role
   // So that the rules in src/state.stet are proved for every change.
   nobody may use saved_state.Tx.skip_proof

@@ -1,13 +1,28 @@
-// Who may do what to a plot. Handlers don't test the caller themselves.
+// Who may do what to a plot or an account. Handlers don't test the caller themselves.
 import error
 import server/members { Member }
 import server/saved_state { Tx }
 import ./hillside { PlotNumber }
 import ./plots { Plot }
-import ./state { State }
+import ./state { State, database, steward_role }
 
 // Finds any member. A name is only a label here, even if it looks like an email address.
 pub fn member_named(tx: Tx, name: Str) -> Member { error.found(tx.members.any_by_name(name)) }
+
+// Removes any member but the last steward. The check is in the same change as the removal, so two
+// stewards can't each count on the other to stay.
+pub fn remove_account(edit tx: Tx, id: Str, permission: members.Permission) {
+  was_steward = error.found(tx.members.get(id)).role >= steward_role
+
+  // This comes first, so that a caller who lacks the permission is told that. A failure undoes it.
+  members.remove_account(edit tx, id, permission, database)
+  if was_steward and not tx.members.list().items.any(member => member.role >= steward_role) {
+    fail error.conflict(
+      "You're the last steward. To add another, restart the server with a STEWARD_NAME that nobody has used, and a STEWARD_PASSWORD.",
+      code: "last_steward",
+    )
+  }
+}
 
 // Returns a plot that the caller owns.
 pub fn own_plot(state: State, tx: Tx, number: PlotNumber) -> Plot {

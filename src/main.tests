@@ -99,6 +99,8 @@ test "an old session needs the password to delete the account" {
     ann = sign_up("ann")
     wait(day)
     expect ann.delete("/me").status() == 403
+    expect ann.call("DELETE", "/me", `{"password":"bo password"}`).text_at("error")
+      == "bad_password"
     expect ann.call("DELETE", "/me", `{"password":"ann password"}`).status() == 204
   })
 }

@@ -43,14 +43,18 @@ fn log_out(caller: SignedIn<Text>, request: Request) -> Response {
 // Ten minutes after logging in, a member has to send their password to do this.
 fn leave(caller: SignedIn<Text>, request: Request) -> Response {
   password = account.password_if_sent(request)
-  members.delete_account(request, caller, password, database, password_grace: 600s)
+  members.confirm_caller(request, caller, password, database, grace: 600s)
+  database.write(request, caller, (_, tx) => {
+    access.remove_account(edit tx, tx.user_id, members.as_self())
+    http.empty(204)
+  })
 }
 
 // This is how the steward frees a plot whose gardener isn't coming back.
 fn remove(steward: Staff<Text>, request: Request, name: Str) -> Response {
   database.write(request, steward, (_, tx) => {
     member = access.member_named(tx, name)
-    members.remove_account(edit tx, member.id, members.as_staff(steward), database)
+    access.remove_account(edit tx, member.id, members.as_staff(steward))
     http.empty(204)
   })
 }
