@@ -548,6 +548,26 @@ test "a ripe plant keeps its entry when the diary is cleared, and can still be p
   })
 }
 
+// ## Names that stand for nobody
+
+fn join_as(name: Str) -> Reply {
+  anonymous()
+    .post("/join", json.object().put("name", name).put("password", "a long password").finish())
+}
+
+test "two names are reserved, and asking for one uses up no plot" {
+  with_server(() => {
+    for name in ["(vacant)", "(Vacant)", "A former gardener", "a FORMER gardener"] {
+      refusal = join_as(name)
+      expect refusal.status() == 400 and refusal.text_at("error") == "bad_name"
+    }
+
+    for plot, name in ["José", "vacant", "(vacant)2", "former gardener", "A  former gardener"] {
+      expect join_as(name).int_at("plot") == plot
+    }
+  })
+}
+
 // ## Water that was drunk uphill
 
 const rice = `{"water":20,"nutrient":0,"light":0,"reach":0,"days_to_ripen":30,"full_yield":100}`
