@@ -568,6 +568,44 @@ test "two names are reserved, and asking for one uses up no plot" {
   })
 }
 
+fn with_capitals(text: Str, is_capital: [Bool]) -> Text {
+  var mixed = ""
+  for at in 0..text.size {
+    letter = text[at..at + 1]
+    mixed.add(
+      if is_capital[at % is_capital.size] { letter.upper_ascii() } else { letter.lower_ascii() }
+    )
+  }
+
+  mixed
+}
+
+test "nobody can join as anything that's shown for a member who has left" (is_capital: [Bool; 20]) {
+  with_server(() => {
+    (steward, ann, bo) = (steward_with_radish(), sign_up("ann"), sign_up("bo"))
+    _ = lend(ann, "bo", 7)
+    _ = sow(bo, "radish", 0, [5])
+    _ = tend(bo, "water", 0, [5])
+    end_days(steward, 2)
+    _ = bo.post("/plots/0/pick", "")
+    expect bo.delete("/me").status() == 204
+    wait(10s)
+
+    on_map = ann.get("/garden/map").body.cut_text("1: ").1 else panic("the map lists plot 1")
+    diary = ann.get("/diary")
+    help = diary.text_at("plants.0.helped.0.text")
+    stand_ins: List<Text> = [
+      on_map.cut('\n').0,
+      help.cut_text(" watered").0,
+      diary.text_at("plants.0.picked_by"),
+    ]
+    for shown in stand_ins {
+      refusal = join_as(with_capitals(shown, is_capital))
+      expect refusal.status() == 400 and refusal.text_at("error") == "bad_name"
+    }
+  })
+}
+
 // ## Water that was drunk uphill
 
 const rice = `{"water":20,"nutrient":0,"light":0,"reach":0,"days_to_ripen":30,"full_yield":100}`
