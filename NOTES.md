@@ -16,9 +16,6 @@ SPEC.md is a brief, so these were decided here. The owner may want them otherwis
 - **Should a diary name every helper?** It does, with a line for each, even once they've left. One
   who keeps joining afresh can add hundreds of lines to an entry, and if that's done on every plot,
   ending a day takes a second or so. The alternative is to put the rest down as "other gardeners".
-- **May a name mislead?** Yes. A name is only a label, which every member can see. It may be an
-  email address that nobody has checked, or look like another's name, or be "A former gardener". The
-  alternative is to allow only a to z, 0 to 9 and -, as for crops.
 - **Can an absent gardener lose a crop?** No. Neglect stunts a plant but never kills it, and a ripe
   plant waits until it's picked.
 
@@ -61,6 +58,9 @@ SPEC.md is a brief, so these were decided here. The owner may want them otherwis
 - There are at most 200 crops. A name has 1 to 30 of a to z, 0 to 9 and -.
 - A member who leaves or is removed loses their plants, basket, diary and loans, and other diaries
   call them "A former gardener". Their plot keeps its soil and weeds, and goes to the next to join.
+- A member's name is only a label, which every member can see. Apart from the two reserved names, it
+  may mislead: it may be an email address that nobody has checked, or look like another's name.
+- A member who already has a reserved name keeps it, and can log in, borrow a plot and be removed.
 - No password can be changed, even by a new `STEWARD_PASSWORD`. A new `STEWARD_NAME` adds a second
   steward, and neither can remove the other. Either may leave, which retires their password.
 - Ending a day early doesn't move the clock's next one.

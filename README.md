@@ -88,6 +88,9 @@ further up aren't named.
 A crop has `water` and `nutrient` (0 to 20), `light` (0 to 10), `reach` (0 to 2), `days_to_ripen`
 (1 to 120), `full_yield` (1 to 10,000), and optionally `enriches` (0 to 5).
 
+Joining as "(vacant)" or "A former gardener", in any mix of capitals, gets 400 `bad_name`, since the
+map and diaries use those for nobody.
+
 The last steward's `DELETE /me` gets 409 `last_steward`. To add another, restart the server with a
 `STEWARD_NAME` that nobody has used, and a `STEWARD_PASSWORD`.
 

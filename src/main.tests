@@ -8,10 +8,13 @@ import server/two_worlds
 
 with scenarios
 
-fn with_server(scene: fn()) {
-  settings = ["SEED=7", "STEWARD_NAME=steward", "STEWARD_PASSWORD=steward password"]
-  scenarios.run(main, settings: settings, scene)
-}
+const usual_settings: List<Text> = [
+  "SEED=7",
+  "STEWARD_NAME=steward",
+  "STEWARD_PASSWORD=steward password",
+]
+
+fn with_server(scene: fn()) { scenarios.run(main, settings: usual_settings, scene) }
 
 fn sign_up(name: Str) -> TestClient {
   as_user(name).with_login(anonymous().post("/join", "name={name}&password={name}+password", :form))
@@ -603,6 +606,39 @@ test "nobody can join as anything that's shown for a member who has left" (is_ca
       refusal = join_as(with_capitals(shown, is_capital))
       expect refusal.status() == 400 and refusal.text_at("error") == "bad_name"
     }
+  })
+}
+
+// Saves an account, with no plot, as if it had been made as $OLD_NAME before any name was reserved.
+fn add_old_member() {
+  name = Env.get("OLD_NAME") else panic("the test sets it")
+  with saved_state.Store = database.open() {
+    password = members.hash_password("{name} password", database)
+    database.change(rules.no_caller(), (_, tx) => {
+      _ = members.add_account(edit tx, name, password, database)
+    })
+  }
+}
+
+fn main_with_old_member() -> u8 {
+  add_old_member() catch e {
+    Log.line("couldn't add the old member: {e}")
+    return 1
+  }
+
+  main()
+}
+
+test "a member who already has a reserved name can log in, borrow a plot and be removed" {
+  name = each("(vacant)", "A former gardener")
+  settings = usual_settings + ["OLD_NAME={name}"]
+  scenarios.run(main_with_old_member, settings: settings, () => {
+    (steward, old_member, ann) = (log_in("steward"), log_in(name), sign_up("ann"))
+    expect join_as(name).text_at("error") == "bad_name"
+    expect lend(ann, name.percent_encode(), 7).text_at("helper") == name
+    expect tend(old_member, "water", 0, [0]).text_at("owner") == "ann"
+    expect steward.delete("/members/{name.percent_encode()}").status() == 204
+    expect old_member.get("/garden").status() == 401
   })
 }
 

@@ -4,6 +4,7 @@ import server/members { Members }
 import ./causes { Feeder, Harm, Help }
 import ./diary { Entry, Rivalry }
 import ./hillside { PlotNumber }
+import ./stand_ins { StandIn }
 
 // `cause` is for programs, and `text` is for people.
 pub data Remark is Json { cause: Text, text: Text }
@@ -95,4 +96,6 @@ fn origin(seeded_from: PlotNumber?) -> Text {
 }
 
 // Names are looked up each time, so that a member who leaves isn't named afterward.
-pub fn name(id: Str, people: Members) -> Text { people.get(id)?.name else "A former gardener" }
+pub fn name(id: Str, people: Members) -> Text {
+  people.get(id)?.name else StandIn.former_gardener.label
+}

@@ -1,10 +1,12 @@
 // Signing up, logging in and leaving.
+import error
 import json { Json }
 import server/account
 import server/http { Anyone, NoLimit, Request, Response, SignedIn, Staff }
 import server/members
 import server/verbs { Verbs }
 import /src/access
+import /src/stand_ins
 import /src/state { State, database }
 
 pub fn add_routes(edit router: http.Router<Text>) {
@@ -26,6 +28,7 @@ data Joined is Json { name: Text, plot: Int }
 // server/members limits how often these two can be called.
 fn join(_: Anyone<NoLimit>, request: Request) -> Response {
   login = members.login_in(request, "name")
+  error.check(not stand_ins.is_reserved(login.name), "That name is reserved.", code: "bad_name")
   members.sign_up_and_log_in(request, login, database, (draft, member) => {
     plot = draft.state.assign_plot(draft.tx.user_id)
     http.json_of(201, Joined { name: member.name, plot })

@@ -8,6 +8,7 @@ import /src/hillside { PlotNumber, SquareName, name_of }
 import /src/plants { Plant }
 import /src/plots { Plot, Square }
 import /src/sketch
+import /src/stand_ins { StandIn }
 import /src/state { State, database }
 
 pub fn add_routes(edit router: http.Router<Text>) {
@@ -43,7 +44,7 @@ fn show_map(_: SignedIn<Text>, request: Request) -> Response {
 
 pub fn draw_map(state: State, people: Members) -> Text {
   plots = state.plots.all().values()
-  sketch.draw(plots, plots.map(plot => owner_name(plot, people) else "(vacant)"))
+  sketch.draw(plots, plots.map(plot => owner_name(plot, people) else StandIn.vacant.label))
 }
 
 fn show_plot(_: SignedIn<Text>, request: Request, plot: PlotNumber) -> PlotView {
