@@ -1,23 +1,7 @@
 # Notes
 
 ## Open questions
-SPEC.md is a brief, so these were decided here. The owner may want them otherwise.
-- **What happens to the garden while the server is down?** It stands still, because nobody could
-  have watered it. However many days were missed, only one passes when the server is back.
-- **Who may join?** Anyone who can reach the server, until the plots run out. The steward can remove
-  a member.
-- **Does the steward garden?** Not from the steward's account, which has no plot.
-- **What may a helper do?** Plant, water, compost, weed and pick. Only the owner may uproot a plant
-  or lend the plot.
-- **May a helper learn that my diary is full?** Yes, since their planting is refused then, and they
-  need to know why. Nothing else about a diary or a basket shows to others. A helper can also fill
-  it, in 125 days of one-day crops, and then can't plant until I'm back to clear it. The alternative
-  is to drop the oldest finished entries, which I may not have read.
-- **Should a diary name every helper?** It does, with a line for each, even once they've left. One
-  who keeps joining afresh can add hundreds of lines to an entry, and if that's done on every plot,
-  ending a day takes a second or so. The alternative is to put the rest down as "other gardeners".
-- **Can an absent gardener lose a crop?** No. Neglect stunts a plant but never kills it, and a ripe
-  plant waits until it's picked.
+None.
 
 ## Rules that must always hold
 1. Each day, my plant grows by exactly as much as its least-met need allows.
@@ -33,6 +17,10 @@ SPEC.md is a brief, so these were decided here. The owner may want them otherwis
 9. A garden that has a steward always has one, even if two try to leave at once.
 
 ## Other rules
+- The garden stands still while the server is down. However many days were missed, only one passes
+  when it's back.
+- Anyone who can reach the server may join, until the plots run out. A steward's account has no plot.
+- Neglect stunts a plant but never kills it, and a ripe plant waits until it's picked.
 - A request that names several squares is done for all of them or for none. A square may be named
   twice, to give it two cans or scoops. What a square has no room for is lost.
 - Cans and compost belong to the plot, so helpers share them. A new plot has 4 scoops, and each of
@@ -54,13 +42,16 @@ SPEC.md is a brief, so these were decided here. The owner may want them otherwis
   as their owner's "other crops". Weeds always have lines of their own.
 - A gardener's own crops get uphill lines too, if their roots reach the squares uphill.
 - A plant that was in the ground before diaries named those uphill is counted from that upgrade on.
-- A diary holds 2,000 plants. Planting is then refused until its owner clears it.
+- A diary holds 2,000 plants. Planting is then refused until its owner clears it. A helper may fill
+  it, and is told when it's full. Nothing else about a diary or a basket shows to others.
+- A diary names every helper, with a line for each, even once they've left.
 - There are at most 200 crops. A name has 1 to 30 of a to z, 0 to 9 and -.
 - A member who leaves or is removed loses their plants, basket, diary and loans, and other diaries
   call them "A former gardener". Their plot keeps its soil and weeds, and goes to the next to join.
 - A member's name is only a label, which every member can see. Apart from the two reserved names, it
   may mislead: it may be an email address that nobody has checked, or look like another's name.
-- A member who already has a reserved name keeps it, and can log in, borrow a plot and be removed.
+- Only joining refuses a reserved name, and `STEWARD_NAME` doesn't. A member who already has one
+  keeps it, and can log in, borrow a plot and be removed.
 - No password can be changed, even by a new `STEWARD_PASSWORD`. A new `STEWARD_NAME` adds a second
   steward, and neither can remove the other. Either may leave, which retires their password.
 - Ending a day early doesn't move the clock's next one.
