@@ -119,10 +119,17 @@ The last steward's `DELETE /me` gets 409 `last_steward`. To add another, restart
 - **Days** pass one at a time, and the seed never changes. A day keeps every plant in every plot,
   ages each growing one by exactly one day, and leaves ripe ones and baskets alone. The change that
   ends a day does nothing else to the plots. When days end is only tested.
-- **Blame.** No route makes an entry blame a need, on the soil, the sky or a rival, unless it was the
-  least met and fell short on one of the entry's days. A day's report has the true percentage of
-  each need, and a rival gets more blame only for one that held the plant back that day. That each
-  report reaches its entry, who is named and for how much, and the wording, are only tested.
+- **Blame.** No route makes an entry blame a need, on the soil, the sky, a rival or someone uphill,
+  unless it was the least met and fell short on one of the entry's days. A day's report has the true
+  percentage of each need, and a rival gets more blame only for one that held the plant back that
+  day. That each report reaches its entry, which rival is named and for how much, and the wording,
+  are only tested.
+- **Uphill.** Given a day's draws, a plant's report has just the water that each crop or weed drew
+  from the squares uphill of it, or none if there was no rain. Its rivals' water is from the squares
+  that it reaches, and no square is both. Recording a report counts each unit from uphill once,
+  against the one who drank it or their owner's "other crops", and brings the blame up to those
+  totals just if lack of water held the plant back that day. Passing the report from the one step to
+  the other, which crops keep their names, and the lines' order and wording, are only tested.
 - **Diaries.** Only those who tend a plot write in its diary, and only its owner erases an entry.
   A day adds and erases no entry, and rewrites none of their earlier days. Nothing else changes an
   entry, apart from how it ended. What that says, such as who picked it and how much, is only
@@ -135,7 +142,7 @@ The last steward's `DELETE /me` gets 409 `last_steward`. To add another, restart
 
 **Checked on every change,** which isn't saved otherwise: nobody has two plots, a vacant plot has no
 plants when it's handed on, a plant in the ground has an open diary entry, and the limits on crops
-and on a diary's size.
+and on a diary's size. That a steward is left is checked whenever an account is removed.
 
 **Only tested:**
 - That a seed always brings the same skies, rain and other luck.
@@ -146,5 +153,6 @@ and on a diary's size.
 - That the replies to others' writes don't depend on your diary or basket, by playing a scene with
   and without a secret. There's one exception: a helper who tries to plant is told if your diary is
   full.
+- That the reserved names are refused, and that one stays if two stewards try to leave at once.
 - Watering and compost, the map, crashes and races. test/full_garden.py runs a full garden through
   the longest season.

@@ -63,6 +63,18 @@ pub fn Entry.record(edit self, report: Report) {
   claim report.met.is_limited_by(:water) or same_blame(:water, old @rivals, @rivals)
   claim report.met.is_limited_by(:nutrient) or same_blame(:nutrient, old @rivals, @rivals)
 
+  // Those uphill are blamed for all that they've drunk if water held it back today, and otherwise
+  // for no more than before.
+  claim has_added(report.drunk_uphill, old @uphill, @uphill)
+  claim every feeder: Feeder {
+    toll_on(@uphill, feeder).blamed
+      == if report.met.is_limited_by(:water) {
+        toll_on(@uphill, feeder).taken
+      } else {
+        toll_on(old @uphill, feeder).blamed
+      }
+  }
+
   // Each harm is counted for today if the report names it, and not otherwise.
   claim every harm: Harm {
     (@stunted.get(harm) else 0) == ((old @stunted).get(harm) else 0) + report.stunted.count_of(harm)
@@ -74,9 +86,7 @@ pub fn Entry.record(edit self, report: Report) {
   add_takings(edit @rivals, report.taken)
   blame_rivals(edit @rivals, report.met)
   add_drinks(edit @uphill, report.drunk_uphill)
-  if report.met.is_limited_by(:water) {
-    for _, edit toll in @uphill { toll.blamed = toll.taken }
-  }
+  if report.met.is_limited_by(:water) { blame_uphill(edit @uphill) }
 }
 
 spec fn same_blame(
@@ -117,8 +127,41 @@ fn add_takings(edit rivals: Map<Feeder, Rivalry>, takings: [Taking]) {
 }
 
 fn add_drinks(edit uphill: Map<Feeder, Toll>, drinks: [Taking]) {
+  claim has_added(drinks, old uphill, uphill)
+  claim every feeder: Feeder {
+    toll_on(uphill, feeder).blamed == toll_on(old uphill, feeder).blamed
+  }
+
   for drink in drinks {
     uphill.get_or_insert(listed_as(drink.by, uphill), Toll {}).taken += drink.water
+  }
+}
+
+fn blame_uphill(edit uphill: Map<Feeder, Toll>) {
+  claim every feeder: Feeder {
+    toll_on(uphill, feeder).taken == toll_on(old uphill, feeder).taken
+      and toll_on(uphill, feeder).blamed == toll_on(old uphill, feeder).taken
+  }
+
+  for _, edit toll in uphill { toll.blamed = toll.taken }
+}
+
+spec fn toll_on(uphill: Map<Feeder, Toll>, feeder: Feeder) -> Toll {
+  uphill.get(feeder) else Toll {}
+}
+
+// Whether each unit has been counted once, and nobody's total has grown by more than they drank. An
+// owner's "other crops" may stand for any crop of theirs.
+spec fn has_added(drinks: [Taking], was: Map<Feeder, Toll>, now: Map<Feeder, Toll>) -> Bool {
+  added = now.values().sum(toll => toll.taken) - was.values().sum(toll => toll.taken)
+  added == drinks.sum(drink => drink.water) and every feeder: Feeder {
+    0
+      <= toll_on(now, feeder).taken - toll_on(was, feeder).taken
+      <= drinks.sum(drink => if drink.by == feeder or drink.by.unnamed() == feeder {
+        drink.water
+      } else {
+        0
+      })
   }
 }
 

@@ -55,8 +55,17 @@ pub fn uphill_of(spot: Size, spot_count: Size) -> Size? {
   spot_at(here.column, here.row - 1, spot_count)
 }
 
+// Whether `other` is in the column of `spot`, on the next terrace up.
+pub spec fn is_in_column_above(spot: Int, other: Int) -> Bool {
+  column_of(other) == column_of(spot) and other / 48 == spot / 48 - 1
+}
+
 // Returns the spots of the same column in the plot directly above. The top terrace has none.
 pub fn column_above(spot: Size) -> List<Size> {
+  claim every other: Size {
+    result.count_of(other) == if is_in_column_above(spot, other) { 1 } else { 0 }
+  }
+
   plot = PlotNumber.of(plot_of(spot) - plots_across) else return []
   List.filled_by(plot_side, row => spot_of(plot, row * plot_side + spot % plot_side))
 }

@@ -3,7 +3,7 @@ import ./causes { Feeder, Harm, Help }
 import ./hillside { plot_of }
 import ./plants { Met, Need, Plant }
 import ./plots { Resource, Square }
-import ./roots { Roots, Uptake }
+import ./roots { Draw, Roots, Uptake }
 import ./weather { Weather }
 
 // What other roots took from some squares that matter to a plant.
@@ -45,6 +45,12 @@ fn Feeding.uptake(self, resource: Resource) -> read Uptake {
 pub fn Feeding.report(self, ground: [Square], at: Size, plant: Plant, met: Met) -> Report {
   claim result.owner == plant.owner and result.plant_id == plant.id and result.met == met
   claim result.is_fair()
+  claim is_water_drawn(result.taken, self, at, @roots[at].reach)
+  claim if @weather.rain == 0 {
+    result.drunk_uphill.is_empty()
+  } else {
+    is_water_drawn(result.drunk_uphill, self, at, squares_uphill(@roots[at]))
+  }
 
   square = ground[@roots[at].spot]
   Report {
@@ -120,14 +126,46 @@ fn Feeding.drunk_uphill(self, at: Size) -> List<Taking> {
 
 // What's taken within a plant's reach is put down to its rivals, so it mustn't count here too.
 fn squares_uphill(these: Roots) -> List<Size> {
+  claim every spot: Size {
+    result.count_of(spot)
+      == if hillside.is_in_column_above(these.spot, spot) and not these.reach.has(spot) {
+        1
+      } else {
+        0
+      }
+  }
+
   hillside.column_above(these.spot).filter(spot => not these.reach.has(spot))
 }
 
 fn Feeding.taken_by_others(self, at: Size, spots: [Size], resources: [Resource]) -> List<Taking> {
+  claim if resources.count_of(:water) == 1 { is_water_drawn(result, self, at, spots) }
+
   var taken = Map<Size, Taking>()  // by the taker's place in the list of roots
-  for resource in resources {
-    for spot in spots {
-      for draw in @uptake(resource).draws[spot] {
+  for nth, resource in resources {
+    invariant are_named_right(taken, @roots)
+    invariant every feeder: Feeder {
+      water_of(feeder, taken.values())
+        == resources[..nth].count_of(:water) * @water_drawn(feeder, at, spots)
+    }
+
+    spec before_spots = taken.values()
+    for done, spot in spots {
+      invariant are_named_right(taken, @roots)
+      invariant every feeder: Feeder {
+        water_of(feeder, taken.values()) - water_of(feeder, before_spots)
+          == if resource is :water { @water_drawn(feeder, at, spots[..done]) } else { 0 }
+      }
+
+      draws = @uptake(resource).draws[spot]
+      spec before_draws = taken.values()
+      for seen, draw in draws {
+        invariant are_named_right(taken, @roots)
+        invariant every feeder: Feeder {
+          water_of(feeder, taken.values()) - water_of(feeder, before_draws)
+            == if resource is :water { @drawn_by(feeder, at, draws[..seen]) } else { 0 }
+        }
+
         if draw.by == at or draw.units == 0 { continue }
         edit taking = taken.get_or_insert_by(draw.by, () => Taking { by: @roots[draw.by].feeder })
         match resource {
@@ -139,4 +177,32 @@ fn Feeding.taken_by_others(self, at: Size, spots: [Size], resources: [Resource])
   }
 
   taken.values()
+}
+
+spec fn are_named_right(taken: Map<Size, Taking>, all_roots: [Roots]) -> Bool {
+  every by, taking in taken { all_roots.get(by)?.feeder == taking.by }
+}
+
+// Whether each feeder is put down for just the water that it drew from these spots, leaving out the
+// roots that are `at`.
+spec fn is_water_drawn(takings: [Taking], feeding: Feeding, at: Int, spots: [Size]) -> Bool {
+  every feeder: Feeder {
+    water_of(feeder, takings) == feeding.water_drawn(feeder, at, spots)
+  }
+}
+
+spec fn water_of(feeder: Feeder, takings: [Taking]) -> Int {
+  takings.sum(taking => if taking.by == feeder { taking.water } else { 0 })
+}
+
+spec fn Feeding.water_drawn(self, feeder: Feeder, at: Int, spots: [Size]) -> Int {
+  spots.sum(spot => @drawn_by(feeder, at, @water.draws.get(spot) else []))
+}
+
+spec fn Feeding.drawn_by(self, feeder: Feeder, at: Int, draws: [Draw]) -> Int {
+  draws.sum(draw => if draw.by != at and @roots.get(draw.by)?.feeder == feeder {
+    draw.units
+  } else {
+    0
+  })
 }
