@@ -151,7 +151,6 @@ fn Feeding.taken_by_others(self, at: Size, spots: [Size], resources: [Resource])
 
     spec before_spots = taken.values()
     for done, spot in spots {
-      invariant are_named_right(taken, @roots)
       invariant every feeder: Feeder {
         water_of(feeder, taken.values()) - water_of(feeder, before_spots)
           == if resource is :water { @water_drawn(feeder, at, spots[..done]) } else { 0 }

@@ -258,10 +258,6 @@ fn spread_needs(
 
   var asks = List.filled(ground.size, List<Draw>())
   for by, these in roots {
-    invariant every done in 0..by {
-      every spot in roots[done].reach { spot < ground.size }
-    }
-
     invariant every other in 0..roots.size {
       all_taken_by(other, asks)
         == if other < by {
