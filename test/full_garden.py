@@ -68,6 +68,8 @@ def check_harvest(plot, token):
     assert picked == call(token, "GET", "/basket")["basket"] and len(picked) == 16
     diary = call(token, "GET", "/diary")["plants"]
     assert picked == {entry["crop"]: entry["harvest"] for entry in diary}
+    causes = {line["cause"] for entry in diary for line in entry["stunted"]}
+    assert ("uphill_crop" in causes) == (plot >= 3), (plot, causes)
     entry = call(token, "GET", "/diary/" + diary[5]["id"])
     growth = [min(day["water"], day["nutrient"], day["light"]) for day in entry["days"]]
     assert len(growth) == SEASON and entry["harvest"] == 10_000 * sum(growth) // (100 * SEASON)
