@@ -19,7 +19,8 @@ None.
 ## Other rules
 - The garden stands still while the server is down. However many days were missed, only one passes
   when it's back.
-- Anyone who can reach the server may join, until the plots run out. A steward's account has no plot.
+- Anyone who can reach the server may join, until the plots run out.
+- A steward's account has no plot.
 - Neglect stunts a plant but never kills it, and a ripe plant waits until it's picked.
 - A request that names several squares is done for all of them or for none. A square may be named
   twice, to give it two cans or scoops. What a square has no room for is lost.
