@@ -15,6 +15,10 @@ None.
 8. My diary names someone uphill only if lack of water held my plant back, and never for more than
    they drank. No unit of water is in both an uphill line and a rival's line of one entry.
 9. A garden that has a steward always has one, even if two try to leave at once.
+10. My orders do only what their keeper could have done by hand just before the day ended, and leave
+    the garden, diaries and baskets just as that would have.
+11. Orders that are due run exactly once for each day that ends, even across a crash, and nobody's
+    orders can stop a day from ending.
 
 ## Other rules
 - The garden stands still while the server is down. However many days were missed, only one passes
@@ -44,8 +48,14 @@ None.
 - A gardener's own crops get uphill lines too, if their roots reach the squares uphill.
 - A plant that was in the ground before diaries named those uphill is counted from that upgrade on.
 - A diary holds 2,000 plants. Planting is then refused until its owner clears it. A helper may fill
-  it, and is told when it's full. Nothing else about a diary or a basket shows to others.
+  it, and is told when it's full, by a refusal or by the orders' log. Anyone can see that orders
+  have left a square unplanted. Nothing else about a diary or a basket shows to others.
 - A diary names every helper, with a line for each, even once they've left.
+- Orders stop running the moment that their keeper or their owner leaves or is removed.
+- A renewal that leaves `last_day` as it is succeeds, and changes the keeper.
+- A step with a field that it doesn't take is a bad step. Anyone but the owner gets 403 for writing
+  orders, even bad ones. A plot that hasn't been laid out gets 404, as on other routes.
+- Orders can be renewed even if one of their crops has been removed.
 - There are at most 200 crops. A name has 1 to 30 of a to z, 0 to 9 and -.
 - A member who leaves or is removed loses their plants, basket, diary and loans, and other diaries
   call them "A former gardener". Their plot keeps its soil and weeds, and goes to the next to join.
