@@ -36,8 +36,13 @@ pub fn own_plot(state: State, tx: Tx, number: PlotNumber) -> Plot {
 
 // Returns a plot that the caller owns or has on loan.
 pub fn plot_to_tend(state: State, tx: Tx, number: PlotNumber) -> Plot {
+  plot_tended_by(state, tx.user_id, number)
+}
+
+// The same for a read, which has no `tx`.
+pub fn plot_tended_by(state: State, member: Str, number: PlotNumber) -> Plot {
   plot = error.found(state.plots.get(number))
-  if not (plot.owner is some(owner) and state.may_tend(tx.user_id, owner)) {
+  if not (plot.owner is some(owner) and state.may_tend(member, owner)) {
     fail error.forbidden("This plot isn't yours, or on loan to you.", code: "not_your_plot")
   }
 

@@ -18,6 +18,7 @@ import ./routes/diaries
 import ./routes/garden
 import ./routes/harvest
 import ./routes/lending
+import ./routes/standing
 import ./routes/tending
 import ./state { database, steward_role }
 
@@ -29,6 +30,7 @@ fn add_routes(edit router: http.Router<Text>, day_length: Duration) {
   garden.add_routes(edit router)
   harvest.add_routes(edit router)
   lending.add_routes(edit router)
+  standing.add_routes(edit router)
   tending.add_routes(edit router)
   router.health("/healthz", () => true)
 }

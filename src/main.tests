@@ -757,6 +757,120 @@ test "a crop may have both a rival's line and an uphill line" {
   })
 }
 
+// ## Standing orders
+
+const lettuce = `{"water":5,"nutrient":2,"light":6,"reach":0,"days_to_ripen":5,"full_yield":10}`
+
+// ALL stands for the 16 squares.
+const the_round: List<Text> = [
+  `{"do":"pick"}`,
+  `{"do":"plant","crop":"lettuce","squares":ALL}`,
+  `{"do":"weed","squares":ALL}`,
+  `{"do":"water","squares":ALL,"below":10}`,
+  `{"do":"compost","squares":ALL,"below":15}`,
+]
+
+const anns_orders = "/plots/0/orders"
+
+fn steps_json(steps: [Text]) -> Text {
+  "[{steps.join(",")}]".replace("ALL", json.encode(named(whole_plot)))
+}
+
+fn write_orders(gardener: TestClient, steps: [Text], plot: Int = 0) -> Reply {
+  gardener.put("/plots/{plot}/orders", `{"steps":` + steps_json(steps) + `}`)
+}
+
+// Returns the steward, who has defined lettuce, and then Ann, Bob and Cat.
+fn lettuce_garden() -> (TestClient, TestClient, TestClient, TestClient) {
+  steward = log_in("steward")
+  expect steward.put("/crops/lettuce", lettuce).status() == 200
+  (steward, sign_up("ann"), sign_up("bob"), sign_up("cat"))
+}
+
+// The orders' keeper and last day, or none if both are left out.
+fn keeping(reply: Reply) -> (Text, Int)? {
+  expect reply.status() == 200
+  orders = json.parse(reply.body)
+  if orders.root().get("keeper") is none and orders.root().get("last_day") is none { return none }
+  (reply.text_at("keeper"), reply.int_at("last_day"))
+}
+
+test "orders are kept as written, and lapse after seven days" {
+  with_server(() => {
+    (steward, ann, _, _) = lettuce_garden()
+    written = write_orders(ann, the_round)
+    expect keeping(written) == ("ann", 7) and written.json_at("steps") == steps_json(the_round)
+    kill()
+    start([])
+    expect ann.get(anns_orders).body == written.body
+    end_days(steward, 6)
+    expect keeping(ann.get(anns_orders)) == ("ann", 7)
+    end_days(steward, 1)
+    expect keeping(ann.get(anns_orders)) is none
+
+    rewritten = write_orders(ann, the_round[..1])
+    expect keeping(rewritten) == ("ann", 14) and rewritten.json_at("steps") == `[{"do":"pick"}]`
+  })
+}
+
+test "only the owner writes or removes orders, and only those who tend the plot read them" {
+  with_server(() => {
+    (steward, ann, bob, cat) = lettuce_garden()
+    for reply in [ann.get(anns_orders), ann.delete(anns_orders)] { expect reply.status() == 404 }
+    for has_orders in [false, true] {
+      if has_orders { expect write_orders(ann, the_round).status() == 200 }
+      _ = lend(ann, "bob", 9)
+      expect bob.get(anns_orders).status() == if has_orders { 200 } else { 404 }
+      var refusals = [cat, steward].map(other => other.get(anns_orders))
+      for other in [bob, cat, steward] {
+        refusals.extend([
+          write_orders(other, the_round),
+          write_orders(other, []),
+          other.delete(anns_orders),
+        ])
+      }
+
+      for reply in refusals {
+        expect reply.status() == 403 and reply.text_at("error") == "not_your_plot"
+      }
+    }
+
+    expect ann.delete(anns_orders).status() == 204
+    expect ann.get(anns_orders).status() == 404
+    end_days(steward, 1)
+    expect not ann.get("/plots/0").contains("lettuce")
+  })
+}
+
+test "bad orders are refused, and leave the old ones in place" {
+  with_server(() => {
+    (_, ann, _, _) = lettuce_garden()
+    written = write_orders(ann, the_round + the_round)
+    expect written.status() == 200
+    expect write_orders(ann, []).status() == 400
+    expect write_orders(ann, List.filled(11, the_round[0])).status() == 400
+    bad_steps: List<Text> = [
+      `{"do":"uproot","squares":["a1"]}`,
+      `{"do":"pick","squares":["a1"]}`,
+      `{"do":"weed","squares":["a1","a1"]}`,
+      `{"do":"weed","squares":["e1"]}`,
+      `{"do":"weed","squares":[]}`,
+      `{"do":"water","squares":ALL}`,
+      `{"do":"water","squares":ALL,"below":0}`,
+      `{"do":"water","squares":ALL,"below":31}`,
+      `{"do":"compost","squares":ALL,"below":0}`,
+      `{"do":"compost","squares":ALL,"below":61}`,
+      `{"do":"plant","crop":"kale","squares":ALL}`,
+    ]
+
+    for bad in bad_steps {
+      expect write_orders(ann, [the_round[0], bad]).status() == 400
+    }
+
+    expect ann.get(anns_orders).body == written.body
+  })
+}
+
 // ## Against a plain model
 
 type Member = ann | bo | cy
@@ -994,6 +1108,7 @@ fn set_up_gardener(name: Str) -> Customer {
   _ = sow(owner, "leek", plot, [0, 1, 2, 3, 4, 5, 6, 7])
   helper = sign_up("{name}-helper")
   _ = lend(owner, "{name}-helper", 3)
+  _ = write_orders(owner, the_round[..3].map(step => step.replace("lettuce", "radish")), plot)
   Customer {
     people: [owner, helper],
     staff: [steward],

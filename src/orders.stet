@@ -42,3 +42,14 @@ fn short_of(resource: Resource, level: Int, listed: [SquareName], plot: Plot) ->
 
   short.sorted_by(name => plot.squares[Int(name)].holds(resource))
 }
+
+const days_per_renewal = 7
+
+pub data Orders {
+  steps: Steps,
+  keeper: Text,  // the id of the member who last renewed them
+  renewed_on: Size,
+}
+
+// The last day that their renewal covers.
+pub fn Orders.kept_until(self) -> Int { @renewed_on + days_per_renewal - 1 }

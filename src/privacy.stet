@@ -9,6 +9,7 @@ import ./routes/diaries
 import ./routes/garden
 import ./routes/harvest
 import ./routes/lending
+import ./routes/standing
 import ./state { State }
 
 // The GET routes, with their inputs. Add a case for each new one.
@@ -19,6 +20,7 @@ pub type Get =
   | map
   | plot(PlotNumber)
   | loans
+  | orders(PlotNumber)
   | diary_entry(id: Text)
   | diary(diaries.Wanted)
   | basket
@@ -30,6 +32,7 @@ type Reply =
   | map(Text)
   | plot(garden.PlotView)
   | loans(lending.Loans)
+  | orders(standing.OrdersView)
   | diary_entry(diaries.EntryView)
   | diary(diaries.DiaryPage)
   | basket(harvest.Basket)
@@ -43,6 +46,7 @@ fn reply_to(state: State, people: Members, viewer: Str, get: Get) -> Reply {
     :map => :map(garden.draw_map(state, people))
     :plot(number) => :plot(garden.find_plot(state, people, number))
     :loans => :loans(lending.loans_for(state, people, viewer))
+    :orders(number) => :orders(standing.orders_for(state, people, viewer, number))
     :diary_entry(id) => :diary_entry(diaries.entry_for(state, people, viewer, id))
     :diary(wanted) => :diary(diaries.page_for(state, people, viewer, wanted))
     :basket => :basket(harvest.basket_for(state, viewer))

@@ -1,5 +1,6 @@
 // The stored data, and the rules that every change to it has to follow.
 import error
+import server/members { Members }
 import server/saved_state { Tx }
 import server/store
 import ./crops { Crop }
@@ -7,6 +8,7 @@ import ./day
 import ./diary { Ending, Entry }
 import ./hillside { PlotNumber, SquareNumber, max_plots, squares_per_plot }
 import ./luck { Luck }
+import ./orders { Orders }
 import ./plants { Plant }
 import ./plots { Plot }
 
@@ -41,6 +43,7 @@ pub type State {
   // By owner and helper. A loan goes with its owner, so a plot's next owner doesn't inherit it.
   pub loans: store.Table<(Text, Text), Loan, store.InMemory, LoanIndexes> = store.Table(),
   pub diaries: store.Table<(Text, Text), Entry> = store.Table(),  // by owner and plant id
+  pub orders: store.Table<Text, Orders> = store.Table(),          // by owner
 }
 
 pub State is store.Tables
@@ -53,7 +56,7 @@ pub State is saved_state.Stored {
 
   fn rules(before: State, after: State, edit tx: Tx) {
     // A new table won't compile until it's listed here.
-    State { seed, day: today, crops, plots, baskets, loans, diaries } = after
+    State { seed, day: today, crops, plots, baskets, loans, diaries, orders } = after
 
     is_steward = tx.role >= steward_role
     kept_seed = tx.keeps_rule("the seed never changes", before.seed is none or seed == before.seed)
@@ -230,6 +233,13 @@ pub State is saved_state.Stored {
       diaries.all_changes(before.diaries, ((owner, _), _, _) => diaries.count_under(owner) <= 2000),
       message: "The plot's diary is full. Its owner has to clear it.",
     )
+
+    own_orders = orders.all_changes(before.orders, (owner, was, now) => {
+      owner == tx.user_id or was?.steps == now?.steps
+    })
+
+    kept_own_orders = tx.keeps_rule("only their owner writes or removes orders", own_orders)
+    proved require kept_own_orders
   }
 }
 
@@ -413,6 +423,25 @@ spec fn plant_at(state: State, number: PlotNumber, square: SquareNumber) -> Plan
   (try state.plots.row(number)).squares[square].plant
 }
 
+// ## Standing orders
+
+// The last day that `owner`'s orders will run as loans now stand, or none if they won't run today.
+pub fn State.last_day_of_orders(self, owner: Str, people: Members) -> Int? {
+  orders = try @orders.get(owner)
+
+  // A member who has just been removed may still have orders and loans for a moment.
+  if people.get(owner) is none or people.get(orders.keeper) is none { return none }
+
+  var last_day = orders.kept_until()
+  if orders.keeper != owner {
+    last_day = min(last_day, try @loans.get((owner, orders.keeper))?.last_day)
+  }
+
+  if @day <= last_day { last_day } else { none }
+}
+
+pub fn State.remove_orders(edit self, owner: Str) { @orders.remove(owner) }
+
 // ## Days
 
 pub fn State.luck(self) -> Luck {
@@ -494,11 +523,12 @@ pub fn State.assign_plot(edit self, member: Str) -> PlotNumber {
 // The library calls this as the member who was removed.
 pub fn State.remove_member(edit self, edit tx: Tx, _member_id: Str) {
   // A new table won't compile until it's listed here.
-  State { seed: _, day: _, crops: _, plots: _, baskets: _, loans: _, diaries: _ } = self
+  State { seed: _, day: _, crops: _, plots: _, baskets: _, loans: _, diaries: _, orders: _ } = self
   if @plot_owned_by(tx.user_id) is some(number) { _ = @plots.update(number, plot => plot.vacate()) }
   if @plot_owned_by(tx.user_id) is not none { panic("nobody has two plots") }
   _ = @baskets.remove_range(:under(tx.user_id))
   _ = @diaries.remove_range(:under(tx.user_id))
+  @remove_orders(tx.user_id)
   _ = @loans.remove_range(:under(tx.user_id))
   for key in @loans.all_with_key(it => it.helper, tx.user_id).keys() { @loans.remove(key) }
 }

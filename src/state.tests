@@ -322,3 +322,19 @@ test "a plant in the ground has an open entry" {
     _ = state.plots.update(0, plot => plot.plant(6, seedling("ann", radish)))
   }) == rule
 }
+
+// ## Standing orders
+
+const picking = Orders { steps: [:pick], keeper: "ann", renewed_on: 1 }
+
+test "only their owner writes or removes orders" {
+  rule = "only their owner writes or removes orders"
+  var garden = ripe_garden()
+  by_bo = Orders { ..picking, steps: [:pick, :pick], keeper: "bo" }
+  expect broken_by(garden, "ann", state => state.orders.put("ann", picking)) is none
+  expect broken_by(garden, "bo", state => state.orders.put("ann", by_bo)) == rule
+  garden.orders.put("ann", picking)
+  expect broken_by(garden, "bo", state => state.orders.put("ann", by_bo)) == rule
+  expect broken_by(garden, "bo", state => state.remove_orders("ann")) == rule
+  expect broken_by(garden, "ann", state => state.remove_orders("ann")) is none
+}

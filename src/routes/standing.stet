@@ -1,0 +1,70 @@
+// Writing and reading a plot's standing orders.
+import error
+import json { Json }
+import server/http { Request, Response, SignedIn }
+import server/members { Members }
+import server/verbs { Verbs }
+import /src/access
+import /src/hillside { PlotNumber }
+import /src/orders { Orders, Steps }
+import /src/state { State, database }
+import /src/wording
+
+pub fn add_routes(edit router: http.Router<Text>) {
+  router.read("GET /plots/:plot/orders", show)
+  router.write("PUT /plots/:plot/orders", write)
+  router.write("DELETE /plots/:plot/orders", remove)
+}
+
+pub data OrdersView is Json { steps: Steps, keeper: Text?, last_day: Int? }
+
+fn show(caller: SignedIn<Text>, request: Request, plot: PlotNumber) -> OrdersView {
+  people = database.members()
+  database.read(request, state => orders_for(state, people, caller.id, plot))
+}
+
+pub fn orders_for(state: State, people: Members, viewer: Str, plot: PlotNumber) -> OrdersView {
+  owner = access.plot_tended_by(state, viewer, plot).tended_for()
+  orders = error.found(state.orders.get(owner))
+  last_day = state.last_day_of_orders(owner, people)
+  OrdersView {
+    steps: orders.steps,
+    keeper: last_day.map(_ => wording.name(orders.keeper, people)),
+    last_day,
+  }
+}
+
+data Written is Json { steps: Steps }
+
+fn write(
+  caller: SignedIn<Text>,
+  request: Request,
+  plot: PlotNumber,
+  body: http.Later<Written>,
+) -> Response {
+  database.write(request, caller, (state, tx) => {
+    _ = access.own_plot(state, tx, plot)
+    steps = body.read().steps
+    for at, step in steps {
+      if step is :plant(wanted) {
+        _ = error.check_field(
+          "steps[{at}].crop",
+          state.crops.get(wanted.crop),
+          "isn't one of the crops",
+        )
+      }
+    }
+
+    state.orders.put(tx.user_id, Orders { steps, keeper: tx.user_id, renewed_on: state.day })
+    http.json_of(200, orders_for(state, tx.members, tx.user_id, plot))
+  })
+}
+
+fn remove(caller: SignedIn<Text>, request: Request, plot: PlotNumber) -> Response {
+  database.write(request, caller, (state, tx) => {
+    _ = access.own_plot(state, tx, plot)
+    _ = error.found(state.orders.get(tx.user_id))
+    state.remove_orders(tx.user_id)
+    http.empty(204)
+  })
+}
