@@ -780,6 +780,10 @@ fn write_orders(gardener: TestClient, steps: [Text], plot: Int = 0) -> Reply {
   gardener.put("/plots/{plot}/orders", `{"steps":` + steps_json(steps) + `}`)
 }
 
+fn renew(gardener: TestClient, plot: Int = 0) -> Reply {
+  gardener.post("/plots/{plot}/orders/renew", "")
+}
+
 // Returns the steward, who has defined lettuce, and then Ann, Bob and Cat.
 fn lettuce_garden() -> (TestClient, TestClient, TestClient, TestClient) {
   steward = log_in("steward")
@@ -813,15 +817,19 @@ test "orders are kept as written, and lapse after seven days" {
   })
 }
 
-test "only the owner writes or removes orders, and only those who tend the plot read them" {
+test "only the owner writes or removes orders, and only tenders read or renew them" {
   with_server(() => {
     (steward, ann, bob, cat) = lettuce_garden()
-    for reply in [ann.get(anns_orders), ann.delete(anns_orders)] { expect reply.status() == 404 }
+    for reply in [ann.get(anns_orders), renew(ann), ann.delete(anns_orders)] {
+      expect reply.status() == 404
+    }
+
     for has_orders in [false, true] {
       if has_orders { expect write_orders(ann, the_round).status() == 200 }
       _ = lend(ann, "bob", 9)
       expect bob.get(anns_orders).status() == if has_orders { 200 } else { 404 }
-      var refusals = [cat, steward].map(other => other.get(anns_orders))
+      var refusals = List<Reply>()
+      for other in [cat, steward] { refusals.extend([other.get(anns_orders), renew(other)]) }
       for other in [bob, cat, steward] {
         refusals.extend([
           write_orders(other, the_round),
@@ -868,6 +876,42 @@ test "bad orders are refused, and leave the old ones in place" {
     }
 
     expect ann.get(anns_orders).body == written.body
+  })
+}
+
+test "a helper keeps the orders for as much of the week as their loan covers" {
+  with_server(() => {
+    (steward, ann, bob, cat) = lettuce_garden()
+    _ = write_orders(ann, the_round)
+    _ = lend(ann, "bob", 9)
+    _ = lend(ann, "cat", 3)
+    refusal = renew(cat)
+    expect refusal.status() == 409 and refusal.text_at("error") == "would_shorten"
+    expect keeping(ann.get(anns_orders)) == ("ann", 7)
+    end_days(steward, 4)
+    expect keeping(renew(bob)) == ("bob", 9)
+    end_days(steward, 2)
+    _ = ann.delete("/loans/bob")
+    expect keeping(ann.get(anns_orders)) is none
+    expect bob.get(anns_orders).status() == 403
+    end_days(steward, 2)
+    _ = lend(ann, "bob", 30)
+    expect keeping(ann.get(anns_orders)) == ("bob", 11)
+    end_days(steward, 4)
+    expect keeping(ann.get(anns_orders)) is none
+  })
+}
+
+test "a short loan is enough to renew orders that have stopped, or would stop on the same day" {
+  with_server(() => {
+    (steward, ann, bob, cat) = lettuce_garden()
+    _ = write_orders(ann, the_round)
+    end_days(steward, 4)
+    _ = lend(ann, "bob", 3)
+    _ = lend(ann, "cat", 1)
+    expect keeping(renew(bob)) == ("bob", 7)
+    _ = ann.delete("/loans/bob")
+    expect keeping(renew(cat)) == ("cat", 5)
   })
 }
 

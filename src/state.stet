@@ -240,6 +240,16 @@ pub State is saved_state.Stored {
 
     kept_own_orders = tx.keeps_rule("only their owner writes or removes orders", own_orders)
     proved require kept_own_orders
+
+    called_in = orders.all_changes(before.orders, (owner, _, now) => {
+      renewed = now else return true
+      renewed.keeper == tx.user_id
+        and renewed.renewed_on == before.day
+        and before.may_tend(tx.user_id, owner)
+    })
+
+    kept_called_in = tx.keeps_rule("a tender renews orders for themselves, from today", called_in)
+    proved require kept_called_in
   }
 }
 
@@ -438,6 +448,19 @@ pub fn State.last_day_of_orders(self, owner: Str, people: Members) -> Int? {
   }
 
   if @day <= last_day { last_day } else { none }
+}
+
+// Makes `keeper` the keeper of `owner`'s orders, for a week from today.
+pub fn State.renew_orders(edit self, owner: Str, keeper: Str, people: Members) {
+  promised = @last_day_of_orders(owner, people)
+  orders = error.found(@orders.get(owner))
+  @orders.put(owner, Orders { ..orders, keeper, renewed_on: @day })
+
+  // A failure undoes the renewal.
+  if promised is some(was)
+      and not (@last_day_of_orders(owner, people) is some(now) and now >= was) {
+    fail error.conflict("Your loan ends before the orders would have.", code: "would_shorten")
+  }
 }
 
 pub fn State.remove_orders(edit self, owner: Str) { @orders.remove(owner) }

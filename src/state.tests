@@ -338,3 +338,15 @@ test "only their owner writes or removes orders" {
   expect broken_by(garden, "bo", state => state.remove_orders("ann")) == rule
   expect broken_by(garden, "ann", state => state.remove_orders("ann")) is none
 }
+
+test "a tender renews orders for themselves, from today" {
+  rule = "a tender renews orders for themselves, from today"
+  var garden = ripe_garden()
+  garden.orders.put("ann", picking)
+  (by_bo, by_cy) = (Orders { ..picking, keeper: "bo" }, Orders { ..picking, keeper: "cy" })
+  expect broken_by(garden, "bo", state => state.orders.put("ann", by_bo)) is none
+  expect broken_by(garden, "ann", state => state.orders.put("ann", by_bo)) == rule
+  expect broken_by(garden, "cy", state => state.orders.put("ann", by_cy)) == rule
+  postdated = Orders { ..by_bo, renewed_on: 2 }
+  expect broken_by(garden, "bo", state => state.orders.put("ann", postdated)) == rule
+}

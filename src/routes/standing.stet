@@ -1,4 +1,4 @@
-// Writing and reading a plot's standing orders.
+// Writing, renewing and reading a plot's standing orders.
 import error
 import json { Json }
 import server/http { Request, Response, SignedIn }
@@ -14,6 +14,7 @@ pub fn add_routes(edit router: http.Router<Text>) {
   router.read("GET /plots/:plot/orders", show)
   router.write("PUT /plots/:plot/orders", write)
   router.write("DELETE /plots/:plot/orders", remove)
+  router.write("POST /plots/:plot/orders/renew", renew)
 }
 
 pub data OrdersView is Json { steps: Steps, keeper: Text?, last_day: Int? }
@@ -56,6 +57,14 @@ fn write(
     }
 
     state.orders.put(tx.user_id, Orders { steps, keeper: tx.user_id, renewed_on: state.day })
+    http.json_of(200, orders_for(state, tx.members, tx.user_id, plot))
+  })
+}
+
+fn renew(caller: SignedIn<Text>, request: Request, plot: PlotNumber) -> Response {
+  database.write(request, caller, (state, tx) => {
+    owner = access.plot_to_tend(state, tx, plot).tended_for()
+    state.renew_orders(owner, tx.user_id, tx.members)
     http.json_of(200, orders_for(state, tx.members, tx.user_id, plot))
   })
 }
