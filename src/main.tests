@@ -915,6 +915,61 @@ test "a short loan is enough to renew orders that have stopped, or would stop on
   })
 }
 
+// The day and the keeper of each run in the log.
+fn runs_in(reply: Reply) -> List<Text> {
+  List.filled_by(reply.int_at("log.size"), at => {
+    "{reply.int_at("log.{at}.day")} {reply.text_at("log.{at}.keeper")}"
+  })
+}
+
+// A step in the log, whose squares are given as in "a1 b1".
+fn logged(job: Str, done: Str = "", missed: Str = "", why: Str? = none) -> Text {
+  step = json.object()
+    .put("do", job)
+    .put("done", done.words().list())
+    .put("missed", missed.words().list())
+  if why is some(lack) { step.put("why", lack).finish() } else { step.finish() }
+}
+
+fn latest_run(gardener: TestClient) -> List<Text> {
+  reply = gardener.get(anns_orders)
+  List.filled_by(reply.int_at("log.0.steps.size"), at => reply.json_at("log.0.steps.{at}"))
+}
+
+test "orders run each day for a week, and then stop" {
+  with_server(() => {
+    (steward, ann, _, _) = lettuce_garden()
+    all = named(whole_plot).join(" ")
+    expect write_orders(ann, the_round).json_at("log") == "[]"
+    expect not ann.get("/plots/0").contains("lettuce")
+    end_days(steward, 1)
+    expect latest_run(ann)
+      == [logged("pick"), logged("plant", all), logged("weed"), logged("water"), logged("compost")]
+    end_days(steward, 2)
+    expect latest_run(ann)[3]
+      == logged("water", "a4 b4 c4 d4 a3 b3 c3 d3", "a1 b1 c1 d1 a2 b2 c2 d2", "no_water")
+    end_days(steward, 3)
+    expect latest_run(ann)[..2] == [logged("pick", all), logged("plant", all)]
+    expect ann.get("/basket").int_at("basket.lettuce") == 132
+
+    end_days(steward, 6)
+    (lapsed, plot) = (ann.get(anns_orders), ann.get("/plots/0"))
+    expect keeping(lapsed) is none and runs_in(lapsed) == List.filled_by(7, at => "{7 - at} ann")
+    for at in whole_plot { expect plot.int_at("squares.{at}.plant.days_left") == 0 }
+    expect ann.get("/basket").int_at("basket.lettuce") == 132
+  })
+}
+
+test "a day ends though its orders pick a crop of which more ripens that day" {
+  with_server(() => {
+    (steward, ann) = (log_in("steward"), sign_up("ann"))
+    _ = steward.put("/crops/lettuce", radish.replace(`"days_to_ripen":2`, `"days_to_ripen":1`))
+    _ = write_orders(ann, the_round + the_round)
+    end_days(steward, 3)
+    expect ann.get("/basket").int_at("basket.lettuce") == 320
+  })
+}
+
 // ## Against a plain model
 
 type Member = ann | bo | cy
@@ -1141,18 +1196,36 @@ test "nobody else can tell how much is in Ann's basket" {
 
 // ## Every route
 
+const some_steps: List<Text> = [
+  `{"do":"plant","crop":"radish","squares":["c4"]}`,
+  `{"do":"weed","squares":ALL}`,
+]
+
+// Days end for everyone, and run everyone's orders, so they pass before any gardener's set-up.
+fn with_ripe_plots(scene: fn()) {
+  with_server(() => {
+    steward = steward_with_radish()
+    for plot, name in access_test.names {
+      owner = sign_up(name)
+      _ = sow(owner, "radish", plot, [15])
+      _ = write_orders(owner, some_steps, plot)
+    }
+
+    end_days(steward, 2)
+    scene()
+  })
+}
+
 fn set_up_gardener(name: Str) -> Customer {
   steward = steward_with_radish()
-  (owner, spare) = (sign_up(name), log_in(name))
+  (owner, spare) = (log_in(name), log_in(name))
   plot = owner.get("/garden").int_at("your_plot")
-  _ = sow(owner, "radish", plot, [15])
-  end_days(steward, 2)
+  _ = write_orders(owner, the_round[..1] + some_steps, plot)
   _ = owner.post("/plots/{plot}/pick", "")
   _ = steward.put("/crops/leek", radish.replace(`"days_to_ripen":2`, `"days_to_ripen":120`))
   _ = sow(owner, "leek", plot, [0, 1, 2, 3, 4, 5, 6, 7])
   helper = sign_up("{name}-helper")
   _ = lend(owner, "{name}-helper", 3)
-  _ = write_orders(owner, the_round[..3].map(step => step.replace("lettuce", "radish")), plot)
   Customer {
     people: [owner, helper],
     staff: [steward],
@@ -1179,10 +1252,10 @@ const open_to_all: List<access_test.Exception> = [
 
 test "each route keeps gardeners apart" {
   set_time_limit(5m)
-  access_test.run(with_server, set_up_gardener, open_to_all)
+  access_test.run(with_ripe_plots, set_up_gardener, open_to_all)
 }
 
 test "no sequence of requests breaks a rule" (seed: request_search.Seed) {
   set_time_limit(5m)
-  request_search.run(with_server, seed, set_up_gardener)
+  request_search.run(with_ripe_plots, seed, set_up_gardener)
 }

@@ -53,3 +53,24 @@ pub data Orders {
 
 // The last day that their renewal covers.
 pub fn Orders.kept_until(self) -> Int { @renewed_on + days_per_renewal - 1 }
+
+// ## The log
+
+pub type Job = pick | plant | weed | water | compost
+pub type Lack = no_water | no_compost | no_crop | diary_full
+
+// How one step went.
+pub data Outcome { job: Job, done: List<SquareName>, missed: List<SquareName>, why: Lack? }
+pub Outcome is Json { job as "do" }
+
+// The first `count` of the squares that were due were done, and any others were missed for `lack`.
+pub fn Outcome.new(job: Job, due: [SquareName], count: Size, lack: Lack? = none) -> Outcome {
+  Outcome {
+    job,
+    done: due[..count],
+    missed: due[count..],
+    why: if count < due.size { lack } else { none },
+  }
+}
+
+pub data Run { keeper: Text, outcomes: List<Outcome> }

@@ -1,4 +1,6 @@
 // The stored data, and the rules that every change to it has to follow.
+part rounds
+
 import error
 import server/members { Members }
 import server/saved_state { Tx }
@@ -6,13 +8,15 @@ import server/store
 import ./crops { Crop }
 import ./day
 import ./diary { Ending, Entry }
-import ./hillside { PlotNumber, SquareNumber, max_plots, squares_per_plot }
+import ./hillside { PlotNumber, SquareName, SquareNumber, max_plots, squares_per_plot }
 import ./luck { Luck }
-import ./orders { Orders }
+import ./orders { Orders, Outcome, Run, Step }
 import ./plants { Plant }
-import ./plots { Plot }
+import ./plots { Chore, Plot }
 
 pub const steward_role = 1
+
+const max_entries = 2000  // in one diary
 
 pub data PlotIndexes { owner: store.Index<Text> }
 
@@ -44,6 +48,8 @@ pub type State {
   pub loans: store.Table<(Text, Text), Loan, store.InMemory, LoanIndexes> = store.Table(),
   pub diaries: store.Table<(Text, Text), Entry> = store.Table(),  // by owner and plant id
   pub orders: store.Table<Text, Orders> = store.Table(),          // by owner
+  // The orders' logs, by owner and day.
+  pub runs: store.Table<(Text, Int), Run> = store.Table(),
 }
 
 pub State is store.Tables
@@ -56,7 +62,7 @@ pub State is saved_state.Stored {
 
   fn rules(before: State, after: State, edit tx: Tx) {
     // A new table won't compile until it's listed here.
-    State { seed, day: today, crops, plots, baskets, loans, diaries, orders } = after
+    State { seed, day: today, crops, plots, baskets, loans, diaries, orders, runs } = after
 
     is_steward = tx.role >= steward_role
     kept_seed = tx.keeps_rule("the seed never changes", before.seed is none or seed == before.seed)
@@ -135,20 +141,21 @@ pub State is saved_state.Stored {
       or (plots.size() == before.plots.size() and every number in 0..plots.size() {
         before.plots.get(number) is some(was)
           and plots.get(number) is some(now)
-          and now.is_a_day_on(was)
+          and is_a_day_on(before, after, was, now)
       })
 
-    kept_all_aged = tx.keeps_rule("a day keeps every plant, and ages each growing one", all_aged)
+    kept_all_aged =
+      tx.keeps_rule("a day ages each growing plant, and only orders pick or plant", all_aged)
     proved require kept_all_aged
 
-    // Nobody slips some tending into the change that ends a day. Testing this as the server runs
-    // would mean working the day out twice.
+    // Nobody slips some tending into the change that ends a day, on a plot whose orders don't run.
+    // Testing this as the server runs would mean working the day out twice.
     if not tx.skips_proof {
-      proved require if ends_day { has_plots(after, before.next_plots()) }
+      proved require if ends_day { has_passed_day(before, after) }
     }
 
-    none_picked = not ends_day or baskets.all_changes(before.baskets, (_, _, _) => false)
-    kept_none_picked = tx.keeps_rule("a day leaves baskets alone", none_picked)
+    none_picked = not ends_day or only_orders_picked(before, after)
+    kept_none_picked = tx.keeps_rule("a day adds to baskets just what orders pick", none_picked)
     proved require kept_none_picked
 
     only_lender = loans.all_changes(before.loans, ((owner, helper), _, loan) => {
@@ -158,8 +165,8 @@ pub State is saved_state.Stored {
     kept_only_lender = tx.keeps_rule("only its owner lends a plot", only_lender)
     proved require kept_only_lender
 
-    // Plants ripen as a day ends, and go with an owner who leaves. Otherwise a plot's ripe crop and
-    // its owner's basket change by opposite amounts.
+    // Plants ripen as a day ends, which has its own rule above, and go with an owner who leaves.
+    // Otherwise a plot's ripe crop and its owner's basket change by opposite amounts.
     none_lost = ends_day or plots.all_changes(before.plots, (_, old_plot, new_plot) => {
       owner = new_plot?.owner else return true
       (old_plot?.squares else []).all(square => {
@@ -168,7 +175,7 @@ pub State is saved_state.Stored {
       })
     })
 
-    none_made = baskets.all_changes(before.baskets, ((owner, crop_name), _, amount) => {
+    none_made = ends_day or baskets.all_changes(before.baskets, ((owner, crop_name), _, amount) => {
       has_left = owner == tx.user_id and amount is none and after.plot_owned_by(owner) is none
       gain = gained(before, after, owner, crop_name)
       has_left or gain == 0 or any number in 0..max_plots {
@@ -200,11 +207,15 @@ pub State is saved_state.Stored {
     proved require kept_only_ended
 
     entries_stay = not ends_day
-      or diaries.all_changes(before.diaries, (_, old_entry, new_entry) => {
-        old_entry is some(was) and new_entry is some(now) and now.continues(was)
+      or diaries.all_changes(before.diaries, ((owner, _), old_entry, new_entry) => {
+        now = new_entry else return false
+        has_run = orders_ran(before, after, owner)
+        was = old_entry else return has_run
+        now.continues(was) or (has_run and now.continues(Entry { ..was, ending: now.ending }))
       })
 
-    kept_entries_stay = tx.keeps_rule("a day only adds to the entries that there are", entries_stay)
+    kept_entries_stay =
+      tx.keeps_rule("a day adds to entries, and only orders begin or end one", entries_stay)
     proved require kept_entries_stay
 
     is_fair = diaries.all_changes(before.diaries, (_, old_entry, new_entry) => {
@@ -215,22 +226,24 @@ pub State is saved_state.Stored {
     proved require kept_is_fair
 
     // A plant without an entry couldn't be picked, and would stop every day from ending.
-    has_entry = ends_day or all_plant_changes(before, after, (_, _, now) => {
+    has_entry = all_plant_changes(before, after, (_, _, now) => {
       now is not some(plant) or diaries.has((plant.owner, plant.id))
     })
 
-    keeps_entry = ends_day
-      or diaries.all_changes(before.diaries, ((_, id), old_entry, new_entry) => {
-        was = old_entry else return true
-        is_open = new_entry is some(now) and now.ending is none
-        is_open or plant_in(plots.get(was.plot), was.square)?.id != id
-      })
+    keeps_entry = diaries.all_changes(before.diaries, ((_, id), old_entry, new_entry) => {
+      was = old_entry else return true
+      is_open = new_entry is some(now) and now.ending is none
+      is_open or plant_in(plots.get(was.plot), was.square)?.id != id
+    })
 
     tx.guard_rule("a plant in the ground has an open entry", has_entry and keeps_entry)
 
     tx.guard_rule(
       "a diary has at most 2,000 plants",
-      diaries.all_changes(before.diaries, ((owner, _), _, _) => diaries.count_under(owner) <= 2000),
+      diaries.all_changes(
+        before.diaries,
+        ((owner, _), _, _) => diaries.count_under(owner) <= max_entries,
+      ),
       message: "The plot's diary is full. Its owner has to clear it.",
     )
 
@@ -250,6 +263,17 @@ pub State is saved_state.Stored {
 
     kept_called_in = tx.keeps_rule("a tender renews orders for themselves, from today", called_in)
     proved require kept_called_in
+
+    only_kept = runs.all_changes(before.runs, ((owner, run_day), was, now) => {
+      run = now else return owner == tx.user_id or orders_ran(before, after, owner)
+      due = before.orders.get(owner) else return false
+      (ends_day and was is none and run_day == before.day)
+        and (run.keeper == due.keeper and before.may_tend(run.keeper, owner))
+        and before.day <= due.kept_until()
+    })
+
+    kept_only_kept = tx.keeps_rule("orders run as a day ends, for a keeper who may tend", only_kept)
+    proved require kept_only_kept
   }
 }
 
@@ -463,7 +487,10 @@ pub fn State.renew_orders(edit self, owner: Str, keeper: Str, people: Members) {
   }
 }
 
-pub fn State.remove_orders(edit self, owner: Str) { @orders.remove(owner) }
+pub fn State.remove_orders(edit self, owner: Str) {
+  @orders.remove(owner)
+  _ = @runs.remove_range(:under(owner))
+}
 
 // ## Days
 
@@ -490,7 +517,25 @@ spec fn has_plots(state: State, plots: [Plot]) -> Bool {
     and every number in 0..plots.size { state.plots.row(number) == plots[number] }
 }
 
-pub fn State.end_day(edit self) {
+// Whether the plots are what one day makes of those in `before`, once any orders have run on them.
+spec fn has_passed_day(before: State, after: State) -> Bool {
+  any dusk: State {
+    (dusk.seed, dusk.day) == (before.seed, before.day)
+      and (every number: Int {
+        orders_ran(before, after, before.plots.row(number)?.owner)
+          or dusk.plots.row(number) == before.plots.row(number)
+      })
+      and has_plots(after, dusk.next_plots())
+  }
+}
+
+// The orders and the day are one change, so a crash can't save either without the other.
+pub fn State.end_day(edit self, edit tx: Tx) {
+  @run_due_orders(edit tx)
+  @pass_day()
+}
+
+fn State.pass_day(edit self) {
   claim has_plots(self, (old self).next_plots())
   claim only_adds_days(old self, self)
   claim @plots.size() == (old @plots).size()
@@ -546,7 +591,18 @@ pub fn State.assign_plot(edit self, member: Str) -> PlotNumber {
 // The library calls this as the member who was removed.
 pub fn State.remove_member(edit self, edit tx: Tx, _member_id: Str) {
   // A new table won't compile until it's listed here.
-  State { seed: _, day: _, crops: _, plots: _, baskets: _, loans: _, diaries: _, orders: _ } = self
+  State {
+    seed: _,
+    day: _,
+    crops: _,
+    plots: _,
+    baskets: _,
+    loans: _,
+    diaries: _,
+    orders: _,
+    runs: _,
+  } = self
+
   if @plot_owned_by(tx.user_id) is some(number) { _ = @plots.update(number, plot => plot.vacate()) }
   if @plot_owned_by(tx.user_id) is not none { panic("nobody has two plots") }
   _ = @baskets.remove_range(:under(tx.user_id))

@@ -82,11 +82,16 @@ test "the seed never changes" {
   expect broken_by(State { seed: 1 }, "", state => state.seed = 2) == "the seed never changes"
 }
 
+fn end_day(edit state: State) {
+  var tx = saved_state.fake_tx("", Moment.epoch())
+  state.end_day(edit tx)
+}
+
 test "days pass one at a time, by the clock or the steward" {
   rule = "days pass one at a time, by the clock or the steward"
   garden = State { ..two_neighbors(), seed: 1 }
-  expect broken_by(garden, each("", "steward"), state => state.end_day()) is none
-  expect broken_by(garden, "ann", state => state.end_day()) == rule
+  expect broken_by(garden, each("", "steward"), state => end_day(edit state)) is none
+  expect broken_by(garden, "ann", state => end_day(edit state)) == rule
   expect broken_by(garden, "", state => state.day = each(0, 3)) == rule
 }
 
@@ -159,7 +164,7 @@ test "each day of a plant's life goes in its entry" {
   plant = seedling("ann", radish)
   _ = garden.plots.update(0, plot => plot.plant(5, plant))
   garden.begin_entry(plant, 0, 5)
-  for _ in 0..3 { garden.end_day() }
+  for _ in 0..3 { end_day(edit garden) }
   expect garden.diaries.get(("ann", plant.id))?.days.size == 2
 }
 
@@ -169,7 +174,7 @@ fn growing_garden() -> State {
   plant = Plant { ..seedling("ann", pumpkin), id: "pumpkin" }
   _ = state.plots.update(0, plot => plot.plant(5, plant))
   state.begin_entry(plant, 0, 5)
-  state.end_day()
+  end_day(edit state)
   state.loans.put(("ann", "bo"), Loan { last_day: 9 })
   state
 }
@@ -195,19 +200,19 @@ fn tamper(edit state: State, how: Tampering) {
 // Returns the rule that's broken by ending a day, and making this edit in the same change.
 fn broken_at_dusk(make_edit: fn(edit State)) -> Text? {
   broken_by(growing_garden(), each("", "steward"), state => {
-    state.end_day()
+    end_day(edit state)
     make_edit(edit state)
   })
 }
 
 test "a day keeps every plant, and ages each growing one" {
-  rule = "a day keeps every plant, and ages each growing one"
+  rule = "a day ages each growing plant, and only orders pick or plant"
   expect broken_at_dusk(_ => {}) is none
   expect broken_at_dusk(state => tamper(edit state, each(Tampering.all))) == rule
 }
 
 test "a day skips no plot, picks nothing and plants nothing" {
-  rule = "a day keeps every plant, and ages each growing one"
+  rule = "a day ages each growing plant, and only orders pick or plant"
   expect broken_by(growing_garden(), "", state => state.day += 1) == rule
   expect broken_at_dusk(state => _ = state.plots.update(0, plot => _ = plot.pick(0))) == rule
   expect broken_at_dusk(state => {
@@ -217,7 +222,7 @@ test "a day skips no plot, picks nothing and plants nothing" {
 
 test "a day leaves baskets alone" {
   expect broken_at_dusk(state => state.baskets.put(("ann", "sample"), 1))
-    == "a day leaves baskets alone"
+    == "a day adds to baskets just what orders pick"
 }
 
 test "only a day changes a standing plant" {
@@ -277,7 +282,7 @@ test "only a day changes an entry, but for its ending" {
 }
 
 test "a day only adds to the entries that there are" {
-  rule = "a day only adds to the entries that there are"
+  rule = "a day adds to entries, and only orders begin or end one"
   expect broken_at_dusk(state => state.diaries.put(("bo", "1"), blank_entry)) == rule
   expect broken_at_dusk(state => state.diaries.remove(("ann", "pumpkin"))) == rule
   expect broken_at_dusk(state => edit_entry(edit state, entry => entry.days.clear())) == rule
@@ -349,4 +354,70 @@ test "a tender renews orders for themselves, from today" {
   expect broken_by(garden, "cy", state => state.orders.put("ann", by_cy)) == rule
   postdated = Orders { ..by_bo, renewed_on: 2 }
   expect broken_by(garden, "bo", state => state.orders.put("ann", postdated)) == rule
+}
+
+// As `growing_garden`, and Bo keeps Ann's orders, which pick her radish and plant another.
+fn garden_with_orders() -> State {
+  var state = growing_garden()
+  state.begin_entry(seedling("ann", radish), 0, 0)
+  state.crops.put("sample", radish)
+  planting = Step.plant(orders.Planting { crop: "sample", squares: [:a1] })
+  state.orders.put("ann", Orders { steps: [:pick, planting], keeper: "bo", renewed_on: 1 })
+  state
+}
+
+// A fake `tx` has no members, so `end_day` wouldn't find these due.
+fn run_anns_orders(edit state: State) {
+  var tx = saved_state.fake_tx("", Moment.epoch())
+  state.run_orders(edit tx, 0, "ann")
+}
+
+// Returns the rule that's broken by running Ann's orders, ending the day and making this edit.
+fn broken_by_run(garden: State, make_edit: fn(edit State)) -> Text? {
+  broken_by(garden, "", state => {
+    run_anns_orders(edit state)
+    end_day(edit state)
+    make_edit(edit state)
+  })
+}
+
+test "orders may pick and plant, but a day's other rules still hold on their plot" {
+  garden = garden_with_orders()
+  expect broken_by_run(garden, _ => {}) is none
+  rule = "a day ages each growing plant, and only orders pick or plant"
+  expect broken_by_run(garden, state => tamper(edit state, each(Tampering.all))) == rule
+  sown = Plant { ..seedling("ann", radish), id: "sown", age: 1 }
+  for bad in [
+    Plant { ..sown, owner: "bo" },
+    Plant { ..sown, age: 2 },
+    Plant { ..sown, crop: pumpkin },
+  ] {
+    expect broken_by_run(garden, state => sow(edit state, 6, bad)) == rule
+  }
+
+  expect broken_by_run(garden, state => edit_entry(edit state, entry => entry.days.clear()))
+    == "a day adds to entries, and only orders begin or end one"
+  expect broken_by_run(garden, state => state.end_entry("ann", "pumpkin", :uprooted(2)))
+    == "a plant in the ground has an open entry"
+}
+
+test "a day adds to baskets just what orders pick" {
+  rule = "a day adds to baskets just what orders pick"
+  garden = garden_with_orders()
+  expect broken_by_run(garden, state => state.baskets.remove(("ann", "sample"))) == rule
+  expect broken_by_run(garden, state => state.baskets.put(("ann", "sample"), each(9, 11))) == rule
+  expect broken_by_run(garden, state => state.baskets.put(("ann", "kale"), 10)) == rule
+  expect broken_by_run(garden, state => state.baskets.put(("bo", "sample"), 10)) == rule
+}
+
+test "orders run as a day ends, for a keeper who may tend" {
+  rule = "orders run as a day ends, for a keeper who may tend"
+  var garden = garden_with_orders()
+  expect broken_by(garden, "bo", state => run_anns_orders(edit state)) == rule
+  expect broken_by_run(State { ..copy garden, day: 7 }, _ => {}) is none
+  expect broken_by_run(State { ..copy garden, day: 8 }, _ => {}) == rule
+  by_ann = Run { keeper: "ann", outcomes: [] }
+  expect broken_by_run(garden, state => state.runs.put(("ann", 2), by_ann)) == rule
+  garden.loans.remove(("ann", "bo"))
+  expect broken_by_run(garden, _ => {}) == rule
 }

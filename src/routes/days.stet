@@ -11,8 +11,8 @@ pub fn add_routes(edit router: http.Router<Text>, day_length: Duration) {
 
   // A full garden's day takes about a quarter of a second, so this leaves room for a slow machine.
   router.with(http.Options { cpu: 10s }, group => group.write("POST /day/end", end_day))
-  router.background(() => jobs.every(database, "end the day", day_length, (state, _) => {
-    state.end_day()
+  router.background(() => jobs.every(database, "end the day", day_length, (state, tx) => {
+    state.end_day(edit tx)
   }))
 }
 
@@ -26,8 +26,8 @@ fn show(_: SignedIn<Text>, request: Request) -> Today {
 }
 
 fn end_day(steward: Staff<Text>, request: Request) -> Response {
-  database.write(request, steward, (state, _) => {
-    state.end_day()
+  database.write(request, steward, (state, tx) => {
+    state.end_day(edit tx)
     http.json_of(200, today(state))
   })
 }

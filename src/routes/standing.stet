@@ -6,7 +6,7 @@ import server/members { Members }
 import server/verbs { Verbs }
 import /src/access
 import /src/hillside { PlotNumber }
-import /src/orders { Orders, Steps }
+import /src/orders { Orders, Outcome, Steps }
 import /src/state { State, database }
 import /src/wording
 
@@ -17,7 +17,8 @@ pub fn add_routes(edit router: http.Router<Text>) {
   router.write("POST /plots/:plot/orders/renew", renew)
 }
 
-pub data OrdersView is Json { steps: Steps, keeper: Text?, last_day: Int? }
+pub data OrdersView is Json { steps: Steps, keeper: Text?, last_day: Int?, log: List<RunView> }
+pub data RunView { day: Int, keeper: Text, steps: List<Outcome> }
 
 fn show(caller: SignedIn<Text>, request: Request, plot: PlotNumber) -> OrdersView {
   people = database.members()
@@ -32,6 +33,9 @@ pub fn orders_for(state: State, people: Members, viewer: Str, plot: PlotNumber) 
     steps: orders.steps,
     keeper: last_day.map(_ => wording.name(orders.keeper, people)),
     last_day,
+    log: state.runs.all().under(owner).reversed().to_list().map((((_, day), run)) => {
+      RunView { day, keeper: wording.name(run.keeper, people), steps: run.outcomes }
+    }),
   }
 }
 
