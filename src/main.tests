@@ -899,6 +899,11 @@ test "a helper keeps the orders for as much of the week as their loan covers" {
     expect keeping(ann.get(anns_orders)) == ("bob", 11)
     end_days(steward, 4)
     expect keeping(ann.get(anns_orders)) is none
+
+    runs = "11 bob, 10 bob, 9 bob, 6 bob, 5 bob, 4 ann, 3 ann, 2 ann, 1 ann"
+    expect runs_in(ann.get(anns_orders)).join(", ") == runs
+    expect steward.delete("/members/bob").status() == 204
+    expect runs_in(ann.get(anns_orders)).join(", ") == runs.replace("bob", "A former gardener")
   })
 }
 
@@ -967,6 +972,131 @@ test "a day ends though its orders pick a crop of which more ripens that day" {
     _ = write_orders(ann, the_round + the_round)
     end_days(steward, 3)
     expect ann.get("/basket").int_at("basket.lettuce") == 320
+  })
+}
+
+test "a helper who calls in once a week brings in a month's harvest" {
+  with_server(() => {
+    (steward, ann, bob, _) = lettuce_garden()
+    _ = write_orders(ann, the_round)
+    _ = lend(ann, "bob", 28)
+    for today in 1..=28 {
+      if today is 8 | 15 | 22 { expect keeping(renew(bob)) == ("bob", today + 6) }
+      if today == 10 {
+        kill()
+        start([])
+      }
+
+      end_days(steward, 1)
+    }
+
+    expect runs_in(ann.get(anns_orders)).size == 28
+    expect ann.get("/basket").json_at("basket") == `{"lettuce":700}`
+    expect bob.get("/basket").json_at("basket") == `{}`
+
+    // Three plantings have come since, and a1 was the first of its own.
+    entry = ann.get("/diary/{ann.get("/diary?limit=100").text_at("plants.63.id")}")
+    expect entry.text_at("square") == "a1" and entry.int_at("planted_on") == 11
+    expect entry.int_at("ended_on") == 16 and entry.text_at("picked_by") == "bob"
+    expect entry.int_at("harvest") == 10 and entry.contains("bob watered it on 4 days.")
+
+    expect keeping(renew(ann)) == ("ann", 35)
+    end_days(steward, 4)
+    runs = runs_in(ann.get(anns_orders))
+    expect runs.size == 30 and runs[0] == "32 ann" and runs[29] == "3 ann"
+  })
+}
+
+test "writing orders keeps their log, and removing them doesn't" {
+  with_server(() => {
+    (steward, ann, bob, _) = lettuce_garden()
+    for plot, owner in [ann, bob] { _ = write_orders(owner, the_round, plot) }
+    end_days(steward, 1)
+    log = ann.get(anns_orders).json_at("log")
+    expect write_orders(ann, the_round[..1]).json_at("log") == log
+    _ = ann.delete(anns_orders)
+    expect write_orders(ann, the_round).json_at("log") == "[]"
+    expect runs_in(bob.get("/plots/1/orders")) == ["1 bob"]
+  })
+}
+
+test "orders use the cans and scoops that work by hand has left" {
+  with_server(() => {
+    (steward, ann, _, _) = lettuce_garden()
+    _ = sow(ann, "lettuce", 0, [0, 1, 2, 3])
+    _ = tend(ann, "compost", 0, [0])
+    _ = tend(ann, "water", 0, [0, 15, 15, 15, 15, 15])
+    _ = write_orders(ann, [
+      `{"do":"water","squares":["a1","a2","d1","c1","b1"],"below":23}`,
+      `{"do":"compost","squares":["a1","b1"],"below":45}`,
+    ])
+
+    end_days(steward, 1)
+    expect latest_run(ann)
+      == [logged("water", "d1 c1", "b1 a1", "no_water"), logged("compost", "b1")]
+  })
+}
+
+test "orders miss what a full diary or a missing crop rules out, and do the rest" {
+  with_server(() => {
+    (steward, ann, _, _) = lettuce_garden()
+    for planted in 0..1999 by 16 {
+      squares = whole_plot.first_items(1999 - planted)
+      _ = sow(ann, "lettuce", 0, squares)
+      _ = tend(ann, "uproot", 0, squares)
+    }
+
+    _ = write_orders(ann, [
+      `{"do":"plant","crop":"lettuce","squares":["b1","a1"]}`,
+      `{"do":"water","squares":["a1","b1"],"below":30}`,
+    ])
+
+    end_days(steward, 1)
+    expect latest_run(ann) == [logged("plant", "b1", "a1", "diary_full"), logged("water", "b1")]
+    _ = ann.delete("/diary")
+    _ = steward.delete("/crops/lettuce")
+    end_days(steward, 1)
+    expect latest_run(ann) == [logged("plant", "", "a1", "no_crop"), logged("water", "b1")]
+    _ = steward.put("/crops/lettuce", lettuce.replace(`"full_yield":10`, `"full_yield":50`))
+    end_days(steward, 1)
+    expect latest_run(ann) == [logged("plant", "a1"), logged("water", "a1 b1")]
+    plot = ann.get("/plots/0")
+    expect [0, 1].map(at => plot.int_at("squares.{at}.plant.full_yield")) == [50, 10]
+  })
+}
+
+test "orders go with their owner, and the plot's next owner doesn't inherit them" {
+  with_server(() => {
+    (steward, ann, bob, _) = lettuce_garden()
+    _ = write_orders(ann, the_round)
+    _ = lend(ann, "bob", 9)
+    _ = renew(bob)
+    end_days(steward, 2)
+    _ = steward.delete("/members/ann")
+    wait(10s)
+    dan = sign_up("dan")
+    expect dan.get("/garden").int_at("your_plot") == 0
+    _ = lend(dan, "bob", 9)
+    for reader in [dan, bob] { expect reader.get(anns_orders).status() == 404 }
+    end_days(steward, 1)
+    expect not dan.get("/plots/0").contains("lettuce")
+  })
+}
+
+test "orders stop the moment that their keeper or their owner is removed" {
+  removed = each("ann", "bob")
+  with_server(() => {
+    (steward, ann, bob, _) = lettuce_garden()
+    _ = write_orders(ann, the_round)
+    _ = lend(ann, "bob", 9)
+    _ = renew(bob)
+    simulate(only: [], () => {
+      expect steward.delete("/members/{removed}").status() == 204
+      end_days(steward, 1)
+    })
+
+    // A lettuce would have taken some.
+    expect steward.get("/plots/0").int_at("squares.0.nutrient") == 30
   })
 }
 

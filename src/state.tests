@@ -122,11 +122,13 @@ test "what's picked goes to the plot's owner" {
     == rule
 }
 
-test "a member who leaves takes their plants, basket, diary and loans, and nobody else's" {
+test "a member who leaves takes their plants, basket, diary, orders and loans, and nobody else's" {
   var garden = ripe_garden(), tx = saved_state.fake_tx("ann", Moment.epoch())
   for member in ["ann", "bo"] {
     garden.baskets.put((member, "kale"), 3)
     garden.diaries.put((member, "1"), blank_entry)
+    garden.orders.put(member, picking)
+    garden.runs.put((member, 1), Run { keeper: "ann", outcomes: [] })
   }
 
   for helper in ["ann", "cy"] { garden.loans.put(("bo", helper), Loan { last_day: 1 }) }
@@ -134,6 +136,7 @@ test "a member who leaves takes their plants, basket, diary and loans, and nobod
   garden.remove_member(edit tx, "ann")
   expect garden.baskets.all().keys() == [("bo", "kale")]
   expect garden.diaries.all().keys() == [("bo", "1")]
+  expect garden.orders.all().keys() == ["bo"] and garden.runs.all().keys() == [("bo", 1)]
   expect garden.loans.all().keys() == [("bo", "cy")]
   expect garden.plots.get(0) == Plot { ..Plot("ann"), owner: none }
 }
