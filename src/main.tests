@@ -1,4 +1,5 @@
 // These tests run the real server on a simulated network, disk and clock.
+import arrays
 import json
 import tasks
 import server/access_test { Customer }
@@ -1098,6 +1099,220 @@ test "orders stop the moment that their keeper or their owner is removed" {
     // A lettuce would have taken some.
     expect steward.get("/plots/0").int_at("squares.0.nutrient") == 30
   })
+}
+
+test "whatever fails, orders run once for each day that ends, by the steward or the clock" {
+  with_server(() => {
+    (steward, ann) = (steward_with_radish(), sign_up("ann"))
+    _ = write_orders(ann, [the_round[0], `{"do":"plant","crop":"radish","squares":["b2"]}`])
+    end_days(steward, 2)
+    retrying = steward.with_header("idempotency-key", "third day")
+    _ = simulate(() => retrying.post("/day/end", ""))
+    expect runs_in(ann.get(anns_orders)).size == ann.get("/day").int_at("day") - 1
+    expect retrying.post("/day/end", "").int_at("day") == 4
+    expect runs_in(ann.get(anns_orders)) == ["3 ann", "2 ann", "1 ann"]
+    expect ann.get("/basket").int_at("basket.radish") == 10
+
+    // One day passes while the server is down, and another at midnight.
+    kill()
+    wait(day * 3)
+    start([])
+    wait(day)
+    expect ann.get("/day").int_at("day") == 6 and runs_in(ann.get(anns_orders)).size == 5
+    expect ann.get("/basket").int_at("basket.radish") == 20
+    expect ann.get("/diary").int_at("plants.size") == 3
+  })
+}
+
+test "a harvest is picked once if orders, a hand and a renewal race" {
+  with_server(() => {
+    (steward, ann, bob) = (steward_with_radish(), sign_up("ann"), sign_up("bob"))
+    _ = sow(ann, "radish", 0, [5])
+    _ = lend(ann, "bob", 30)
+    end_days(steward, 2)
+    _ = write_orders(ann, the_round[..1])
+    calls = [(steward, "/day/end"), (ann, "/plots/0/pick"), (bob, "/plots/0/orders/renew")]
+    replies = simulate(only: [], () => tasks.map_index(3, at => calls[at].0.post(calls[at].1, "")))
+    expect replies.all(reply => reply.status() == 200)
+    expect ann.get("/basket").int_at("basket.radish") == 10
+    expect latest_run(ann)
+      == [logged("pick", if replies[1].contains("radish") { "" } else { "b2" })]
+    keeper = if replies[2].int_at("last_day") == 9 { "bob" } else { "ann" }
+    expect runs_in(ann.get(anns_orders)) == ["3 {keeper}"]
+  })
+}
+
+// ## Orders against work by hand
+
+type PlainJob = pick | plant | weed | water | compost
+type Level = Int where 1 <= it <= 30
+type UpToTenDays = Int where 1 <= it <= 10
+
+// Each number stands for a square, and any repeats are dropped.
+data PlainStep { job: PlainJob, numbers: [u8; 16], level: Level }
+
+fn PlainStep.squares(self) -> List<Int> { Set.of(@numbers.map(number => Int(number) % 16)).keys() }
+
+fn PlainStep.below(self) -> Int {
+  if @job is :compost { 2 * @level } else { @level }
+}
+
+fn PlainStep.written(self) -> Text {
+  var step = json.object().put("do", @job.name)
+  if @job is not :pick { step = step.put("squares", named(@squares())) }
+  if @job is :plant { step = step.put("crop", "lettuce") }
+  if @job is :water | :compost { step = step.put("below", @below()) }
+  step.finish()
+}
+
+// Does a step on Ann's plot by ordinary requests, and returns what a log would say of it.
+fn PlainStep.do_by_hand(self, keeper: TestClient) -> Text {
+  seen = json.decode<List<garden.SquareView>>(keeper.get("/plots/0").json_at("squares")) catch _ {
+    panic("the keeper can see the plot")
+  }
+
+  var due = List<Int>()
+  match @job {
+    :pick => due = whole_plot.filter(at => seen[at].plant?.days_left == 0)
+    :plant => due = @squares().filter(at => seen[at].plant is none)
+    :weed => due = @squares().filter(at => seen[at].weeds > 0)
+    :water | :compost => for level in 0..@below() {
+      for at in @squares() {
+        held = if @job is :water { seen[at].water } else { seen[at].nutrient }
+        if held == level and (seen[at].plant?.days_left else 0) > 0 { due.push(at) }
+      }
+    }
+  }
+
+  var done = List<Int>(), missed = List<Int>(), why: Text? = none
+  for at in due {
+    reply = match @job {
+      :pick => keeper.post("/plots/0/pick", "")
+      :plant => sow(keeper, "lettuce", 0, [at])
+      else => tend(keeper, @job.name, 0, [at])
+    }
+
+    if reply.status() == 200 {
+      done.push(at)
+    } else {
+      missed.push(at)
+      why = if reply.status() == 400 { "no_crop" } else { reply.text_at("error") }
+    }
+  }
+
+  logged(@job.name, named(done).join(" "), named(missed).join(" "), why)
+}
+
+type Event =
+  | write([PlainStep; 5])
+  | renew(by_bob: Bool)
+  | lend(UpToTenDays)
+  | take_back
+  | work(PlainStep)
+  | redefine(FewDays)
+  | remove_crop
+  | end_days(FewDays)
+
+// The plots, baskets and diaries of Ann and Bob, without the diaries' random ids.
+fn sights(ann: TestClient, bob: TestClient) -> List<Text> {
+  var seen = List<Text>()
+  for plot, owner in [ann, bob] {
+    seen.extend([owner.get("/plots/{plot}").body, owner.get("/basket").body])
+    for entry in owner.get("/diary?limit=100").json_at("plants").split_text(`"id":`) {
+      seen.push(entry.cut(',').1 else entry)
+    }
+  }
+
+  seen
+}
+
+// Plays the events on a new server, and returns each day's run and sights. Without orders, Ann's
+// steps are only on paper, and whoever would be their keeper does them by hand.
+fn play(events: [Event], has_orders: Bool) -> List<Text> {
+  var seen = List<Text>()
+  with_server(() => {
+    (steward, ann, bob, _) = lettuce_garden()
+    _ = steward.put("/crops/cress", wide_cress)
+    _ = sow(bob, "cress", 1, [0])
+    var steps = List<PlainStep>(), today = 1, is_bobs = false, kept_until = 0, lent_until = 0
+    for event in events {
+      match event {
+        :write(wanted) => {
+          is_good =
+            ann.get("/crops").contains("lettuce") or wanted.all(step => step.job is not :plant)
+          if has_orders {
+            expect write_orders(ann, wanted.map(step => step.written())).status()
+              == if is_good { 200 } else { 400 }
+          }
+
+          if is_good {
+            (steps, is_bobs, kept_until) = (copy wanted[..], false, today + 6)
+          }
+        }
+        :renew(by_bob) => {
+          last_day = if is_bobs { min(kept_until, lent_until) } else { kept_until }
+          status = if by_bob and lent_until < today {
+            403
+          } else if by_bob and lent_until < last_day {
+            409
+          } else {
+            200
+          }
+
+          if has_orders {
+            expect renew(if by_bob { bob } else { ann }).status() == status
+          }
+
+          if status == 200 { (is_bobs, kept_until) = (by_bob, today + 6) }
+        }
+        :lend(days) => lent_until = lend(ann, "bob", days).int_at("last_day")
+        :take_back => {
+          _ = ann.delete("/loans/bob")
+          lent_until = 0
+        }
+        :work(step) => _ = step.do_by_hand(ann)
+        :redefine(days) =>
+          _ = steward.put("/crops/lettuce", lettuce.replace(`ripen":5`, "ripen\":{days}"))
+        :remove_crop => _ = steward.delete("/crops/lettuce")
+        :end_days(days) => for _ in 0..days {
+          if not has_orders and today <= kept_until and (not is_bobs or today <= lent_until) {
+            keeper = if is_bobs { bob } else { ann }
+            for step in steps { seen.push(step.do_by_hand(keeper)) }
+          }
+
+          end_days(steward, 1)
+          if has_orders and runs_in(ann.get(anns_orders)).any(run => run.starts_with("{today} ")) {
+            seen.append(latest_run(ann))
+          }
+
+          seen.append(sights(ann, bob))
+          today += 1
+        }
+      }
+    }
+  })
+
+  seen
+}
+
+test "orders leave the garden just as their keeper's requests would have" (
+  level: Level,
+  events: [Event; 12],
+) {
+  set_time_limit(2m)
+
+  // Random events seldom get this far by themselves: Bob keeps orders that have a step of each
+  // kind.
+  numbers: [u8; 16] = [3, 2, 1, 0, 7, 6, 5, 4, 8, 9, 10, 11, 12, 13, 14, 15]
+  jobs: [PlainJob; 5] = [:pick, :plant, :weed, :water, :compost]
+  round = arrays.map(jobs, job => PlainStep { job, numbers, level })
+  var all: List<Event> = [:redefine(2), :write(round), :lend(9), :renew(true), :end_days(2)]
+  all.extend(events)
+  all.push(:end_days(1))
+
+  (by_orders, by_hand) = (play(all, has_orders: true), play(all, has_orders: false))
+  for at, sight in by_hand { expect by_orders.get(at) == sight }
+  expect by_orders.size == by_hand.size
 }
 
 // ## Against a plain model
