@@ -1,6 +1,6 @@
 #!/usr/bin/env python3
 """Runs the built server at its largest: every plot taken and every square planted, with as many
-different crops as there may be, the widest roots and the longest season."""
+different crops as there may be, the widest roots, the longest season and the longest orders."""
 import http.client
 import json
 import os
@@ -8,7 +8,7 @@ import subprocess
 import time
 from concurrent.futures import ThreadPoolExecutor
 
-PLOTS, CROPS, SEASON, DIARY = 120, 200, 120, 2000
+PLOTS, CROPS, SEASON, DIARY, LOG = 120, 200, 120, 2000, 30
 SQUARES = [column + row for row in "1234" for column in "abcd"]
 PASSWORD = "a long password"
 slowest = {}
@@ -86,6 +86,30 @@ def fill_and_clear_diary(token):
     call(token, "POST", "/plots/0/plant", planting)
 
 
+def write_longest_orders(steward, tokens):
+    """They pick and replant every square each day, and list every square in their other steps."""
+    crop = dict(water=20, nutrient=20, light=8, reach=2, enriches=1, days_to_ripen=1)
+    call(steward, "PUT", f"/crops/crop-{1:025}", dict(crop, full_yield=10_000))
+    steps = [{"do": "pick"}, {"do": "plant", "crop": f"crop-{1:025}", "squares": SQUARES}]
+    steps += [{"do": "water", "squares": SQUARES, "below": 30}] * 4
+    steps += [{"do": "compost", "squares": SQUARES, "below": 60}] * 3
+    steps += [{"do": "weed", "squares": SQUARES}]
+    for plot, token in tokens.items():
+        call(token, "PUT", f"/plots/{plot}/orders", {"steps": steps})
+
+
+def fill_logs(steward, tokens):
+    for day in range(LOG + 1):
+        if day % 7 == 0:
+            for plot, token in tokens.items():
+                call(token, "POST", f"/plots/{plot}/orders/renew")
+        today = call(steward, "POST", "/day/end")["day"]
+    for plot, token in tokens.items():
+        log = call(token, "GET", f"/plots/{plot}/orders")["log"]
+        assert [run["day"] for run in log] == [today - 1 - age for age in range(LOG)]
+        assert [step["done"] for step in log[0]["steps"][:2]] == [SQUARES, SQUARES]
+
+
 server = start_ready(SEED="1")
 try:
     steward = call(None, "POST", "/login", {"name": "steward", "password": PASSWORD})["token"]
@@ -105,11 +129,19 @@ try:
         check_harvest(plot, token)
     fill_and_clear_diary(tokens[0])
 
-    # Days also pass by the real clock.
+    # Days also pass by the real clock, and run the orders.
+    call(tokens[0], "POST", "/plots/0/uproot", {"squares": SQUARES})
+    write_longest_orders(steward, tokens)
     day, deadline = call(steward, "GET", "/day")["day"], time.monotonic() + 30
     while call(steward, "GET", "/day")["day"] == day:
         assert time.monotonic() < deadline
         time.sleep(0.1)
+    assert call(tokens[0], "GET", "/plots/0/orders")["log"]
+
+    server.kill()
+    server.wait()
+    server = start_ready(DAY_LENGTH="87600h")  # so that only the steward ends days
+    fill_logs(steward, tokens)
 
     server.terminate()
     assert server.wait(30) == 0
