@@ -4,29 +4,65 @@ part of state
 const runs_kept = 30
 
 fn State.run_due_orders(edit self, edit tx: Tx) {
+  claim identical(tx.members, old tx.members)
+  claim any_orders_ran(old self, self) or identical(self, old self)
+  claim has_run_up_to(old self, self, @plots.size(), tx.members)
+
   for number in 0..@plots.size() {
+    invariant identical(tx.members, old tx.members)
+    invariant any_orders_ran(old self, self) or identical(self, old self)
+    invariant has_run_up_to(old self, self, number, old tx.members)
+
     owner = @plots.get(number)?.owner else continue
     if @last_day_of_orders(owner, tx.members) is not none { @run_orders(edit tx, number, owner) }
   }
 }
 
 fn State.run_orders(edit self, edit tx: Tx, number: PlotNumber, owner: Str) {
+  proved require @plots.row(number)?.owner == owner
+  claim identical(tx.members, old tx.members)
+  claim @orders.row(owner) is some(found)
+    and has_tended(old self, self, number, owner, found.steps.has(:pick))
+    and has_logged(old self, self, owner, found.keeper)
+
   orders = @orders.get(owner) else panic("the caller has found these orders")
   var outcomes = List<Outcome>()
-  for step in orders.steps {
+  for at, step in orders.steps {
+    invariant identical(tx.members, old tx.members)
+    invariant has_tended(old self, self, number, owner, orders.steps[..at].has(:pick))
+
+    spec so_far = self
     outcomes.push(@do_step(edit tx, number, step, orders.keeper))
+    proof tending_adds_up(
+      old self,
+      so_far,
+      self,
+      number,
+      owner,
+      orders.steps[..at].has(:pick),
+      step is :pick,
+    )
+    prove orders.steps[..at + 1].has(:pick) == (orders.steps[..at].has(:pick) or step is :pick)
   }
 
   @log_run(owner, Run { keeper: orders.keeper, outcomes })
 }
 
 fn State.log_run(edit self, owner: Str, run: Run) {
+  claim has_logged(old self, self, owner, run.keeper)
+
+  if @runs.has((owner, @day)) { panic("nobody has two plots, and a day ends once") }
   earlier = @runs.all().under(owner).keys()
   if earlier.size >= runs_kept { @runs.remove(earlier[0]) }
   @runs.insert((owner, @day), run)
 }
 
 fn State.do_step(edit self, edit tx: Tx, number: PlotNumber, step: Step, keeper: Str) -> Outcome {
+  claim identical(tx.members, old tx.members)
+  claim if (old @plots).row(number)?.owner is some(owner) {
+    has_tended(old self, self, number, owner, step is :pick)
+  }
+
   due = step.due_in(@plots.get(number) else panic("the caller has found this plot"))
   match step {
     :pick => {
@@ -52,7 +88,18 @@ fn State.plant_some(
   crop_name: Str,
   crop: Crop,
 ) -> Size {
+  proved require @crops.row(crop_name) == crop
+  claim identical(tx.members, old tx.members)
+  claim if (old @plots).row(number)?.owner is some(owner) {
+    has_tended(old self, self, number, owner, false)
+  }
+
   for done, square in squares {
+    invariant identical(tx.members, old tx.members)
+    invariant if (old @plots).row(number)?.owner is some(owner) {
+      has_tended(old self, self, number, owner, false)
+    }
+
     var plot = @plots.get(number) else panic("the caller has found this plot")
     owner = plot.tended_for()
     if @diaries.count_under(owner) >= max_entries { return done }
@@ -73,6 +120,10 @@ fn State.tend_some(
   chore: Chore,
   by: Str,
 ) -> Size {
+  claim if (old @plots).row(number)?.owner is some(owner) {
+    has_tended(old self, self, number, owner, false)
+  }
+
   var plot = @plots.get(number) else panic("the caller has found this plot")
   var done = 0
   for square in squares {
@@ -113,23 +164,205 @@ fn is_a_day_on(before: State, after: State, was: Plot, now: Plot) -> Bool {
   }
 }
 
-// Whether orders that picked added all of their plot's ripe crop to its owner's basket, and no
-// basket changed otherwise.
-fn only_orders_picked(before: State, after: State) -> Bool {
-  none_lost = every number in 0..before.plots.size() {
-    was = before.plots.get(number)
-    was?.owner is not some(owner)
+// Whether a day may leave an entry like this. Only if its owner's orders ran may it be new, or end.
+fn may_follow(earlier: Entry?, now: Entry, has_run: Bool) -> Bool {
+  was = earlier else return has_run
+  now.continues(was) or (has_run and now.continues(Entry { ..was, ending: now.ending }))
+}
+
+// Whether orders that picked added all of their plot's ripe crop to its owner's basket.
+fn orders_lost_none(before: State, after: State) -> Bool {
+  claim if baskets_show_runs(before, after, before.plots.size()) { result }
+
+  every number in 0..before.plots.size() {
+    before.plots.get(number) is not some(was)
+      or was.owner is not some(owner)
       or not orders_picked(before, after, owner)
-      or (was?.squares else []).all(square => {
-        crop_name = square.plant?.crop_name else return true
-        gained(before, after, owner, crop_name) == ripe_in(was, crop_name)
+      or was.squares.all(square => {
+        square.plant is not some(plant)
+          or gained(before, after, owner, plant.crop_name) == ripe_in(was, plant.crop_name)
       })
   }
+}
 
-  none_lost and after.baskets.all_changes(before.baskets, ((owner, crop_name), _, _) => {
-    orders_picked(before, after, owner) and any number in 0..before.plots.size() {
-      before.plots.read(number, plot => plot.owner == owner) == true
-        and gained(before, after, owner, crop_name) == ripe_in(before.plots.get(number), crop_name)
-    }
+// Whether a basket has changed only by what its owner's orders picked.
+fn orders_made_none(before: State, after: State) -> Bool {
+  claim if baskets_show_runs(before, after, before.plots.size()) { result }
+
+  after.baskets.all_changes(before.baskets, ((owner, crop_name), _, _) => {
+    orders_picked(before, after, owner)
+      and before.plot_owned_by(owner) is some(number)
+      and gained(before, after, owner, crop_name) == ripe_in(before.plots.get(number), crop_name)
   })
+}
+
+// ## For claims
+
+spec fn any_orders_ran(before: State, after: State) -> Bool {
+  any owner: Text { orders_ran(before, after, owner) }
+}
+
+spec fn is_due(state: State, owner: Str, people: Members) -> Bool {
+  orders = state.orders.row(owner) else return false
+  people.get(owner) is not none
+    and people.get(orders.keeper) is not none
+    and is_kept_on(state, owner, state.day)
+}
+
+// Whether `day` is within both the orders' week and any loan that their keeper needs.
+spec fn is_kept_on(state: State, owner: Str, day: Int) -> Bool {
+  orders = state.orders.row(owner) else return false
+  day < orders.renewed_on + 7
+    and (orders.keeper == owner
+      or (state.loans.row((owner, orders.keeper)) is some(loan) and day <= loan.last_day))
+}
+
+// Whether a plot has kept its plants, apart from the ripe ones if it was picked, and any new ones
+// are its owner's seedlings of crops that `state` defines.
+spec fn is_left_by_orders(was: Plot, now: Plot, is_picked: Bool, state: State) -> Bool {
+  now.owner == was.owner and every at in 0..squares_per_plot {
+    if was.squares[at].plant is some(plant) and not (is_picked and plant.is_ripe()) {
+      now.squares[at].plant == plant
+    } else {
+      now.squares[at].plant is not some(sown)
+        or (sown.age == 0
+          and was.owner == sown.owner
+          and state.crops.row(sown.crop_name) == sown.crop)
+    }
+  }
+}
+
+spec fn is_begun_or_ended(before: Entry?, after: Entry?) -> Bool {
+  now = after else return false
+  was = before else return now.is_fair()
+  identical(now, Entry { ..was, ending: now.ending })
+}
+
+spec fn basket_gain(before: State, after: State, owner: Str, crop_name: Str) -> Int {
+  (after.baskets.row((owner, crop_name)) else 0) - (before.baskets.row((owner, crop_name)) else 0)
+}
+
+// Whether the plots, baskets and diaries are as some steps on `owner`'s plot may leave them.
+spec fn has_tended(
+  before: State,
+  after: State,
+  number: PlotNumber,
+  owner: Str,
+  is_picked: Bool,
+) -> Bool {
+  was = before.plots.row(number) else return false
+  now = after.plots.row(number) else return false
+  after.plots.differs_only_at(before.plots, number)
+    and after.plots.size() == before.plots.size()
+    and was.owner == owner
+    and is_left_by_orders(was, now, is_picked, before)
+    and (every member: Text, crop_name: Text {
+      if is_picked and member == owner {
+        basket_gain(before, after, member, crop_name) == ripe_in(was, crop_name)
+      } else {
+        after.baskets.row((member, crop_name)) == before.baskets.row((member, crop_name))
+      }
+    })
+    and every key: (Text, Text) {
+      identical(after.diaries.row(key), before.diaries.row(key))
+        or (key.0 == owner and is_begun_or_ended(before.diaries.row(key), after.diaries.row(key)))
+    }
+}
+
+// Nothing ripens between steps, so the first pick gets all that was ripe, and a second gets none.
+proof fn tending_adds_up(
+  start: State,
+  middle: State,
+  end: State,
+  number: PlotNumber,
+  owner: Str,
+  first_picks: Bool,
+  second_picks: Bool,
+) {
+  require identical(middle.crops, start.crops)
+  require has_tended(start, middle, number, owner, first_picks)
+  require has_tended(middle, end, number, owner, second_picks)
+  claim has_tended(start, end, number, owner, first_picks or second_picks)
+
+  was = start.plots.row(number) else return
+  now = middle.plots.row(number) else return
+  prove every crop_name: Text {
+    ripe_in(now, crop_name) == if first_picks { 0 } else { ripe_in(was, crop_name) }
+  }
+}
+
+// Whether `owner`'s log has gained a run for today, and at most lost others.
+spec fn has_logged(before: State, after: State, owner: Str, keeper: Str) -> Bool {
+  before.runs.row((owner, before.day)) is none
+    and after.runs.row((owner, before.day))?.keeper == keeper
+    and every key: (Text, Int) {
+      after.runs.row(key) == before.runs.row(key)
+        or (key.0 == owner and (key.1 == before.day or after.runs.row(key) is none))
+    }
+}
+
+// Whether the orders that are due have run on the plots before `end`, and no others have.
+spec fn has_run_up_to(before: State, after: State, end: Int, people: Members) -> Bool {
+  logs_show_runs(before, after, end, people)
+    and plots_show_runs(before, after, end)
+    and baskets_show_runs(before, after, end)
+    and diaries_show_runs(before, after)
+}
+
+spec fn logs_show_runs(before: State, after: State, end: Int, people: Members) -> Bool {
+  (every number in 0..end {
+    before.plots.row(number)?.owner is not some(owner)
+      or orders_ran(before, after, owner) == is_due(before, owner, people)
+  })
+    and every key: (Text, Int) {
+      after.runs.row(key) == before.runs.row(key)
+        or (is_due(before, key.0, people)
+          and orders_ran(before, after, key.0)
+          and (after.runs.row(key) is not some(run)
+            or (key.1 == before.day and before.orders.row(key.0)?.keeper == run.keeper)))
+    }
+}
+
+spec fn plots_show_runs(before: State, after: State, end: Int) -> Bool {
+  after.plots.size() == before.plots.size() and every number: Int {
+    if 0 <= number < end
+        and before.plots.row(number) is some(was)
+        and orders_ran(before, after, was.owner) {
+      after.plots.row(number) is some(now)
+        and is_left_by_orders(was, now, orders_picked(before, after, was.owner), before)
+    } else {
+      after.plots.row(number) == before.plots.row(number)
+    }
+  }
+}
+
+spec fn baskets_show_runs(before: State, after: State, end: Int) -> Bool {
+  opaque
+  (every number in 0..end {
+    before.plots.row(number)?.owner is not some(owner)
+      or not orders_picked(before, after, owner)
+      or every crop_name: Text {
+        basket_gain(before, after, owner, crop_name) == ripe_in(before.plots.row(number), crop_name)
+      }
+  })
+    and every owner: Text, crop_name: Text {
+      after.baskets.row((owner, crop_name)) == before.baskets.row((owner, crop_name))
+        or (orders_picked(before, after, owner)
+          and any number in 0..end { before.plots.row(number)?.owner == owner })
+    }
+}
+
+spec fn diaries_show_runs(before: State, after: State) -> Bool {
+  every key: (Text, Text) {
+    identical(after.diaries.row(key), before.diaries.row(key))
+      or (orders_ran(before, after, key.0)
+        and is_begun_or_ended(before.diaries.row(key), after.diaries.row(key)))
+  }
+}
+
+proof fn plot_follows_the_rule(before: State, after: State, was: Plot, at_dusk: Plot, now: Plot) {
+  require orders_ran(before, after, was.owner)
+  require is_left_by_orders(was, at_dusk, orders_picked(before, after, was.owner), before)
+  require now.is_a_day_on(at_dusk)
+  claim is_a_day_on(before, after, was, now)
 }

@@ -148,13 +148,16 @@ pub State is saved_state.Stored {
       tx.keeps_rule("a day ages each growing plant, and only orders pick or plant", all_aged)
     proved require kept_all_aged
 
-    // Nobody slips some tending into the change that ends a day, on a plot whose orders don't run.
-    // Testing this as the server runs would mean working the day out twice.
+    // Nobody slips some tending into the change that ends a day. Testing this as the server runs
+    // would mean working the day out twice. `State.end_day` has a claim for days when orders run.
     if not tx.skips_proof {
-      proved require if ends_day { has_passed_day(before, after) }
+      proved require if ends_day and not any_orders_ran(before, after) {
+        has_plots(after, before.next_plots())
+      }
     }
 
-    none_picked = not ends_day or only_orders_picked(before, after)
+    none_picked =
+      not ends_day or (orders_lost_none(before, after) and orders_made_none(before, after))
     kept_none_picked = tx.keeps_rule("a day adds to baskets just what orders pick", none_picked)
     proved require kept_none_picked
 
@@ -178,10 +181,10 @@ pub State is saved_state.Stored {
     none_made = ends_day or baskets.all_changes(before.baskets, ((owner, crop_name), _, amount) => {
       has_left = owner == tx.user_id and amount is none and after.plot_owned_by(owner) is none
       gain = gained(before, after, owner, crop_name)
-      has_left or gain == 0 or any number in 0..max_plots {
-        plots.read(number, plot => plot.owner == owner) == true
-          and gain == picked_from(before.plots.get(number), plots.get(number), crop_name)
-      }
+      has_left
+        or gain == 0
+        or (after.plot_owned_by(owner) is some(number)
+          and gain == picked_from(before.plots.get(number), plots.get(number), crop_name))
     })
 
     kept_harvest = tx.keeps_rule("what's picked goes to the plot's owner", none_lost and none_made)
@@ -208,10 +211,7 @@ pub State is saved_state.Stored {
 
     entries_stay = not ends_day
       or diaries.all_changes(before.diaries, ((owner, _), old_entry, new_entry) => {
-        now = new_entry else return false
-        has_run = orders_ran(before, after, owner)
-        was = old_entry else return has_run
-        now.continues(was) or (has_run and now.continues(Entry { ..was, ending: now.ending }))
+        new_entry is some(now) and may_follow(old_entry, now, orders_ran(before, after, owner))
       })
 
     kept_entries_stay =
@@ -362,6 +362,7 @@ fn State.in_basket(self, owner: Str, crop_name: Str) -> Size {
 pub fn State.pick_plot(edit self, number: PlotNumber, by: Str) -> Map<Text, Int> {
   claim is_picked_up_to(old self, self, number, squares_per_plot)
   claim only_ends_entries(old self, self, (old @plots).row(number)?.owner)
+  claim only_fills_basket(old self, self, (old @plots).row(number)?.owner)
 
   claim every crop_name: Text {
     ripe_in((old @plots).row(number), crop_name)
@@ -379,6 +380,7 @@ pub fn State.pick_plot(edit self, number: PlotNumber, by: Str) -> Map<Text, Int>
   for square in 0..squares_per_plot {
     invariant is_picked_up_to(old self, self, number, square)
     invariant only_ends_entries(old self, self, (old @plots).row(number)?.owner)
+    invariant only_fills_basket(old self, self, (old @plots).row(number)?.owner)
     invariant every crop_name: Text {
       (picked.get(crop_name) else 0) == ripe_up_to(old self, number, square, crop_name)
     }
@@ -407,10 +409,15 @@ spec fn is_picked_up_to(before: State, after: State, number: PlotNumber, end: In
       }
     })
     and every member: Text, crop_name: Text {
-      (after.baskets.row((member, crop_name)) else 0)
-          - (before.baskets.row((member, crop_name)) else 0)
+      basket_gain(before, after, member, crop_name)
         == if was.owner == member { ripe_up_to(before, number, end, crop_name) } else { 0 }
     }
+}
+
+spec fn only_fills_basket(before: State, after: State, owner: Text?) -> Bool {
+  every key: (Text, Text) {
+    key.0 == owner or after.baskets.row(key) == before.baskets.row(key)
+  }
 }
 
 spec fn ripe_up_to(state: State, number: PlotNumber, end: Int, crop_name: Str) -> Int {
@@ -461,6 +468,11 @@ spec fn plant_at(state: State, number: PlotNumber, square: SquareNumber) -> Plan
 
 // The last day that `owner`'s orders will run as loans now stand, or none if they won't run today.
 pub fn State.last_day_of_orders(self, owner: Str, people: Members) -> Int? {
+  claim (result is not none) == is_due(self, owner, people)
+  claim if result is some(last) {
+    is_kept_on(self, owner, last) and not is_kept_on(self, owner, last + 1)
+  }
+
   orders = try @orders.get(owner)
 
   // A member who has just been removed may still have orders and loans for a moment.
@@ -529,13 +541,57 @@ spec fn has_passed_day(before: State, after: State) -> Bool {
   }
 }
 
+spec fn has_same_owners(before: State, after: State) -> Bool {
+  every number: Int {
+    identical(after.plots.row(number), before.plots.row(number))
+      or (before.plots.row(number) is some(was)
+        and after.plots.row(number) is some(now)
+        and now.owner == was.owner)
+  }
+}
+
 // The orders and the day are one change, so a crash can't save either without the other.
 pub fn State.end_day(edit self, edit tx: Tx) {
+  claim @day == old @day + 1
+  claim has_same_owners(old self, self)
+  claim logs_show_runs(old self, self, @plots.size(), old tx.members)
+  claim has_passed_day(old self, self)
+  claim if not any_orders_ran(old self, self) { has_plots(self, (old self).next_plots()) }
+  claim baskets_show_runs(old self, self, @plots.size())
+  claim @plots.size() == (old @plots).size()
+  claim every number in 0..@plots.size() {
+    (old @plots).row(number) is some(was)
+      and @plots.row(number) is some(now)
+      and is_a_day_on(old self, self, was, now)
+  }
+
+  claim every key: (Text, Text) {
+    identical(@diaries.row(key), (old @diaries).row(key))
+      or (@diaries.row(key) is some(now)
+        and may_follow((old @diaries).row(key), now, orders_ran(old self, self, key.0))
+        and (now.is_fair() or ((old @diaries).row(key) is some(was) and not was.is_fair())))
+  }
+
   @run_due_orders(edit tx)
+  spec dusk = self
   @pass_day()
+  prove every number in 0..@plots.size() {
+    (old @plots).row(number) is some(was)
+      and @plots.row(number) is some(now)
+      and is_a_day_on(old self, self, was, now)
+  } by {
+    if (old @plots).row(number) is some(was)
+        and dusk.plots.row(number) is some(at_dusk)
+        and @plots.row(number) is some(now)
+        and orders_ran(old self, self, was.owner) {
+      plot_follows_the_rule(old self, self, was, at_dusk, now)
+    }
+  }
 }
 
 fn State.pass_day(edit self) {
+  claim @day == old @day + 1
+  claim has_same_owners(old self, self)
   claim has_plots(self, (old self).next_plots())
   claim only_adds_days(old self, self)
   claim @plots.size() == (old @plots).size()

@@ -29,12 +29,30 @@ fn plant(caller: SignedIn<Text>, request: Request, plot: PlotNumber, wanted: Pla
   database.write(request, caller, (state, tx) => {
     var tended = access.plot_to_tend(state, tx, plot)
     crop = error.check_field("crop", state.crops.get(wanted.crop), "isn't one of the crops")
-    for (square, seedling) in sow(edit tended, edit tx, wanted, crop) {
-      state.begin_entry(seedling, plot, square)
-    }
-
+    sown = sow(edit tended, edit tx, wanted, crop)
+    begin_entries(edit state, plot, sown)
     save(edit state, tx, plot, tended)
   })
+}
+
+fn begin_entries(edit state: State, plot: PlotNumber, sown: [(SquareNumber, Plant)]) {
+  claim has_only_new_entries(old state, state, sown)
+
+  for (square, seedling) in sown {
+    invariant has_only_new_entries(old state, state, sown)
+
+    state.begin_entry(seedling, plot, square)
+  }
+}
+
+spec fn has_only_new_entries(before: State, after: State, sown: [(SquareNumber, Plant)]) -> Bool {
+  every key: (Text, Text) {
+    identical(after.diaries.row(key), before.diaries.row(key))
+      or (before.diaries.row(key) is none
+        and after.diaries.row(key) is some(entry)
+        and entry.is_fair()
+        and any (_, seedling) in sown { seedling.owner == key.0 })
+  }
 }
 
 // Returns each new plant, with its square.
