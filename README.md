@@ -32,10 +32,32 @@ what helped or stunted each plant.
     curl --oauth2-bearer $ann -X POST $api/plots/0/pick
     curl --oauth2-bearer $ann $api/diary
 
+## Going away for a month
+
+Write down your daily round, and lend your plot to a neighbor:
+
+    bob=$(curl -s $api/join --json '{"name":"bob","password":"a long password"}' | token)
+    curl --oauth2-bearer $ann -X PUT $api/plots/0/orders --json '{"steps":[
+      {"do":"pick"},
+      {"do":"plant","crop":"radish","squares":["a1","b1"]},
+      {"do":"weed","squares":["a1","b1"]},
+      {"do":"water","squares":["a1","b1"],"below":10},
+      {"do":"compost","squares":["a1","b1"],"below":15}]}'
+    curl --oauth2-bearer $ann -X PUT $api/loans/bob --json '{"days":31}'
+
+These orders run for seven days, counting today. To keep them going, bob calls in once a week:
+
+    curl --oauth2-bearer $bob -X POST $api/plots/0/orders/renew
+
+When you're back, the log says what was done and missed on each day:
+
+    curl --oauth2-bearer $ann $api/plots/0/orders
+    curl --oauth2-bearer $ann $api/basket
+
 ## The game
 
 There are up to 120 plots, three to a terrace, numbered across and then downhill. A plot has 16
-squares, from `a1` to `d4`, and row 1 is uphill. When a day ends:
+squares, from `a1` to `d4`, and row 1 is uphill. When a day ends, any orders run, and then:
 
 1. **Rain falls** on every square. Half of a square's water over 10 runs to the square below, and
    the sun dries a little. A square holds up to 30 water and 60 nutrient.
@@ -58,6 +80,29 @@ are its rivals. These lines come last in `stunted`, largest first, with the caus
 `uphill_weeds`. The figure is what was drunk, which may be more than would have arrived, and plots
 further up aren't named.
 
+### Standing orders
+
+Orders have 1 to 10 steps, and a step lists 1 to 16 `squares`, none twice, unless it picks.
+
+| `do` | Also takes | The squares that are due |
+|-|-|-|
+| `pick` | | All with a ripe plant, from `a1`, `b1` to `d4` |
+| `plant` | `crop` | Those with no plant, as listed |
+| `weed` | | Those with weeds, as listed |
+| `water` | `below`, 1 to 30 | Those with a growing plant and less water than that. One can each, driest first, ties as listed |
+| `compost` | `below`, 1 to 60 | Likewise for nutrient, with one scoop each |
+
+Whoever last wrote or renewed them is their keeper for seven days, counting that one. They run as
+each of those days ends, if the keeper may then tend the plot, and count as the keeper's work. A
+renewal that would make them stop sooner gets 409 `would_shorten`. Lapsed orders can be renewed.
+
+The steps run in order, with the cans and scoops that are left. Each does as many squares as it can,
+and misses the rest for `no_water`, `no_compost`, `no_crop` or `diary_full`.
+
+Reading, writing and renewing all return the `steps`, the `keeper` and `last_day` if they would run
+today, and a `log` of the latest 30 runs, latest first. A run has its `day`, `keeper` and `steps`,
+such as `{"do":"water","done":["d1","c1"],"missed":["b1"],"why":"no_water"}`.
+
 ## Routes
 
 `/join` and `/login` return the bearer token that the others need. A write may have an
@@ -75,6 +120,10 @@ further up aren't named.
 | `POST /plots/:plot/water`, `/compost`, `/weed` | owner, helper | Take `squares` |
 | `POST /plots/:plot/pick` | owner, helper | Moves every ripe plant to the owner's basket |
 | `POST /plots/:plot/uproot` | owner | Takes `squares`, whose plants mustn't be ripe |
+| `PUT /plots/:plot/orders` | owner | Takes `steps`, which replace any old ones. Renews them, and keeps the log |
+| `POST /plots/:plot/orders/renew` | owner, helper | Makes you their keeper for seven days |
+| `GET /plots/:plot/orders` | owner, helper | The orders and their log |
+| `DELETE /plots/:plot/orders` | owner | Removes both |
 | `PUT /loans/:helper`, `DELETE /loans/:helper` | owner | Lend your plot for `days`, or take it back |
 | `GET /loans` | member | What you've lent and borrowed |
 | `GET /basket` | member | Your harvest, by crop |
@@ -116,9 +165,19 @@ The last steward's `DELETE /me` gets 409 `last_steward`. To add another, restart
   Only an owner can make or extend a loan. Working out its last day is only tested.
 - **Crops.** Only the steward changes crops. A new plant is the plot owner's seedling of a crop as
   it's then defined. It keeps that crop, and nothing but a day changes its age or growth.
-- **Days** pass one at a time, and the seed never changes. A day keeps every plant in every plot,
-  ages each growing one by exactly one day, and leaves ripe ones and baskets alone. The change that
-  ends a day does nothing else to the plots. When days end is only tested.
+- **Days** pass one at a time, and the seed never changes. Apart from what orders do, a day keeps
+  every plant in every plot, ages each growing one by exactly one day, and leaves ripe ones and
+  baskets alone. It does nothing else to a plot whose orders don't run. That no route adds other
+  tending to the change that ends a day is proved for days when no orders run, and is otherwise only
+  tested, as is when days end.
+- **Orders.** Only their owner writes or removes them. Only someone who may tend the plot becomes
+  their keeper, by their own request. As a day ends, a plot's orders log one run, in the keeper's
+  name, just if neither the keeper's week nor any loan that they need is over, and both keeper
+  and owner are still members. `last_day` is worked out as the last such day. No run is logged at
+  any other time. A run touches no other plot, basket or diary, uproots nothing, and plants only the
+  owner's seedlings. If it has a step that picks, the owner's basket gains just the plot's ripe
+  crop, and otherwise nothing is picked. Which squares a run plants, weeds, waters or composts, what
+  the log says of them, and that they never stop a day from ending, are only tested.
 - **Blame.** No route makes an entry blame a need, on the soil, the sky, a rival or someone uphill,
   unless it was the least met and fell short on one of the entry's days. A day's report has the true
   percentage of each need, and a rival gets more blame only for one that held the plant back that
@@ -131,18 +190,19 @@ The last steward's `DELETE /me` gets 409 `last_steward`. To add another, restart
   totals just if lack of water held the plant back that day. Passing the report from the one step to
   the other, which crops keep their names, and the lines' order and wording, are only tested.
 - **Diaries.** Only those who tend a plot write in its diary, and only its owner erases an entry.
-  A day adds and erases no entry, and rewrites none of their earlier days. Nothing else changes an
-  entry, apart from how it ended. What that says, such as who picked it and how much, is only
-  tested.
+  A day erases no entry, rewrites none of their earlier days, and begins or ends one only if its
+  owner's orders run. Nothing else changes an entry, apart from how it ended. What that says, such
+  as who picked it and how much, is only tested.
 - **Privacy.** Nothing in someone else's diary or basket changes a reply or a refusal from the GET
   routes above. Two cases have a claim of their own instead: `GET /basket` gives just your amounts,
   and each entry on a page of `GET /diary` is yours, though where a page ends is only tested. This
   covers the routes listed in src/privacy.stet, trusts each handler to pass the real caller, and
-  says nothing of timing.
+  says nothing of timing, or of what a full diary has already made orders miss.
 
 **Checked on every change,** which isn't saved otherwise: nobody has two plots, a vacant plot has no
 plants when it's handed on, a plant in the ground has an open diary entry, and the limits on crops
-and on a diary's size. That a steward is left is checked whenever an account is removed.
+and on a diary's size. That a steward is left is checked whenever an account is removed, and that a
+renewal doesn't shorten orders is checked at each one.
 
 **Only tested:**
 - That a seed always brings the same skies, rain and other luck.
@@ -150,9 +210,11 @@ and on a diary's size. That a steward is left is checked whenever an account is 
   whole days in random gardens with a plain version.
 - That fair requests are accepted, and others get the right refusal. src/main.tests compares the
   server with a plain model of planting, lending, picking and leaving.
+- That orders leave plots, diaries and baskets just as their keeper's requests would have.
+  src/main.tests plays random weeks both ways, and compares them. It also ends days across crashes.
 - That the replies to others' writes don't depend on your diary or basket, by playing a scene with
   and without a secret. There's one exception: a helper who tries to plant is told if your diary is
-  full.
+  full, and so is one who reads your orders' log. Anyone can see what they've left unplanted.
 - That the reserved names are refused, and that one stays if two stewards try to leave at once.
 - Watering and compost, the map, crashes and races. test/full_garden.py runs a full garden through
-  the longest season.
+  the longest season, and then through a month of the longest orders.
