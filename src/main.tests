@@ -1,5 +1,4 @@
 // These tests run the real server on a simulated network, disk and clock.
-import arrays
 import json
 import tasks
 import server/access_test { Customer }
@@ -1304,8 +1303,8 @@ test "orders leave the garden just as their keeper's requests would have" (
   // Random events seldom get this far by themselves: Bob keeps orders that have a step of each
   // kind.
   numbers: [u8; 16] = [3, 2, 1, 0, 7, 6, 5, 4, 8, 9, 10, 11, 12, 13, 14, 15]
-  jobs: [PlainJob; 5] = [:pick, :plant, :weed, :water, :compost]
-  round = arrays.map(jobs, job => PlainStep { job, numbers, level })
+  var round = [PlainStep { job: :pick, numbers, level }; 5]
+  for at, job in PlainJob.all { round[at].job = job }
   var all: List<Event> = [:redefine(2), :write(round), :lend(9), :renew(true), :end_days(2)]
   all.extend(events)
   all.push(:end_days(1))
