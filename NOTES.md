@@ -1,7 +1,9 @@
 # Notes
 
 ## Open questions
-None.
+- Should helpers or neighbors see a plant's `latest` and `stunted`? The ticket puts them in every
+  reply that shows a plot, but they're read from the diary, which rule 7 keeps to its owner. So only
+  the owner gets them. Showing them to anyone else needs a change to rule 7.
 
 ## Rules that must always hold
 1. Each day, my plant grows by exactly as much as its least-met need allows.
@@ -19,6 +21,9 @@ None.
     the garden, diaries and baskets just as that would have.
 11. Orders that are due run exactly once for each day that ends, even across a crash, and nobody's
     orders can stop a day from ending.
+12. What a plot says about a plant's growth never disagrees with that plant's diary entry.
+13. When a day ends, nothing happens to my plot but my own orders and the day itself, whoever else's
+    orders run.
 
 ## Other rules
 - The garden stands still while the server is down. However many days were missed, only one passes
@@ -50,6 +55,8 @@ None.
 - A diary holds 2,000 plants. Planting is then refused until its owner clears it. A helper may fill
   it, and is told when it's full, by a refusal or by the orders' log. Anyone can see that orders
   have left a square unplanted. Nothing else about a diary or a basket shows to others.
+- Anyone but a plot's owner, even a helper or the steward, gets its plants with neither `latest` nor
+  `stunted`. An empty `stunted` always means that the diary has no such lines.
 - A diary names every helper, with a line for each, even once they've left.
 - Orders stop running the moment that their keeper or their owner leaves or is removed.
 - A renewal that leaves `last_day` as it is succeeds, and changes the keeper.
