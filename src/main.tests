@@ -1314,6 +1314,134 @@ test "orders leave the garden just as their keeper's requests would have" (
   expect by_orders.size == by_hand.size
 }
 
+// ## What's holding each plant back
+
+const thirsty_radish =
+  `{"water":6,"nutrient":2,"light":8,"reach":0,"days_to_ripen":3,"full_yield":10}`
+
+// A plant's `latest` and `stunted`, as JSON. Each is none if it's left out.
+fn growth_shown(plot: Reply, at: Int) -> (Text?, Text?) {
+  path = "squares.{at}.plant"
+  plant = json.parse(plot.json_at(path))
+  (
+    plant.root().get("latest").map(_ => plot.json_at("{path}.latest")),
+    plant.root().get("stunted").map(_ => plot.json_at("{path}.stunted")),
+  )
+}
+
+fn expect_no_day_yet(plot: Reply, at: Int) {
+  (latest, stunted) = growth_shown(plot, at)
+  expect latest is none and stunted == "[]"
+}
+
+fn expect_growth(plot: Reply, at: Int, latest: Str, lines: [Text]) {
+  path = "squares.{at}.plant"
+  expect plot.json_at("{path}.latest") == latest
+  expect plot.int_at("{path}.stunted.size") == lines.size
+  for number, line in lines { expect plot.text_at("{path}.stunted.{number}.text") == line }
+}
+
+// Ann plants radish on a1 and b1, and waters a1.
+fn plant_two_radishes(steward: TestClient, ann: TestClient) {
+  expect steward.put("/crops/radish", thirsty_radish).status() == 200
+  for reply in [sow(ann, "radish", 0, [0, 1]), tend(ann, "water", 0, [0])] {
+    for at in 0..2 { expect_no_day_yet(reply, at) }
+  }
+}
+
+test "a plot shows each plant's latest day, and what has stunted it" {
+  with_server(() => {
+    (steward, ann, _, _) = lettuce_garden()
+    plant_two_radishes(steward, ann)
+    end_days(steward, 1)
+    perfect = `{"day":1,"water":100,"nutrient":100,"light":100,"growth":100,"limited_by":[]}`
+    for at in 0..2 { expect_growth(ann.get("/plots/0"), at, perfect, []) }
+
+    end_days(steward, 1)
+    dark = `{"day":2,"water":100,"nutrient":100,"light":87,"growth":87,"limited_by":["light"]}`
+    dry = `{"day":2,"water":33,"nutrient":100,"light":87,"growth":33,"limited_by":["water"]}`
+    var replies: List<Reply> = [ann.get("/plots/0"), sow(ann, "radish", 0, [15])]
+    for job in ["weed", "water", "compost", "uproot"] { replies.push(tend(ann, job, 0, [15])) }
+    for reply in replies {
+      expect reply.json_at("squares.0.plant.latest") == dark
+      expect reply.json_at("squares.0.plant.stunted")
+        == `[{"cause":"clouds","text":"The sky was too dark for it on 1 day."}]`
+      expect_growth(reply, 1, dry, ["Lack of water held it back on 1 day."])
+    }
+  })
+}
+
+test "a ripe plant keeps its last day, and the next in its square starts afresh" {
+  with_server(() => {
+    (steward, ann, _, _) = lettuce_garden()
+    plant_two_radishes(steward, ann)
+    end_days(steward, 6)
+    expect ann.delete("/diary").status() == 204
+    kill()
+    start([])
+    plot = ann.get("/plots/0")
+    expect plot.int_at("squares.1.plant.days_left") == 0
+    dry = `{"day":3,"water":0,"nutrient":100,"light":87,"growth":0,"limited_by":["water"]}`
+    expect_growth(plot, 1, dry, ["Lack of water held it back on 2 days."])
+    expect ann.post("/plots/0/pick", "").status() == 200
+    expect_no_day_yet(sow(ann, "radish", 0, [1]), 1)
+  })
+}
+
+test "a plot names a plant's rival, until they leave" {
+  with_server(() => {
+    (steward, ann, bob, _) = lettuce_garden()
+    wide_rice = `{"water":20,"nutrient":2,"light":6,"reach":1,"days_to_ripen":10,"full_yield":10}`
+    _ = steward.put("/crops/rice", wide_rice)
+    _ = sow(ann, "lettuce", 0, [3])
+    _ = sow(bob, "rice", 1, [0])
+    end_days(steward, 2)
+    dry = `{"day":2,"water":0,"nutrient":100,"light":100,"growth":0,"limited_by":["water"]}`
+    lack = "Lack of water held it back on 1 day."
+    expect_growth(ann.get("/plots/0"), 3, dry, [lack, "bob's rice took 4 water from its soil."])
+    expect steward.delete("/members/bob").status() == 204
+    former = "A former gardener's rice took 4 water from its soil."
+    expect_growth(ann.get("/plots/0"), 3, dry, [lack, former])
+  })
+}
+
+test "a plot speaks of the plant that orders have just put in a square" {
+  with_server(() => {
+    (steward, ann, _, _) = lettuce_garden()
+    _ = write_orders(ann, the_round)
+    end_days(steward, 4)
+    for (today, days_left) in [(5, 0), (6, 4)] {
+      end_days(steward, 1)
+      (plot, plant) = (ann.get("/plots/0"), "squares.0.plant")
+      expect plot.int_at("{plant}.days_left") == days_left
+      expect ["day", "light", "growth"].map(field => plot.int_at("{plant}.latest.{field}"))
+        == [today, 66, 66]
+      expect plot.json_at("{plant}.latest.limited_by") == `["light"]`
+      expect plot.json_at("{plant}.stunted")
+        == `[{"cause":"clouds","text":"The sky was too dark for it on 1 day."}]`
+    }
+  })
+}
+
+test "a plot shows nothing from the diary to a helper, a neighbor or the steward" {
+  with_server(() => {
+    (steward, ann, bob, cat) = lettuce_garden()
+    plant_two_radishes(steward, ann)
+    _ = lend(ann, "bob", 9)
+    end_days(steward, 2)
+    var replies = [bob, cat, steward].map(other => other.get("/plots/0"))
+    replies.push(sow(bob, "radish", 0, [15]))
+    for job in ["water", "compost", "weed"] { replies.push(tend(bob, job, 0, [15])) }
+    for reply in replies {
+      expect reply.json_at("squares.1.plant")
+        == `{"crop":"radish","days_left":1,"harvest_so_far":4,"full_yield":10}`
+      expect not reply.contains("latest") and not reply.contains("stunted")
+    }
+
+    expect_no_day_yet(ann.get("/plots/0"), 15)
+  })
+}
+
 // ## Against a plain model
 
 type Member = ann | bo | cy

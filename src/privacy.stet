@@ -44,7 +44,7 @@ fn reply_to(state: State, people: Members, viewer: Str, get: Get) -> Reply {
     :day => :day(days.today(state))
     :garden => :garden(garden.garden_for(state, people, viewer))
     :map => :map(garden.draw_map(state, people))
-    :plot(number) => :plot(garden.find_plot(state, people, number))
+    :plot(number) => :plot(garden.find_plot(state, people, viewer, number))
     :loans => :loans(lending.loans_for(state, people, viewer))
     :orders(number) => :orders(standing.orders_for(state, people, viewer, number))
     :diary_entry(id) => :diary_entry(diaries.entry_for(state, people, viewer, id))

@@ -123,15 +123,22 @@ fn view(id: Str, entry: Entry, people: Members) -> EntryView {
 }
 
 fn view_days(entry: Entry) -> List<DayView> {
-  List.filled_by(entry.days.size, age => {
-    met = entry.days[age]
-    DayView {
-      day: entry.planted_on + age,
-      water: met.water,
-      nutrient: met.nutrient,
-      light: met.light,
-      growth: met.least(),
-      limited_by: Need.all.filter(need => met.is_limited_by(need)),
-    }
-  })
+  List.filled_by(entry.days.size, age => view_day(entry, age))
+}
+
+// The plant's most recent day of growing, if it has had one.
+pub fn latest_day(entry: Entry) -> DayView? {
+  if entry.days.is_empty() { none } else { view_day(entry, entry.days.size - 1) }
+}
+
+fn view_day(entry: Entry, age: Size) -> DayView {
+  met = entry.days[age]
+  DayView {
+    day: entry.planted_on + age,
+    water: met.water,
+    nutrient: met.nutrient,
+    light: met.light,
+    growth: met.least(),
+    limited_by: Need.all.filter(need => met.is_limited_by(need)),
+  }
 }

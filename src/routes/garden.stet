@@ -1,4 +1,4 @@
-// Looking at the garden. Any member may look over any fence.
+// Looking at the garden. Any member may look over any fence, but not into a diary.
 import error
 import json { Json }
 import server/http { Request, Response, SignedIn }
@@ -10,6 +10,8 @@ import /src/plots { Plot, Square }
 import /src/sketch
 import /src/stand_ins { StandIn }
 import /src/state { State, database }
+import /src/wording { Remark }
+import ./diaries { DayView }
 
 pub fn add_routes(edit router: http.Router<Text>) {
   router.read("GET /garden", show_garden)
@@ -47,13 +49,13 @@ pub fn draw_map(state: State, people: Members) -> Text {
   sketch.draw(plots, plots.map(plot => owner_name(plot, people) else StandIn.vacant.label))
 }
 
-fn show_plot(_: SignedIn<Text>, request: Request, plot: PlotNumber) -> PlotView {
+fn show_plot(caller: SignedIn<Text>, request: Request, plot: PlotNumber) -> PlotView {
   people = database.members()
-  database.read(request, state => find_plot(state, people, plot))
+  database.read(request, state => find_plot(state, people, caller.id, plot))
 }
 
-pub fn find_plot(state: State, people: Members, number: PlotNumber) -> PlotView {
-  view_plot(number, error.found(state.plots.get(number)), people)
+pub fn find_plot(state: State, people: Members, viewer: Str, number: PlotNumber) -> PlotView {
+  view_plot(state, people, viewer, number, error.found(state.plots.get(number)))
 }
 
 pub data PlotView { plot: Int, owner: Text?, cans: Int, scoops: Int, squares: List<SquareView> }
@@ -67,11 +69,25 @@ pub data SquareView is Json {
   plant: PlantView?,
 }
 
-pub data PlantView is Json { crop: Text, days_left: Int, harvest_so_far: Int, full_yield: Int }
+pub data PlantView is Json {
+  crop: Text,
+  days_left: Int,
+  harvest_so_far: Int,
+  full_yield: Int,
+  // These are from its diary entry, so only its owner gets them.
+  latest: DayView? = none,
+  stunted: List<Remark>? = none,
+}
 
-pub fn view_plot(number: PlotNumber, plot: Plot, people: Members) -> PlotView {
+pub fn view_plot(
+  state: State,
+  people: Members,
+  viewer: Str,
+  number: PlotNumber,
+  plot: Plot,
+) -> PlotView {
   var squares = List<SquareView>()
-  for at, square in plot.squares { squares.push(view_square(at, square)) }
+  for at, square in plot.squares { squares.push(view_square(state, people, viewer, at, square)) }
 
   PlotView {
     plot: number,
@@ -82,22 +98,36 @@ pub fn view_plot(number: PlotNumber, plot: Plot, people: Members) -> PlotView {
   }
 }
 
-fn view_square(number: Int, square: Square) -> SquareView {
+fn view_square(
+  state: State,
+  people: Members,
+  viewer: Str,
+  number: Int,
+  square: Square,
+) -> SquareView {
   SquareView {
     square: name_of(number),
     water: square.water,
     nutrient: square.nutrient,
     weeds: square.weed_height(),
-    plant: square.plant.map(plant => view_plant(plant)),
+    plant: square.plant.map(plant => view_plant(state, people, viewer, plant)),
   }
 }
 
-fn view_plant(plant: Plant) -> PlantView {
-  PlantView {
+fn view_plant(state: State, people: Members, viewer: Str, plant: Plant) -> PlantView {
+  over_the_fence = PlantView {
     crop: plant.crop_name,
     days_left: plant.crop.days_to_ripen - plant.age,
     harvest_so_far: plant.harvest(),
     full_yield: plant.crop.full_yield,
+  }
+
+  if plant.owner != viewer { return over_the_fence }
+  entry = state.diaries.get((viewer, plant.id)) else panic("every plant has an entry")
+  PlantView {
+    ..over_the_fence,
+    latest: diaries.latest_day(entry),
+    stunted: wording.stunted(entry, people),
   }
 }
 

@@ -135,7 +135,7 @@ fn save(edit state: State, tx: Tx, number: PlotNumber, plot: Plot) -> Response {
   prove every crop_name: Text { ripe_in(found, crop_name) == ripe_in(plot, crop_name) }
 
   state.plots.put(number, plot)
-  http.json_of(200, garden.view_plot(number, plot, tx.members))
+  http.json_of(200, garden.view_plot(state, tx.members, tx.user_id, number, plot))
 }
 
 spec fn has_same_harvest(before: Plot, after: Plot) -> Bool {
