@@ -753,6 +753,7 @@ test "a crop may have both a rival's line and an uphill line" {
       "ann's rice drank 184 water uphill of it.",
     ]
 
+    expect_diary_agrees(slope.dan, 3)
     expect slope.pick_cress() == 73
   })
 }
@@ -1289,6 +1290,8 @@ fn play(events: [Event], has_orders: Bool) -> List<Text> {
         }
       }
     }
+
+    for plot, owner in [ann, bob] { expect_diary_agrees(owner, plot) }
   })
 
   seen
@@ -1339,6 +1342,21 @@ fn expect_growth(plot: Reply, at: Int, latest: Str, lines: [Text]) {
   expect plot.json_at("{path}.latest") == latest
   expect plot.int_at("{path}.stunted.size") == lines.size
   for number, line in lines { expect plot.text_at("{path}.stunted.{number}.text") == line }
+}
+
+// Compares each plant on a plot with the open entry for its square.
+fn expect_diary_agrees(owner: TestClient, number: Int) {
+  (plot, diary) = (owner.get("/plots/{number}"), owner.get("/diary?limit=100"))
+  for listed in 0..diary.int_at("plants.size") {
+    if diary.text_at("plants.{listed}.status") is "picked" | "uprooted" { continue }
+    entry = owner.get("/diary/{diary.text_at("plants.{listed}.id")}")
+    at = named(whole_plot).find(entry.text_at("square")) else panic("it names a square")
+    age = entry.int_at("days.size")
+    (latest, stunted) = growth_shown(plot, at)
+    expect latest == if age == 0 { none } else { entry.json_at("days.{age - 1}") }
+    expect stunted == entry.json_at("stunted")
+    expect plot.int_at("squares.{at}.plant.full_yield") == entry.int_at("full_yield")
+  }
 }
 
 // Ann plants radish on a1 and b1, and waters a1.

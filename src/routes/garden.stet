@@ -4,7 +4,8 @@ import json { Json }
 import server/http { Request, Response, SignedIn }
 import server/members { Members }
 import server/verbs { Verbs }
-import /src/hillside { PlotNumber, SquareName, name_of }
+import /src/diary { Entry }
+import /src/hillside { PlotNumber, SquareName, name_of, squares_per_plot }
 import /src/plants { Plant }
 import /src/plots { Plot, Square }
 import /src/sketch
@@ -75,8 +76,8 @@ pub data PlantView is Json {
   harvest_so_far: Int,
   full_yield: Int,
   // These are from its diary entry, so only its owner gets them.
-  latest: DayView? = none,
-  stunted: List<Remark>? = none,
+  latest: DayView?,
+  stunted: List<Remark>?,
 }
 
 pub fn view_plot(
@@ -86,8 +87,54 @@ pub fn view_plot(
   number: PlotNumber,
   plot: Plot,
 ) -> PlotView {
+  // Each square shows its own plant, and tells its owner just what their diary does.
+  claim result.squares.size == squares_per_plot and every at in 0..squares_per_plot {
+    if plot.squares[at].plant is some(plant) {
+      result.squares[at].plant is some(shown)
+        and agrees_with_diary(shown, state, people, viewer, plant)
+    } else {
+      result.squares[at].plant is none
+    }
+  }
+
+  view_with_entries(number, plot, own_entries(state, viewer, plot), people)
+}
+
+// The entry of each square's plant, if it's the viewer's. This is all that a plot reads of diaries.
+fn own_entries(state: State, viewer: Str, plot: Plot) -> List<Entry?> {
+  claim result.size == squares_per_plot and every at in 0..squares_per_plot {
+    if plot.squares[at].plant is some(plant) and plant.owner == viewer {
+      result[at] is not none and identical(result[at], state.diaries.row((viewer, plant.id)))
+    } else {
+      result[at] is none
+    }
+  }
+
+  var entries = List<Entry?>()
+  for square in plot.squares {
+    if square.plant is some(plant) and plant.owner == viewer {
+      entries.push(state.diaries.get((viewer, plant.id)) else panic("every plant has an entry"))
+    } else {
+      entries.push(none)
+    }
+  }
+
+  entries
+}
+
+fn view_with_entries(
+  number: PlotNumber,
+  plot: Plot,
+  entries: [Entry?],
+  people: Members,
+) -> PlotView {
+  claim result.squares.size == squares_per_plot and every at in 0..squares_per_plot {
+    entries.get(at) is some(entry)
+      and result.squares[at] == view_square(at, plot.squares[at], entry, people)
+  }
+
   var squares = List<SquareView>()
-  for at, square in plot.squares { squares.push(view_square(state, people, viewer, at, square)) }
+  for at, square in plot.squares { squares.push(view_square(at, square, entries[at], people)) }
 
   PlotView {
     plot: number,
@@ -98,37 +145,41 @@ pub fn view_plot(
   }
 }
 
-fn view_square(
-  state: State,
-  people: Members,
-  viewer: Str,
-  number: Int,
-  square: Square,
-) -> SquareView {
+fn view_square(number: Int, square: Square, entry: Entry?, people: Members) -> SquareView {
   SquareView {
     square: name_of(number),
     water: square.water,
     nutrient: square.nutrient,
     weeds: square.weed_height(),
-    plant: square.plant.map(plant => view_plant(state, people, viewer, plant)),
+    plant: square.plant.map(plant => view_plant(plant, entry, people)),
   }
 }
 
-fn view_plant(state: State, people: Members, viewer: Str, plant: Plant) -> PlantView {
-  over_the_fence = PlantView {
+fn view_plant(plant: Plant, entry: Entry?, people: Members) -> PlantView {
+  PlantView {
     crop: plant.crop_name,
     days_left: plant.crop.days_to_ripen - plant.age,
     harvest_so_far: plant.harvest(),
     full_yield: plant.crop.full_yield,
+    latest: if entry is some(own) { diaries.latest_day(own) } else { none },
+    stunted: entry.map(own => wording.stunted(own, people)),
   }
+}
 
-  if plant.owner != viewer { return over_the_fence }
-  entry = state.diaries.get((viewer, plant.id)) else panic("every plant has an entry")
-  PlantView {
-    ..over_the_fence,
-    latest: diaries.latest_day(entry),
-    stunted: wording.stunted(entry, people),
-  }
+// Whether the plant's owner is shown the last day and the lines that `GET /diary/:id` gives them,
+// and anyone else is shown neither.
+spec fn agrees_with_diary(
+  shown: PlantView,
+  state: State,
+  people: Members,
+  viewer: Str,
+  plant: Plant,
+) -> Bool {
+  if plant.owner != viewer { return shown.latest is none and shown.stunted is none }
+  state.diaries.row((viewer, plant.id)) is not none
+    and if diaries.entry_for(state, people, viewer, plant.id) returns told {
+      shown.stunted == told.stunted and told.days is some(days) and shown.latest == days.last()
+    }
 }
 
 fn owner_name(plot: Plot, people: Members) -> Text? { people.get(try plot.owner)?.name }
