@@ -1317,6 +1317,47 @@ test "orders leave the garden just as their keeper's requests would have" (
   expect by_orders.size == by_hand.size
 }
 
+test "a day that the clock ends brings nothing of a neighbor's orders to a plot" {
+  var seen = List<Text>()
+  for has_orders in [true, false] {
+    with_server(() => {
+      (steward, ann, bob, _) = lettuce_garden()
+      if has_orders { expect write_orders(ann, the_round).status() == 200 }
+      expect sow(bob, "lettuce", 1, [0]).status() == 200
+      for _ in 0..3 {
+        if has_orders {
+          wait(day)
+        } else {
+          do_the_round(ann)
+          end_days(steward, 1)
+        }
+      }
+
+      expect bob.get("/day").int_at("day") == 4
+      if has_orders {
+        expect runs_in(ann.get(anns_orders)) == ["3 ann", "2 ann", "1 ann"]
+      }
+
+      plot = bob.get("/plots/1")
+      expect plot.int_at("cans") == 8 and plot.int_at("scoops") == 10
+      seen.extend([plot.body, ann.get("/plots/0").body])
+    })
+  }
+
+  expect seen[..2] == seen[2..]
+}
+
+// Does `the_round` by hand, on a day when no square is poor enough for compost.
+fn do_the_round(ann: TestClient) {
+  numbers: [u8; 16] = [0, 1, 2, 3, 4, 5, 6, 7, 8, 9, 10, 11, 12, 13, 14, 15]
+  for job in PlainJob.all.filter(job => job is not :compost) {
+    _ = PlainStep { job, numbers, level: 10 }.do_by_hand(ann)
+  }
+
+  plot = ann.get("/plots/0")
+  for at in whole_plot { expect plot.int_at("squares.{at}.nutrient") >= 15 }
+}
+
 // ## What's holding each plant back
 
 const thirsty_radish =

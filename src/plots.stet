@@ -1,7 +1,7 @@
 // A plot and its squares.
 import error
 import ./causes { Help }
-import ./hillside { PlotNumber, SquareNumber, name_of, squares_per_plot }
+import ./hillside { PlotNumber, SquareName, SquareNumber, name_of, squares_per_plot }
 import ./plants { Plant }
 
 pub const max_water = 30
@@ -152,6 +152,22 @@ pub fn Plot.pick(edit self, square: SquareNumber) -> Plant? {
 }
 
 pub type Chore = water | compost | weed
+
+// Does a chore on squares until the cans or scoops run out, and returns how many.
+pub fn Plot.do_chores(edit self, chore: Chore, squares: [SquareName], by: Str) -> Size {
+  for done, square in squares {
+    @do_chore(chore, Int(square), by) catch _ { return done }
+  }
+
+  squares.size
+}
+
+// For claims: the plot as `do_chores` leaves it.
+pub fn Plot.after_chores(self, chore: Chore, squares: [SquareName], by: Str) -> Plot {
+  var plot = copy self
+  _ = plot.do_chores(chore, squares, by)
+  plot
+}
 
 pub fn Plot.do_chore(edit self, chore: Chore, square: SquareNumber, by: Str) {
   match chore {

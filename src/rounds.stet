@@ -5,12 +5,12 @@ const runs_kept = 30
 
 fn State.run_due_orders(edit self, edit tx: Tx) {
   claim identical(tx.members, old tx.members)
-  claim any_orders_ran(old self, self) or identical(self, old self)
+  claim only_orders_tended(old self, self, self, @plots.size())
   claim has_run_up_to(old self, self, @plots.size(), tx.members)
 
   for number in 0..@plots.size() {
     invariant identical(tx.members, old tx.members)
-    invariant any_orders_ran(old self, self) or identical(self, old self)
+    invariant only_orders_tended(old self, self, self, number)
     invariant has_run_up_to(old self, self, number, old tx.members)
 
     owner = @plots.get(number)?.owner else continue
@@ -24,12 +24,14 @@ fn State.run_orders(edit self, edit tx: Tx, number: PlotNumber, owner: Str) {
   claim @orders.row(owner) is some(found)
     and has_tended(old self, self, number, owner, found.steps.has(:pick))
     and has_logged(old self, self, owner, found.keeper)
+  claim did_orders((old @plots).row(number), @plots.row(number), @orders.row(owner))
 
   orders = @orders.get(owner) else panic("the caller has found these orders")
   var outcomes = List<Outcome>()
   for at, step in orders.steps {
     invariant identical(tx.members, old tx.members)
     invariant has_tended(old self, self, number, owner, orders.steps[..at].has(:pick))
+    invariant did_steps((old @plots).row(number), @plots.row(number), orders, at)
 
     spec so_far = self
     outcomes.push(@do_step(edit tx, number, step, orders.keeper))
@@ -63,6 +65,8 @@ fn State.do_step(edit self, edit tx: Tx, number: PlotNumber, step: Step, keeper:
     has_tended(old self, self, number, owner, step is :pick)
   }
 
+  claim did_step((old @plots).row(number), @plots.row(number), step, keeper)
+
   due = step.due_in(@plots.get(number) else panic("the caller has found this plot"))
   match step {
     :pick => {
@@ -94,8 +98,12 @@ fn State.plant_some(
     has_tended(old self, self, number, owner, false)
   }
 
+  claim only_sows((old @plots).row(number), @plots.row(number), squares, crop_name)
+
+  if not @plots.has(number) { panic("the caller has found this plot") }
   for done, square in squares {
     invariant identical(tx.members, old tx.members)
+    invariant only_sows((old @plots).row(number), @plots.row(number), squares, crop_name)
     invariant if (old @plots).row(number)?.owner is some(owner) {
       has_tended(old self, self, number, owner, false)
     }
@@ -112,7 +120,7 @@ fn State.plant_some(
   squares.size
 }
 
-// Does a chore on squares until the cans or scoops run out, and returns how many.
+// Returns how many of the squares the cans or scoops were enough for.
 fn State.tend_some(
   edit self,
   number: PlotNumber,
@@ -124,13 +132,11 @@ fn State.tend_some(
     has_tended(old self, self, number, owner, false)
   }
 
-  var plot = @plots.get(number) else panic("the caller has found this plot")
-  var done = 0
-  for square in squares {
-    plot.do_chore(chore, Int(square), by) catch _ { break }
-    done += 1
-  }
+  claim (old @plots).row(number) is some(was)
+    and @plots.row(number) == was.after_chores(chore, squares, by)
 
+  var plot = @plots.get(number) else panic("the caller has found this plot")
+  done = plot.do_chores(chore, squares, by)
   @plots.put(number, plot)
   done
 }
@@ -198,8 +204,84 @@ fn orders_made_none(before: State, after: State) -> Bool {
 
 // ## For claims
 
-spec fn any_orders_ran(before: State, after: State) -> Bool {
-  any owner: Text { orders_ran(before, after, owner) }
+// Whether each plot before `end` for which `after` logs a run is as its own orders leave it at
+// dusk, and every other plot is as it was.
+spec fn only_orders_tended(before: State, dusk: State, after: State, end: Int) -> Bool {
+  every number: Int {
+    if 0 <= number < end
+        and before.plots.row(number)?.owner is some(owner)
+        and orders_ran(before, after, owner) {
+      did_orders(before.plots.row(number), dusk.plots.row(number), before.orders.row(owner))
+    } else {
+      dusk.plots.row(number) == before.plots.row(number)
+    }
+  }
+}
+
+// Whether a plot has had each step of these orders once, in order, and nothing else.
+spec fn did_orders(was: Plot?, now: Plot?, orders: Orders?) -> Bool {
+  opaque
+  orders is some(found) and did_steps(was, now, found, found.steps.size)
+}
+
+// The same for their first `count` steps.
+spec fn did_steps(was: Plot?, now: Plot?, orders: Orders, count: Int) -> Bool {
+  if count <= 0 { return now == was }
+  step = orders.steps.get(count - 1) else return false
+  any between: Plot? {
+    did_steps(was, between, orders, count - 1) and did_step(between, now, step, orders.keeper)
+  }
+}
+
+spec fn did_step(before: Plot?, after: Plot?, step: Step, keeper: Str) -> Bool {
+  opaque
+  was = before else return false
+  match step {
+    :pick => only_picks(before, after)
+    :plant(wanted) => only_sows(before, after, wanted.squares, wanted.crop)
+    :weed(_) => did_chore(was, after, step, :weed, keeper)
+    :water(_) => did_chore(was, after, step, :water, keeper)
+    :compost(_) => did_chore(was, after, step, :compost, keeper)
+  }
+}
+
+spec fn did_chore(was: Plot, now: Plot?, step: Step, chore: Chore, keeper: Str) -> Bool {
+  if step.due_in(was) returns due {
+    if was.after_chores(chore, due, keeper) returns tended { now == tended }
+  }
+}
+
+// Whether a plot has lost its ripe plants, and is otherwise as it was.
+spec fn only_picks(before: Plot?, after: Plot?) -> Bool {
+  was = before else return false
+  now = after else return false
+  only_plants_differ(before, after) and every at in 0..squares_per_plot {
+    is_ripe = was.squares[at].plant is some(plant) and plant.age == plant.crop.days_to_ripen
+    now.squares[at].plant == if is_ripe { none } else { was.squares[at].plant }
+  }
+}
+
+// Whether a plot is as it was, but for seedlings of this crop in listed squares that were empty.
+spec fn only_sows(before: Plot?, after: Plot?, listed: [SquareName], crop_name: Str) -> Bool {
+  was = before else return false
+  now = after else return false
+  only_plants_differ(before, after) and every at in 0..squares_per_plot {
+    now.squares[at].plant == was.squares[at].plant
+      or (was.squares[at].plant is none
+        and (any name in listed { Int(name) == at })
+        and now.squares[at].plant is some(sown)
+        and sown.age == 0
+        and sown.crop_name == crop_name)
+  }
+}
+
+spec fn only_plants_differ(before: Plot?, after: Plot?) -> Bool {
+  opaque
+  was = before else return false
+  now = after else return false
+  now == Plot { ..was, squares: now.squares } and every at in 0..squares_per_plot {
+    now.squares[at] == Square { ..was.squares[at], plant: now.squares[at].plant }
+  }
 }
 
 spec fn is_due(state: State, owner: Str, people: Members) -> Bool {

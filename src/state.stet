@@ -12,7 +12,7 @@ import ./hillside { PlotNumber, SquareName, SquareNumber, max_plots, squares_per
 import ./luck { Luck }
 import ./orders { Orders, Outcome, Run, Step }
 import ./plants { Plant }
-import ./plots { Chore, Plot }
+import ./plots { Chore, Plot, Square }
 
 pub const steward_role = 1
 
@@ -149,11 +149,9 @@ pub State is saved_state.Stored {
     proved require kept_all_aged
 
     // Nobody slips some tending into the change that ends a day. Testing this as the server runs
-    // would mean working the day out twice. `State.end_day` has a claim for days when orders run.
+    // would mean working the day out twice.
     if not tx.skips_proof {
-      proved require if ends_day and not any_orders_ran(before, after) {
-        has_plots(after, before.next_plots())
-      }
+      proved require if ends_day { has_passed_day(before, after) }
     }
 
     none_picked =
@@ -361,6 +359,7 @@ fn State.in_basket(self, owner: Str, crop_name: Str) -> Size {
 // Picks every ripe plant, and returns how much of each crop that came to.
 pub fn State.pick_plot(edit self, number: PlotNumber, by: Str) -> Map<Text, Int> {
   claim is_picked_up_to(old self, self, number, squares_per_plot)
+  claim only_plants_differ((old @plots).row(number), @plots.row(number))
   claim only_ends_entries(old self, self, (old @plots).row(number)?.owner)
   claim only_fills_basket(old self, self, (old @plots).row(number)?.owner)
 
@@ -379,6 +378,7 @@ pub fn State.pick_plot(edit self, number: PlotNumber, by: Str) -> Map<Text, Int>
   var picked = Map<Text, Int>()
   for square in 0..squares_per_plot {
     invariant is_picked_up_to(old self, self, number, square)
+    invariant only_plants_differ((old @plots).row(number), @plots.row(number))
     invariant only_ends_entries(old self, self, (old @plots).row(number)?.owner)
     invariant only_fills_basket(old self, self, (old @plots).row(number)?.owner)
     invariant every crop_name: Text {
@@ -529,15 +529,15 @@ spec fn has_plots(state: State, plots: [Plot]) -> Bool {
     and every number in 0..plots.size { state.plots.row(number) == plots[number] }
 }
 
-// Whether the plots are what one day makes of those in `before`, once any orders have run on them.
+// Whether the plots are what one day makes of those in `before`, once each has had its own orders.
+// A rule can only call code that's known to return, which is why this and `did_chore` say
+// `returns`.
 spec fn has_passed_day(before: State, after: State) -> Bool {
+  opaque
   any dusk: State {
     (dusk.seed, dusk.day) == (before.seed, before.day)
-      and (every number: Int {
-        orders_ran(before, after, before.plots.row(number)?.owner)
-          or dusk.plots.row(number) == before.plots.row(number)
-      })
-      and has_plots(after, dusk.next_plots())
+      and only_orders_tended(before, dusk, after, before.plots.size())
+      and if dusk.next_plots() returns plots { has_plots(after, plots) }
   }
 }
 
@@ -556,7 +556,6 @@ pub fn State.end_day(edit self, edit tx: Tx) {
   claim has_same_owners(old self, self)
   claim logs_show_runs(old self, self, @plots.size(), old tx.members)
   claim has_passed_day(old self, self)
-  claim if not any_orders_ran(old self, self) { has_plots(self, (old self).next_plots()) }
   claim baskets_show_runs(old self, self, @plots.size())
   claim @plots.size() == (old @plots).size()
   claim every number in 0..@plots.size() {
