@@ -63,6 +63,20 @@ def fill_garden(steward):
     return tokens
 
 
+def check_plot(plot, token):
+    """Each reply that shows the plot says of its 16 plants what their entries do."""
+    listed = call(token, "GET", "/diary?limit=16")["plants"]
+    entries = {it["square"]: call(token, "GET", "/diary/" + it["id"]) for it in listed}
+    replies = [call(token, "GET", f"/plots/{plot}")]
+    for job in ["water", "compost", "weed"]:
+        replies.append(call(token, "POST", f"/plots/{plot}/{job}", {"squares": ["a1"]}))
+    for reply in replies:
+        for square in reply["squares"]:
+            plant, entry = square["plant"], entries[square["square"]]
+            assert plant["stunted"] == entry["stunted"]
+            assert plant.get("latest") == (entry["days"][-1] if entry["days"] else None)
+
+
 def check_harvest(plot, token):
     picked = call(token, "POST", f"/plots/{plot}/pick")["picked"]
     assert picked == call(token, "GET", "/basket")["basket"] and len(picked) == 16
@@ -77,8 +91,10 @@ def check_harvest(plot, token):
 
 def fill_and_clear_diary(token):
     planting = {"crop": f"crop-{0:025}", "squares": SQUARES}
-    for _ in range(DIARY // 16 - 1):
+    for count in range(32, DIARY + 1, 16):
         call(token, "POST", "/plots/0/plant", planting)
+        if count == DIARY:
+            check_plot(0, token)
         call(token, "POST", "/plots/0/uproot", {"squares": SQUARES})
     call(token, "POST", "/plots/0/plant", planting, 409)
     assert len(call(token, "GET", "/diary?limit=100")["plants"]) == 100
@@ -118,6 +134,8 @@ try:
         call(steward, "POST", "/day/end")
     drawing = call(steward, "GET", "/garden/map")
     assert drawing.count("CR") == PLOTS * 16
+    for plot in range(0, PLOTS, 10):
+        check_plot(plot, tokens[plot])
 
     # It's all really on the disk, and the garden keeps its seed.
     server.kill()
