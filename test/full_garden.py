@@ -8,7 +8,7 @@ import subprocess
 import time
 from concurrent.futures import ThreadPoolExecutor
 
-PLOTS, CROPS, SEASON, DIARY, LOG = 120, 200, 120, 2000, 30
+PLOTS, CROPS, SEASON, DIARY = 120, 200, 120, 2000
 SQUARES = [column + row for row in "1234" for column in "abcd"]
 PASSWORD = "a long password"
 slowest = {}
@@ -114,55 +114,49 @@ def write_longest_orders(steward, tokens):
         call(token, "PUT", f"/plots/{plot}/orders", {"steps": steps})
 
 
-def fill_logs(steward, tokens):
-    for day in range(LOG + 1):
-        if day % 7 == 0:
-            for plot, token in tokens.items():
-                call(token, "POST", f"/plots/{plot}/orders/renew")
-        today = call(steward, "POST", "/day/end")["day"]
-    for plot, token in tokens.items():
-        log = call(token, "GET", f"/plots/{plot}/orders")["log"]
-        assert [run["day"] for run in log] == [today - 1 - age for age in range(LOG)]
-        assert [step["done"] for step in log[0]["steps"][:2]] == [SQUARES, SQUARES]
+def run(last_part):
+    server = start_ready(SEED="1")
+    try:
+        steward = call(None, "POST", "/login", {"name": "steward", "password": PASSWORD})["token"]
+        tokens = fill_garden(steward)
+        for _ in range(SEASON):
+            call(steward, "POST", "/day/end")
+        drawing = call(steward, "GET", "/garden/map")
+        assert drawing.count("CR") == PLOTS * 16
+        for plot in range(0, PLOTS, 10):
+            check_plot(plot, tokens[plot])
+
+        # It's all really on the disk, and the garden keeps its seed.
+        server.kill()
+        server.wait()
+        server = start(SEED="2")
+        assert server.wait(60) == 2
+        server = start_ready(DAY_LENGTH="1s")
+        for plot, token in tokens.items():
+            check_harvest(plot, token)
+        fill_and_clear_diary(tokens[0])
+
+        # Days also pass by the real clock, and run the orders.
+        call(tokens[0], "POST", "/plots/0/uproot", {"squares": SQUARES})
+        write_longest_orders(steward, tokens)
+        day, deadline = call(steward, "GET", "/day")["day"], time.monotonic() + 30
+        while call(steward, "GET", "/day")["day"] == day:
+            assert time.monotonic() < deadline
+            time.sleep(0.1)
+        assert call(tokens[0], "GET", "/plots/0/orders")["log"]
+
+        server.kill()
+        server.wait()
+        server = start_ready(DAY_LENGTH="87600h")  # so that only the steward ends days
+        last_part(steward, tokens)
+
+        server.terminate()
+        assert server.wait(30) == 0
+        print({route: f"{seconds:.3f}s" for route, seconds in slowest.items()})
+    finally:
+        server.kill()
 
 
-server = start_ready(SEED="1")
-try:
-    steward = call(None, "POST", "/login", {"name": "steward", "password": PASSWORD})["token"]
-    tokens = fill_garden(steward)
-    for _ in range(SEASON):
-        call(steward, "POST", "/day/end")
-    drawing = call(steward, "GET", "/garden/map")
-    assert drawing.count("CR") == PLOTS * 16
-    for plot in range(0, PLOTS, 10):
-        check_plot(plot, tokens[plot])
-
-    # It's all really on the disk, and the garden keeps its seed.
-    server.kill()
-    server.wait()
-    server = start(SEED="2")
-    assert server.wait(60) == 2
-    server = start_ready(DAY_LENGTH="1s")
-    for plot, token in tokens.items():
-        check_harvest(plot, token)
-    fill_and_clear_diary(tokens[0])
-
-    # Days also pass by the real clock, and run the orders.
-    call(tokens[0], "POST", "/plots/0/uproot", {"squares": SQUARES})
-    write_longest_orders(steward, tokens)
-    day, deadline = call(steward, "GET", "/day")["day"], time.monotonic() + 30
-    while call(steward, "GET", "/day")["day"] == day:
-        assert time.monotonic() < deadline
-        time.sleep(0.1)
-    assert call(tokens[0], "GET", "/plots/0/orders")["log"]
-
-    server.kill()
-    server.wait()
-    server = start_ready(DAY_LENGTH="87600h")  # so that only the steward ends days
-    fill_logs(steward, tokens)
-
-    server.terminate()
-    assert server.wait(30) == 0
-    print({route: f"{seconds:.3f}s" for route, seconds in slowest.items()})
-finally:
-    server.kill()
+if __name__ == "__main__":
+    # slow/month_of_orders.py goes on for a month instead.
+    run(lambda steward, _tokens: call(steward, "POST", "/day/end"))
