@@ -29,6 +29,7 @@ what helped or stunted each plant.
     curl --oauth2-bearer $ann $api/plots/0/water --json '{"squares":["a1"]}'
     for day in 1 2 3; do curl --oauth2-bearer $sam -X POST $api/day/end; done
     curl --oauth2-bearer $ann $api/garden/map
+    curl --oauth2-bearer $ann $api/plots/0
     curl --oauth2-bearer $ann -X POST $api/plots/0/pick
     curl --oauth2-bearer $ann $api/diary
 
@@ -80,6 +81,23 @@ are its rivals. These lines come last in `stunted`, largest first, with the caus
 `uphill_weeds`. The figure is what was drunk, which may be more than would have arrived, and plots
 further up aren't named.
 
+### What's holding a plant back
+
+When you look at your own plot, or plant, water, compost, weed or uproot on it, each `plant` in the
+reply has two fields from its diary entry:
+
+- `latest` is its most recent day of growing. It's left out until the plant has had a day, and a
+  ripe plant keeps that of the day it ripened.
+- `stunted` has the entry's lines, in the same order, or is an empty list if there are none.
+
+In the first harvest above, this is `b1` after two days:
+
+    {"crop":"radish","days_left":1,"harvest_so_far":4,"full_yield":10,
+     "latest":{"day":2,"water":33,"nutrient":100,"light":87,"growth":33,"limited_by":["water"]},
+     "stunted":[{"cause":"dry_soil","text":"Lack of water held it back on 1 day."}]}
+
+Only you can read your diary, so anyone else, even a helper or the steward, gets neither field.
+
 ### Standing orders
 
 Orders have 1 to 10 steps, and a step lists 1 to 16 `squares`, none twice, unless it picks.
@@ -114,7 +132,7 @@ such as `{"do":"water","done":["d1","c1"],"missed":["b1"],"why":"no_water"}`.
 | `POST /logout`, `DELETE /me` | member | Leaving takes `password`, ten minutes after logging in |
 | `GET /day` | member | The day's number, and the weather that it will end with |
 | `GET /garden`, `GET /garden/map` | member | Who has which plot, and a map in plain text |
-| `GET /plots/:plot` | member | Each square's water, nutrient, weeds and plant |
+| `GET /plots/:plot` | member | Each square's water, nutrient, weeds and plant. Its owner also sees what's holding each plant back |
 | `GET /crops` | member | The crops and their needs |
 | `POST /plots/:plot/plant` | owner, helper | Takes `crop` and `squares` |
 | `POST /plots/:plot/water`, `/compost`, `/weed` | owner, helper | Take `squares` |
@@ -167,9 +185,14 @@ The last steward's `DELETE /me` gets 409 `last_steward`. To add another, restart
   it's then defined. It keeps that crop, and nothing but a day changes its age or growth.
 - **Days** pass one at a time, and the seed never changes. Apart from what orders do, a day keeps
   every plant in every plot, ages each growing one by exactly one day, and leaves ripe ones and
-  baskets alone. It does nothing else to a plot whose orders don't run. That no route adds other
-  tending to the change that ends a day is proved for days when no orders run, and is otherwise only
-  tested, as is when days end.
+  baskets alone. When days end is only tested.
+- **A day's end brings no other tending,** on any day, whether the steward or the clock ends it, and
+  whoever's orders run. Each plot gets the steps of its own orders if they run, once each and in
+  order, and then the day itself, and nothing else. A step that picks or plants leaves the soil,
+  weeds, cans and scoops alone, and plants only its own crop, in empty squares that it lists. Any
+  other step does just its chore, on the squares that are due. The proof takes from the code which
+  squares those are, what a chore does and what the day itself does. This is proved for every route
+  and for the clock, and isn't checked again as the server runs.
 - **Orders.** Only their owner writes or removes them. Only someone who may tend the plot becomes
   their keeper, by their own request. As a day ends, a plot's orders log one run, in the keeper's
   name, just if neither the keeper's week nor any loan that they need is over, and both keeper
@@ -193,6 +216,9 @@ The last steward's `DELETE /me` gets 409 `last_steward`. To add another, restart
   A day erases no entry, rewrites none of their earlier days, and begins or ends one only if its
   owner's orders run. Nothing else changes an entry, apart from how it ended. What that says, such
   as who picked it and how much, is only tested.
+- **A plot agrees with the diary.** Its owner is shown, for the plant in each square, just the last
+  day and the `stunted` lines that `GET /diary/:id` gives for that plant, and anyone else is shown
+  neither. That each route passes the real caller, and the plot as it now is, is only tested.
 - **Privacy.** Nothing in someone else's diary or basket changes a reply or a refusal from the GET
   routes above. Two cases have a claim of their own instead: `GET /basket` gives just your amounts,
   and each entry on a page of `GET /diary` is yours, though where a page ends is only tested. This
@@ -217,4 +243,4 @@ renewal doesn't shorten orders is checked at each one.
   full, and so is one who reads your orders' log. Anyone can see what they've left unplanted.
 - That the reserved names are refused, and that one stays if two stewards try to leave at once.
 - Watering and compost, the map, crashes and races. test/full_garden.py runs a full garden through
-  the longest season, and then through a month of the longest orders.
+  the longest season, and slow/month_of_orders.py goes on through a month of the longest orders.
