@@ -143,7 +143,6 @@ fn Feeding.taken_by_others(self, at: Size, spots: [Size], resources: [Resource])
 
   var taken = Map<Size, Taking>()  // by the taker's place in the list of roots
   for nth, resource in resources {
-    invariant are_named_right(taken, @roots)
     invariant every feeder: Feeder {
       water_of(feeder, taken.values())
         == resources[..nth].count_of(:water) * @water_drawn(feeder, at, spots)

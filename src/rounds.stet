@@ -9,7 +9,6 @@ fn State.run_due_orders(edit self, edit tx: Tx) {
   claim has_run_up_to(old self, self, @plots.size(), tx.members)
 
   for number in 0..@plots.size() {
-    invariant identical(tx.members, old tx.members)
     invariant only_orders_tended(old self, self, self, number)
     invariant has_run_up_to(old self, self, number, old tx.members)
 
@@ -29,7 +28,7 @@ fn State.run_orders(edit self, edit tx: Tx, number: PlotNumber, owner: Str) {
   orders = @orders.get(owner) else panic("the caller has found these orders")
   var outcomes = List<Outcome>()
   for at, step in orders.steps {
-    invariant identical(tx.members, old tx.members)
+    // This is what `tending_adds_up` carries from one step to the next.
     invariant has_tended(old self, self, number, owner, orders.steps[..at].has(:pick))
     invariant did_steps((old @plots).row(number), @plots.row(number), orders, at)
 
@@ -44,7 +43,6 @@ fn State.run_orders(edit self, edit tx: Tx, number: PlotNumber, owner: Str) {
       orders.steps[..at].has(:pick),
       step is :pick,
     )
-    prove orders.steps[..at + 1].has(:pick) == (orders.steps[..at].has(:pick) or step is :pick)
   }
 
   @log_run(owner, Run { keeper: orders.keeper, outcomes })
@@ -102,11 +100,7 @@ fn State.plant_some(
 
   if not @plots.has(number) { panic("the caller has found this plot") }
   for done, square in squares {
-    invariant identical(tx.members, old tx.members)
     invariant only_sows((old @plots).row(number), @plots.row(number), squares, crop_name)
-    invariant if (old @plots).row(number)?.owner is some(owner) {
-      has_tended(old self, self, number, owner, false)
-    }
 
     var plot = @plots.get(number) else panic("the caller has found this plot")
     owner = plot.tended_for()

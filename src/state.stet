@@ -611,8 +611,6 @@ fn State.pass_day(edit self) {
   }
 
   for report in reports {
-    invariant only_adds_days(old self, self)
-
     is_found = @diaries.update((report.owner, report.plant_id), entry => entry.record(report))
     if not is_found { panic("every plant has an entry") }
   }

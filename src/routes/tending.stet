@@ -38,11 +38,7 @@ fn plant(caller: SignedIn<Text>, request: Request, plot: PlotNumber, wanted: Pla
 fn begin_entries(edit state: State, plot: PlotNumber, sown: [(SquareNumber, Plant)]) {
   claim has_only_new_entries(old state, state, sown)
 
-  for (square, seedling) in sown {
-    invariant has_only_new_entries(old state, state, sown)
-
-    state.begin_entry(seedling, plot, square)
-  }
+  for (square, seedling) in sown { state.begin_entry(seedling, plot, square) }
 }
 
 spec fn has_only_new_entries(before: State, after: State, sown: [(SquareNumber, Plant)]) -> Bool {
@@ -130,9 +126,6 @@ fn save(edit state: State, tx: Tx, number: PlotNumber, plot: Plot) -> Response {
   claim every crop_name: Text {
     ripe_in(plot, crop_name) == ripe_in((old state.plots).row(number), crop_name)
   }
-
-  spec found = state.plots.row(number) else plot
-  prove every crop_name: Text { ripe_in(found, crop_name) == ripe_in(plot, crop_name) }
 
   state.plots.put(number, plot)
   http.json_of(200, garden.view_plot(state, tx.members, tx.user_id, number, plot))
