@@ -163,77 +163,81 @@ The last steward's `DELETE /me` gets 409 `last_steward`. To add another, restart
 
 ## What's proved, and what isn't
 
-**Proved** for calls that return, taking the store library's word for how tables work:
-- **Growth.** A plant grows by exactly the percentage of its least-met need, given the water and
-  nutrient that its own roots took from the soil, and the sunshine that its square's weeds let
-  through. With none of something within its reach, it doesn't grow. Its harvest is in proportion to
-  its growth. The growth that's saved is that growth, in that day's weather. This starts from the
-  soil as the roots find it: the rain, runoff and enriching before that, and saving the soil
-  afterward, are only tested.
-- **Roots.** Those in a square never take more than it holds, and it loses just what they take. Each
-  share goes to the roots that asked for it, from a square within their crop's reach, and they get
-  no more than they need. They lose out to others only in a square that's emptied, where each share
-  is within one unit of the exact proportion. How they spread their need is only tested.
-- **Harvest.** Picking takes every ripe plant of a plot and no other, and adds their whole harvest
-  to the basket of the plot's owner and to no other. No route adds to a basket except as that much
-  ripe crop goes from its owner's plot, or loses ripe crop or a basket unless its owner is leaving.
-- **Plots.** No route lets anyone change a plot but its owner and their current helpers, apart from
-  ending a day or giving a newcomer a vacant one. Only a change made as its owner, as when they
-  leave or are removed, can remove a growing plant or give a plot up, and its plants then go too.
-  Only an owner can make or extend a loan. Working out its last day is only tested.
-- **Crops.** Only the steward changes crops. A new plant is the plot owner's seedling of a crop as
-  it's then defined. It keeps that crop, and nothing but a day changes its age or growth.
+**Proved.** These rules hold for every request that's answered, and every day that ends. The proofs
+trust the server library to store the data, and to say who is calling.
+- **Growth.** Each day a plant grows by exactly the percentage of its least-met need. What counts is
+  the water and nutrient that its own roots took, and the day's sunshine less its square's weeds. If
+  the soil in its reach has none of something that it needs, it doesn't grow. Its harvest is in
+  proportion to its growth.
+- **Roots** draw only from squares within their crop's reach, and get no more than they need. Those
+  in a square never take more than it holds, and it loses just what they take. They lose out to
+  others only in a square that's emptied, which is shared in proportion to what each asked of it, to
+  within one unit. How much they ask of each square is only tested.
+- **Harvest.** Picking takes every ripe plant of a plot and no other, and puts their whole harvest in
+  the owner's basket, whoever picks. Nothing else adds to a basket. Ripe crop and baskets are lost
+  only when their owner leaves.
+- **Plots.** Only you and your current helpers can tend your plot, and only you can uproot a plant,
+  or make or extend a loan. Your plot stays yours until you leave, and your plants then go too.
+  Working out a loan's last day is only tested.
+- **Crops.** Only the steward changes crops. A new plant belongs to the plot's owner, and keeps its
+  crop as it was defined at planting. Nothing but a day changes its age or growth.
 - **Days** pass one at a time, and the seed never changes. Apart from what orders do, a day keeps
-  every plant in every plot, ages each growing one by exactly one day, and leaves ripe ones and
-  baskets alone. When days end is only tested.
+  every plant, ages each growing one by exactly one day, and leaves ripe ones and baskets alone.
+  When days end is only tested.
 - **A day's end brings no other tending,** on any day, whether the steward or the clock ends it, and
-  whoever's orders run. Each plot gets the steps of its own orders if they run, once each and in
-  order, and then the day itself, and nothing else. A step that picks or plants leaves the soil,
-  weeds, cans and scoops alone, and plants only its own crop, in empty squares that it lists. Any
-  other step does just its chore, on the squares that are due. The proof takes from the code which
-  squares those are, what a chore does and what the day itself does. This is proved for every route
-  and for the clock, and isn't checked again as the server runs.
-- **Orders.** Only their owner writes or removes them. Only someone who may tend the plot becomes
-  their keeper, by their own request. As a day ends, a plot's orders log one run, in the keeper's
-  name, just if neither the keeper's week nor any loan that they need is over, and both keeper
-  and owner are still members. `last_day` is worked out as the last such day. No run is logged at
-  any other time. A run touches no other plot, basket or diary, uproots nothing, and plants only the
-  owner's seedlings. If it has a step that picks, the owner's basket gains just the plot's ripe
-  crop, and otherwise nothing is picked. Which squares a run plants, weeds, waters or composts, what
-  the log says of them, and that they never stop a day from ending, are only tested.
-- **Blame.** No route makes an entry blame a need, on the soil, the sky, a rival or someone uphill,
-  unless it was the least met and fell short on one of the entry's days. A day's report has the true
-  percentage of each need, and a rival gets more blame only for one that held the plant back that
-  day. That each report reaches its entry, which rival is named and for how much, and the wording,
-  are only tested.
-- **Uphill.** Given a day's draws, a plant's report has just the water that each crop or weed drew
-  from the squares uphill of it, or none if there was no rain. Its rivals' water is from the squares
-  that it reaches, and no square is both. Recording a report counts each unit from uphill once,
-  against the one who drank it or their owner's "other crops", and brings the blame up to those
-  totals just if lack of water held the plant back that day. Passing the report from the one step to
-  the other, which crops keep their names, and the lines' order and wording, are only tested.
-- **Diaries.** Only those who tend a plot write in its diary, and only its owner erases an entry.
-  A day erases no entry, rewrites none of their earlier days, and begins or ends one only if its
-  owner's orders run. Nothing else changes an entry, apart from how it ended. What that says, such
-  as who picked it and how much, is only tested.
-- **A plot agrees with the diary.** Its owner is shown, for the plant in each square, just the last
-  day and the `stunted` lines that `GET /diary/:id` gives for that plant, and anyone else is shown
-  neither. That each route passes the real caller, and the plot as it now is, is only tested.
-- **Privacy.** Nothing in someone else's diary or basket changes a reply or a refusal from the GET
-  routes above. Two cases have a claim of their own instead: `GET /basket` gives just your amounts,
-  and each entry on a page of `GET /diary` is yours, though where a page ends is only tested. This
-  covers the routes listed in src/privacy.stet, trusts each handler to pass the real caller, and
-  says nothing of timing, or of what a full diary has already made orders miss.
+  whoever's orders run. Your plot gets each step of your own orders, once and in order, if they run.
+  Then it gets the day itself, and nothing else. A step that picks or plants changes only plants, and
+  plants only its own crop, in empty squares that it lists. Any other step only weeds, waters or
+  composts the squares that are due.
+- **Orders.** Only you can write or remove your orders. Only you or a current helper can become
+  their keeper, and only by asking. They run, and are logged in the keeper's name, once as each day
+  ends and at no other time. They stop exactly when the keeper's week or loan is over, or the keeper
+  or you leave, and `last_day` is worked out to match. A run touches nobody else's plot, basket or
+  diary, and uproots nothing. It picks all your ripe crop into your basket if it has a step that
+  picks, and otherwise picks nothing.
+- **Blame.** A diary blames the soil, the sky, weeds, a rival or someone uphill only for a need that
+  fell short, and was the least met, on one of the days that the entry lists. A rival's blame grows
+  only on a day when lack of what it took held the plant back.
+- **Uphill.** On a day with rain, just what each crop or weed drew from the squares uphill of a plant
+  is put down to that drinker, or to its owner's "other crops". On other days nothing is. No square
+  counts both as uphill and as a rival's. A drinker is blamed for its total up to the last day
+  that lack of water held the plant back.
+- **Diaries.** Only you, your helpers and the passing days write in your diary, and only you erase
+  an entry. A day never rewrites an entry's earlier days, and begins or ends one only if your
+  orders run. Nothing else changes an entry, apart from how it ended.
+- **A plot agrees with the diary.** For the plant in each of your squares, `latest` and `stunted` are
+  just what `GET /diary/:id` gives you, and anyone else gets neither. That `days_left` and
+  `harvest_so_far` agree with the diary too is only tested.
+- **Privacy.** Nothing in your diary or basket changes what the GET routes above tell anyone else,
+  and their own diary and basket show only what's theirs. Where their diary's pages end is only
+  tested. The proof doesn't cover how long a reply takes, or what a full diary made your orders miss.
+  And your plot is no secret: any member who watches `harvest_so_far` can add up your harvest.
+
+**Where those proofs stop.** Several of the rules rest on these, which are only tested:
+- **The soil.** Growth and roots are proved from the soil as the roots find it. Rain, runoff,
+  enriching, weeds, the daily cans and scoops, and saving the soil afterward aren't proved. So a
+  mistake there would count as "the day itself".
+- **The steps.** Which squares are due, what weeding, watering and composting do to them, that a
+  step plants all that it can, and what the log says was done and missed.
+- **The diary's figures and words.** A day's percentages and uphill water are proved as they're
+  worked out, and again as they're added to an entry, but not that the one reaches the other. Nor is
+  it proved which rival is named and for how much, which crops keep their names, how the lines are
+  worded and ordered, or what an entry says of its ending, such as who picked it.
+- **Who gets a reply.** That each route builds its reply for the real caller, from the garden as it
+  now is.
+- **Leaving.** What's proved is that your plot is given up only in your name, as it is when you
+  leave or are removed. That nobody but you or the steward can bring that about is only tested.
 
 **Checked on every change,** which isn't saved otherwise: nobody has two plots, a vacant plot has no
 plants when it's handed on, a plant in the ground has an open diary entry, and the limits on crops
 and on a diary's size. That a steward is left is checked whenever an account is removed, and that a
 renewal doesn't shorten orders is checked at each one.
 
-**Only tested:**
+**Also only tested:**
 - That a seed always brings the same skies, rain and other luck.
-- Runoff, enriching, fallow soil, weeds, and who gets credit or blame. src/day_model.tests compares
-  whole days in random gardens with a plain version.
+- Whole days, with fallow soil and who gets credit or blame. src/day_model.tests compares them with
+  a plain version, in random gardens.
+- That nobody's orders can stop a day from ending.
 - That fair requests are accepted, and others get the right refusal. src/main.tests compares the
   server with a plain model of planting, lending, picking and leaving.
 - That orders leave plots, diaries and baskets just as their keeper's requests would have.
