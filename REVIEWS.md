@@ -56,3 +56,45 @@ Each of these was seen, and looks deliberate.
 - The largest gardens: 120 diaries filled by orders (0.35 s a day, 750 MB, 3 s to restart), a 120-day
   season with everyone helping everyone (0.5 s a day), and one with 960 passing helpers (0.8 s a
   day). Paging through 2,000 entries of 60 days each, and clearing them, took at most 0.1 s a request.
+
+## 2027-01-07, a second look, at 77140fa
+
+No new bug. The code hasn't changed since the review above, so its two are still open.
+
+### For the owner to decide
+
+Each of these was seen, most important first.
+- **On a small server, ordinary orders can stop the days.** With `STET_MEMORY=512M`, 120 members had
+  orders to pick, replant a one-day crop on all 16 squares, weed, water and compost. Their diaries
+  filled memory, and the clock stuck on day 81, even after a restart. `POST /day/end` got 507.
+  Members saw only that the day didn't change, and the log said why. Days went on once 30 members
+  had cleared their diaries, which the steward can't do for them. Rule 11 says that nobody's orders
+  can stop a day, but README.md doesn't say how much memory that takes.
+- **A new loan restarts orders that were stopped.** bob renewed ann's orders on day 1. On day 2 she
+  took the loan back, and they showed no keeper. On day 4 she lent him the plot for a day. They ran
+  that night in his name, and picked and planted, though nobody had renewed them.
+- **Nobody may weed a vacant plot,** not even the steward. After 60 days all 16 squares of one were
+  casting seed. Its weeds had shaded a plant next door on 22 days, despite weekly weeding there.
+- **A crop enriches even on a day when its growth is 0.** A bean with no nutrient left went on giving
+  5 a day to the square beside it. README.md says "on each day that it grows".
+- **A repeated join doesn't get its first reply.** With the same `idempotency-key`, it gets 409
+  `taken`. Logging in works, but someone who lost the reply may choose another name, and a second plot.
+- **`DELETE /me` accepts a wrong password** in the ten minutes after logging in, when none is needed.
+
+### What was tried, and held
+
+- A model written from README.md and NOTES.md, against 20 random gardens of 120 days that gained
+  plots as they went: 82,000 days of a plant's growth. It checked cans, scoops, light, weeds' height,
+  what the soil lost, and the days blamed on each shortage. In the 10 gardens whose crops had no
+  reach, it also checked each square's soil, the uphill figures, and every help but enriching,
+  exactly. It didn't check rivals' figures.
+- The real clock, across kills, a paused process and changes of `DAY_LENGTH`. A full garden's
+  120-day season at `DAY_LENGTH=1s` kept time, and no write waited over 0.25 s.
+- A kill straight after a removal, and then the same name joining. Reads during 120 joins. A second
+  steward in a full garden, a steward as helper, and a gardener who already had `STEWARD_NAME`.
+- A data file that couldn't grow (507, and nothing lost), and a data folder behind a link.
+- An upgrade from the release before orders (15577ab), with plants in the ground. Going back to it
+  was refused, and lost nothing.
+- One member sending 100,000 idempotency keys for 41 KB replies, in 512 MB. Others could still play.
+- Odd JSON, steps, queries and settings. Paging across a cleared diary, an orders' log after 275
+  days, and README.md's two walk-throughs as written.
