@@ -1,9 +1,7 @@
 # Notes
 
 ## Open questions
-- Should helpers or neighbors see a plant's `latest` and `stunted`? The ticket puts them in every
-  reply that shows a plot, but they're read from the diary, which rule 7 keeps to its owner. So only
-  the owner gets them. Showing them to anyone else needs a change to rule 7.
+None.
 
 ## Rules that must always hold
 1. Each day, my plant grows by exactly as much as its least-met need allows.
@@ -59,6 +57,8 @@
   `stunted`. An empty `stunted` always means that the diary has no such lines.
 - A diary names every helper, with a line for each, even once they've left.
 - Orders stop running the moment that their keeper or their owner leaves or is removed.
+- Orders that stopped with their keeper's loan start again if a new one is made within that keeper's
+  week.
 - A renewal that leaves `last_day` as it is succeeds, and changes the keeper.
 - A step with a field that it doesn't take is a bad step. Anyone but the owner gets 403 for writing
   orders, even bad ones. A plot that hasn't been laid out gets 404, as on other routes.

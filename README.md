@@ -71,7 +71,7 @@ squares, from `a1` to `d4`, and row 1 is uphill. When a day ends, any orders run
 
 Each day a plot gets 8 cans of 10 water, which can't be saved, and 2 scoops of compost with 15
 nutrient each, of which it can keep 16. Bare soil slowly recovers, and a crop that `enriches` adds
-that much nutrient to the four squares beside it on each day that it grows.
+that much nutrient to the four squares beside it on each day until it's ripe, however badly it grows.
 
 If lack of water held a plant back, its diary also names the crops and weeds that drank uphill of it,
 as in "ann's rice drank 315 water uphill of it." That's what they drew on days with rain, from the
@@ -124,7 +124,8 @@ such as `{"do":"water","done":["d1","c1"],"missed":["b1"],"why":"no_water"}`.
 ## Routes
 
 `/join` and `/login` return the bearer token that the others need. A write may have an
-`idempotency-key` header, which makes it safe to send again.
+`idempotency-key` header, which makes it safe to send again. Joining is the exception: a repeat gets
+409 `taken`, even with the same key, so if you lose the reply, log in.
 
 | Route | Who | What it does |
 |-|-|-|

@@ -72,6 +72,17 @@ test "members who join at once each get a plot of their own" {
   })
 }
 
+test "a repeated join is refused, even with the same key, and its sender can log in" {
+  with_server(() => {
+    (retrying, form) =
+      (anonymous().with_header("idempotency-key", "k"), "name=ann&password=ann+password")
+    expect retrying.post("/join", form, :form).status() == 201
+    repeat = retrying.post("/join", form, :form)
+    expect repeat.status() == 409 and repeat.text_at("error") == "taken"
+    expect log_in("ann").get("/garden").int_at("plots.size") == 1
+  })
+}
+
 test "the steward can remove a member, whose plot goes to the next to join" {
   with_server(() => {
     (steward, ann, bo) = (log_in("steward"), sign_up("ann"), sign_up("bo"))
