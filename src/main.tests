@@ -119,6 +119,17 @@ test "an old session needs the password to delete the account" {
   })
 }
 
+test "a wrong password is refused just after joining, though none is needed" {
+  with_server(() => {
+    (ann, bob) = (sign_up("ann"), sign_up("bob"))
+    refusal = ann.call("DELETE", "/me", `{"password":"not my password"}`)
+    expect refusal.status() == 403 and refusal.text_at("error") == "bad_password"
+    expect ann.get("/garden").int_at("your_plot") == 0
+    expect leave(ann, "ann").status() == 204
+    expect bob.delete("/me").status() == 204
+  })
+}
+
 // ## Stewards
 
 // Restarts the server so that it adds a steward.
