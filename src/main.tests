@@ -130,6 +130,42 @@ test "a wrong password is refused just after joining, though none is needed" {
   })
 }
 
+// What a request to leave gives as the password.
+type Offer = nothing | null | own | anothers | text(Text) | number(Int) | list
+
+// Returns none if the request has no password field.
+fn Offer.as_json(self) -> Text? {
+  match self {
+    :nothing => none
+    :null => "null"
+    :own => json.quote("ann password")
+    :anothers => json.quote("bob password")
+    :text(typed) => json.quote(typed)
+    :number(typed) => "{typed}"
+    :list => `["ann password"]`
+  }
+}
+
+test "an account is erased just for its own password, or for none in a session's first ten minutes" (
+  offer: Offer,
+) {
+  age = each(0s, 9m, 11m)
+  with_server(() => {
+    (ann, bob) = (sign_up("ann"), sign_up("bob"))
+    wait(age)
+    field = offer.as_json().map(value => `"password":` + value) else ""
+    reply = ann.call("DELETE", "/me", "\{{field}}")
+    is_own = offer is :own or offer == :text("ann password")
+    if is_own or (offer is :nothing | :null and age < 10m) {
+      expect reply.status() == 204 and ann.get("/garden").status() == 401
+    } else {
+      expect reply.status() == 403 and reply.text_at("error") == "bad_password"
+      expect ann.get("/garden").int_at("your_plot") == 0
+      expect bob.get("/plots/0").text_at("owner") == "ann"
+    }
+  })
+}
+
 // ## Stewards
 
 // Restarts the server so that it adds a steward.
