@@ -22,6 +22,7 @@ None.
 12. What a plot says about a plant's growth never disagrees with that plant's diary entry.
 13. When a day ends, nothing happens to my plot but my own orders and the day itself, whoever else's
     orders run.
+14. A wrong password never erases an account.
 
 ## Other rules
 - The garden stands still while the server is down. However many days were missed, only one passes
@@ -70,6 +71,8 @@ None.
   may mislead: it may be an email address that nobody has checked, or look like another's name.
 - Only joining refuses a reserved name, and `STEWARD_NAME` doesn't. A member who already has one
   keeps it, and can log in, borrow a plot and be removed.
+- `DELETE /me` reads `password` from its body alone. A null counts as none, and any other value that
+  isn't a string is a wrong one.
 - No password can be changed, even by a new `STEWARD_PASSWORD`. A new `STEWARD_NAME` adds a second
   steward, and neither can remove the other. Either may leave, which retires their password.
 - Ending a day early doesn't move the clock's next one.

@@ -43,14 +43,27 @@ fn log_out(caller: SignedIn<Text>, request: Request) -> Response {
   members.log_out(request, caller, database)
 }
 
-// Ten minutes after logging in, a member has to send their password to do this.
-fn leave(caller: SignedIn<Text>, request: Request) -> Response {
-  password = account.password_if_sent(request)
-  members.confirm_caller(request, caller, password, database, grace: 600s)
+// For ten minutes after logging in, a member may leave their password out. One that's sent has to
+// be right.
+fn leave(caller: SignedIn<Text>, request: Request, body: http.Body) -> Response {
+  if account.password_if_sent(request) is some(password) {
+    members.confirm_password(request, caller, password, database)
+  } else if has_json_password(body) {
+    fail error.forbidden("A password has to be a string.", code: "bad_password")
+  } else {
+    members.confirm_caller(request, caller, none, database, grace: 600s)
+  }
+
   database.write(request, caller, (_, tx) => {
     access.remove_account(edit tx, tx.user_id, members.as_self())
     http.empty(204)
   })
+}
+
+// `password_if_sent` overlooks one that isn't a string, as in {"password":1234}.
+fn has_json_password(body: http.Body) -> Bool {
+  sent = json.parse(body.bytes) catch _ { return false }
+  sent.at("password").has_value()
 }
 
 // This is how the steward frees a plot whose gardener isn't coming back.
