@@ -816,6 +816,76 @@ test "a crop may have both a rival's line and an uphill line" {
   })
 }
 
+// ## Rivals that keep their names
+
+// A crop's water and nutrient.
+type Needs = (Int, Int)
+
+fn define_crop(steward: TestClient, name: Str, needs: Needs, days: Int) {
+  crop =
+    json.object().put("water", needs.0).put("nutrient", needs.1).put("light", 0).put("reach", 1)
+  body = crop.put("days_to_ripen", days).put("full_yield", 10).finish()
+  expect steward.put("/crops/{name}", body).status() == 200
+}
+
+// Ann does `job` for her cress each day, while Bob grows 16 herbs beside it in turn, and then rice.
+// Returns what stunted the cress.
+fn stunted_beside_herbs(
+  cress_needs: Needs,
+  herb_needs: Needs,
+  rice_needs: Needs,
+  job: Str,
+) -> List<Text> {
+  var lines = List<Text>()
+  with_server(() => {
+    (steward, ann, bob) = (log_in("steward"), sign_up("ann"), sign_up("bob"))
+    define_crop(steward, "cress", cress_needs, 30)
+    define_crop(steward, "rice", rice_needs, 30)
+    for number in 0..16 { define_crop(steward, "herb{number}", herb_needs, 1) }
+    expect sow(ann, "cress", 0, [7]).status() == 200
+    for today in 1..=25 {
+      expect bob.post("/plots/1/pick", "").status() == 200
+      expect tend(ann, job, 0, [7]).status() == 200
+      for plot, owner in [ann, bob] { expect tend(owner, "weed", plot, whole_plot).status() == 200 }
+      if today <= 17 {
+        expect sow(bob, if today == 17 { "rice" } else { "herb{today - 1}" }, 1, [4]).status()
+          == 200
+      }
+
+      end_days(steward, 1)
+    }
+
+    (plot, path) = (ann.get("/plots/0"), "squares.7.plant.stunted")
+    lines = List.filled_by(plot.int_at("{path}.size"), at => plot.text_at("{path}.{at}.text"))
+    expect_diary_agrees(ann, 0)
+  })
+
+  lines
+}
+
+test "the only rival for water is named, though 16 others took nutrient" {
+  expect stunted_beside_herbs((20, 1), (0, 4), (20, 0), "compost")
+    == ["Lack of water held it back on 9 days.", "bob's rice took 15 water from its soil."]
+}
+
+test "the only rival for nutrient is named, though 16 others took water" {
+  expect stunted_beside_herbs((1, 7), (4, 0), (0, 20), "water")
+    == ["Lack of nutrient held it back on 1 day.", "bob's rice took 18 nutrient from its soil."]
+}
+
+test "a 17th rival for nutrient is put down as other crops" {
+  lines = stunted_beside_herbs((0, 20), (0, 20), (0, 20), "compost")
+  expect lines.size == 18
+    and lines[..2] == [
+      "Lack of nutrient held it back on 14 days.",
+      "bob's other crops took 69 nutrient from its soil.",
+    ]
+
+  for number in 0..16 {
+    expect lines.any(line => line.starts_with("bob's herb{number} took "))
+  }
+}
+
 // ## Standing orders
 
 const lettuce = `{"water":5,"nutrient":2,"light":6,"reach":0,"days_to_ripen":5,"full_yield":10}`
