@@ -1,3 +1,4 @@
+import random
 import server/saved_state
 import ./samples { radish }
 import ./wording
@@ -45,6 +46,73 @@ test "a crowd of crops is put down to its owner, and nothing that it took is lef
   expect entry.rivals.get(:crop("bo", "crop-0"))?.nutrient.blamed == 2
   expect entry.rivals.get(:crop("bo", none))?.nutrient.blamed == 2 * 24
   expect entry.helped.get(:enriched("bo", none)) == 2
+}
+
+// Any of 40 crops and some weeds. A third take only water, and a third only nutrient.
+fn any_taking(edit dice: random.Rng) -> Taking {
+  number = dice.below(44)
+  owner = if number % 2 == 0 { "bo" } else { "cy" }
+  Taking {
+    by: if number < 40 { :crop(owner, "crop-{number}") } else { :weeds(number, none) },
+    water: if number % 3 == 0 { 0 } else { dice.below(3) },
+    nutrient: if number % 3 == 1 { 0 } else { dice.below(3) },
+  }
+}
+
+// What each of the entry's rival lines gives of one resource.
+fn Entry.figures(self, resource: Resource) -> Map<Feeder, Int> {
+  var figures = Map<Feeder, Int>()
+  for feeder, rivalry in @rivals {
+    blamed = if resource is :water { rivalry.water.blamed } else { rivalry.nutrient.blamed }
+    if blamed > 0 { figures[feeder] = blamed }
+  }
+
+  figures
+}
+
+// `owed` is what the lines would give if an entry had room for every name.
+fn expect_fair_names(shown: Map<Feeder, Int>, owed: Map<Feeder, Int>) {
+  var unnamed = Map<Feeder, Int>()
+  for feeder, units in owed {
+    if shown.has(feeder) {
+      expect shown.get(feeder) == units
+    } else {
+      unnamed.get_or_insert(feeder.unnamed(), 0) += units
+    }
+  }
+
+  for feeder, units in unnamed {
+    expect feeder is :crop(_, none) and shown.get(feeder) == units
+    expect shown.size - 1 >= 16
+  }
+
+  expect shown.values().sum() == owed.values().sum()
+}
+
+test "whoever takes what, a crop is named for all that it took, unless 16 other lines give that" (
+  seed: Int,
+) {
+  var dice = random.new(seed), entry = new_entry
+  var taken = [Map<Feeder, Int>(), Map<Feeder, Int>()], owed = copy taken  // by resource
+  for _ in 0..30 {
+    var takings = List<Taking>()
+    for _ in 0..dice.below(8) { takings.push(any_taking(edit dice)) }
+    takings.retain(taking => taking.water + taking.nutrient > 0)
+    met = Met { water: 50 + 50 * dice.below(2), nutrient: 50 + 50 * dice.below(2), light: 100 }
+    entry.record(Report { ..day_with(100, takings), met })
+
+    for at, resource in Resource.all {
+      for taking in takings {
+        units = if resource is :water { taking.water } else { taking.nutrient }
+        if units > 0 { taken[at].get_or_insert(taking.by, 0) += units }
+      }
+
+      if [met.water, met.nutrient][at] < 100 { owed[at] = copy taken[at] }
+      expect_fair_names(entry.figures(resource), owed[at])
+    }
+
+    expect entry.rivals.count((feeder, _) => feeder is :crop(_, some(_))) <= 32
+  }
 }
 
 // Whether a rival that took some of each is blamed for water, and for nutrient.
