@@ -47,8 +47,12 @@ None.
   reaches, between the planting and the last day that a lack of it held the plant back.
 - The diary credits water, compost, runoff and an enriching crop on the day that they're given, if
   the plant drew the same thing from that square. Weeding counts only on the plant's own square.
-- Once an entry lists 16 rivals, 16 helps or 16 who drank uphill, that list puts further crops down
-  as their owner's "other crops". Weeds always have lines of their own.
+- Once an entry lists 16 helps or 16 who drank uphill, that list puts further crops down as their
+  owner's "other crops". Weeds always have lines of their own.
+- An entry puts a rival's water down to "other crops" only if 16 other rival lines give water, and
+  likewise for nutrient. So a crop may be named for one, and be among the "other crops" for the
+  other. The first 16 rivals to take anything are named for both. What an earlier release put down
+  to "other crops" stays there.
 - A gardener's own crops get uphill lines too, if their roots reach the squares uphill.
 - A plant that was in the ground before diaries named those uphill is counted from that upgrade on.
 - A diary holds 2,000 plants. Planting is then refused until its owner clears it. A helper may fill

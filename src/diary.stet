@@ -8,7 +8,8 @@ import ./reports { Report, Taking }
 
 // Every growing plant's entry is saved each day, so an entry has to stay small. Once one of its
 // lists is this long, a further crop is put down to its owner without its name. Gardeners are
-// always named, so only the cans, scoops and days of a season limit how many there are.
+// always named, so only the cans, scoops and days of a season limit how many there are. Rivals for
+// water and rivals for nutrient count as two lists.
 const max_named = 16
 
 pub type Ending = picked(by: Text, day: Size, amount: Size) | uprooted(day: Size)
@@ -120,9 +121,38 @@ fn add_takings(edit rivals: Map<Feeder, Rivalry>, takings: [Taking]) {
   for taking in takings {
     invariant same_blame(:water, old rivals, rivals) and same_blame(:nutrient, old rivals, rivals)
 
-    edit rivalry = rivals.get_or_insert(listed_as(taking.by, rivals), Rivalry {})
-    rivalry.water.taken += taking.water
-    rivalry.nutrient.taken += taking.nutrient
+    if taking.water > 0 {
+      edit rivalry = rivals.get_or_insert(rival_for(:water, taking.by, rivals), Rivalry {})
+      rivalry.water.taken += taking.water
+    }
+
+    if taking.nutrient > 0 {
+      edit rivalry = rivals.get_or_insert(rival_for(:nutrient, taking.by, rivals), Rivalry {})
+      rivalry.nutrient.taken += taking.nutrient
+    }
+  }
+}
+
+// Who is put down for what `feeder` takes of one resource. The answer never changes, so a crop's
+// figure is all that it took. All who have taken a resource are blamed for it at once, so those
+// that are counted here will have lines whenever "other crops" does.
+fn rival_for(resource: Resource, feeder: Feeder, rivals: Map<Feeder, Rivalry>) -> Feeder {
+  if rivals.get(feeder) is some(rivalry) {
+    // The first to be listed are named for both.
+    if rivalry.has_taken(resource) or rivals.keys().first_items(max_named).has(feeder) {
+      return feeder
+    }
+  }
+
+  unnamed = feeder.unnamed()
+  others = rivals.count((other, rivalry) => rivalry.has_taken(resource) and other != unnamed)
+  if others < max_named { feeder } else { unnamed }
+}
+
+fn Rivalry.has_taken(self, resource: Resource) -> Bool {
+  match resource {
+    :water => @water.taken > 0
+    :nutrient => @nutrient.taken > 0
   }
 }
 

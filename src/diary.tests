@@ -48,6 +48,34 @@ test "a crowd of crops is put down to its owner, and nothing that it took is lef
   expect entry.helped.get(:enriched("bo", none)) == 2
 }
 
+// Has each of Bo's crops in a range take this much.
+fn Entry.lose_to(edit self, from: Int, to: Int, water: Size, nutrient: Size) {
+  for number in from..to {
+    @record(day_with(100, [Taking { by: :crop("bo", "crop-{number}"), water, nutrient }]))
+  }
+}
+
+test "the first 16 rivals are named for whatever they go on to take" {
+  var entry = new_entry
+  entry.lose_to(0, 16, water: 0, nutrient: 1)
+  entry.lose_to(16, 32, water: 1, nutrient: 0)
+  entry.lose_to(0, 33, water: 1, nutrient: 1)
+  one = Toll { taken: 1 }
+  expect entry.rivals.size == 33
+  expect entry.rivals.get(:crop("bo", "crop-15"))
+    == Rivalry { water: one, nutrient: Toll { taken: 2 } }
+  expect entry.rivals.get(:crop("bo", none)) == Rivalry { water: one, nutrient: Toll { taken: 17 } }
+}
+
+test "a saved entry that lost a name too soon keeps that figure, and has room for 16 more" {
+  var entry = new_entry
+  entry.lose_to(0, 16, water: 0, nutrient: 1)
+  lost = Rivalry { water: Toll { taken: 15, blamed: 15 } }
+  entry.rivals[:crop("bo", none)] = lost
+  entry.lose_to(16, 32, water: 1, nutrient: 0)
+  expect entry.rivals.size == 33 and entry.rivals.get(:crop("bo", none)) == lost
+}
+
 // Any of 40 crops and some weeds. A third take only water, and a third only nutrient.
 fn any_taking(edit dice: random.Rng) -> Taking {
   number = dice.below(44)
