@@ -1885,6 +1885,7 @@ fn set_up_gardener(name: Str) -> Customer {
   _ = sow(owner, "leek", plot, [0, 1, 2, 3, 4, 5, 6, 7])
   helper = sign_up("{name}-helper")
   _ = lend(owner, "{name}-helper", 3)
+  _ = leave(sign_up("{name}-leaver"), "{name}-leaver")
   Customer {
     people: [owner, helper],
     staff: [steward],

@@ -45,7 +45,7 @@ fn log_out(caller: SignedIn<Text>, request: Request) -> Response {
 
 // For ten minutes after logging in, a member may leave their password out. One that's sent has to
 // be right.
-fn leave(caller: SignedIn<Text>, request: Request, body: http.Body) -> Response {
+fn leave(caller: SignedIn<Text>, request: Request, body: http.Later<json.Doc>) -> Response {
   if account.password_if_sent(request) is some(password) {
     members.confirm_password(request, caller, password, database)
   } else if has_json_password(body) {
@@ -61,8 +61,8 @@ fn leave(caller: SignedIn<Text>, request: Request, body: http.Body) -> Response 
 }
 
 // `password_if_sent` overlooks one that isn't a string, as in {"password":1234}.
-fn has_json_password(body: http.Body) -> Bool {
-  sent = json.parse(body.bytes) catch _ { return false }
+fn has_json_password(body: http.Later<json.Doc>) -> Bool {
+  sent = body.read() catch _ { return false }
   sent.at("password").has_value()
 }
 
