@@ -1629,6 +1629,49 @@ test "a plot shows nothing from the diary to a helper, a neighbor or the steward
   })
 }
 
+// ## When a member has gone
+
+// Ann leaves, or the steward removes her.
+fn see_off(ann: TestClient, steward: TestClient, is_removed: Bool) -> Reply {
+  if is_removed { steward.delete("/members/ann") } else { ann.delete("/me") }
+}
+
+test "a member's plot goes to someone who joins at once, even after a crash" {
+  (is_removed, crashes) = (each(true, false), each(false, true))
+  with_server(() => {
+    (steward, ann, _, _) = lettuce_garden()
+    simulate(only: [], () => {
+      expect see_off(ann, steward, is_removed).status() == 204
+      if crashes {
+        kill()
+        start([])
+      }
+
+      expect join_as("dan").int_at("plot") == 0
+    })
+  })
+}
+
+test "a member's plants and loans have gone as soon as she has" {
+  (is_removed, picks_first) = (each(true, false), each(true, false))
+  with_server(() => {
+    (steward, ann, bob, _) = lettuce_garden()
+    _ = sow(ann, "lettuce", 0, [0])
+    _ = lend(ann, "bob", 30)
+    end_days(steward, 5)
+    simulate(only: [], () => {
+      expect see_off(ann, steward, is_removed).status() == 204
+      if picks_first {
+        refusal = bob.post("/plots/0/pick", "")
+        expect refusal.status() == 403 and refusal.text_at("error") == "not_your_plot"
+      }
+
+      plot = bob.get("/plots/0")
+      expect plot.json_at("owner") == "null" and not plot.contains("lettuce")
+    })
+  })
+}
+
 // ## Against a plain model
 
 type Member = ann | bo | cy
