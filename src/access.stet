@@ -11,7 +11,10 @@ pub fn member_named(tx: Tx, name: Str) -> Member { error.found(tx.members.any_by
 
 // Removes any member but the last steward. The check is in the same change as the removal, so two
 // stewards can't each count on the other to stay.
-pub fn remove_account(edit tx: Tx, id: Str, permission: members.Permission) {
+pub fn remove_account(state: State, edit tx: Tx, id: Str, permission: members.Permission) {
+  // No other module may remove an account, so none ever goes before what its member held.
+  claim if succeeds { state.has_nothing_of(id) }
+
   was_steward = error.found(tx.members.get(id)).role >= steward_role
 
   // This comes first, so that a caller who lacks the permission is told that. A failure undoes it.

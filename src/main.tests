@@ -90,7 +90,6 @@ test "the steward can remove a member, whose plot goes to the next to join" {
     expect steward.delete("/members/steward").status() == 403
     expect steward.delete("/members/ann").status() == 204
     expect ann.get("/garden").status() == 401
-    wait(10s)
     expect bo.get("/plots/0").json_at("owner") == "null"
     expect bo.get("/garden/map").contains("0: (vacant)")
     expect sign_up("cy").get("/garden").int_at("your_plot") == 0
@@ -103,7 +102,6 @@ test "the steward can remove a member whose name looks like an email address" {
     (steward, eve) = (log_in("steward"), sign_up(name))
     expect steward.delete("/members/{name}").status() == 204
     expect eve.get("/garden").status() == 401
-    wait(10s)
     expect steward.get("/plots/0").json_at("owner") == "null"
   })
 }
@@ -504,7 +502,6 @@ test "a loan goes one way, and can't be passed on or inherited" {
     expect tend(cy, "water", 0, [0]).status() == 403
 
     expect ann.delete("/me").status() == 204
-    wait(10s)
     expect tend(bo, "water", 0, [0]).status() == 403
     expect sign_up("ann").get("/garden").int_at("your_plot") == 0
     expect tend(bo, "water", 0, [0]).status() == 403
@@ -650,7 +647,6 @@ test "nobody can join as anything that's shown for a member who has left" (is_ca
     end_days(steward, 2)
     _ = bo.post("/plots/0/pick", "")
     expect bo.delete("/me").status() == 204
-    wait(10s)
 
     on_map = ann.get("/garden/map").body.cut_text("1: ").1 else panic("the map lists plot 1")
     diary = ann.get("/diary")
@@ -754,7 +750,6 @@ test "a diary names the crop that drank the water uphill, up to the last short d
     expect slope.dan.get("/diary").body == page.body
 
     expect slope.steward.delete("/members/ann").status() == 204
-    wait(10s)
     expect slope.stunted() == [lack, "A former gardener's rice drank 315 water uphill of it."]
   })
 }
@@ -1202,7 +1197,6 @@ test "orders go with their owner, and the plot's next owner doesn't inherit them
     _ = renew(bob)
     end_days(steward, 2)
     _ = steward.delete("/members/ann")
-    wait(10s)
     dan = sign_up("dan")
     expect dan.get("/garden").int_at("your_plot") == 0
     _ = lend(dan, "bob", 9)
@@ -1770,7 +1764,6 @@ fn send(action: Action, steward: TestClient, edit gardeners: [TestClient]) -> Re
     :clear_diary(owner) => gardeners[Int(owner)].delete("/diary")
     :rejoin(member) => {
       expect steward.delete("/members/{member.name}").status() == 204
-      wait(10s)
       gardeners[Int(member)] = sign_up(member.name)
       gardeners[Int(member)].get("/garden")
     }

@@ -641,6 +641,19 @@ pub fn State.assign_plot(edit self, member: Str) -> PlotNumber {
   fail error.conflict("Every plot is taken.", code: "garden_full")
 }
 
+// Whether a member has no plot, basket, diary, orders or log, and no loan either way.
+pub spec fn State.has_nothing_of(self, member: Str) -> Bool {
+  (every number: Int { @plots.row(number)?.owner != member })
+    and (every key: (Text, Text) {
+      key.0 != member or (@baskets.row(key) is none and @diaries.row(key) is none)
+    })
+    and @orders.row(member) is none
+    and (every key: (Text, Int) { key.0 != member or @runs.row(key) is none })
+    and every key: (Text, Text) {
+      (key.0 != member and key.1 != member) or @loans.row(key) is none
+    }
+}
+
 // The library calls this as the member who was removed.
 pub fn State.remove_member(edit self, edit tx: Tx, _member_id: Str) {
   // A new table won't compile until it's listed here.

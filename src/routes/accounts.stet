@@ -54,8 +54,8 @@ fn leave(caller: SignedIn<Text>, request: Request, body: http.Later<json.Doc>) -
     members.confirm_caller(request, caller, none, database, grace: 600s)
   }
 
-  database.write(request, caller, (_, tx) => {
-    access.remove_account(edit tx, tx.user_id, members.as_self())
+  database.write(request, caller, (state, tx) => {
+    access.remove_account(state, edit tx, tx.user_id, members.as_self())
     http.empty(204)
   })
 }
@@ -68,9 +68,9 @@ fn has_json_password(body: http.Later<json.Doc>) -> Bool {
 
 // This is how the steward frees a plot whose gardener isn't coming back.
 fn remove(steward: Staff<Text>, request: Request, name: Str) -> Response {
-  database.write(request, steward, (_, tx) => {
+  database.write(request, steward, (state, tx) => {
     member = access.member_named(tx, name)
-    access.remove_account(edit tx, member.id, members.as_staff(steward))
+    access.remove_account(state, edit tx, member.id, members.as_staff(steward))
     http.empty(204)
   })
 }
