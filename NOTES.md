@@ -23,6 +23,8 @@ None.
 13. When a day ends, nothing happens to my plot but my own orders and the day itself, whoever else's
     orders run.
 14. A wrong password never erases an account.
+15. Once I'm told that a member has gone, no request finds them still holding a plot or a loan, even
+    after a crash.
 
 ## Other rules
 - The garden stands still while the server is down. However many days were missed, only one passes
@@ -69,8 +71,9 @@ None.
   orders, even bad ones. A plot that hasn't been laid out gets 404, as on other routes.
 - Orders can be renewed even if one of their crops has been removed.
 - There are at most 200 crops. A name has 1 to 30 of a to z, 0 to 9 and -.
-- A member who leaves or is removed loses their plants, basket, diary and loans, and other diaries
-  call them "A former gardener". Their plot keeps its soil and weeds, and goes to the next to join.
+- A member who leaves or is removed loses their plants, basket, diary, orders and loans before the
+  204, and other diaries call them "A former gardener". Their plot keeps its soil and weeds, and goes
+  to the next to join.
 - A member's name is only a label, which every member can see. Apart from the two reserved names, it
   may mislead: it may be an email address that nobody has checked, or look like another's name.
 - Only joining refuses a reserved name, and `STEWARD_NAME` doesn't. A member who already has one

@@ -9,9 +9,9 @@ import ./state { State, database, steward_role }
 // Finds any member. A name is only a label here, even if it looks like an email address.
 pub fn member_named(tx: Tx, name: Str) -> Member { error.found(tx.members.any_by_name(name)) }
 
-// Removes any member but the last steward. The check is in the same change as the removal, so two
-// stewards can't each count on the other to stay.
-pub fn remove_account(state: State, edit tx: Tx, id: Str, permission: members.Permission) {
+// Removes any member but the last steward, with all that they hold. The check is in the same change
+// as the removal, so two stewards can't each count on the other to stay.
+pub fn remove_account(edit state: State, edit tx: Tx, id: Str, permission: members.Permission) {
   // No other module may remove an account, so none ever goes before what its member held.
   claim if succeeds { state.has_nothing_of(id) }
 
@@ -25,6 +25,8 @@ pub fn remove_account(state: State, edit tx: Tx, id: Str, permission: members.Pe
       code: "last_steward",
     )
   }
+
+  state.remove_member(id)
 }
 
 // Returns a plot that the caller owns.

@@ -1666,6 +1666,42 @@ test "a member's plants and loans have gone as soon as she has" {
   })
 }
 
+test "a full diary goes at once too" {
+  is_removed = each(true, false)
+  with_server(() => {
+    (steward, ann, _, _) = lettuce_garden()
+    for _ in 0..2000 by 16 {
+      _ = sow(ann, "lettuce", 0, whole_plot)
+      _ = tend(ann, "uproot", 0, whole_plot)
+    }
+
+    expect sow(ann, "lettuce", 0, [0]).status() == 409
+    expect see_off(ann, steward, is_removed).status() == 204
+    expect join_as("dan").int_at("plot") == 0
+  })
+}
+
+test "whatever fails, and whoever else is busy, a member goes with all that she holds or stays" {
+  is_removed = each(true, false)
+  with_server(() => {
+    (steward, ann, bob, cat) = lettuce_garden()
+    _ = sow(ann, "lettuce", 0, [0])
+    _ = lend(ann, "bob", 30)
+    replies = simulate(() => tasks.map_index(4, at => match at {
+      0 => see_off(ann, steward, is_removed)
+      1 => sow(bob, "lettuce", 0, [1])
+      2 => lend(cat, "ann", 30)
+      else => lend(ann, "cat", 30)
+    }))
+
+    has_gone = ann.get("/day").status() == 401
+    expect has_gone or replies[0].end is not :status(204)
+    expect bob.get("/plots/0").contains("lettuce") == not has_gone
+    expect tend(bob, "water", 0, [0]).status() == if has_gone { 403 } else { 200 }
+    expect join_as("dan").int_at("plot") == if has_gone { 0 } else { 3 }
+  })
+}
+
 // ## Against a plain model
 
 type Member = ann | bo | cy

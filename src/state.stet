@@ -87,7 +87,7 @@ pub State is saved_state.Stored {
     )
 
     stays_with_owner = plots.all_changes(before.plots, (_, old_plot, new_plot) => {
-      new_plot is some(plot) and may_hand_over(tx.user_id, from: old_plot?.owner, to: plot.owner)
+      new_plot is some(plot) and may_hand_over(tx, from: old_plot?.owner, to: plot.owner)
     })
 
     kept_stays_with_owner = tx.keeps_rule("nobody's plot is taken from them", stays_with_owner)
@@ -102,7 +102,8 @@ pub State is saved_state.Stored {
 
     only_tenders = plots.all_changes(before.plots, (_, old_plot, new_plot) => {
       match old_plot?.owner {
-        some(owner) => before.may_tend(tx.user_id, owner)
+        some(owner) =>
+          before.may_tend(tx.user_id, owner) or (new_plot?.owner is none and may_give_up(tx, owner))
         none => new_plot?.owner == tx.user_id
       }
     })
@@ -119,7 +120,7 @@ pub State is saved_state.Stored {
 
     only_owner_uproots = ends_day or all_plant_changes(before, after, (number, was, _) => {
       is_growing = was is some(plant) and plant.age < plant.crop.days_to_ripen
-      not is_growing or before.plots.get(number)?.owner == tx.user_id
+      not is_growing or (before.plots.get(number)?.owner is some(owner) and may_give_up(tx, owner))
     })
 
     kept_only_owner_uproots = tx.keeps_rule("only its owner uproots a plant", only_owner_uproots)
@@ -160,7 +161,7 @@ pub State is saved_state.Stored {
     proved require kept_none_picked
 
     only_lender = loans.all_changes(before.loans, ((owner, helper), _, loan) => {
-      owner == tx.user_id or (helper == tx.user_id and loan is none)
+      owner == tx.user_id or (loan is none and (may_give_up(tx, owner) or may_give_up(tx, helper)))
     })
 
     kept_only_lender = tx.keeps_rule("only its owner lends a plot", only_lender)
@@ -177,7 +178,7 @@ pub State is saved_state.Stored {
     })
 
     none_made = ends_day or baskets.all_changes(before.baskets, ((owner, crop_name), _, amount) => {
-      has_left = owner == tx.user_id and amount is none and after.plot_owned_by(owner) is none
+      has_left = may_give_up(tx, owner) and amount is none and after.plot_owned_by(owner) is none
       gain = gained(before, after, owner, crop_name)
       has_left
         or gain == 0
@@ -189,7 +190,7 @@ pub State is saved_state.Stored {
     proved require kept_harvest
 
     own_diary = diaries.all_changes(before.diaries, ((owner, _), _, entry) => {
-      owner == tx.user_id or (entry is not none and before.may_tend(tx.user_id, owner))
+      if entry is none { may_give_up(tx, owner) } else { before.may_tend(tx.user_id, owner) }
     })
 
     kept_own_diary = tx.keeps_rule(
@@ -246,7 +247,11 @@ pub State is saved_state.Stored {
     )
 
     own_orders = orders.all_changes(before.orders, (owner, was, now) => {
-      owner == tx.user_id or was?.steps == now?.steps
+      if now is none {
+        may_give_up(tx, owner)
+      } else {
+        owner == tx.user_id or was?.steps == now?.steps
+      }
     })
 
     kept_own_orders = tx.keeps_rule("only their owner writes or removes orders", own_orders)
@@ -263,7 +268,7 @@ pub State is saved_state.Stored {
     proved require kept_called_in
 
     only_kept = runs.all_changes(before.runs, ((owner, run_day), was, now) => {
-      run = now else return owner == tx.user_id or orders_ran(before, after, owner)
+      run = now else return may_give_up(tx, owner) or orders_ran(before, after, owner)
       due = before.orders.get(owner) else return false
       (ends_day and was is none and run_day == before.day)
         and (run.keeper == due.keeper and before.may_tend(run.keeper, owner))
@@ -289,9 +294,16 @@ fn all_plant_changes(before: State, after: State, rule: fn(Int, Plant?, Plant?) 
 
 fn plant_in(plot: Plot?, square: SquareNumber) -> Plant? { (try plot).squares[square].plant }
 
-// A member can take a plot that has no owner, or give up their own.
-fn may_hand_over(member: Str, from: Text?, to: Text?) -> Bool {
-  from == to or (from is none and to == member) or (from == member and to is none)
+// Whether this change may erase what's `member`'s. They may, and so may a steward, if the change
+// leaves them with no account.
+fn may_give_up(tx: Tx, member: Str) -> Bool {
+  member == tx.user_id or (tx.role >= steward_role and tx.members.get(member) is none)
+}
+
+// A member can take a plot that has no owner. Any other has to be given up first.
+fn may_hand_over(tx: Tx, from: Text?, to: Text?) -> Bool {
+  from == to
+    or if from is some(owner) { to is none and may_give_up(tx, owner) } else { to == tx.user_id }
 }
 
 pub fn State.may_tend(self, member: Str, owner: Str) -> Bool {
@@ -475,7 +487,7 @@ pub fn State.last_day_of_orders(self, owner: Str, people: Members) -> Int? {
 
   orders = try @orders.get(owner)
 
-  // A member who has just been removed may still have orders and loans for a moment.
+  // Orders outlast their keeper, and an earlier release may have left those of a removed owner.
   if people.get(owner) is none or people.get(orders.keeper) is none { return none }
 
   var last_day = orders.kept_until()
@@ -654,8 +666,9 @@ pub spec fn State.has_nothing_of(self, member: Str) -> Bool {
     }
 }
 
-// The library calls this as the member who was removed.
-pub fn State.remove_member(edit self, edit tx: Tx, _member_id: Str) {
+pub fn State.remove_member(edit self, member: Str) {
+  claim @has_nothing_of(member)
+
   // A new table won't compile until it's listed here.
   State {
     seed: _,
@@ -669,11 +682,11 @@ pub fn State.remove_member(edit self, edit tx: Tx, _member_id: Str) {
     runs: _,
   } = self
 
-  if @plot_owned_by(tx.user_id) is some(number) { _ = @plots.update(number, plot => plot.vacate()) }
-  if @plot_owned_by(tx.user_id) is not none { panic("nobody has two plots") }
-  _ = @baskets.remove_range(:under(tx.user_id))
-  _ = @diaries.remove_range(:under(tx.user_id))
-  @remove_orders(tx.user_id)
-  _ = @loans.remove_range(:under(tx.user_id))
-  for key in @loans.all_with_key(it => it.helper, tx.user_id).keys() { @loans.remove(key) }
+  if @plot_owned_by(member) is some(number) { _ = @plots.update(number, plot => plot.vacate()) }
+  if @plot_owned_by(member) is not none { panic("nobody has two plots") }
+  _ = @baskets.remove_range(:under(member))
+  _ = @diaries.remove_range(:under(member))
+  @remove_orders(member)
+  _ = @loans.remove_range(:under(member))
+  for key in @loans.all_with_key(it => it.helper, member).keys() { @loans.remove(key) }
 }

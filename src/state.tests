@@ -123,7 +123,7 @@ test "what's picked goes to the plot's owner" {
 }
 
 test "a member who leaves takes their plants, basket, diary, orders and loans, and nobody else's" {
-  var garden = ripe_garden(), tx = saved_state.fake_tx("ann", Moment.epoch())
+  var garden = ripe_garden()
   for member in ["ann", "bo"] {
     garden.baskets.put((member, "kale"), 3)
     garden.diaries.put((member, "1"), blank_entry)
@@ -132,13 +132,40 @@ test "a member who leaves takes their plants, basket, diary, orders and loans, a
   }
 
   for helper in ["ann", "cy"] { garden.loans.put(("bo", helper), Loan { last_day: 1 }) }
-  expect broken_by(garden, "ann", state => state.remove_member(edit tx, "ann")) is none
-  garden.remove_member(edit tx, "ann")
+  expect broken_by(garden, each("ann", "steward"), state => state.remove_member("ann")) is none
+  expect broken_by(garden, each("bo", ""), state => state.remove_member("ann")) is not none
+  garden.remove_member("ann")
   expect garden.baskets.all().keys() == [("bo", "kale")]
   expect garden.diaries.all().keys() == [("bo", "1")]
   expect garden.orders.all().keys() == ["bo"] and garden.runs.all().keys() == [("bo", 1)]
   expect garden.loans.all().keys() == [("bo", "cy")]
   expect garden.plots.get(0) == Plot { ..Plot("ann"), owner: none }
+}
+
+type Holding = plot | basket | diary | orders | log | lent | borrowed
+
+fn State.give(edit self, member: Str, holding: Holding, neighbor: Str) {
+  match holding {
+    :plot => _ = @assign_plot(member)
+    :basket => @baskets.put((member, "kale"), 3)
+    :diary => @diaries.put((member, "1"), blank_entry)
+    :orders => @orders.put(member, picking)
+    :log => @runs.put((member, 1), Run { keeper: member, outcomes: [] })
+    :lent => @loans.put((member, neighbor), Loan { last_day: 1 })
+    :borrowed => @loans.put((neighbor, member), Loan { last_day: 1 })
+  }
+}
+
+test "the steward erases nothing of a member's unless their account goes too" {
+  var tx = saved_state.fake_tx("steward", Moment.epoch(), steward_role)
+  ann = members.add_account(edit tx, "ann", members.no_password(), database).id
+  bo = members.add_account(edit tx, "bo", members.no_password(), database).id
+  var garden = State {}
+  garden.give(ann, each(Holding.all), neighbor: bo)
+  var after = copy garden
+  after.remove_member(ann)
+  saved_state.run_rules(garden, after, edit tx)
+  expect tx.broken_rule is not none
 }
 
 const blank_entry = Entry { crop_name: "radish", crop: radish, plot: 0, square: 0, planted_on: 1 }

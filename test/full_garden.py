@@ -114,6 +114,17 @@ def write_longest_orders(steward, tokens):
         call(token, "PUT", f"/plots/{plot}/orders", {"steps": steps})
 
 
+def replace_gardeners(steward, tokens):
+    """Whoever joins straight after a member has gone gets their plot, the only free one."""
+    for plot in range(10):
+        name = call(steward, "GET", f"/plots/{plot}")["owner"]
+        if plot % 2 == 0:
+            call(steward, "DELETE", "/members/" + name, status=204)
+        else:
+            call(tokens[plot], "DELETE", "/me", {"password": PASSWORD}, 204)
+        assert join(PLOTS + plot)["plot"] == plot
+
+
 def run(last_part):
     server = start_ready(SEED="1")
     try:
@@ -149,6 +160,7 @@ def run(last_part):
         server.wait()
         server = start_ready(DAY_LENGTH="87600h")  # so that only the steward ends days
         last_part(steward, tokens)
+        replace_gardeners(steward, tokens)
 
         server.terminate()
         assert server.wait(30) == 0

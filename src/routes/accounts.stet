@@ -7,7 +7,7 @@ import server/members
 import server/verbs { Verbs }
 import /src/access
 import /src/stand_ins
-import /src/state { State, database }
+import /src/state { database }
 
 pub fn add_routes(edit router: http.Router<Text>) {
   router.write("POST /logout", log_out)
@@ -20,7 +20,9 @@ pub fn add_routes(edit router: http.Router<Text>) {
     group.write("DELETE /me", leave)
   })
 
-  members.on_removed(edit router, database, State.remove_member)
+  // The library then erases the replies that it kept for the member's idempotency keys. Their rows
+  // have already gone, unless an earlier release was stopped partway through removing them.
+  members.on_removed(edit router, database, (state, tx, _) => state.remove_member(tx.user_id))
 }
 
 data Joined is Json { name: Text, plot: Int }
@@ -55,7 +57,7 @@ fn leave(caller: SignedIn<Text>, request: Request, body: http.Later<json.Doc>) -
   }
 
   database.write(request, caller, (state, tx) => {
-    access.remove_account(state, edit tx, tx.user_id, members.as_self())
+    access.remove_account(edit state, edit tx, tx.user_id, members.as_self())
     http.empty(204)
   })
 }
@@ -70,7 +72,7 @@ fn has_json_password(body: http.Later<json.Doc>) -> Bool {
 fn remove(steward: Staff<Text>, request: Request, name: Str) -> Response {
   database.write(request, steward, (state, tx) => {
     member = access.member_named(tx, name)
-    access.remove_account(state, edit tx, member.id, members.as_staff(steward))
+    access.remove_account(edit state, edit tx, member.id, members.as_staff(steward))
     http.empty(204)
   })
 }

@@ -22,7 +22,7 @@ fn list(caller: SignedIn<Text>, request: Request) -> Loans {
   database.read(request, state => loans_for(state, people, caller.id))
 }
 
-// A member who has just been removed has no name, and may still have loans for a moment.
+// `people` may be from a moment before `state`, so a loan can name someone who isn't among them.
 pub fn loans_for(state: State, people: Members, viewer: Str) -> Loans {
   lent = state.loans.all().under(viewer).to_list()
   borrowed = state.loans.all_with_key(it => it.helper, viewer).to_list()
