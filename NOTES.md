@@ -8,7 +8,8 @@ None.
 2. Roots that share a square never take more whole units than it holds, and what they take is gone
    from the soil.
 3. What's picked on my plot goes into my basket, once, whoever picks it.
-4. Nobody tends my plot but me and the helpers I've lent it to, and only until the loan ends.
+4. Nobody tends my plot but me and the helpers I've lent it to, and only until the loan ends. Others
+   can only weed a plot that's nobody's.
 5. Only the steward defines crops, and changing one doesn't change what I've already planted.
 6. Days pass one at a time, for the whole garden at once, and the same seed brings the same weather.
 7. My diary blames only a need that held my plant back, and only I can read it or my basket.

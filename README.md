@@ -136,7 +136,8 @@ such as `{"do":"water","done":["d1","c1"],"missed":["b1"],"why":"no_water"}`.
 | `GET /plots/:plot` | member | Each square's water, nutrient, weeds and plant. Its owner also sees what's holding each plant back |
 | `GET /crops` | member | The crops and their needs |
 | `POST /plots/:plot/plant` | owner, helper | Takes `crop` and `squares` |
-| `POST /plots/:plot/water`, `/compost`, `/weed` | owner, helper | Take `squares` |
+| `POST /plots/:plot/water`, `/compost` | owner, helper | Take `squares` |
+| `POST /plots/:plot/weed` | owner, helper, or any member if it's vacant | Takes `squares`. Weeding a vacant plot earns no line in any diary |
 | `POST /plots/:plot/pick` | owner, helper | Moves every ripe plant to the owner's basket |
 | `POST /plots/:plot/uproot` | owner | Takes `squares`, whose plants mustn't be ripe |
 | `PUT /plots/:plot/orders` | owner | Takes `steps`, which replace any old ones. Renews them, and keeps the log |

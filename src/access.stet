@@ -3,7 +3,7 @@ import error
 import server/members { Member }
 import server/saved_state { Tx }
 import ./hillside { PlotNumber }
-import ./plots { Plot }
+import ./plots { Chore, Plot }
 import ./state { State, database, steward_role }
 
 // Finds any member. A name is only a label here, even if it looks like an email address.
@@ -37,6 +37,12 @@ pub fn own_plot(state: State, tx: Tx, number: PlotNumber) -> Plot {
   }
 
   plot
+}
+
+// Returns a plot on which the caller may do this chore. Any member may weed one that's nobody's.
+pub fn plot_for_chore(state: State, tx: Tx, number: PlotNumber, chore: Chore) -> Plot {
+  if chore is :weed and state.plots.get(number) is some(plot) and plot.owner is none { return plot }
+  plot_to_tend(state, tx, number)
 }
 
 // Returns a plot that the caller owns or has on loan.

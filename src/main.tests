@@ -1702,6 +1702,67 @@ test "whatever fails, and whoever else is busy, a member goes with all that she 
   })
 }
 
+// ## Vacant plots
+
+test "any member may weed a vacant plot, until someone is given it, and earns no line for that" {
+  with_server(() => {
+    (steward, _, _, cat) = lettuce_garden()
+    expect steward.delete("/members/bob").status() == 204
+    end_days(steward, 60)
+    overgrown = cat.get("/plots/1")
+    for at in whole_plot { expect overgrown.int_at("squares.{at}.weeds") == 4 }
+    expect tend(anonymous(), "weed", 1, [0]).status() == 401
+    for squares in [List<Int>(), [0, 16]] { expect tend(cat, "weed", 1, squares).status() == 400 }
+    expect cat.get("/plots/1").body == overgrown.body
+
+    half = tend(cat, "weed", 1, whole_plot[..8])
+    expect half.int_at("squares.7.weeds") == 0 and half.int_at("squares.8.weeds") == 4
+    weeded = tend(steward, "weed", 1, whole_plot[8..])
+    expect weeded.body == overgrown.body.replace(`"weeds":4`, `"weeds":0`)
+    expect weeded.json_at("owner") == "null" and cat.get("/plots/1").body == weeded.body
+
+    var refusals: List<Reply> = [tend(cat, "weed", 0, [0])]
+    for member in [cat, steward] {
+      for job in ["water", "compost", "uproot"] { refusals.push(tend(member, job, 1, [0])) }
+      refusals.extend([
+        sow(member, "lettuce", 1, [0]),
+        member.post("/plots/1/pick", ""),
+        write_orders(member, the_round, 1),
+        renew(member, 1),
+      ])
+    }
+
+    expect tend(cat, "weed", 3, [0]).status() == 404
+    dan = sign_up("dan")
+    expect dan.get("/garden").int_at("your_plot") == 1
+    for member in [cat, steward] { refusals.push(tend(member, "weed", 1, [0])) }
+    for reply in refusals {
+      expect reply.status() == 403 and reply.text_at("error") == "not_your_plot"
+    }
+
+    expect sow(dan, "lettuce", 1, [0]).status() == 200
+    end_days(steward, 1)
+    expect dan.get("/diary").json_at("plants.0.helped")
+      == `[{"cause":"rain","text":"It rained on 1 day."}]`
+  })
+}
+
+test "weeding that races a join is done while the plot is vacant, or not at all" {
+  with_server(() => {
+    (steward, _, _, cat) = lettuce_garden()
+    _ = steward.delete("/members/bob")
+    end_days(steward, 60)
+    replies = simulate(only: [], () => tasks.map_index(2, at => {
+      if at == 0 { join_as("dan") } else { tend(cat, "weed", 1, [0]) }
+    }))
+
+    expect replies[0].int_at("plot") == 1
+    is_weeded = cat.get("/plots/1").int_at("squares.0.weeds") == 0
+    expect replies[1].status() == if is_weeded { 200 } else { 403 }
+    if is_weeded { expect replies[1].json_at("owner") == "null" }
+  })
+}
+
 // ## Against a plain model
 
 type Member = ann | bo | cy

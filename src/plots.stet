@@ -115,6 +115,18 @@ pub fn Plot.is_a_day_on(self, before: Plot) -> Bool {
   }
 }
 
+// Whether it's just as `before` was, but for weeds that have been pulled.
+pub fn Plot.is_only_weeded(self, before: Plot) -> Bool {
+  self == Plot { ..before, squares: @squares } and every at in 0..squares_per_plot {
+    was = before.squares[at]
+    Square { water, nutrient, plant, weeds, helps } = @squares[at]
+    (weeds is none or weeds == was.weeds)
+      and (water, nutrient) == (was.water, was.nutrient)
+      and plant == was.plant
+      and helps == was.helps
+  }
+}
+
 // Whether each square has the plant that it had.
 pub spec fn has_same_plants(before: [Square], after: [Square]) -> Bool {
   after.size == before.size
@@ -123,7 +135,7 @@ pub spec fn has_same_plants(before: [Square], after: [Square]) -> Bool {
 
 // ## Tending
 
-pub fn Plot.tended_for(self) -> Text { @owner else panic("nobody may tend a vacant plot") }
+pub fn Plot.tended_for(self) -> Text { @owner else panic("a vacant plot can only be weeded") }
 
 pub fn Plot.plant(edit self, square: SquareNumber, take plant: Plant) {
   if @squares[square].plant is not none {
@@ -187,7 +199,8 @@ pub fn Plot.do_chore(edit self, chore: Chore, square: SquareNumber, by: Str) {
       @scoops -= 1
       @squares[square].gain(:nutrient, nutrient_per_scoop, :composted(by))
     }
-    :weed => if @squares[square].weeds.take() is not none {
+    // Weeding a vacant plot earns no credit, even if someone is given it and plants there today.
+    :weed => if @squares[square].weeds.take() is not none and @owner is not none {
       @squares[square].helps.push_unique(:weeded(by))
     }
   }

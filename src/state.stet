@@ -105,6 +105,7 @@ pub State is saved_state.Stored {
         some(owner) =>
           before.may_tend(tx.user_id, owner) or (new_plot?.owner is none and may_give_up(tx, owner))
         none => new_plot?.owner == tx.user_id
+          or (old_plot is some(was) and new_plot is some(now) and now.is_only_weeded(was))
       }
     })
 

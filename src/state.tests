@@ -54,6 +54,35 @@ test "only its owner and their helpers tend a plot" {
     == "only its owner and their helpers tend a plot"
 }
 
+type Meddling = weed | water | compost | take_credit | sow_weeds | use_a_can
+
+fn meddle(edit state: State, how: Meddling) {
+  _ = state.plots.update(0, plot => {
+    plot.squares[0].weeds = none
+    match how {
+      :weed => {}
+      :water => plot.squares[0].water += 1
+      :compost => plot.squares[0].nutrient += 1
+      :take_credit => plot.squares[0].helps.push(:weeded("bo"))
+      :sow_weeds => plot.squares[1].weeds = plots.Weeds { height: 1 }
+      :use_a_can => plot.cans -= 1
+    }
+  })
+}
+
+test "others may weed a plot only while it's nobody's, and do nothing else there" {
+  var garden = two_neighbors()
+  _ = garden.plots.update(0, plot => plot.squares[0].weeds = plots.Weeds { height: 4 })
+  (is_vacant, how) = (each(true, false), each(Meddling.all))
+  if is_vacant { garden.remove_member("ann") }
+  expect broken_by(garden, each("bo", "steward"), state => meddle(edit state, how))
+    == if is_vacant and how is :weed {
+      none
+    } else {
+      "only its owner and their helpers tend a plot"
+    }
+}
+
 test "a helper may tend until the loan's last day is over" {
   var garden = two_neighbors()
   garden.loans.put(("ann", "bo"), Loan { last_day: 1 })
