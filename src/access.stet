@@ -26,6 +26,7 @@ pub fn remove_account(edit state: State, edit tx: Tx, id: Str, permission: membe
     )
   }
 
+  if tx.members.get(id) is not none { panic("the account has been removed") }
   state.remove_member(id)
 }
 

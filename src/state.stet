@@ -667,8 +667,20 @@ pub spec fn State.has_nothing_of(self, member: Str) -> Bool {
     }
 }
 
+// Whether each plot is as it was, unless it was `member`'s and is now vacant and bare of plants.
+spec fn only_vacates(before: State, after: State, member: Str) -> Bool {
+  every number: Int {
+    identical(after.plots.row(number), before.plots.row(number))
+      or (before.plots.row(number)?.owner == member
+        and after.plots.row(number) is some(now)
+        and now.owner is none
+        and every at in 0..squares_per_plot { now.squares[at].plant is none })
+  }
+}
+
 pub fn State.remove_member(edit self, member: Str) {
   claim @has_nothing_of(member)
+  claim only_vacates(old self, self, member)
 
   // A new table won't compile until it's listed here.
   State {

@@ -116,7 +116,13 @@ fn weed(caller: SignedIn<Text>, request: Request, plot: PlotNumber, chosen: Chos
 
 fn do_chore(edit state: State, tx: Tx, plot: PlotNumber, chore: Chore, chosen: Chosen) -> Response {
   var tended = access.plot_for_chore(state, tx, plot, chore)
-  for square in chosen.squares { tended.do_chore(chore, Int(square), tx.user_id) }
+  spec found = tended
+  for square in chosen.squares {
+    invariant if found.owner is none { tended.is_only_weeded(found) }
+
+    tended.do_chore(chore, Int(square), tx.user_id)
+  }
+
   save(edit state, tx, plot, tended)
 }
 
