@@ -18,8 +18,9 @@ None.
 9. A garden that has a steward always has one, even if two try to leave at once.
 10. My orders do only what their keeper could have done by hand just before the day ended, and leave
     the garden, diaries and baskets just as that would have.
-11. Orders that are due run exactly once for each day that ends, even across a crash, and nobody's
-    orders can stop a day from ending.
+11. Orders that are due run exactly once for each day that ends, even across a crash. Nobody's orders
+    can stop a day from ending, so long as the server has the memory that README.md gives for its
+    crops. With less, a day may not end until there's more, and nothing is lost.
 12. What a plot says about a plant's growth never disagrees with that plant's diary entry.
 13. When a day ends, nothing happens to my plot but my own orders and the day itself, whoever else's
     orders run.

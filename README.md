@@ -15,6 +15,39 @@ what helped or stunted each plant.
 | `SEED` | Decides the weather and all other chance, from the first start on | random |
 | `DAY_LENGTH` | How often a day ends, such as `10m` | `24h`, at midnight UTC |
 | `HOST`, `PORT`, `DATA` | Where it listens, and the folder for its data | `127.0.0.1`, `8080`, `data` |
+| `STET_MEMORY` | The most memory that it may use | All of the machine's or container's |
+
+### Memory
+
+Every diary is kept in memory, and days stop if that runs out. **A full garden with full diaries
+needs `STET_MEMORY=1G`** if its crops ripen in a day, and more if they take longer. That's 120
+members with 2,000 plants each, which orders can bring about in 125 days.
+
+An entry keeps each day of its plant's life, and each neighbor who helped or stunted it. So crops
+make it larger by a longer `days_to_ripen` and a wider `reach`, and so do many different crops side
+by side, long names, crops that enrich, and many helpers. These were measured with full diaries:
+
+| Crops | Most memory used | Set `STET_MEMORY` to |
+|-|-|-|
+| One, with 1 day to ripen and reach 0 | 240 MB | `1G` |
+| One, with 1 day and reach 1 | 420 MB | `1G` |
+| One, with 1 day and reach 2 | 520 MB | `1G` |
+| One, with 5 days and reach 1 | 530 MB | `2G` |
+| One, with 30 days and reach 1 | 780 MB | `2G` |
+| 200 that enrich, with the longest names, 120 days and reach 2 | About 4 GB, as 24 plots used 760 MB | `8G` |
+
+The server stops adding data at three quarters of its limit, so allow about twice what's used. None
+of these gardens had helpers or sent idempotency keys, whose replies stay in memory for a day.
+
+**How to tell.** The log warns "half of memory is used" well beforehand. Once memory has run out,
+`POST /day/end` gets 507 `memory`, and other writes may too. If it's the clock that can't end a day,
+the log says `"end the day" is stuck`, and that it ran out of memory. Either way the number in
+`GET /day` stays as it was, and none of that day's orders have run. `/healthz` still says `ok`.
+
+**What to do.** Restart the server with a larger `STET_MEMORY`, on a machine that has that much.
+Nothing is lost, and the days go on from the one that was stuck. If there's no more to give, ask
+members to clear their diaries with `DELETE /diary`, which still works. The steward can't do that for
+them.
 
 ## A first harvest
 
@@ -239,7 +272,9 @@ renewal doesn't shorten orders is checked at each one.
 - That a seed always brings the same skies, rain and other luck.
 - Whole days, with fallow soil and who gets credit or blame. src/day_model.tests compares them with
   a plain version, in random gardens.
-- That nobody's orders can stop a day from ending.
+- That nobody's orders can stop a day from ending, so long as the server has the memory given above.
+  slow/full_diaries.py fills the table's second garden within `1G`, and runs it out of `512M`. The
+  other rows were measured once.
 - That fair requests are accepted, and others get the right refusal. src/main.tests compares the
   server with a plain model of planting, lending, picking and leaving.
 - That orders leave plots, diaries and baskets just as their keeper's requests would have.

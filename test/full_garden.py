@@ -27,7 +27,7 @@ def start_ready(**settings):
     return server
 
 
-def call(token, method, path, body=None, status=200):
+def send(token, method, path, body=None):
     headers = {"content-type": "application/json"}
     if token:
         headers["authorization"] = "Bearer " + token
@@ -39,8 +39,13 @@ def call(token, method, path, body=None, status=200):
     connection.close()
     route = method + " /" + path.split("/")[1].split("?")[0]
     slowest[route] = max(slowest.get(route, 0), time.monotonic() - began)
-    assert reply.status == status, (method, path, reply.status, text)
-    return json.loads(text) if text.startswith("{") else text
+    return reply.status, json.loads(text) if text.startswith("{") else text
+
+
+def call(token, method, path, body=None, status=200):
+    got, reply = send(token, method, path, body)
+    assert got == status, (method, path, got, reply)
+    return reply
 
 
 def join(number, status=201):
