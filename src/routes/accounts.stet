@@ -9,15 +9,18 @@ import /src/access
 import /src/stand_ins
 import /src/state { database }
 
+// Erasing a full diary takes up to a tenth of a second, so this leaves room for a slow machine.
+const erasing = http.Options { cpu: 10s }
+
 pub fn add_routes(edit router: http.Router<Text>) {
   router.write("POST /logout", log_out)
-  router.write("DELETE /members/:name", remove)
+  router.with(erasing, group => group.write("DELETE /members/:name", remove))
 
   // These hash a password, so they get a longer time limit.
   router.with(members.slow, group => {
     group.write("POST /join", join)
     group.write("POST /login", log_in)
-    group.write("DELETE /me", leave)
+    group.with(erasing, inner => inner.write("DELETE /me", leave))
   })
 
   // The library then erases the replies that it kept for the member's idempotency keys. Their rows
