@@ -185,7 +185,7 @@ such as `{"do":"water","done":["d1","c1"],"missed":["b1"],"why":"no_water"}`.
 | `DELETE /diary` | member | Erases the plants that were picked or uprooted |
 | `PUT /crops/:name`, `DELETE /crops/:name` | steward | Define or remove a crop |
 | `POST /day/end` | steward | Ends the day now |
-| `DELETE /members/:name` | steward | Removes a member, and frees their plot |
+| `DELETE /members/:name` | steward | Removes a member. Their plot is free by the time of the reply, as it is after `DELETE /me` |
 
 A crop has `water` and `nutrient` (0 to 20), `light` (0 to 10), `reach` (0 to 2), `days_to_ripen`
 (1 to 120), `full_yield` (1 to 10,000), and optionally `enriches` (0 to 5).
@@ -210,10 +210,14 @@ trust the server library to store the data, and to say who is calling.
   within one unit. How much they ask of each square is only tested.
 - **Harvest.** Picking takes every ripe plant of a plot and no other, and puts their whole harvest in
   the owner's basket, whoever picks. Nothing else adds to a basket. Ripe crop and baskets are lost
-  only when their owner leaves.
+  only when their owner leaves or is removed.
 - **Plots.** Only you and your current helpers can tend your plot, and only you can uproot a plant,
-  or make or extend a loan. Your plot stays yours until you leave, and your plants then go too.
-  Working out a loan's last day is only tested.
+  or make or extend a loan. Your plot stays yours until you leave or are removed, and your plants
+  then go too. All that anyone can do to a vacant plot is take it, or pull its weeds, which leaves
+  no credit on its squares. Working out a loan's last day is only tested.
+- **Leaving.** Your plot, plants, basket, diary, orders, log and loans, both ways, go in the same
+  change as your account, so neither a request nor a crash can come between. The steward can erase
+  those only once your account has gone, and that's the one exception to each "only you" here.
 - **Crops.** Only the steward changes crops. A new plant belongs to the plot's owner, and keeps its
   crop as it was defined at planting. Nothing but a day changes its age or growth.
 - **Days** pass one at a time, and the seed never changes. Apart from what orders do, a day keeps
@@ -260,8 +264,8 @@ trust the server library to store the data, and to say who is calling.
   worded and ordered, or what an entry says of its ending, such as who picked it.
 - **Who gets a reply.** That each route builds its reply for the real caller, from the garden as it
   now is.
-- **Leaving.** What's proved is that your plot is given up only in your name, as it is when you
-  leave or are removed. That nobody but you or the steward can bring that about is only tested.
+- **Accounts.** That nobody but you or the steward can remove your account, and that a wrong password
+  never does.
 
 **Checked on every change,** which isn't saved otherwise: nobody has two plots, a vacant plot has no
 plants when it's handed on, a plant in the ground has an open diary entry, and the limits on crops
@@ -275,6 +279,8 @@ renewal doesn't shorten orders is checked at each one.
 - That nobody's orders can stop a day from ending, so long as the server has the memory given above.
   slow/full_diaries.py fills the table's second garden within `1G`, and runs it out of `512M`. The
   other rows were measured once.
+- That a rival is put down as "other crops" only beside 16 other lines that give the same resource.
+  src/diary.tests compares random entries with ones that have room for every name.
 - That fair requests are accepted, and others get the right refusal. src/main.tests compares the
   server with a plain model of planting, lending, picking and leaving.
 - That orders leave plots, diaries and baskets just as their keeper's requests would have.

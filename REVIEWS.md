@@ -1,5 +1,8 @@
 # Reviews
 
+Nothing below is still open. Each finding has been fixed, or settled by the owner as README.md and
+NOTES.md now have it.
+
 ## 2027-01-07, at 7b1d858
 
 Two small bugs. No lost data, wrong harvest, panic or leak was found.
