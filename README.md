@@ -163,7 +163,7 @@ such as `{"do":"water","done":["d1","c1"],"missed":["b1"],"why":"no_water"}`.
 | Route | Who | What it does |
 |-|-|-|
 | `POST /join`, `POST /login` | anyone | Take `name` and `password`. Joining gives you a plot |
-| `POST /logout`, `DELETE /me` | member | Leaving takes `password`, which you may leave out for ten minutes after logging in. A wrong one always gets 403 `bad_password` |
+| `POST /logout`, `DELETE /me` | member | Leaving takes `password`, which you may leave out for ten minutes after logging in. A wrong one gets 403 `bad_password` even then |
 | `GET /day` | member | The day's number, and the weather that it will end with |
 | `GET /garden`, `GET /garden/map` | member | Who has which plot, and a map in plain text |
 | `GET /plots/:plot` | member | Each square's water, nutrient, weeds and plant. Its owner also sees what's holding each plant back |
