@@ -7,7 +7,7 @@ import ./samples { pumpkin, radish, seedling }
 const dry_spell = 20
 
 // Plots 0, 1 and 2 are side by side, and plot 3 is below plot 0.
-fn four_plots() -> List<Plot> { ["ann", "bo", "cy", "di"].map(owner => Plot(owner)) }
+fn four_plots() -> List<Plot> { ["ann", "bob", "cat", "dan"].map(owner => Plot(owner)) }
 
 fn sow(edit plot: Plot, crop: Crop, squares: [Int]) {
   for square in squares { plot.plant(square, seedling(plot.owner else "nobody", crop)) }
@@ -102,10 +102,10 @@ test "care is credited only to plants that it reached, and only that day" {
   sow(edit plots[0], radish, [1])
   plots[0].squares[1].weeds = Weeds { height: 1 }
   plots[0].do_chore(:weed, 1, "ann")
-  plots[0].do_chore(:weed, 1, "bo")  // There's nothing left to pull.
-  plots[0].do_chore(:water, 1, "cy")
-  plots[0].do_chore(:compost, 2, "di")
-  expect report_on(edit plots, dry_spell).helped == [:weeded("ann"), :watered("cy")]
+  plots[0].do_chore(:weed, 1, "bob")  // There's nothing left to pull.
+  plots[0].do_chore(:water, 1, "cat")
+  plots[0].do_chore(:compost, 2, "dan")
+  expect report_on(edit plots, dry_spell).helped == [:weeded("ann"), :watered("cat")]
   expect report_on(edit plots, dry_spell + 1).helped == []
 }
 
@@ -131,7 +131,7 @@ test "roots over the fence help one plant, and are the other's rival" {
   expect reports[1].helped == [:soil_over_fence(0)]
   expect reports[0].stunted == [:exhausted_soil]
   expect reports[0].met.nutrient == 50
-  expect reports[0].taken == [Taking { by: :crop("bo", "sample"), nutrient: 2 }]
+  expect reports[0].taken == [Taking { by: :crop("bob", "sample"), nutrient: 2 }]
 }
 
 test "only the least-met need is blamed" {
@@ -153,7 +153,7 @@ type Pick = Int where 0 <= it < 6
 data Sown { nutrient: Nutrient, appetite: Pick, reach: Reach }
 
 test "the soil loses just what the plants grow by" (sown: [Sown; 32], seed: Int) {
-  var plots: List<Plot> = [Plot("ann"), Plot("bo")]
+  var plots: List<Plot> = [Plot("ann"), Plot("bob")]
   for spot, one in sown {
     crop = Crop { ..radish, water: 0, nutrient: appetites[one.appetite], reach: one.reach }
     sow(edit plots[spot / 16], crop, [spot % 16])

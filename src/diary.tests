@@ -19,7 +19,7 @@ fn day_with(nutrient: Int, taken: [Taking]) -> Report {
 }
 
 test "a rival is blamed for what it took before a shortage, and for nothing else" {
-  kale = Feeder.crop("bo", "kale")
+  kale = Feeder.crop("bob", "kale")
   var entry = new_entry
   for _ in 0..2 {
     entry.record(day_with(100, [Taking { by: kale, water: 1, nutrient: 3 }]))
@@ -38,20 +38,20 @@ test "a crowd of crops is put down to its owner, and nothing that it took is lef
   names = List.filled_by(40, number => "crop-{number}")
   var entry = new_entry
   for _ in 0..2 {
-    report = day_with(0, names.map(name => Taking { by: :crop("bo", name), nutrient: 1 }))
-    entry.record(Report { ..report, helped: names.map(name => Help.enriched("bo", name)) })
+    report = day_with(0, names.map(name => Taking { by: :crop("bob", name), nutrient: 1 }))
+    entry.record(Report { ..report, helped: names.map(name => Help.enriched("bob", name)) })
   }
 
   expect entry.rivals.size == 17 and entry.helped.size == 17
-  expect entry.rivals.get(:crop("bo", "crop-0"))?.nutrient.blamed == 2
-  expect entry.rivals.get(:crop("bo", none))?.nutrient.blamed == 2 * 24
-  expect entry.helped.get(:enriched("bo", none)) == 2
+  expect entry.rivals.get(:crop("bob", "crop-0"))?.nutrient.blamed == 2
+  expect entry.rivals.get(:crop("bob", none))?.nutrient.blamed == 2 * 24
+  expect entry.helped.get(:enriched("bob", none)) == 2
 }
 
-// Has each of Bo's crops in a range take this much.
+// Has each of Bob's crops in a range take this much.
 fn Entry.lose_to(edit self, from: Int, to: Int, water: Size, nutrient: Size) {
   for number in from..to {
-    @record(day_with(100, [Taking { by: :crop("bo", "crop-{number}"), water, nutrient }]))
+    @record(day_with(100, [Taking { by: :crop("bob", "crop-{number}"), water, nutrient }]))
   }
 }
 
@@ -62,24 +62,25 @@ test "the first 16 rivals are named for whatever they go on to take" {
   entry.lose_to(0, 33, water: 1, nutrient: 1)
   one = Toll { taken: 1 }
   expect entry.rivals.size == 33
-  expect entry.rivals.get(:crop("bo", "crop-15"))
+  expect entry.rivals.get(:crop("bob", "crop-15"))
     == Rivalry { water: one, nutrient: Toll { taken: 2 } }
-  expect entry.rivals.get(:crop("bo", none)) == Rivalry { water: one, nutrient: Toll { taken: 17 } }
+  expect entry.rivals.get(:crop("bob", none))
+    == Rivalry { water: one, nutrient: Toll { taken: 17 } }
 }
 
 test "a saved entry that lost a name too soon keeps that figure, and has room for 16 more" {
   var entry = new_entry
   entry.lose_to(0, 16, water: 0, nutrient: 1)
   lost = Rivalry { water: Toll { taken: 15, blamed: 15 } }
-  entry.rivals[:crop("bo", none)] = lost
+  entry.rivals[:crop("bob", none)] = lost
   entry.lose_to(16, 32, water: 1, nutrient: 0)
-  expect entry.rivals.size == 33 and entry.rivals.get(:crop("bo", none)) == lost
+  expect entry.rivals.size == 33 and entry.rivals.get(:crop("bob", none)) == lost
 }
 
 // Any of 40 crops and some weeds. A third take only water, and a third only nutrient.
 fn any_taking(edit dice: random.Rng) -> Taking {
   number = dice.below(44)
-  owner = if number % 2 == 0 { "bo" } else { "cy" }
+  owner = if number % 2 == 0 { "bob" } else { "cat" }
   Taking {
     by: if number < 40 { :crop(owner, "crop-{number}") } else { :weeds(number, none) },
     water: if number % 3 == 0 { 0 } else { dice.below(3) },
@@ -145,7 +146,7 @@ test "whoever takes what, a crop is named for all that it took, unless 16 other 
 
 // Whether a rival that took some of each is blamed for water, and for nutrient.
 fn blame_for(water: Int, nutrient: Int, light: Int) -> (Bool, Bool) {
-  report = day_with(100, [Taking { by: :crop("bo", "kale"), water: 1, nutrient: 1 }])
+  report = day_with(100, [Taking { by: :crop("bob", "kale"), water: 1, nutrient: 1 }])
   var entry = new_entry
   entry.record(Report { ..report, met: Met { water, nutrient, light } })
   expect entry.is_fair()
@@ -171,7 +172,7 @@ test "an entry is unfair if it blames a need that never held the plant back" {
 
   toll = Toll { taken: 1, blamed: 1 }
   var entry = shaded
-  entry.rivals[:crop("bo", "kale")] = each(Rivalry { water: toll }, Rivalry { nutrient: toll })
+  entry.rivals[:crop("bob", "kale")] = each(Rivalry { water: toll }, Rivalry { nutrient: toll })
   expect not entry.is_fair()
 }
 
@@ -192,11 +193,11 @@ fn Entry.lines(self) -> List<Text> {
 test "uphill lines come after the rivals, largest first" {
   drinks = [
     Taking { by: :weeds(0, none), water: 6 },
-    Taking { by: :crop("bo", "rice"), water: 20 },
+    Taking { by: :crop("bob", "rice"), water: 20 },
     Taking { by: :weeds(0, 1), water: 7 },
   ]
 
-  rivals = [Taking { by: :crop("bo", "rice"), water: 2 }, Taking { by: :weeds(3, 0), water: 1 }]
+  rivals = [Taking { by: :crop("bob", "rice"), water: 2 }, Taking { by: :weeds(3, 0), water: 1 }]
   var entry = new_entry
   entry.record(Report { ..day_below(dry, drinks), stunted: [:dry_soil], taken: copy rivals })
   expect entry.lines() == [
@@ -210,16 +211,16 @@ test "uphill lines come after the rivals, largest first" {
 }
 
 test "a crowd uphill is put down to its owner, and takes no room from the rivals" {
-  crowd = List.filled_by(20, number => Taking { by: :crop("bo", "crop-{number}"), water: 1 })
+  crowd = List.filled_by(20, number => Taking { by: :crop("bob", "crop-{number}"), water: 1 })
   var entry = new_entry
   for _ in 0..2 {
     entry.record(day_below(dry, crowd + [Taking { by: :weeds(0, none), water: 1 }]))
   }
 
-  entry.record(day_with(0, [Taking { by: :crop("bo", "kale"), nutrient: 1 }]))
+  entry.record(day_with(0, [Taking { by: :crop("bob", "kale"), nutrient: 1 }]))
 
-  expect entry.uphill.size == 18 and entry.rivals.keys() == [:crop("bo", "kale")]
-  expect entry.uphill.get(each(Feeder.crop("bo", "crop-15"), :weeds(0, none)))?.blamed == 2
+  expect entry.uphill.size == 18 and entry.rivals.keys() == [:crop("bob", "kale")]
+  expect entry.uphill.get(each(Feeder.crop("bob", "crop-15"), :weeds(0, none)))?.blamed == 2
   expect entry.lines()[1]
     == "uphill_crop: A former gardener's other crops drank 8 water uphill of it."
 }
@@ -227,9 +228,9 @@ test "a crowd uphill is put down to its owner, and takes no room from the rivals
 test "nobody uphill is blamed if the plant lacked something else more than water" {
   var entry = new_entry
   met = each(Met { ..dry, nutrient: 49 }, Met { ..dry, light: 49 })
-  entry.record(day_below(met, [Taking { by: :crop("bo", "rice"), water: 5 }]))
+  entry.record(day_below(met, [Taking { by: :crop("bob", "rice"), water: 5 }]))
   expect entry.lines().is_empty() and entry.is_fair()
 
-  entry.uphill[:crop("bo", "rice")] = Toll { taken: 5, blamed: 5 }
+  entry.uphill[:crop("bob", "rice")] = Toll { taken: 5, blamed: 5 }
   expect not entry.is_fair()
 }

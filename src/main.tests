@@ -8,11 +8,7 @@ import server/two_worlds
 
 with scenarios
 
-const usual_settings: List<Text> = [
-  "SEED=7",
-  "STEWARD_NAME=steward",
-  "STEWARD_PASSWORD=steward password",
-]
+const usual_settings: List<Text> = ["SEED=7", "STEWARD_NAME=sam", "STEWARD_PASSWORD=sam password"]
 
 fn with_server(scene: fn()) { scenarios.run(main, settings: usual_settings, scene) }
 
@@ -29,7 +25,7 @@ const radish = `{"water":1,"nutrient":1,"light":1,"reach":0,"days_to_ripen":2,"f
 
 // Returns the steward, who has defined the radish. Its needs are small enough to be met on any day.
 fn steward_with_radish() -> TestClient {
-  steward = log_in("steward")
+  steward = log_in("sam")
   expect steward.put("/crops/radish", radish).status() == 200
   steward
 }
@@ -52,7 +48,7 @@ test "the steward defines and removes crops, and they outlast a crash" {
 
 test "a crop's name and numbers are checked" {
   with_server(() => {
-    steward = log_in("steward")
+    steward = log_in("sam")
     expect steward.put("/crops/Big%20Kale", radish).text_at("field") == "name"
     instant = radish.replace(`"days_to_ripen":2`, `"days_to_ripen":0`)
     expect steward.put("/crops/kale", instant).text_at("field") == "days_to_ripen"
@@ -63,11 +59,11 @@ test "a crop's name and numbers are checked" {
 
 test "members who join at once each get a plot of their own" {
   with_server(() => {
-    names = ["ann", "bo", "cy"]
+    names = ["ann", "bob", "cat"]
     gardeners = simulate(only: [], () => tasks.map_index(3, at => sign_up(names[at])))
     plots = gardeners.map(gardener => gardener.get("/garden").int_at("your_plot"))
     expect plots.sorted() == [0, 1, 2]
-    expect gardeners[0].get("/plots/{plots[1]}").text_at("owner") == "bo"
+    expect gardeners[0].get("/plots/{plots[1]}").text_at("owner") == "bob"
     expect gardeners[0].get("/plots/3").status() == 404
   })
 }
@@ -85,21 +81,21 @@ test "a repeated join is refused, even with the same key, and its sender can log
 
 test "the steward can remove a member, whose plot goes to the next to join" {
   with_server(() => {
-    (steward, ann, bo) = (log_in("steward"), sign_up("ann"), sign_up("bo"))
-    expect bo.delete("/members/ann").status() == 403
-    expect steward.delete("/members/steward").status() == 403
+    (steward, ann, bob) = (log_in("sam"), sign_up("ann"), sign_up("bob"))
+    expect bob.delete("/members/ann").status() == 403
+    expect steward.delete("/members/sam").status() == 403
     expect steward.delete("/members/ann").status() == 204
     expect ann.get("/garden").status() == 401
-    expect bo.get("/plots/0").json_at("owner") == "null"
-    expect bo.get("/garden/map").contains("0: (vacant)")
-    expect sign_up("cy").get("/garden").int_at("your_plot") == 0
+    expect bob.get("/plots/0").json_at("owner") == "null"
+    expect bob.get("/garden/map").contains("0: (vacant)")
+    expect sign_up("cat").get("/garden").int_at("your_plot") == 0
   })
 }
 
 test "the steward can remove a member whose name looks like an email address" {
   name = each("eve@example.com", "e@x", "eve@")
   with_server(() => {
-    (steward, eve) = (log_in("steward"), sign_up(name))
+    (steward, eve) = (log_in("sam"), sign_up(name))
     expect steward.delete("/members/{name}").status() == 204
     expect eve.get("/garden").status() == 401
     expect steward.get("/plots/0").json_at("owner") == "null"
@@ -111,7 +107,7 @@ test "an old session needs the password to delete the account" {
     ann = sign_up("ann")
     wait(day)
     expect ann.delete("/me").status() == 403
-    expect ann.call("DELETE", "/me", `{"password":"bo password"}`).text_at("error")
+    expect ann.call("DELETE", "/me", `{"password":"bob password"}`).text_at("error")
       == "bad_password"
     expect ann.call("DELETE", "/me", `{"password":"ann password"}`).status() == 204
   })
@@ -178,14 +174,14 @@ fn leave(member: TestClient, name: Str) -> Reply {
 
 test "the last steward can't leave until there's another" {
   with_server(() => {
-    (steward, _) = (log_in("steward"), sign_up("ann"))
-    refusal = leave(steward, "steward")
+    (steward, _) = (log_in("sam"), sign_up("ann"))
+    refusal = leave(steward, "sam")
     expect refusal.status() == 409 and refusal.text_at("error") == "last_steward"
     expect refusal.text_at("message").contains("STEWARD_NAME")
     end_days(steward, 1)
 
     sue = add_steward("sue")
-    expect leave(steward, "steward").status() == 204
+    expect leave(steward, "sam").status() == 204
     expect steward.get("/day").status() == 401
     expect leave(sue, "sue").text_at("error") == "last_steward"
   })
@@ -193,7 +189,7 @@ test "the last steward can't leave until there's another" {
 
 test "whatever fails, a steward stays when two try to leave at once" {
   with_server(() => {
-    (names, both) = (["steward", "sue"], [log_in("steward"), add_steward("sue")])
+    (names, both) = (["sam", "sue"], [log_in("sam"), add_steward("sue")])
     replies = simulate(() => tasks.map_index(2, at => leave(both[at], names[at])))
     expect replies.count(reply => reply.end is :status(204)) <= 1
 
@@ -210,9 +206,7 @@ test "whoever comes and goes, there's a steward, and anyone else may leave" (
   steps: [Turnover; 12],
 ) {
   with_server(() => {
-    var here: List<Account> = [
-      Account { name: "steward", client: log_in("steward"), is_steward: true },
-    ]
+    var here: List<Account> = [Account { name: "sam", client: log_in("sam"), is_steward: true }]
     for number, step in steps {
       name = "member-{number}"
       match step {
@@ -255,11 +249,11 @@ fn sow(gardener: TestClient, crop: Str, plot: Int, squares: [Int]) -> Reply {
 
 test "a gardener plants and uproots, on their own plot alone" {
   with_server(() => {
-    (_, ann, bo) = (steward_with_radish(), sign_up("ann"), sign_up("bo"))
+    (_, ann, bob) = (steward_with_radish(), sign_up("ann"), sign_up("bob"))
     expect sow(ann, "radish", 0, [3, 5]).text_at("squares.5.plant.crop") == "radish"
     expect ann.get("/plots/0").text_at("squares.6.square") == "c2"
-    expect sow(bo, "radish", 0, [4]).status() == 403
-    expect tend(bo, "uproot", 0, [3]).status() == 403
+    expect sow(bob, "radish", 0, [4]).status() == 403
+    expect tend(bob, "uproot", 0, [3]).status() == 403
     expect tend(ann, "uproot", 0, [3]).status() == 200
     expect tend(ann, "uproot", 0, [3]).text_at("error") == "no_plant"
   })
@@ -311,7 +305,7 @@ fn end_days(steward: TestClient, count: Int) {
 
 test "a day ends at midnight, or when the steward says" {
   with_server(() => {
-    (steward, ann) = (log_in("steward"), sign_up("ann"))
+    (steward, ann) = (log_in("sam"), sign_up("ann"))
     wait(14h)
     expect ann.get("/day").int_at("day") == 1
     wait(2h)
@@ -338,7 +332,7 @@ test "only one day passes while the server is down, and a restart repeats none" 
 
 test "whatever fails, a day ends once, for every plot or for none" {
   with_server(() => {
-    (steward, both) = (steward_with_radish(), [sign_up("ann"), sign_up("bo")])
+    (steward, both) = (steward_with_radish(), [sign_up("ann"), sign_up("bob")])
     for plot, gardener in both { _ = sow(gardener, "radish", plot, [5]) }
     retrying = steward.with_header("idempotency-key", "first day")
     _ = simulate(() => retrying.post("/day/end", ""))
@@ -353,7 +347,7 @@ test "whatever fails, a day ends once, for every plot or for none" {
 
 test "the forecast is the weather that falls" {
   with_server(() => {
-    (steward, ann) = (log_in("steward"), sign_up("ann"))
+    (steward, ann) = (log_in("sam"), sign_up("ann"))
     forecast = ann.get("/day")
     end_days(steward, 1)
     change = forecast.int_at("weather.rain") - forecast.int_at("weather.evaporation")
@@ -390,7 +384,7 @@ test "the seed brings the same rain, whatever gardeners do and however days end"
 
 test "weeds take over an untended plot, until they're pulled" {
   with_server(() => {
-    (steward, ann) = (log_in("steward"), sign_up("ann"))
+    (steward, ann) = (log_in("sam"), sign_up("ann"))
     end_days(steward, 50)
     plot = tend(ann, "weed", 0, [5])
     expect plot.int_at("squares.5.weeds") == 0 and plot.int_at("squares.6.weeds") == 4
@@ -400,13 +394,13 @@ test "weeds take over an untended plot, until they're pulled" {
 // The access test runs out of cans and scoops before it has tried every square.
 test "on every square, the owner's work lands there, and a stranger's is refused" {
   with_server(() => {
-    (steward, ann, bo) = (steward_with_radish(), sign_up("ann"), sign_up("bo"))
+    (steward, ann, bob) = (steward_with_radish(), sign_up("ann"), sign_up("bob"))
     for at in 0..16 {
       before = ann.get("/plots/0")
-      expect sow(bo, "radish", 0, [at]).status() == 403
+      expect sow(bob, "radish", 0, [at]).status() == 403
       expect sow(ann, "radish", 0, [at]).text_at("squares.{at}.plant.crop") == "radish"
       for job in ["water", "compost", "weed", "uproot"] {
-        expect tend(bo, job, 0, [at]).status() == 403
+        expect tend(bob, job, 0, [at]).status() == 403
         expect tend(ann, job, 0, [at]).status() == 200
       }
 
@@ -423,16 +417,16 @@ test "on every square, the owner's work lands there, and a stranger's is refused
 
 test "only ripe plants are picked, and they wait for as long as it takes" {
   with_server(() => {
-    (steward, ann, bo) = (steward_with_radish(), sign_up("ann"), sign_up("bo"))
+    (steward, ann, bob) = (steward_with_radish(), sign_up("ann"), sign_up("bob"))
     _ = sow(ann, "radish", 0, [5, 6])
     end_days(steward, 1)
     expect ann.post("/plots/0/pick", "").json_at("picked") == `{}`
     end_days(steward, 30)
     _ = sow(ann, "radish", 0, [7])
-    expect bo.post("/plots/0/pick", "").status() == 403
+    expect bob.post("/plots/0/pick", "").status() == 403
     expect ann.post("/plots/0/pick", "").json_at("picked") == `{"radish":20}`
     expect ann.get("/basket").json_at("basket") == `{"radish":20}`
-    expect bo.get("/basket").json_at("basket") == `{}`
+    expect bob.get("/basket").json_at("basket") == `{}`
     expect ann.get("/plots/0").int_at("squares.7.plant.days_left") == 2
     expect sow(ann, "radish", 0, [5]).status() == 200
   })
@@ -461,77 +455,77 @@ fn lend(owner: TestClient, helper: Str, days: Int) -> Reply {
 
 test "a helper plants, tends and picks, and the harvest is the owner's" {
   with_server(() => {
-    (steward, ann, bo) = (steward_with_radish(), sign_up("ann"), sign_up("bo"))
-    expect lend(ann, "bo", 7).int_at("last_day") == 7
-    expect bo.get("/loans").json_at("borrowed") == `[{"plot":0,"owner":"ann","last_day":7}]`
-    expect sow(bo, "radish", 0, [5]).status() == 200
-    for chore in ["water", "compost", "weed"] { expect tend(bo, chore, 0, [5]).status() == 200 }
-    expect tend(bo, "uproot", 0, [5]).status() == 403
+    (steward, ann, bob) = (steward_with_radish(), sign_up("ann"), sign_up("bob"))
+    expect lend(ann, "bob", 7).int_at("last_day") == 7
+    expect bob.get("/loans").json_at("borrowed") == `[{"plot":0,"owner":"ann","last_day":7}]`
+    expect sow(bob, "radish", 0, [5]).status() == 200
+    for chore in ["water", "compost", "weed"] { expect tend(bob, chore, 0, [5]).status() == 200 }
+    expect tend(bob, "uproot", 0, [5]).status() == 403
     end_days(steward, 2)
-    expect bo.post("/plots/0/pick", "").text_at("basket_of") == "ann"
+    expect bob.post("/plots/0/pick", "").text_at("basket_of") == "ann"
     expect ann.get("/basket").json_at("basket") == `{"radish":10}`
-    expect bo.get("/basket").json_at("basket") == `{}`
+    expect bob.get("/basket").json_at("basket") == `{}`
   })
 }
 
 test "a loan ends after its last day, or when it's taken back" {
   with_server(() => {
-    (steward, ann, bo) = (log_in("steward"), sign_up("ann"), sign_up("bo"))
-    _ = lend(ann, "bo", 2)
+    (steward, ann, bob) = (log_in("sam"), sign_up("ann"), sign_up("bob"))
+    _ = lend(ann, "bob", 2)
     end_days(steward, 1)
-    expect tend(bo, "water", 0, [0]).status() == 200
-    expect ann.get("/loans").json_at("lent") == `[{"helper":"bo","last_day":2}]`
+    expect tend(bob, "water", 0, [0]).status() == 200
+    expect ann.get("/loans").json_at("lent") == `[{"helper":"bob","last_day":2}]`
     end_days(steward, 1)
-    expect tend(bo, "water", 0, [0]).status() == 403
+    expect tend(bob, "water", 0, [0]).status() == 403
     expect ann.get("/loans").int_at("lent.size") == 0
-    expect bo.get("/loans").int_at("borrowed.size") == 0
+    expect bob.get("/loans").int_at("borrowed.size") == 0
 
-    _ = lend(ann, "bo", 2)
-    expect tend(bo, "water", 0, [0]).status() == 200
-    expect ann.delete("/loans/bo").status() == 204
-    expect tend(bo, "water", 0, [0]).status() == 403
+    _ = lend(ann, "bob", 2)
+    expect tend(bob, "water", 0, [0]).status() == 200
+    expect ann.delete("/loans/bob").status() == 204
+    expect tend(bob, "water", 0, [0]).status() == 403
   })
 }
 
 test "a loan goes one way, and can't be passed on or inherited" {
   with_server(() => {
-    (ann, bo, cy) = (sign_up("ann"), sign_up("bo"), sign_up("cy"))
-    _ = lend(ann, "bo", 30)
-    _ = lend(bo, "cy", 30)
+    (ann, bob, cat) = (sign_up("ann"), sign_up("bob"), sign_up("cat"))
+    _ = lend(ann, "bob", 30)
+    _ = lend(bob, "cat", 30)
     expect tend(ann, "water", 1, [0]).status() == 403
-    expect tend(cy, "water", 0, [0]).status() == 403
+    expect tend(cat, "water", 0, [0]).status() == 403
 
     expect ann.delete("/me").status() == 204
-    expect tend(bo, "water", 0, [0]).status() == 403
+    expect tend(bob, "water", 0, [0]).status() == 403
     expect sign_up("ann").get("/garden").int_at("your_plot") == 0
-    expect tend(bo, "water", 0, [0]).status() == 403
+    expect tend(bob, "water", 0, [0]).status() == 403
   })
 }
 
 test "a loan needs a plot, another member and some days" {
   with_server(() => {
-    (steward, ann) = (log_in("steward"), sign_up("ann"))
+    (steward, ann) = (log_in("sam"), sign_up("ann"))
     expect lend(steward, "ann", 1).text_at("error") == "no_plot"
     expect lend(ann, "ann", 1).text_at("error") == "own_plot"
     expect lend(ann, "nobody", 1).status() == 404
-    expect lend(ann, "steward", 0).status() == 400
+    expect lend(ann, "sam", 0).status() == 400
   })
 }
 
 test "a plot can be lent to a member whose name looks like an email address, and taken back" {
   with_server(() => {
-    (ann, bo) = (sign_up("ann"), sign_up("bo@example.com"))
-    expect lend(ann, "bo@example.com", 7).status() == 200
-    expect tend(bo, "water", 0, [0]).status() == 200
-    expect ann.delete("/loans/bo@example.com").status() == 204
-    expect tend(bo, "water", 0, [0]).status() == 403
+    (ann, bob) = (sign_up("ann"), sign_up("bob@example.com"))
+    expect lend(ann, "bob@example.com", 7).status() == 200
+    expect tend(bob, "water", 0, [0]).status() == 200
+    expect ann.delete("/loans/bob@example.com").status() == 204
+    expect tend(bob, "water", 0, [0]).status() == 403
   })
 }
 
 test "an owner and a helper who work at once share one barrel and one harvest" {
   with_server(() => {
-    (steward, both) = (steward_with_radish(), [sign_up("ann"), sign_up("bo")])
-    _ = lend(both[0], "bo", 7)
+    (steward, both) = (steward_with_radish(), [sign_up("ann"), sign_up("bob")])
+    _ = lend(both[0], "bob", 7)
     _ = sow(both[0], "radish", 0, [5])
     end_days(steward, 2)
     statuses = simulate(only: [], () => tasks.map_index(2, at => {
@@ -548,34 +542,34 @@ test "an owner and a helper who work at once share one barrel and one harvest" {
 
 test "a gardener comes back to a harvest, and a diary that names the helper and the rival" {
   with_server(() => {
-    (steward, ann, bo, cy) = (log_in("steward"), sign_up("ann"), sign_up("bo"), sign_up("cy"))
+    (steward, ann, bob, cat) = (log_in("sam"), sign_up("ann"), sign_up("bob"), sign_up("cat"))
     kale = `{"water":1,"nutrient":5,"light":1,"reach":0,"days_to_ripen":5,"full_yield":50}`
     squash = `{"water":1,"nutrient":20,"light":1,"reach":1,"days_to_ripen":5,"full_yield":50}`
     _ = steward.put("/crops/kale", kale)
     _ = steward.put("/crops/squash", squash)
     _ = sow(ann, "kale", 0, [3])
-    _ = lend(ann, "cy", 10)
-    _ = sow(bo, "squash", 1, [0])
-    _ = tend(cy, "water", 0, [3])
+    _ = lend(ann, "cat", 10)
+    _ = sow(bob, "squash", 1, [0])
+    _ = tend(cat, "water", 0, [3])
     end_days(steward, 5)
     expect ann.get("/diary").text_at("plants.0.status") == "ripe"
-    harvest = cy.post("/plots/0/pick", "").int_at("picked.kale")
+    harvest = cat.post("/plots/0/pick", "").int_at("picked.kale")
 
     id = ann.get("/diary").text_at("plants.0.id")
     entry = ann.get("/diary/{id}")
-    expect entry.int_at("harvest") == harvest and entry.text_at("picked_by") == "cy"
-    expect entry.text_at("helped.0.text") == "cy watered it on 1 day."
+    expect entry.int_at("harvest") == harvest and entry.text_at("picked_by") == "cat"
+    expect entry.text_at("helped.0.text") == "cat watered it on 1 day."
     expect entry.text_at("stunted.0.text") == "Lack of nutrient held it back on 2 days."
-    expect entry.text_at("stunted.1.text").starts_with("bo's squash took ")
+    expect entry.text_at("stunted.1.text").starts_with("bob's squash took ")
     expect entry.int_at("days.0.growth") == 100 and entry.int_at("days.4.day") == 5
     expect entry.json_at("days.4.limited_by") == `["nutrient"]`
     growth = List.filled_by(5, age => entry.int_at("days.{age}.growth")).sum()
     expect harvest == growth / 10 and harvest < 50
 
-    for other in [bo, cy, steward] { expect other.get("/diary/{id}").status() == 404 }
-    expect cy.get("/diary").int_at("plants.size") == 0
+    for other in [bob, cat, steward] { expect other.get("/diary/{id}").status() == 404 }
+    expect cat.get("/diary").int_at("plants.size") == 0
 
-    _ = bo.delete("/me")
+    _ = bob.delete("/me")
     expect ann.get("/diary/{id}").text_at("stunted.1.text").starts_with("A former gardener's")
   })
 }
@@ -640,13 +634,13 @@ fn with_capitals(text: Str, is_capital: [Bool]) -> Text {
 
 test "nobody can join as anything that's shown for a member who has left" (is_capital: [Bool; 20]) {
   with_server(() => {
-    (steward, ann, bo) = (steward_with_radish(), sign_up("ann"), sign_up("bo"))
-    _ = lend(ann, "bo", 7)
-    _ = sow(bo, "radish", 0, [5])
-    _ = tend(bo, "water", 0, [5])
+    (steward, ann, bob) = (steward_with_radish(), sign_up("ann"), sign_up("bob"))
+    _ = lend(ann, "bob", 7)
+    _ = sow(bob, "radish", 0, [5])
+    _ = tend(bob, "water", 0, [5])
     end_days(steward, 2)
-    _ = bo.post("/plots/0/pick", "")
-    expect bo.delete("/me").status() == 204
+    _ = bob.post("/plots/0/pick", "")
+    expect bob.delete("/me").status() == 204
 
     on_map = ann.get("/garden/map").body.cut_text("1: ").1 else panic("the map lists plot 1")
     diary = ann.get("/diary")
@@ -687,7 +681,7 @@ test "a member who already has a reserved name can log in, borrow a plot and be 
   name = each("(vacant)", "A former gardener")
   settings = usual_settings + ["OLD_NAME={name}"]
   scenarios.run(main_with_old_member, settings: settings, () => {
-    (steward, old_member, ann) = (log_in("steward"), log_in(name), sign_up("ann"))
+    (steward, old_member, ann) = (log_in("sam"), log_in(name), sign_up("ann"))
     expect join_as(name).text_at("error") == "bad_name"
     expect lend(ann, name.percent_encode(), 7).text_at("helper") == name
     expect tend(old_member, "water", 0, [0]).text_at("owner") == "ann"
@@ -708,7 +702,7 @@ data Slope { steward: TestClient, ann: TestClient, dan: TestClient }
 
 // Ann plants rice, and Dan plants one cress on a1.
 fn plant_slope(rice_squares: [Int], dans_crop: Str) -> Slope {
-  steward = log_in("steward")
+  steward = log_in("sam")
   (ann, _, _, dan) = (sign_up("ann"), sign_up("bob"), sign_up("cat"), sign_up("dan"))
   expect steward.put("/crops/rice", rice).status() == 200
   expect steward.put("/crops/cress", dans_crop).status() == 200
@@ -833,7 +827,7 @@ fn stunted_beside_herbs(
 ) -> List<Text> {
   var lines = List<Text>()
   with_server(() => {
-    (steward, ann, bob) = (log_in("steward"), sign_up("ann"), sign_up("bob"))
+    (steward, ann, bob) = (log_in("sam"), sign_up("ann"), sign_up("bob"))
     define_crop(steward, "cress", cress_needs, 30)
     define_crop(steward, "rice", rice_needs, 30)
     for number in 0..16 { define_crop(steward, "herb{number}", herb_needs, 1) }
@@ -910,7 +904,7 @@ fn renew(gardener: TestClient, plot: Int = 0) -> Reply {
 
 // Returns the steward, who has defined lettuce, and then Ann, Bob and Cat.
 fn lettuce_garden() -> (TestClient, TestClient, TestClient, TestClient) {
-  steward = log_in("steward")
+  steward = log_in("sam")
   expect steward.put("/crops/lettuce", lettuce).status() == 200
   (steward, sign_up("ann"), sign_up("bob"), sign_up("cat"))
 }
@@ -1091,7 +1085,7 @@ test "orders run each day for a week, and then stop" {
 
 test "a day ends though its orders pick a crop of which more ripens that day" {
   with_server(() => {
-    (steward, ann) = (log_in("steward"), sign_up("ann"))
+    (steward, ann) = (log_in("sam"), sign_up("ann"))
     _ = steward.put("/crops/lettuce", radish.replace(`"days_to_ripen":2`, `"days_to_ripen":1`))
     _ = write_orders(ann, the_round + the_round)
     end_days(steward, 3)
@@ -1765,7 +1759,7 @@ test "weeding that races a join is done while the plot is vacant, or not at all"
 
 // ## Against a plain model
 
-type Member = ann | bo | cy
+type Member = ann | bob | cat
 type Corner = Int where 0 <= it <= 1
 type FewDays = Int where 1 <= it <= 3
 
@@ -1903,19 +1897,19 @@ fn expect_holding(gardener: TestClient, number: Int, holding: Holding) {
     == holding.loans.count(days => (days else 0) > 0)
 }
 
-// Random steps seldom get this far by themselves: Bo is Ann's helper, and each has a ripe plant.
+// Random steps seldom get this far by themselves: Bob is Ann's helper, and each has a ripe plant.
 const opening: List<Action> = [
   :redefine(1),
-  :lend(:ann, :bo, 3),
-  :sow(:bo, :ann, 0),
-  :sow(:bo, :bo, 0),
+  :lend(:ann, :bob, 3),
+  :sow(:bob, :ann, 0),
+  :sow(:bob, :bob, 0),
   :end_day,
 ]
 
 test "the server allows, refuses and pays out just as a plain model does" (actions: [Action; 24]) {
   set_time_limit(2m)
   with_server(() => {
-    steward = log_in("steward")
+    steward = log_in("sam")
     var gardeners = Member.all.map(member => sign_up(member.name))
     var model = Model { holdings: [Holding {}; 3], season: 1 }
     for action in opening + actions {
@@ -1928,21 +1922,22 @@ test "the server allows, refuses and pays out just as a plain model does" (actio
 // ## Privacy
 
 // Anyone can look over the fence, so each of these secrets leaves the garden itself the same in
-// both worlds. Bo is Ann's helper, and Cy is her neighbor.
+// both worlds. Bob is Ann's helper, and Cat is her neighbor.
 fn with_outsiders(scene: concurrent fn(edit two_worlds.Worlds, TestClient, [TestClient])) {
   two_worlds.run(with_server, worlds => {
-    (steward, ann, bo, cy) = (steward_with_radish(), sign_up("ann"), sign_up("bo"), sign_up("cy"))
-    _ = lend(ann, "bo", 30)
-    for plot, gardener in [ann, bo, cy] { _ = sow(gardener, "radish", plot, [5, 6]) }
+    (steward, ann, bob, cat) =
+      (steward_with_radish(), sign_up("ann"), sign_up("bob"), sign_up("cat"))
+    _ = lend(ann, "bob", 30)
+    for plot, gardener in [ann, bob, cat] { _ = sow(gardener, "radish", plot, [5, 6]) }
     end_days(steward, 2)
-    for plot, gardener in [ann, bo, cy] { _ = gardener.post("/plots/{plot}/pick", "") }
-    scene(edit worlds, ann, [steward, bo, cy, anonymous()])
+    for plot, gardener in [ann, bob, cat] { _ = gardener.post("/plots/{plot}/pick", "") }
+    scene(edit worlds, ann, [steward, bob, cat, anonymous()])
 
     // What the others do afterward mustn't show it either.
-    _ = sow(bo, "radish", 0, [5])
-    _ = sow(cy, "radish", 2, [5])
+    _ = sow(bob, "radish", 0, [5])
+    _ = sow(cat, "radish", 2, [5])
     end_days(steward, 2)
-    expect bo.post("/plots/0/pick", "").json_at("picked") == `{"radish":10}`
+    expect bob.post("/plots/0/pick", "").json_at("picked") == `{"radish":10}`
     worlds.also_get(["/diary?limit=1"])
   })
 }

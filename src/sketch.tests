@@ -4,20 +4,20 @@ import ./plots { Weeds }
 import ./samples { radish, seedling }
 
 test "the map shows crops, weeds and owners, a terrace at a time" {
-  owners: List<Text> = ["ann", "bo", "cy", "di"]
+  owners: List<Text> = ["ann", "bob", "cat", "dan"]
   var plots = owners.map(owner => Plot(owner))
   plots[0].plant(1, seedling("ann", radish))
   plots[0].squares[1].weeds = Weeds { height: 1 }
   plots[2].squares[15].weeds = Weeds { height: 4 }
-  plots[3].plant(4, Plant { ..seedling("di", radish), crop_name: "x", age: 2 })
+  plots[3].plant(4, Plant { ..seedling("dan", radish), crop_name: "x", age: 2 })
   expect draw(plots, owners).trim_suffix(legend) == """
     +----------------+----------------+----------------+
     | ..  sa, ..  .. | ..  ..  ..  .. | ..  ..  ..  .. |  0: ann
-    | ..  ..  ..  .. | ..  ..  ..  .. | ..  ..  ..  .. |  1: bo
-    | ..  ..  ..  .. | ..  ..  ..  .. | ..  ..  ..  .. |  2: cy
+    | ..  ..  ..  .. | ..  ..  ..  .. | ..  ..  ..  .. |  1: bob
+    | ..  ..  ..  .. | ..  ..  ..  .. | ..  ..  ..  .. |  2: cat
     | ..  ..  ..  .. | ..  ..  ..  .. | ..  ..  ..  ..*|
     +----------------+----------------+----------------+
-    | ..  ..  ..  .. |  3: di
+    | ..  ..  ..  .. |  3: dan
     | X   ..  ..  .. |
     | ..  ..  ..  .. |
     | ..  ..  ..  .. |

@@ -26,22 +26,22 @@ test "there are at most 200 crops" {
     == "There are too many crops. Remove one first."
 }
 
-// Ann has plot 0, and Bo has plot 1.
+// Ann has plot 0, and Bob has plot 1.
 fn two_neighbors() -> State {
   var state = State {}
-  for member in ["ann", "bo"] { _ = state.assign_plot(member) }
+  for member in ["ann", "bob"] { _ = state.assign_plot(member) }
   state
 }
 
 test "nobody's plot is taken from them" {
   rule = "nobody's plot is taken from them"
   garden = two_neighbors()
-  expect broken_by(garden, "cy", state => state.plots.put(2, Plot("cy"))) is none
-  expect broken_by(garden, "cy", state => state.plots.put(0, Plot("cy"))) == rule
-  expect broken_by(garden, "cy", state => state.plots.put(2, Plot("di"))) == rule
+  expect broken_by(garden, "cat", state => state.plots.put(2, Plot("cat"))) is none
+  expect broken_by(garden, "cat", state => state.plots.put(0, Plot("cat"))) == rule
+  expect broken_by(garden, "cat", state => state.plots.put(2, Plot("dan"))) == rule
   expect broken_by(garden, "ann", state => state.plots.remove(0)) == rule
   expect broken_by(garden, "ann", state => _ = state.plots.update(0, plot => plot.vacate())) is none
-  expect broken_by(garden, "bo", state => _ = state.plots.update(0, plot => plot.vacate())) == rule
+  expect broken_by(garden, "bob", state => _ = state.plots.update(0, plot => plot.vacate())) == rule
 }
 
 fn dry_out(edit state: State, number: Int) {
@@ -50,7 +50,7 @@ fn dry_out(edit state: State, number: Int) {
 
 test "only its owner and their helpers tend a plot" {
   expect broken_by(two_neighbors(), "ann", state => dry_out(edit state, 0)) is none
-  expect broken_by(two_neighbors(), each("bo", "steward", ""), state => dry_out(edit state, 0))
+  expect broken_by(two_neighbors(), each("bob", "steward", ""), state => dry_out(edit state, 0))
     == "only its owner and their helpers tend a plot"
 }
 
@@ -63,7 +63,7 @@ fn meddle(edit state: State, how: Meddling) {
       :weed => {}
       :water => plot.squares[0].water += 1
       :compost => plot.squares[0].nutrient += 1
-      :take_credit => plot.squares[0].helps.push(:weeded("bo"))
+      :take_credit => plot.squares[0].helps.push(:weeded("bob"))
       :sow_weeds => plot.squares[1].weeds = plots.Weeds { height: 1 }
       :use_a_can => plot.cans -= 1
     }
@@ -75,7 +75,7 @@ test "others may weed a plot only while it's nobody's, and do nothing else there
   _ = garden.plots.update(0, plot => plot.squares[0].weeds = plots.Weeds { height: 4 })
   (is_vacant, how) = (each(true, false), each(Meddling.all))
   if is_vacant { garden.remove_member("ann") }
-  expect broken_by(garden, each("bo", "steward"), state => meddle(edit state, how))
+  expect broken_by(garden, each("bob", "steward"), state => meddle(edit state, how))
     == if is_vacant and how is :weed {
       none
     } else {
@@ -85,18 +85,18 @@ test "others may weed a plot only while it's nobody's, and do nothing else there
 
 test "a helper may tend until the loan's last day is over" {
   var garden = two_neighbors()
-  garden.loans.put(("ann", "bo"), Loan { last_day: 1 })
-  expect broken_by(garden, "bo", state => dry_out(edit state, 0)) is none
+  garden.loans.put(("ann", "bob"), Loan { last_day: 1 })
+  expect broken_by(garden, "bob", state => dry_out(edit state, 0)) is none
   garden.day = 2
-  expect broken_by(garden, "bo", state => dry_out(edit state, 0)) is not none
+  expect broken_by(garden, "bob", state => dry_out(edit state, 0)) is not none
 }
 
 test "only its owner lends a plot" {
   var garden = two_neighbors()
-  garden.loans.put(("ann", "bo"), Loan { last_day: 1 })
+  garden.loans.put(("ann", "bob"), Loan { last_day: 1 })
   longer = Loan { last_day: 9 }
-  expect broken_by(garden, "ann", state => state.loans.put(("ann", "bo"), longer)) is none
-  expect broken_by(garden, "bo", state => state.loans.put(("ann", each("bo", "cy")), longer))
+  expect broken_by(garden, "ann", state => state.loans.put(("ann", "bob"), longer)) is none
+  expect broken_by(garden, "bob", state => state.loans.put(("ann", each("bob", "cat")), longer))
     == "only its owner lends a plot"
 }
 
@@ -124,14 +124,14 @@ test "days pass one at a time, by the clock or the steward" {
   expect broken_by(garden, "", state => state.day = each(0, 3)) == rule
 }
 
-// Ann has a ripe radish, which is worth 10, and Bo is her helper.
+// Ann has a ripe radish, which is worth 10, and Bob is her helper.
 fn ripe_garden() -> State {
   var state = State { ..two_neighbors(), seed: 1 }
   _ = state.plots.update(0, plot => {
     plot.squares[0].plant = Plant { ..seedling("ann", radish), age: 2, growth: 200 }
   })
 
-  state.loans.put(("ann", "bo"), Loan { last_day: 1 })
+  state.loans.put(("ann", "bob"), Loan { last_day: 1 })
   state
 }
 
@@ -143,8 +143,8 @@ fn pick_into(edit state: State, member: Str, amount: Size) {
 test "what's picked goes to the plot's owner" {
   rule = "what's picked goes to the plot's owner"
   garden = ripe_garden()
-  expect broken_by(garden, "bo", state => pick_into(edit state, "ann", 10)) is none
-  expect broken_by(garden, "bo", state => pick_into(edit state, "bo", 10)) == rule
+  expect broken_by(garden, "bob", state => pick_into(edit state, "ann", 10)) is none
+  expect broken_by(garden, "bob", state => pick_into(edit state, "bob", 10)) == rule
   expect broken_by(garden, "ann", state => pick_into(edit state, "ann", each(9, 11))) == rule
   expect broken_by(garden, "ann", state => state.baskets.put(("ann", "sample"), 10)) == rule
   expect broken_by(garden, "ann", state => _ = state.plots.update(0, plot => _ = plot.pick(0)))
@@ -153,21 +153,21 @@ test "what's picked goes to the plot's owner" {
 
 test "a member who leaves takes their plants, basket, diary, orders and loans, and nobody else's" {
   var garden = ripe_garden()
-  for member in ["ann", "bo"] {
+  for member in ["ann", "bob"] {
     garden.baskets.put((member, "kale"), 3)
     garden.diaries.put((member, "1"), blank_entry)
     garden.orders.put(member, picking)
     garden.runs.put((member, 1), Run { keeper: "ann", outcomes: [] })
   }
 
-  for helper in ["ann", "cy"] { garden.loans.put(("bo", helper), Loan { last_day: 1 }) }
+  for helper in ["ann", "cat"] { garden.loans.put(("bob", helper), Loan { last_day: 1 }) }
   expect broken_by(garden, each("ann", "steward"), state => state.remove_member("ann")) is none
-  expect broken_by(garden, each("bo", ""), state => state.remove_member("ann")) is not none
+  expect broken_by(garden, each("bob", ""), state => state.remove_member("ann")) is not none
   garden.remove_member("ann")
-  expect garden.baskets.all().keys() == [("bo", "kale")]
-  expect garden.diaries.all().keys() == [("bo", "1")]
-  expect garden.orders.all().keys() == ["bo"] and garden.runs.all().keys() == [("bo", 1)]
-  expect garden.loans.all().keys() == [("bo", "cy")]
+  expect garden.baskets.all().keys() == [("bob", "kale")]
+  expect garden.diaries.all().keys() == [("bob", "1")]
+  expect garden.orders.all().keys() == ["bob"] and garden.runs.all().keys() == [("bob", 1)]
+  expect garden.loans.all().keys() == [("bob", "cat")]
   expect garden.plots.get(0) == Plot { ..Plot("ann"), owner: none }
 }
 
@@ -188,9 +188,9 @@ fn State.give(edit self, member: Str, holding: Holding, neighbor: Str) {
 test "the steward erases nothing of a member's unless their account goes too" {
   var tx = saved_state.fake_tx("steward", Moment.epoch(), steward_role)
   ann = members.add_account(edit tx, "ann", members.no_password(), database).id
-  bo = members.add_account(edit tx, "bo", members.no_password(), database).id
+  bob = members.add_account(edit tx, "bob", members.no_password(), database).id
   var garden = State {}
-  garden.give(ann, each(Holding.all), neighbor: bo)
+  garden.give(ann, each(Holding.all), neighbor: bob)
   var after = copy garden
   after.remove_member(ann)
   saved_state.run_rules(garden, after, edit tx)
@@ -203,10 +203,10 @@ test "only tenders write in a diary, and only its owner erases" {
   rule = "only tenders write in a diary, and only its owner erases"
   var garden = ripe_garden()
   garden.diaries.put(("ann", "1"), blank_entry)
-  expect broken_by(garden, "bo", state => state.diaries.put(("ann", "2"), blank_entry)) is none
-  expect broken_by(garden, "cy", state => state.diaries.put(("ann", "2"), blank_entry)) == rule
+  expect broken_by(garden, "bob", state => state.diaries.put(("ann", "2"), blank_entry)) is none
+  expect broken_by(garden, "cat", state => state.diaries.put(("ann", "2"), blank_entry)) == rule
   expect broken_by(garden, "ann", state => state.diaries.remove(("ann", "1"))) is none
-  expect broken_by(garden, "bo", state => state.diaries.remove(("ann", "1"))) == rule
+  expect broken_by(garden, "bob", state => state.diaries.remove(("ann", "1"))) == rule
 }
 
 test "a diary has at most 2,000 plants" {
@@ -234,7 +234,7 @@ fn growing_garden() -> State {
   _ = state.plots.update(0, plot => plot.plant(5, plant))
   state.begin_entry(plant, 0, 5)
   end_day(edit state)
-  state.loans.put(("ann", "bo"), Loan { last_day: 9 })
+  state.loans.put(("ann", "bob"), Loan { last_day: 9 })
   state
 }
 
@@ -247,7 +247,7 @@ fn tamper(edit state: State, how: Tampering) {
     plot.squares[5].plant = match how {
       :remove => none
       :rename => Plant { ..was, crop_name: "other" }
-      :give_away => Plant { ..was, owner: "bo" }
+      :give_away => Plant { ..was, owner: "bob" }
       :swap_crop => Plant { ..was, crop: Crop { ..pumpkin, full_yield: 1 } }
       :age => Plant { ..was, age: was.age + 1 }
       :overgrow => Plant { ..was, age: was.age + 1, growth: was.growth + 100 }
@@ -275,7 +275,7 @@ test "a day skips no plot, picks nothing and plants nothing" {
   expect broken_by(growing_garden(), "", state => state.day += 1) == rule
   expect broken_at_dusk(state => _ = state.plots.update(0, plot => _ = plot.pick(0))) == rule
   expect broken_at_dusk(state => {
-    _ = state.plots.update(1, plot => plot.plant(0, seedling("bo", radish)))
+    _ = state.plots.update(1, plot => plot.plant(0, seedling("bob", radish)))
   }) == rule
 }
 
@@ -286,7 +286,7 @@ test "a day leaves baskets alone" {
 
 test "only a day changes a standing plant" {
   how = each(Tampering.all.filter(how => how is not :remove))
-  expect broken_by(growing_garden(), each("ann", "bo"), state => tamper(edit state, how))
+  expect broken_by(growing_garden(), each("ann", "bob"), state => tamper(edit state, how))
     == "only a day changes a standing plant"
 }
 
@@ -299,23 +299,23 @@ test "only its owner uproots a plant" {
   rule = "only its owner uproots a plant"
   garden = growing_garden()
   expect broken_by(garden, "ann", state => tamper(edit state, :remove)) is none
-  expect broken_by(garden, "bo", state => tamper(edit state, :remove)) == rule
-  expect broken_by(garden, "bo", state => sow(edit state, 5, seedling("ann", radish))) == rule
+  expect broken_by(garden, "bob", state => tamper(edit state, :remove)) == rule
+  expect broken_by(garden, "bob", state => sow(edit state, 5, seedling("ann", radish))) == rule
 }
 
 test "a new plant is the owner's seedling of one of the crops" {
   var garden = growing_garden()
   garden.crops.put("sample", radish)
   plant = seedling("ann", radish)
-  expect broken_by(garden, each("ann", "bo"), state => sow(edit state, 6, plant)) is none
+  expect broken_by(garden, each("ann", "bob"), state => sow(edit state, 6, plant)) is none
   bad = each(
-    Plant { ..plant, owner: "bo" },
+    Plant { ..plant, owner: "bob" },
     Plant { ..plant, age: 1 },
     Plant { ..plant, crop: pumpkin },
     Plant { ..plant, crop_name: "other" },
   )
 
-  expect broken_by(garden, "bo", state => sow(edit state, 6, bad))
+  expect broken_by(garden, "bob", state => sow(edit state, 6, bad))
     == "a new plant is the owner's seedling of one of the crops"
 }
 
@@ -325,13 +325,13 @@ fn edit_entry(edit state: State, make_edit: fn(edit Entry)) {
 
 test "only a day changes an entry, but for its ending" {
   rule = "only a day changes an entry, but for its ending"
-  (garden, tender) = (growing_garden(), each("ann", "bo"))
+  (garden, tender) = (growing_garden(), each("ann", "bob"))
   expect broken_by(garden, tender, state => state.diaries.put(("ann", "pumpkin"), blank_entry))
     == rule
   expect broken_by(garden, tender, state => edit_entry(edit state, entry => entry.days.clear()))
     == rule
   expect broken_by(garden, tender, state => {
-    edit_entry(edit state, entry => entry.helped[:watered("bo")] = 1)
+    edit_entry(edit state, entry => entry.helped[:watered("bob")] = 1)
   }) == rule
 
   expect broken_by(garden, "ann", state => {
@@ -342,7 +342,7 @@ test "only a day changes an entry, but for its ending" {
 
 test "a day only adds to the entries that there are" {
   rule = "a day adds to entries, and only orders begin or end one"
-  expect broken_at_dusk(state => state.diaries.put(("bo", "1"), blank_entry)) == rule
+  expect broken_at_dusk(state => state.diaries.put(("bob", "1"), blank_entry)) == rule
   expect broken_at_dusk(state => state.diaries.remove(("ann", "pumpkin"))) == rule
   expect broken_at_dusk(state => edit_entry(edit state, entry => entry.days.clear())) == rule
   expect broken_at_dusk(state => edit_entry(edit state, entry => entry.days[0].light = 1)) == rule
@@ -356,11 +356,11 @@ test "a diary blames only a need that held the plant back" {
   expect broken_at_dusk(state => edit_entry(edit state, entry => entry.stunted[:dry_soil] = 1))
     == rule
   expect broken_at_dusk(state => edit_entry(edit state, entry => {
-    entry.rivals[:crop("bo", "kale")] = Rivalry { water: Toll { taken: 1, blamed: 1 } }
+    entry.rivals[:crop("bob", "kale")] = Rivalry { water: Toll { taken: 1, blamed: 1 } }
   })) == rule
 
   expect broken_at_dusk(state => edit_entry(edit state, entry => {
-    entry.uphill[:crop("bo", "kale")] = Toll { taken: 1, blamed: 1 }
+    entry.uphill[:crop("bob", "kale")] = Toll { taken: 1, blamed: 1 }
   })) == rule
 
   unfair = Entry { ..blank_entry, stunted: Map.of_pairs([(:clouds, Size(1))]) }
@@ -372,7 +372,7 @@ test "plants go with their owner" {
   expect broken_by(garden, "ann", state => _ = state.plots.update(0, plot => plot.owner = none))
     == "plants go with their owner"
   _ = garden.plots.update(0, plot => plot.owner = none)
-  expect broken_by(garden, "cy", state => _ = state.plots.update(0, plot => plot.owner = "cy"))
+  expect broken_by(garden, "cat", state => _ = state.plots.update(0, plot => plot.owner = "cat"))
     == "plants go with their owner"
 }
 
@@ -394,12 +394,12 @@ const picking = Orders { steps: [:pick], keeper: "ann", renewed_on: 1 }
 test "only their owner writes or removes orders" {
   rule = "only their owner writes or removes orders"
   var garden = ripe_garden()
-  by_bo = Orders { ..picking, steps: [:pick, :pick], keeper: "bo" }
+  by_bob = Orders { ..picking, steps: [:pick, :pick], keeper: "bob" }
   expect broken_by(garden, "ann", state => state.orders.put("ann", picking)) is none
-  expect broken_by(garden, "bo", state => state.orders.put("ann", by_bo)) == rule
+  expect broken_by(garden, "bob", state => state.orders.put("ann", by_bob)) == rule
   garden.orders.put("ann", picking)
-  expect broken_by(garden, "bo", state => state.orders.put("ann", by_bo)) == rule
-  expect broken_by(garden, "bo", state => state.remove_orders("ann")) == rule
+  expect broken_by(garden, "bob", state => state.orders.put("ann", by_bob)) == rule
+  expect broken_by(garden, "bob", state => state.remove_orders("ann")) == rule
   expect broken_by(garden, "ann", state => state.remove_orders("ann")) is none
 }
 
@@ -407,21 +407,21 @@ test "a tender renews orders for themselves, from today" {
   rule = "a tender renews orders for themselves, from today"
   var garden = ripe_garden()
   garden.orders.put("ann", picking)
-  (by_bo, by_cy) = (Orders { ..picking, keeper: "bo" }, Orders { ..picking, keeper: "cy" })
-  expect broken_by(garden, "bo", state => state.orders.put("ann", by_bo)) is none
-  expect broken_by(garden, "ann", state => state.orders.put("ann", by_bo)) == rule
-  expect broken_by(garden, "cy", state => state.orders.put("ann", by_cy)) == rule
-  postdated = Orders { ..by_bo, renewed_on: 2 }
-  expect broken_by(garden, "bo", state => state.orders.put("ann", postdated)) == rule
+  (by_bob, by_cat) = (Orders { ..picking, keeper: "bob" }, Orders { ..picking, keeper: "cat" })
+  expect broken_by(garden, "bob", state => state.orders.put("ann", by_bob)) is none
+  expect broken_by(garden, "ann", state => state.orders.put("ann", by_bob)) == rule
+  expect broken_by(garden, "cat", state => state.orders.put("ann", by_cat)) == rule
+  postdated = Orders { ..by_bob, renewed_on: 2 }
+  expect broken_by(garden, "bob", state => state.orders.put("ann", postdated)) == rule
 }
 
-// As `growing_garden`, and Bo keeps Ann's orders, which pick her radish and plant another.
+// As `growing_garden`, and Bob keeps Ann's orders, which pick her radish and plant another.
 fn garden_with_orders() -> State {
   var state = growing_garden()
   state.begin_entry(seedling("ann", radish), 0, 0)
   state.crops.put("sample", radish)
   planting = Step.plant(orders.Planting { crop: "sample", squares: [:a1] })
-  state.orders.put("ann", Orders { steps: [:pick, planting], keeper: "bo", renewed_on: 1 })
+  state.orders.put("ann", Orders { steps: [:pick, planting], keeper: "bob", renewed_on: 1 })
   state
 }
 
@@ -447,7 +447,7 @@ test "orders may pick and plant, but a day's other rules still hold on their plo
   expect broken_by_run(garden, state => tamper(edit state, each(Tampering.all))) == rule
   sown = Plant { ..seedling("ann", radish), id: "sown", age: 1 }
   for bad in [
-    Plant { ..sown, owner: "bo" },
+    Plant { ..sown, owner: "bob" },
     Plant { ..sown, age: 2 },
     Plant { ..sown, crop: pumpkin },
   ] {
@@ -466,17 +466,17 @@ test "a day adds to baskets just what orders pick" {
   expect broken_by_run(garden, state => state.baskets.remove(("ann", "sample"))) == rule
   expect broken_by_run(garden, state => state.baskets.put(("ann", "sample"), each(9, 11))) == rule
   expect broken_by_run(garden, state => state.baskets.put(("ann", "kale"), 10)) == rule
-  expect broken_by_run(garden, state => state.baskets.put(("bo", "sample"), 10)) == rule
+  expect broken_by_run(garden, state => state.baskets.put(("bob", "sample"), 10)) == rule
 }
 
 test "orders run as a day ends, for a keeper who may tend" {
   rule = "orders run as a day ends, for a keeper who may tend"
   var garden = garden_with_orders()
-  expect broken_by(garden, "bo", state => run_anns_orders(edit state)) == rule
+  expect broken_by(garden, "bob", state => run_anns_orders(edit state)) == rule
   expect broken_by_run(State { ..copy garden, day: 7 }, _ => {}) is none
   expect broken_by_run(State { ..copy garden, day: 8 }, _ => {}) == rule
   by_ann = Run { keeper: "ann", outcomes: [] }
   expect broken_by_run(garden, state => state.runs.put(("ann", 2), by_ann)) == rule
-  garden.loans.remove(("ann", "bo"))
+  garden.loans.remove(("ann", "bob"))
   expect broken_by_run(garden, _ => {}) == rule
 }
