@@ -5,30 +5,17 @@ import server/access_test { Customer }
 import server/request_search
 import server/scenarios { Reply, TestClient, anonymous, as_user, day, kill, start, wait }
 import server/two_worlds
+import ./scenes/helpers {
+  PlainCrop, define_crop, end_days, expect_diary_agrees, growth_shown, join, leave, lend, lettuce,
+  lettuce_garden, log_in, named, put_crop, radish, rice, sign_up, sow, steward_with_radish,
+  stunted_lines, tend, whole_plot,
+}
 
 with scenarios
 
 const usual_settings: List<Text> = ["SEED=7", "STEWARD_NAME=sam", "STEWARD_PASSWORD=sam password"]
 
 fn with_server(scene: fn()) { scenarios.run(main, settings: usual_settings, scene) }
-
-fn sign_up(name: Str) -> TestClient {
-  as_user(name).with_login(anonymous().post("/join", "name={name}&password={name}+password", :form))
-}
-
-fn log_in(name: Str) -> TestClient {
-  as_user(name)
-    .with_login(anonymous().post("/login", "name={name}&password={name}+password", :form))
-}
-
-const radish = `{"water":1,"nutrient":1,"light":1,"reach":0,"days_to_ripen":2,"full_yield":10}`
-
-// Returns the steward, who has defined the radish. Its needs are small enough to be met on any day.
-fn steward_with_radish() -> TestClient {
-  steward = log_in("sam")
-  expect steward.put("/crops/radish", radish).status() == 200
-  steward
-}
 
 // ## Crops
 
@@ -38,7 +25,7 @@ test "the steward defines and removes crops, and they outlast a crash" {
     kill()
     start([])
     expect ann.get("/crops").int_at("crops.radish.days_to_ripen") == 2
-    expect ann.put("/crops/kale", radish).status() == 403
+    expect put_crop(ann, "kale", radish).status() == 403
     expect ann.delete("/crops/radish").status() == 403
     expect anonymous().get("/crops").status() == 401
     expect steward.delete("/crops/radish").status() == 204
@@ -49,9 +36,9 @@ test "the steward defines and removes crops, and they outlast a crash" {
 test "a crop's name and numbers are checked" {
   with_server(() => {
     steward = log_in("sam")
-    expect steward.put("/crops/Big%20Kale", radish).text_at("field") == "name"
-    instant = radish.replace(`"days_to_ripen":2`, `"days_to_ripen":0`)
-    expect steward.put("/crops/kale", instant).text_at("field") == "days_to_ripen"
+    expect put_crop(steward, "Big%20Kale", radish).text_at("field") == "name"
+    instant = PlainCrop { ..radish, days_to_ripen: 0 }
+    expect put_crop(steward, "kale", instant).text_at("field") == "days_to_ripen"
   })
 }
 
@@ -75,7 +62,8 @@ test "a repeated join is refused, even with the same key, and its sender can log
     expect retrying.post("/join", form, :form).status() == 201
     repeat = retrying.post("/join", form, :form)
     expect repeat.status() == 409 and repeat.text_at("error") == "taken"
-    expect log_in("ann").get("/garden").int_at("plots.size") == 1
+    ann = as_user("ann").with_login(anonymous().post("/login", form, :form))
+    expect ann.get("/garden").int_at("plots.size") == 1
   })
 }
 
@@ -168,10 +156,6 @@ fn add_steward(name: Str) -> TestClient {
   log_in(name)
 }
 
-fn leave(member: TestClient, name: Str) -> Reply {
-  member.call("DELETE", "/me", json.object().put("password", "{name} password").finish())
-}
-
 test "the last steward can't leave until there's another" {
   with_server(() => {
     (steward, _) = (log_in("sam"), sign_up("ann"))
@@ -227,25 +211,12 @@ test "whoever comes and goes, there's a steward, and anyone else may leave" (
         }
       }
 
-      expect here.any(member => member.client.put("/crops/radish", radish).status() == 200)
+      expect here.any(member => put_crop(member.client, "radish", radish).status() == 200)
     }
   })
 }
 
 // ## Tending
-
-// Returns the names of the squares that are at these places in a plot's reply.
-fn named(squares: [Int]) -> List<Text> { squares.map(at => "{Char("abcd"[at % 4])}{at / 4 + 1}") }
-
-// Has a gardener do a job, such as "water", on some of a plot's squares.
-fn tend(gardener: TestClient, job: Str, plot: Int, squares: [Int]) -> Reply {
-  gardener.post("/plots/{plot}/{job}", json.object().put("squares", named(squares)).finish())
-}
-
-fn sow(gardener: TestClient, crop: Str, plot: Int, squares: [Int]) -> Reply {
-  body = json.object().put("crop", crop).put("squares", named(squares)).finish()
-  gardener.post("/plots/{plot}/plant", body)
-}
 
 test "a gardener plants and uproots, on their own plot alone" {
   with_server(() => {
@@ -275,7 +246,7 @@ test "editing or removing a crop leaves what's planted as it was" {
   with_server(() => {
     (steward, ann) = (steward_with_radish(), sign_up("ann"))
     _ = sow(ann, "radish", 0, [0])
-    _ = steward.put("/crops/radish", radish.replace(`"full_yield":10`, `"full_yield":1`))
+    define_crop(steward, "radish", PlainCrop { ..radish, full_yield: 1 })
     _ = sow(ann, "radish", 0, [1])
     expect steward.delete("/crops/radish").status() == 204
     plot = ann.get("/plots/0")
@@ -298,10 +269,6 @@ test "watering and composting use up the plot's stores, or else do nothing" {
 }
 
 // ## Days
-
-fn end_days(steward: TestClient, count: Int) {
-  for _ in 0..count { expect steward.post("/day/end", "").status() == 200 }
-}
 
 test "a day ends at midnight, or when the steward says" {
   with_server(() => {
@@ -449,10 +416,6 @@ test "whatever fails, a harvest is neither lost nor doubled" {
 
 // ## Helpers
 
-fn lend(owner: TestClient, helper: Str, days: Int) -> Reply {
-  owner.put("/loans/{helper}", json.object().put("days", days).finish())
-}
-
 test "a helper plants, tends and picks, and the harvest is the owner's" {
   with_server(() => {
     (steward, ann, bob) = (steward_with_radish(), sign_up("ann"), sign_up("bob"))
@@ -543,10 +506,18 @@ test "an owner and a helper who work at once share one barrel and one harvest" {
 test "a gardener comes back to a harvest, and a diary that names the helper and the rival" {
   with_server(() => {
     (steward, ann, bob, cat) = (log_in("sam"), sign_up("ann"), sign_up("bob"), sign_up("cat"))
-    kale = `{"water":1,"nutrient":5,"light":1,"reach":0,"days_to_ripen":5,"full_yield":50}`
-    squash = `{"water":1,"nutrient":20,"light":1,"reach":1,"days_to_ripen":5,"full_yield":50}`
-    _ = steward.put("/crops/kale", kale)
-    _ = steward.put("/crops/squash", squash)
+    kale = PlainCrop { water: 1, nutrient: 5, light: 1, days_to_ripen: 5, full_yield: 50 }
+    squash = PlainCrop {
+      water: 1,
+      nutrient: 20,
+      light: 1,
+      reach: 1,
+      days_to_ripen: 5,
+      full_yield: 50,
+    }
+
+    define_crop(steward, "kale", kale)
+    define_crop(steward, "squash", squash)
     _ = sow(ann, "kale", 0, [3])
     _ = lend(ann, "cat", 10)
     _ = sow(bob, "squash", 1, [0])
@@ -602,20 +573,15 @@ test "a ripe plant keeps its entry when the diary is cleared, and can still be p
 
 // ## Names that stand for nobody
 
-fn join_as(name: Str) -> Reply {
-  anonymous()
-    .post("/join", json.object().put("name", name).put("password", "a long password").finish())
-}
-
 test "two names are reserved, and asking for one uses up no plot" {
   with_server(() => {
     for name in ["(vacant)", "(Vacant)", "A former gardener", "a FORMER gardener"] {
-      refusal = join_as(name)
+      refusal = join(name)
       expect refusal.status() == 400 and refusal.text_at("error") == "bad_name"
     }
 
     for plot, name in ["José", "vacant", "(vacant)2", "former gardener", "A  former gardener"] {
-      expect join_as(name).int_at("plot") == plot
+      expect join(name).int_at("plot") == plot
     }
   })
 }
@@ -651,7 +617,7 @@ test "nobody can join as anything that's shown for a member who has left" (is_ca
       diary.text_at("plants.0.picked_by"),
     ]
     for shown in stand_ins {
-      refusal = join_as(with_capitals(shown, is_capital))
+      refusal = join(with_capitals(shown, is_capital))
       expect refusal.status() == 400 and refusal.text_at("error") == "bad_name"
     }
   })
@@ -682,7 +648,7 @@ test "a member who already has a reserved name can log in, borrow a plot and be 
   settings = usual_settings + ["OLD_NAME={name}"]
   scenarios.run(main_with_old_member, settings: settings, () => {
     (steward, old_member, ann) = (log_in("sam"), log_in(name), sign_up("ann"))
-    expect join_as(name).text_at("error") == "bad_name"
+    expect join(name).text_at("error") == "bad_name"
     expect lend(ann, name.percent_encode(), 7).text_at("helper") == name
     expect tend(old_member, "water", 0, [0]).text_at("owner") == "ann"
     expect steward.delete("/members/{name.percent_encode()}").status() == 204
@@ -692,20 +658,18 @@ test "a member who already has a reserved name can log in, borrow a plot and be 
 
 // ## Water that was drunk uphill
 
-const rice = `{"water":20,"nutrient":0,"light":0,"reach":0,"days_to_ripen":30,"full_yield":100}`
-const cress = rice.replace(`"water":20`, `"water":4`)
-const wide_cress = rice.replace(`"reach":0`, `"reach":1`)
-const whole_plot = List<Int>.filled_by(16, at => at)
+const cress = PlainCrop { ..rice, water: 4 }
+const wide_cress = PlainCrop { ..rice, reach: 1 }
 
 // Ann's plot 0 is above Dan's plot 3.
 data Slope { steward: TestClient, ann: TestClient, dan: TestClient }
 
 // Ann plants rice, and Dan plants one cress on a1.
-fn plant_slope(rice_squares: [Int], dans_crop: Str) -> Slope {
+fn plant_slope(rice_squares: [Int], dans_crop: PlainCrop) -> Slope {
   steward = log_in("sam")
   (ann, _, _, dan) = (sign_up("ann"), sign_up("bob"), sign_up("cat"), sign_up("dan"))
-  expect steward.put("/crops/rice", rice).status() == 200
-  expect steward.put("/crops/cress", dans_crop).status() == 200
+  define_crop(steward, "rice", rice)
+  define_crop(steward, "cress", dans_crop)
   if not rice_squares.is_empty() { expect sow(ann, "rice", 0, rice_squares).status() == 200 }
   expect sow(dan, "cress", 3, [0]).status() == 200
   Slope { steward, ann, dan }
@@ -721,11 +685,7 @@ fn Slope.pass_days(self, count: Int) {
 }
 
 // What Dan's diary says stunted his cress.
-fn Slope.stunted(self) -> List<Text> {
-  page = @dan.get("/diary")
-  count = page.int_at("plants.0.stunted.size")
-  List.filled_by(count, at => page.text_at("plants.0.stunted.{at}.text"))
-}
+fn Slope.stunted(self) -> List<Text> { stunted_lines(@dan.get("/diary"), "plants.0") }
 
 fn Slope.pick_cress(self) -> Int { @dan.post("/plots/3/pick", "").int_at("picked.cress") }
 
@@ -810,11 +770,8 @@ test "a crop may have both a rival's line and an uphill line" {
 // A crop's water and nutrient.
 type Needs = (Int, Int)
 
-fn define_crop(steward: TestClient, name: Str, needs: Needs, days: Int) {
-  crop =
-    json.object().put("water", needs.0).put("nutrient", needs.1).put("light", 0).put("reach", 1)
-  body = crop.put("days_to_ripen", days).put("full_yield", 10).finish()
-  expect steward.put("/crops/{name}", body).status() == 200
+fn wide_crop(needs: Needs, days_to_ripen: Int) -> PlainCrop {
+  PlainCrop { water: needs.0, nutrient: needs.1, reach: 1, days_to_ripen }
 }
 
 // Ann does `job` for her cress each day, while Bob grows 16 herbs beside it in turn, and then rice.
@@ -828,9 +785,12 @@ fn stunted_beside_herbs(
   var lines = List<Text>()
   with_server(() => {
     (steward, ann, bob) = (log_in("sam"), sign_up("ann"), sign_up("bob"))
-    define_crop(steward, "cress", cress_needs, 30)
-    define_crop(steward, "rice", rice_needs, 30)
-    for number in 0..16 { define_crop(steward, "herb{number}", herb_needs, 1) }
+    define_crop(steward, "cress", wide_crop(cress_needs, 30))
+    define_crop(steward, "rice", wide_crop(rice_needs, 30))
+    for number in 0..16 {
+      define_crop(steward, "herb{number}", wide_crop(herb_needs, 1))
+    }
+
     expect sow(ann, "cress", 0, [7]).status() == 200
     for today in 1..=25 {
       expect bob.post("/plots/1/pick", "").status() == 200
@@ -844,8 +804,7 @@ fn stunted_beside_herbs(
       end_days(steward, 1)
     }
 
-    (plot, path) = (ann.get("/plots/0"), "squares.7.plant.stunted")
-    lines = List.filled_by(plot.int_at("{path}.size"), at => plot.text_at("{path}.{at}.text"))
+    lines = stunted_lines(ann.get("/plots/0"), "squares.7.plant")
     expect_diary_agrees(ann, 0)
   })
 
@@ -877,8 +836,6 @@ test "a 17th rival for nutrient is put down as other crops" {
 
 // ## Standing orders
 
-const lettuce = `{"water":5,"nutrient":2,"light":6,"reach":0,"days_to_ripen":5,"full_yield":10}`
-
 // ALL stands for the 16 squares.
 const the_round: List<Text> = [
   `{"do":"pick"}`,
@@ -900,13 +857,6 @@ fn write_orders(gardener: TestClient, steps: [Text], plot: Int = 0) -> Reply {
 
 fn renew(gardener: TestClient, plot: Int = 0) -> Reply {
   gardener.post("/plots/{plot}/orders/renew", "")
-}
-
-// Returns the steward, who has defined lettuce, and then Ann, Bob and Cat.
-fn lettuce_garden() -> (TestClient, TestClient, TestClient, TestClient) {
-  steward = log_in("sam")
-  expect steward.put("/crops/lettuce", lettuce).status() == 200
-  (steward, sign_up("ann"), sign_up("bob"), sign_up("cat"))
 }
 
 // The orders' keeper and last day, or none if both are left out.
@@ -1086,7 +1036,7 @@ test "orders run each day for a week, and then stop" {
 test "a day ends though its orders pick a crop of which more ripens that day" {
   with_server(() => {
     (steward, ann) = (log_in("sam"), sign_up("ann"))
-    _ = steward.put("/crops/lettuce", radish.replace(`"days_to_ripen":2`, `"days_to_ripen":1`))
+    define_crop(steward, "lettuce", PlainCrop { ..radish, days_to_ripen: 1 })
     _ = write_orders(ann, the_round + the_round)
     end_days(steward, 3)
     expect ann.get("/basket").int_at("basket.lettuce") == 320
@@ -1175,7 +1125,7 @@ test "orders miss what a full diary or a missing crop rules out, and do the rest
     _ = steward.delete("/crops/lettuce")
     end_days(steward, 1)
     expect latest_run(ann) == [logged("plant", "", "a1", "no_crop"), logged("water", "b1")]
-    _ = steward.put("/crops/lettuce", lettuce.replace(`"full_yield":10`, `"full_yield":50`))
+    define_crop(steward, "lettuce", PlainCrop { ..lettuce, full_yield: 50 })
     end_days(steward, 1)
     expect latest_run(ann) == [logged("plant", "a1"), logged("water", "a1 b1")]
     plot = ann.get("/plots/0")
@@ -1348,7 +1298,7 @@ fn play(events: [Event], has_orders: Bool) -> List<Text> {
   var seen = List<Text>()
   with_server(() => {
     (steward, ann, bob, _) = lettuce_garden()
-    _ = steward.put("/crops/cress", wide_cress)
+    define_crop(steward, "cress", wide_cress)
     _ = sow(bob, "cress", 1, [0])
     var steps = List<PlainStep>(), today = 1, is_bobs = false, kept_until = 0, lent_until = 0
     for event in events {
@@ -1388,7 +1338,7 @@ fn play(events: [Event], has_orders: Bool) -> List<Text> {
         }
         :work(step) => _ = step.do_by_hand(ann)
         :redefine(days) =>
-          _ = steward.put("/crops/lettuce", lettuce.replace(`ripen":5`, "ripen\":{days}"))
+          define_crop(steward, "lettuce", PlainCrop { ..lettuce, days_to_ripen: days })
         :remove_crop => _ = steward.delete("/crops/lettuce")
         :end_days(days) => for _ in 0..days {
           if not has_orders and today <= kept_until and (not is_bobs or today <= lent_until) {
@@ -1476,18 +1426,7 @@ fn do_the_round(ann: TestClient) {
 
 // ## What's holding each plant back
 
-const thirsty_radish =
-  `{"water":6,"nutrient":2,"light":8,"reach":0,"days_to_ripen":3,"full_yield":10}`
-
-// A plant's `latest` and `stunted`, as JSON. Each is none if it's left out.
-fn growth_shown(plot: Reply, at: Int) -> (Text?, Text?) {
-  path = "squares.{at}.plant"
-  plant = json.parse(plot.json_at(path))
-  (
-    plant.root().get("latest").map(_ => plot.json_at("{path}.latest")),
-    plant.root().get("stunted").map(_ => plot.json_at("{path}.stunted")),
-  )
-}
+const thirsty_radish = PlainCrop { water: 6, nutrient: 2, light: 8, days_to_ripen: 3 }
 
 fn expect_no_day_yet(plot: Reply, at: Int) {
   (latest, stunted) = growth_shown(plot, at)
@@ -1497,28 +1436,12 @@ fn expect_no_day_yet(plot: Reply, at: Int) {
 fn expect_growth(plot: Reply, at: Int, latest: Str, lines: [Text]) {
   path = "squares.{at}.plant"
   expect plot.json_at("{path}.latest") == latest
-  expect plot.int_at("{path}.stunted.size") == lines.size
-  for number, line in lines { expect plot.text_at("{path}.stunted.{number}.text") == line }
-}
-
-// Compares each plant on a plot with the open entry for its square.
-fn expect_diary_agrees(owner: TestClient, number: Int) {
-  (plot, diary) = (owner.get("/plots/{number}"), owner.get("/diary?limit=100"))
-  for listed in 0..diary.int_at("plants.size") {
-    if diary.text_at("plants.{listed}.status") is "picked" | "uprooted" { continue }
-    entry = owner.get("/diary/{diary.text_at("plants.{listed}.id")}")
-    at = named(whole_plot).find(entry.text_at("square")) else panic("it names a square")
-    age = entry.int_at("days.size")
-    (latest, stunted) = growth_shown(plot, at)
-    expect latest == if age == 0 { none } else { entry.json_at("days.{age - 1}") }
-    expect stunted == entry.json_at("stunted")
-    expect plot.int_at("squares.{at}.plant.full_yield") == entry.int_at("full_yield")
-  }
+  expect stunted_lines(plot, path) == lines
 }
 
 // Ann plants radish on a1 and b1, and waters a1.
 fn plant_two_radishes(steward: TestClient, ann: TestClient) {
-  expect steward.put("/crops/radish", thirsty_radish).status() == 200
+  define_crop(steward, "radish", thirsty_radish)
   for reply in [sow(ann, "radish", 0, [0, 1]), tend(ann, "water", 0, [0])] {
     for at in 0..2 { expect_no_day_yet(reply, at) }
   }
@@ -1566,8 +1489,8 @@ test "a ripe plant keeps its last day, and the next in its square starts afresh"
 test "a plot names a plant's rival, until they leave" {
   with_server(() => {
     (steward, ann, bob, _) = lettuce_garden()
-    wide_rice = `{"water":20,"nutrient":2,"light":6,"reach":1,"days_to_ripen":10,"full_yield":10}`
-    _ = steward.put("/crops/rice", wide_rice)
+    wide_rice = PlainCrop { water: 20, nutrient: 2, light: 6, reach: 1, days_to_ripen: 10 }
+    define_crop(steward, "rice", wide_rice)
     _ = sow(ann, "lettuce", 0, [3])
     _ = sow(bob, "rice", 1, [0])
     end_days(steward, 2)
@@ -1635,7 +1558,7 @@ test "a member's plot goes to someone who joins at once, even after a crash" {
         start([])
       }
 
-      expect join_as("dan").int_at("plot") == 0
+      expect join("dan").int_at("plot") == 0
     })
   })
 }
@@ -1671,7 +1594,7 @@ test "a full diary goes at once too" {
 
     expect sow(ann, "lettuce", 0, [0]).status() == 409
     expect see_off(ann, steward, is_removed).status() == 204
-    expect join_as("dan").int_at("plot") == 0
+    expect join("dan").int_at("plot") == 0
   })
 }
 
@@ -1692,7 +1615,7 @@ test "whatever fails, and whoever else is busy, a member goes with all that she 
     expect has_gone or replies[0].end is not :status(204)
     expect bob.get("/plots/0").contains("lettuce") == not has_gone
     expect tend(bob, "water", 0, [0]).status() == if has_gone { 403 } else { 200 }
-    expect join_as("dan").int_at("plot") == if has_gone { 0 } else { 3 }
+    expect join("dan").int_at("plot") == if has_gone { 0 } else { 3 }
   })
 }
 
@@ -1747,7 +1670,7 @@ test "weeding that races a join is done while the plot is vacant, or not at all"
     _ = steward.delete("/members/bob")
     end_days(steward, 60)
     replies = simulate(only: [], () => tasks.map_index(2, at => {
-      if at == 0 { join_as("dan") } else { tend(cat, "weed", 1, [0]) }
+      if at == 0 { join("dan") } else { tend(cat, "weed", 1, [0]) }
     }))
 
     expect replies[0].int_at("plot") == 1
@@ -1858,13 +1781,8 @@ fn send(action: Action, steward: TestClient, edit gardeners: [TestClient]) -> Re
       gardeners[Int(member)] = sign_up(member.name)
       gardeners[Int(member)].get("/garden")
     }
-    :redefine(days) => {
-      no_needs = json.object().put("water", 0).put("nutrient", 0).put("light", 0).put("reach", 0)
-      steward.put(
-        "/crops/clover",
-        no_needs.put("days_to_ripen", days).put("full_yield", 10 * days).finish(),
-      )
-    }
+    :redefine(days) =>
+      put_crop(steward, "clover", PlainCrop { days_to_ripen: days, full_yield: 10 * days })
     :end_day => steward.post("/day/end", "")
     :crash => {
       kill()
@@ -1962,9 +1880,9 @@ test "nobody else can tell that Ann has cleared her diary" {
 
 // Has Ann grow and pick a radish while its full yield is `amount`.
 fn harvest_of(amount: Int, steward: TestClient, ann: TestClient) -> Reply {
-  _ = steward.put("/crops/radish", radish.replace(`"full_yield":10`, "\"full_yield\":{amount}"))
+  define_crop(steward, "radish", PlainCrop { ..radish, full_yield: amount })
   _ = sow(ann, "radish", 0, [6])
-  _ = steward.put("/crops/radish", radish)
+  define_crop(steward, "radish", radish)
   end_days(steward, 2)
   ann.post("/plots/0/pick", "")
 }
@@ -2009,7 +1927,7 @@ fn set_up_gardener(name: Str) -> Customer {
   plot = owner.get("/garden").int_at("your_plot")
   _ = write_orders(owner, the_round[..1] + some_steps, plot)
   _ = owner.post("/plots/{plot}/pick", "")
-  _ = steward.put("/crops/leek", radish.replace(`"days_to_ripen":2`, `"days_to_ripen":120`))
+  define_crop(steward, "leek", PlainCrop { ..radish, days_to_ripen: 120 })
   _ = sow(owner, "leek", plot, [0, 1, 2, 3, 4, 5, 6, 7])
   helper = sign_up("{name}-helper")
   _ = lend(owner, "{name}-helper", 3)
