@@ -1,12 +1,13 @@
 // These tests run the real server on a simulated network, disk and clock.
-import json
+import json { Json }
 import tasks
 import server/access_test { Customer }
 import server/request_search
 import server/scenarios { Reply, TestClient, anonymous, as_user, day, kill, start, wait }
 import server/two_worlds
 import ./scenes/helpers {
-  PlainCrop, define_crop, end_days, expect_diary_agrees, growth_shown, join, leave, lend, lettuce,
+  PlainCrop, square_named, the_round, anns_orders, steps_json, write_orders, renew, runs_in, logged,
+  latest_run, define_crop, end_days, expect_diary_agrees, growth_shown, join, leave, lend, lettuce,
   lettuce_garden, log_in, named, put_crop, radish, rice, sign_up, sow, steward_with_radish,
   stunted_lines, tend, whole_plot,
 }
@@ -836,29 +837,6 @@ test "a 17th rival for nutrient is put down as other crops" {
 
 // ## Standing orders
 
-// ALL stands for the 16 squares.
-const the_round: List<Text> = [
-  `{"do":"pick"}`,
-  `{"do":"plant","crop":"lettuce","squares":ALL}`,
-  `{"do":"weed","squares":ALL}`,
-  `{"do":"water","squares":ALL,"below":10}`,
-  `{"do":"compost","squares":ALL,"below":15}`,
-]
-
-const anns_orders = "/plots/0/orders"
-
-fn steps_json(steps: [Text]) -> Text {
-  "[{steps.join(",")}]".replace("ALL", json.encode(named(whole_plot)))
-}
-
-fn write_orders(gardener: TestClient, steps: [Text], plot: Int = 0) -> Reply {
-  gardener.put("/plots/{plot}/orders", `{"steps":` + steps_json(steps) + `}`)
-}
-
-fn renew(gardener: TestClient, plot: Int = 0) -> Reply {
-  gardener.post("/plots/{plot}/orders/renew", "")
-}
-
 // The orders' keeper and last day, or none if both are left out.
 fn keeping(reply: Reply) -> (Text, Int)? {
   expect reply.status() == 200
@@ -986,27 +964,6 @@ test "a short loan is enough to renew orders that have stopped, or would stop on
     _ = ann.delete("/loans/bob")
     expect keeping(renew(cat)) == ("cat", 5)
   })
-}
-
-// The day and the keeper of each run in the log.
-fn runs_in(reply: Reply) -> List<Text> {
-  List.filled_by(reply.int_at("log.size"), at => {
-    "{reply.int_at("log.{at}.day")} {reply.text_at("log.{at}.keeper")}"
-  })
-}
-
-// A step in the log, whose squares are given as in "a1 b1".
-fn logged(job: Str, done: Str = "", missed: Str = "", why: Str? = none) -> Text {
-  step = json.object()
-    .put("do", job)
-    .put("done", done.words().list())
-    .put("missed", missed.words().list())
-  if why is some(lack) { step.put("why", lack).finish() } else { step.finish() }
-}
-
-fn latest_run(gardener: TestClient) -> List<Text> {
-  reply = gardener.get(anns_orders)
-  List.filled_by(reply.int_at("log.0.steps.size"), at => reply.json_at("log.0.steps.{at}"))
 }
 
 test "orders run each day for a week, and then stop" {
@@ -1214,36 +1171,42 @@ type PlainJob = pick | plant | weed | water | compost
 type Level = Int where 1 <= it <= 30
 type UpToTenDays = Int where 1 <= it <= 10
 
-// Each number stands for a square, and any repeats are dropped.
-data PlainStep { job: PlainJob, numbers: [u8; 16], level: Level }
+// A step as it's sent in orders. The tests read it for themselves, so as to do it by hand.
+data PlainStep { job: PlainJob, crop: Text = "", squares: List<Text> = [], below: Int = 0 }
+PlainStep is Json { job as "do" }
 
-fn PlainStep.squares(self) -> List<Int> { Set.of(@numbers.map(number => Int(number) % 16)).keys() }
+// What a random step is made from. Each number stands for a square, and any repeats are dropped.
+data RandomStep { job: PlainJob, numbers: [u8; 16], level: Level }
 
-fn PlainStep.below(self) -> Int {
-  if @job is :compost { 2 * @level } else { @level }
-}
-
-fn PlainStep.written(self) -> Text {
+fn RandomStep.written(self) -> Text {
+  squares = Set.of(@numbers.map(number => Int(number) % 16)).keys()
   var step = json.object().put("do", @job.name)
-  if @job is not :pick { step = step.put("squares", named(@squares())) }
+  if @job is not :pick { step = step.put("squares", named(squares)) }
   if @job is :plant { step = step.put("crop", "lettuce") }
-  if @job is :water | :compost { step = step.put("below", @below()) }
+  if @job is :water { step = step.put("below", @level) }
+  if @job is :compost { step = step.put("below", 2 * @level) }
   step.finish()
 }
 
-// Does a step on Ann's plot by ordinary requests, and returns what a log would say of it.
+// Does some steps on Ann's plot by ordinary requests, and returns what a log would say of them.
+fn do_by_hand(keeper: TestClient, steps: [Text]) -> List<Text> {
+  sent = json.decode<List<PlainStep>>(steps_json(steps)) catch _ { panic("these are steps") }
+  sent.map(step => step.do_by_hand(keeper))
+}
+
 fn PlainStep.do_by_hand(self, keeper: TestClient) -> Text {
   seen = json.decode<List<garden.SquareView>>(keeper.get("/plots/0").json_at("squares")) catch _ {
     panic("the keeper can see the plot")
   }
 
+  listed = @squares.map(name => square_named(name))
   var due = List<Int>()
   match @job {
     :pick => due = whole_plot.filter(at => seen[at].plant?.days_left == 0)
-    :plant => due = @squares().filter(at => seen[at].plant is none)
-    :weed => due = @squares().filter(at => seen[at].weeds > 0)
-    :water | :compost => for level in 0..@below() {
-      for at in @squares() {
+    :plant => due = listed.filter(at => seen[at].plant is none)
+    :weed => due = listed.filter(at => seen[at].weeds > 0)
+    :water | :compost => for level in 0..@below {
+      for at in listed {
         held = if @job is :water { seen[at].water } else { seen[at].nutrient }
         if held == level and (seen[at].plant?.days_left else 0) > 0 { due.push(at) }
       }
@@ -1254,7 +1217,7 @@ fn PlainStep.do_by_hand(self, keeper: TestClient) -> Text {
   for at in due {
     reply = match @job {
       :pick => keeper.post("/plots/0/pick", "")
-      :plant => sow(keeper, "lettuce", 0, [at])
+      :plant => sow(keeper, @crop, 0, [at])
       else => tend(keeper, @job.name, 0, [at])
     }
 
@@ -1270,11 +1233,11 @@ fn PlainStep.do_by_hand(self, keeper: TestClient) -> Text {
 }
 
 type Event =
-  | write([PlainStep; 5])
+  | write([RandomStep; 5])
   | renew(by_bob: Bool)
   | lend(UpToTenDays)
   | take_back
-  | work(PlainStep)
+  | work(RandomStep)
   | redefine(FewDays)
   | remove_crop
   | end_days(FewDays)
@@ -1300,20 +1263,18 @@ fn play(events: [Event], has_orders: Bool) -> List<Text> {
     (steward, ann, bob, _) = lettuce_garden()
     define_crop(steward, "cress", wide_cress)
     _ = sow(bob, "cress", 1, [0])
-    var steps = List<PlainStep>(), today = 1, is_bobs = false, kept_until = 0, lent_until = 0
+    var steps = List<Text>(), today = 1, is_bobs = false, kept_until = 0, lent_until = 0
     for event in events {
       match event {
         :write(wanted) => {
+          written = wanted.map(step => step.written())
           is_good =
             ann.get("/crops").contains("lettuce") or wanted.all(step => step.job is not :plant)
           if has_orders {
-            expect write_orders(ann, wanted.map(step => step.written())).status()
-              == if is_good { 200 } else { 400 }
+            expect write_orders(ann, written).status() == if is_good { 200 } else { 400 }
           }
 
-          if is_good {
-            (steps, is_bobs, kept_until) = (copy wanted[..], false, today + 6)
-          }
+          if is_good { (steps, is_bobs, kept_until) = (written, false, today + 6) }
         }
         :renew(by_bob) => {
           last_day = if is_bobs { min(kept_until, lent_until) } else { kept_until }
@@ -1336,14 +1297,13 @@ fn play(events: [Event], has_orders: Bool) -> List<Text> {
           _ = ann.delete("/loans/bob")
           lent_until = 0
         }
-        :work(step) => _ = step.do_by_hand(ann)
+        :work(step) => _ = do_by_hand(ann, [step.written()])
         :redefine(days) =>
           define_crop(steward, "lettuce", PlainCrop { ..lettuce, days_to_ripen: days })
         :remove_crop => _ = steward.delete("/crops/lettuce")
         :end_days(days) => for _ in 0..days {
           if not has_orders and today <= kept_until and (not is_bobs or today <= lent_until) {
-            keeper = if is_bobs { bob } else { ann }
-            for step in steps { seen.push(step.do_by_hand(keeper)) }
+            seen.append(do_by_hand(if is_bobs { bob } else { ann }, steps))
           }
 
           end_days(steward, 1)
@@ -1372,7 +1332,7 @@ test "orders leave the garden just as their keeper's requests would have" (
   // Random events seldom get this far by themselves: Bob keeps orders that have a step of each
   // kind.
   numbers: [u8; 16] = [3, 2, 1, 0, 7, 6, 5, 4, 8, 9, 10, 11, 12, 13, 14, 15]
-  var round = [PlainStep { job: :pick, numbers, level }; 5]
+  var round = [RandomStep { job: :pick, numbers, level }; 5]
   for at, job in PlainJob.all { round[at].job = job }
   var all: List<Event> = [:redefine(2), :write(round), :lend(9), :renew(true), :end_days(2)]
   all.extend(events)
@@ -1394,7 +1354,7 @@ test "a day that the clock ends brings nothing of a neighbor's orders to a plot"
         if has_orders {
           wait(day)
         } else {
-          do_the_round(ann)
+          _ = do_by_hand(ann, the_round)
           end_days(steward, 1)
         }
       }
@@ -1411,17 +1371,6 @@ test "a day that the clock ends brings nothing of a neighbor's orders to a plot"
   }
 
   expect seen[..2] == seen[2..]
-}
-
-// Does `the_round` by hand, on a day when no square is poor enough for compost.
-fn do_the_round(ann: TestClient) {
-  numbers: [u8; 16] = [0, 1, 2, 3, 4, 5, 6, 7, 8, 9, 10, 11, 12, 13, 14, 15]
-  for job in PlainJob.all.filter(job => job is not :compost) {
-    _ = PlainStep { job, numbers, level: 10 }.do_by_hand(ann)
-  }
-
-  plot = ann.get("/plots/0")
-  for at in whole_plot { expect plot.int_at("squares.{at}.nutrient") >= 15 }
 }
 
 // ## What's holding each plant back

@@ -74,6 +74,10 @@ pub fn named(squares: [Int]) -> List<Text> {
   squares.map(at => "{Char("abcd"[at % 4])}{at / 4 + 1}")
 }
 
+pub fn square_named(name: Str) -> Int {
+  named(whole_plot).find(name) else panic("it names a square")
+}
+
 // Has a gardener do a job, such as "water", on some of a plot's squares.
 pub fn tend(gardener: TestClient, job: Str, plot: Int, squares: [Int]) -> Reply {
   gardener.post("/plots/{plot}/{job}", json.object().put("squares", named(squares)).finish())
@@ -90,6 +94,52 @@ pub fn lend(owner: TestClient, helper: Str, days: Int) -> Reply {
 
 pub fn end_days(steward: TestClient, count: Int) {
   for _ in 0..count { expect steward.post("/day/end", "").status() == 200 }
+}
+
+// ## Standing orders
+
+// ALL stands for the 16 squares.
+pub const the_round: List<Text> = [
+  `{"do":"pick"}`,
+  `{"do":"plant","crop":"lettuce","squares":ALL}`,
+  `{"do":"weed","squares":ALL}`,
+  `{"do":"water","squares":ALL,"below":10}`,
+  `{"do":"compost","squares":ALL,"below":15}`,
+]
+
+pub const anns_orders = "/plots/0/orders"
+
+pub fn steps_json(steps: [Text]) -> Text {
+  "[{steps.join(",")}]".replace("ALL", json.encode(named(whole_plot)))
+}
+
+pub fn write_orders(gardener: TestClient, steps: [Text], plot: Int = 0) -> Reply {
+  gardener.put("/plots/{plot}/orders", `{"steps":` + steps_json(steps) + `}`)
+}
+
+pub fn renew(gardener: TestClient, plot: Int = 0) -> Reply {
+  gardener.post("/plots/{plot}/orders/renew", "")
+}
+
+// The day and the keeper of each run in the log.
+pub fn runs_in(reply: Reply) -> List<Text> {
+  List.filled_by(reply.int_at("log.size"), at => {
+    "{reply.int_at("log.{at}.day")} {reply.text_at("log.{at}.keeper")}"
+  })
+}
+
+// A step in the log, whose squares are given as in "a1 b1".
+pub fn logged(job: Str, done: Str = "", missed: Str = "", why: Str? = none) -> Text {
+  step = json.object()
+    .put("do", job)
+    .put("done", done.words().list())
+    .put("missed", missed.words().list())
+  if why is some(lack) { step.put("why", lack).finish() } else { step.finish() }
+}
+
+pub fn latest_run(gardener: TestClient) -> List<Text> {
+  reply = gardener.get(anns_orders)
+  List.filled_by(reply.int_at("log.0.steps.size"), at => reply.json_at("log.0.steps.{at}"))
 }
 
 // ## What stunted a plant
@@ -116,7 +166,7 @@ pub fn expect_diary_agrees(owner: TestClient, number: Int) {
   for listed in 0..diary.int_at("plants.size") {
     if diary.text_at("plants.{listed}.status") is "picked" | "uprooted" { continue }
     entry = owner.get("/diary/{diary.text_at("plants.{listed}.id")}")
-    at = named(whole_plot).find(entry.text_at("square")) else panic("it names a square")
+    at = square_named(entry.text_at("square"))
     age = entry.int_at("days.size")
     (latest, stunted) = growth_shown(plot, at)
     expect latest == if age == 0 { none } else { entry.json_at("days.{age - 1}") }
