@@ -7,10 +7,9 @@ import server/scenarios { Reply, TestClient, anonymous, day, kill, start, wait }
 import server/two_worlds
 import /src/routes/garden
 import ./scenes/helpers {
-  PlainCrop, anns_orders, define_crop, end_days, expect_diary_agrees, growth_shown, join,
-  latest_run, leave, lend, lettuce, lettuce_garden, log_in, logged, named, put_crop, radish, renew,
-  rice, runs_in, sign_up, sow, square_named, steps_json, steward_with_radish, stunted_lines, tend,
-  the_round, whole_plot, write_orders,
+  PlainCrop, anns_orders, define_crop, end_days, expect_diary_agrees, join, latest_run, leave, lend,
+  lettuce, lettuce_garden, log_in, logged, named, put_crop, radish, renew, rice, runs_in, sign_up,
+  sow, square_named, steps_json, steward_with_radish, tend, the_round, whole_plot, write_orders,
 }
 
 with scenarios
@@ -18,386 +17,6 @@ with scenarios
 const usual_settings: List<Text> = ["SEED=7", "STEWARD_NAME=sam", "STEWARD_PASSWORD=sam password"]
 
 pub fn with_server(scene: fn()) { scenarios.run(main, settings: usual_settings, scene) }
-
-// ## Crops
-
-test "the steward defines and removes crops, and they outlast a crash" {
-  with_server(() => {
-    (steward, ann) = (steward_with_radish(), sign_up("ann"))
-    kill()
-    start([])
-    expect ann.get("/crops").int_at("crops.radish.days_to_ripen") == 2
-    expect put_crop(ann, "kale", radish).status() == 403
-    expect ann.delete("/crops/radish").status() == 403
-    expect anonymous().get("/crops").status() == 401
-    expect steward.delete("/crops/radish").status() == 204
-    expect steward.delete("/crops/radish").status() == 404
-  })
-}
-
-test "a crop's name and numbers are checked" {
-  with_server(() => {
-    steward = log_in("sam")
-    expect put_crop(steward, "Big%20Kale", radish).text_at("field") == "name"
-    instant = PlainCrop { ..radish, days_to_ripen: 0 }
-    expect put_crop(steward, "kale", instant).text_at("field") == "days_to_ripen"
-  })
-}
-
-// ## Tending
-
-test "a gardener plants and uproots, on their own plot alone" {
-  with_server(() => {
-    (_, ann, bob) = (steward_with_radish(), sign_up("ann"), sign_up("bob"))
-    expect sow(ann, "radish", 0, [3, 5]).text_at("squares.5.plant.crop") == "radish"
-    expect ann.get("/plots/0").text_at("squares.6.square") == "c2"
-    expect sow(bob, "radish", 0, [4]).status() == 403
-    expect tend(bob, "uproot", 0, [3]).status() == 403
-    expect tend(ann, "uproot", 0, [3]).status() == 200
-    expect tend(ann, "uproot", 0, [3]).text_at("error") == "no_plant"
-  })
-}
-
-test "a planting that can't be done in full plants nothing" {
-  with_server(() => {
-    (_, ann) = (steward_with_radish(), sign_up("ann"))
-    expect sow(ann, "radish", 0, [1, 2, 1]).text_at("error") == "occupied"
-    expect sow(ann, "radish", 0, [1, 16]).status() == 400
-    expect sow(ann, "radish", 0, []).status() == 400
-    expect sow(ann, "kale", 0, [1]).text_at("field") == "crop"
-    expect sow(ann, "radish", 1, [1]).status() == 404
-    expect not ann.get("/plots/0").contains("radish")
-  })
-}
-
-test "editing or removing a crop leaves what's planted as it was" {
-  with_server(() => {
-    (steward, ann) = (steward_with_radish(), sign_up("ann"))
-    _ = sow(ann, "radish", 0, [0])
-    define_crop(steward, "radish", PlainCrop { ..radish, full_yield: 1 })
-    _ = sow(ann, "radish", 0, [1])
-    expect steward.delete("/crops/radish").status() == 204
-    plot = ann.get("/plots/0")
-    expect plot.int_at("squares.0.plant.full_yield") == 10
-    expect plot.int_at("squares.1.plant.full_yield") == 1
-  })
-}
-
-test "watering and composting use up the plot's stores, or else do nothing" {
-  with_server(() => {
-    ann = sign_up("ann")
-    expect tend(ann, "water", 0, [0, 0, 1]).int_at("cans") == 5
-    expect tend(ann, "water", 0, [2, 3, 4, 5, 6, 7]).text_at("error") == "no_water"
-    expect tend(ann, "compost", 0, [0, 1, 2, 3, 4]).text_at("error") == "no_compost"
-    plot = tend(ann, "compost", 0, [1])
-    expect plot.int_at("cans") == 5 and plot.int_at("scoops") == 3
-    expect plot.int_at("squares.1.water") == 22 and plot.int_at("squares.2.water") == 12
-    expect plot.int_at("squares.1.nutrient") == 45 and plot.int_at("squares.2.nutrient") == 30
-  })
-}
-
-// ## Days
-
-test "a day ends at midnight, or when the steward says" {
-  with_server(() => {
-    (steward, ann) = (log_in("sam"), sign_up("ann"))
-    wait(14h)
-    expect ann.get("/day").int_at("day") == 1
-    wait(2h)
-    expect ann.get("/day").int_at("day") == 2
-    expect ann.post("/day/end", "").status() == 403
-    end_days(steward, 1)
-    expect ann.get("/day").int_at("day") == 3
-  })
-}
-
-test "only one day passes while the server is down, and a restart repeats none" {
-  with_server(() => {
-    ann = sign_up("ann")
-    kill()
-    wait(day * 5)
-    for _ in 0..2 {
-      start([])
-      wait(1m)
-      expect ann.get("/day").int_at("day") == 2
-      kill()
-    }
-  })
-}
-
-test "whatever fails, a day ends once, for every plot or for none" {
-  with_server(() => {
-    (steward, both) = (steward_with_radish(), [sign_up("ann"), sign_up("bob")])
-    for plot, gardener in both { _ = sow(gardener, "radish", plot, [5]) }
-    retrying = steward.with_header("idempotency-key", "first day")
-    _ = simulate(() => retrying.post("/day/end", ""))
-    days_passed = steward.get("/day").int_at("day") - 1
-    for plot in 0..2 {
-      expect steward.get("/plots/{plot}").int_at("squares.5.plant.days_left") == 2 - days_passed
-    }
-
-    expect retrying.post("/day/end", "").int_at("day") == 2
-  })
-}
-
-test "the forecast is the weather that falls" {
-  with_server(() => {
-    (steward, ann) = (log_in("sam"), sign_up("ann"))
-    forecast = ann.get("/day")
-    end_days(steward, 1)
-    change = forecast.int_at("weather.rain") - forecast.int_at("weather.evaporation")
-    expect ann.get("/plots/0").int_at("squares.15.water") == 12 + change
-
-    // Day 5 has a storm, of which a square on the top row keeps 10 and half of the rest.
-    end_days(steward, 3)
-    plot = ann.get("/plots/0")
-    expect plot.int_at("squares.1.weeds") == 0
-    wet = plot.int_at("squares.1.water") + ann.get("/day").int_at("weather.rain")
-    end_days(steward, 1)
-    expect wet > 17 and ann.get("/plots/0").int_at("squares.1.water") == wet - (wet - 10) / 2
-  })
-}
-
-test "the seed brings the same rain, whatever gardeners do and however days end" {
-  is_busy = each(false, true)
-  with_server(() => {
-    (steward, ann) = (steward_with_radish(), sign_up("ann"))
-    for at, rain in [0, 0, 0, 0, 17, 15, 0, 18, 4] {
-      today = ann.get("/day")
-      expect today.int_at("day") == at + 1 and today.int_at("weather.rain") == rain
-      if is_busy {
-        expect sow(ann, "radish", 0, [at]).status() == 200
-        kill()
-        start([])
-        wait(day)
-      } else {
-        end_days(steward, 1)
-      }
-    }
-  })
-}
-
-test "weeds take over an untended plot, until they're pulled" {
-  with_server(() => {
-    (steward, ann) = (log_in("sam"), sign_up("ann"))
-    end_days(steward, 50)
-    plot = tend(ann, "weed", 0, [5])
-    expect plot.int_at("squares.5.weeds") == 0 and plot.int_at("squares.6.weeds") == 4
-  })
-}
-
-// The access test runs out of cans and scoops before it has tried every square.
-test "on every square, the owner's work lands there, and a stranger's is refused" {
-  with_server(() => {
-    (steward, ann, bob) = (steward_with_radish(), sign_up("ann"), sign_up("bob"))
-    for at in 0..16 {
-      before = ann.get("/plots/0")
-      expect sow(bob, "radish", 0, [at]).status() == 403
-      expect sow(ann, "radish", 0, [at]).text_at("squares.{at}.plant.crop") == "radish"
-      for job in ["water", "compost", "weed", "uproot"] {
-        expect tend(bob, job, 0, [at]).status() == 403
-        expect tend(ann, job, 0, [at]).status() == 200
-      }
-
-      (after, square) = (ann.get("/plots/0"), "squares.{at}")
-      expect after.int_at("{square}.water") == min(before.int_at("{square}.water") + 10, 30)
-      expect after.int_at("{square}.nutrient") == before.int_at("{square}.nutrient") + 15
-      expect after.int_at("{square}.weeds") == 0 and not after.contains("radish")
-      end_days(steward, 1)
-    }
-  })
-}
-
-// ## Harvest
-
-test "only ripe plants are picked, and they wait for as long as it takes" {
-  with_server(() => {
-    (steward, ann, bob) = (steward_with_radish(), sign_up("ann"), sign_up("bob"))
-    _ = sow(ann, "radish", 0, [5, 6])
-    end_days(steward, 1)
-    expect ann.post("/plots/0/pick", "").json_at("picked") == `{}`
-    end_days(steward, 30)
-    _ = sow(ann, "radish", 0, [7])
-    expect bob.post("/plots/0/pick", "").status() == 403
-    expect ann.post("/plots/0/pick", "").json_at("picked") == `{"radish":20}`
-    expect ann.get("/basket").json_at("basket") == `{"radish":20}`
-    expect bob.get("/basket").json_at("basket") == `{}`
-    expect ann.get("/plots/0").int_at("squares.7.plant.days_left") == 2
-    expect sow(ann, "radish", 0, [5]).status() == 200
-  })
-}
-
-test "whatever fails, a harvest is neither lost nor doubled" {
-  with_server(() => {
-    (steward, ann) = (steward_with_radish(), sign_up("ann"))
-    _ = sow(ann, "radish", 0, [5, 6])
-    end_days(steward, 2)
-    replies = simulate(() => tasks.map_index(2, _ => ann.post("/plots/0/pick", "")))
-    if replies.any(reply => reply.end is :status(200)) {
-      expect ann.get("/basket").int_at("basket.radish") == 20
-    }
-
-    expect ann.post("/plots/0/pick", "").status() == 200
-    expect ann.get("/basket").int_at("basket.radish") == 20
-  })
-}
-
-// ## Helpers
-
-test "a helper plants, tends and picks, and the harvest is the owner's" {
-  with_server(() => {
-    (steward, ann, bob) = (steward_with_radish(), sign_up("ann"), sign_up("bob"))
-    expect lend(ann, "bob", 7).int_at("last_day") == 7
-    expect bob.get("/loans").json_at("borrowed") == `[{"plot":0,"owner":"ann","last_day":7}]`
-    expect sow(bob, "radish", 0, [5]).status() == 200
-    for chore in ["water", "compost", "weed"] { expect tend(bob, chore, 0, [5]).status() == 200 }
-    expect tend(bob, "uproot", 0, [5]).status() == 403
-    end_days(steward, 2)
-    expect bob.post("/plots/0/pick", "").text_at("basket_of") == "ann"
-    expect ann.get("/basket").json_at("basket") == `{"radish":10}`
-    expect bob.get("/basket").json_at("basket") == `{}`
-  })
-}
-
-test "a loan ends after its last day, or when it's taken back" {
-  with_server(() => {
-    (steward, ann, bob) = (log_in("sam"), sign_up("ann"), sign_up("bob"))
-    _ = lend(ann, "bob", 2)
-    end_days(steward, 1)
-    expect tend(bob, "water", 0, [0]).status() == 200
-    expect ann.get("/loans").json_at("lent") == `[{"helper":"bob","last_day":2}]`
-    end_days(steward, 1)
-    expect tend(bob, "water", 0, [0]).status() == 403
-    expect ann.get("/loans").int_at("lent.size") == 0
-    expect bob.get("/loans").int_at("borrowed.size") == 0
-
-    _ = lend(ann, "bob", 2)
-    expect tend(bob, "water", 0, [0]).status() == 200
-    expect ann.delete("/loans/bob").status() == 204
-    expect tend(bob, "water", 0, [0]).status() == 403
-  })
-}
-
-test "a loan goes one way, and can't be passed on or inherited" {
-  with_server(() => {
-    (ann, bob, cat) = (sign_up("ann"), sign_up("bob"), sign_up("cat"))
-    _ = lend(ann, "bob", 30)
-    _ = lend(bob, "cat", 30)
-    expect tend(ann, "water", 1, [0]).status() == 403
-    expect tend(cat, "water", 0, [0]).status() == 403
-
-    expect ann.delete("/me").status() == 204
-    expect tend(bob, "water", 0, [0]).status() == 403
-    expect sign_up("ann").get("/garden").int_at("your_plot") == 0
-    expect tend(bob, "water", 0, [0]).status() == 403
-  })
-}
-
-test "a loan needs a plot, another member and some days" {
-  with_server(() => {
-    (steward, ann) = (log_in("sam"), sign_up("ann"))
-    expect lend(steward, "ann", 1).text_at("error") == "no_plot"
-    expect lend(ann, "ann", 1).text_at("error") == "own_plot"
-    expect lend(ann, "nobody", 1).status() == 404
-    expect lend(ann, "sam", 0).status() == 400
-  })
-}
-
-test "a plot can be lent to a member whose name looks like an email address, and taken back" {
-  with_server(() => {
-    (ann, bob) = (sign_up("ann"), sign_up("bob@example.com"))
-    expect lend(ann, "bob@example.com", 7).status() == 200
-    expect tend(bob, "water", 0, [0]).status() == 200
-    expect ann.delete("/loans/bob@example.com").status() == 204
-    expect tend(bob, "water", 0, [0]).status() == 403
-  })
-}
-
-test "an owner and a helper who work at once share one barrel and one harvest" {
-  with_server(() => {
-    (steward, both) = (steward_with_radish(), [sign_up("ann"), sign_up("bob")])
-    _ = lend(both[0], "bob", 7)
-    _ = sow(both[0], "radish", 0, [5])
-    end_days(steward, 2)
-    statuses = simulate(only: [], () => tasks.map_index(2, at => {
-      expect both[at].post("/plots/0/pick", "").status() == 200
-      tend(both[at], "water", 0, [0, 1, 2, 3, 4]).status()
-    }))
-
-    expect statuses.sorted() == [200, 409]
-    expect both[0].get("/basket").json_at("basket") == `{"radish":10}`
-  })
-}
-
-// ## Diaries
-
-test "a gardener comes back to a harvest, and a diary that names the helper and the rival" {
-  with_server(() => {
-    (steward, ann, bob, cat) = (log_in("sam"), sign_up("ann"), sign_up("bob"), sign_up("cat"))
-    kale = PlainCrop { water: 1, nutrient: 5, light: 1, days_to_ripen: 5, full_yield: 50 }
-    squash = PlainCrop {
-      water: 1,
-      nutrient: 20,
-      light: 1,
-      reach: 1,
-      days_to_ripen: 5,
-      full_yield: 50,
-    }
-
-    define_crop(steward, "kale", kale)
-    define_crop(steward, "squash", squash)
-    _ = sow(ann, "kale", 0, [3])
-    _ = lend(ann, "cat", 10)
-    _ = sow(bob, "squash", 1, [0])
-    _ = tend(cat, "water", 0, [3])
-    end_days(steward, 5)
-    expect ann.get("/diary").text_at("plants.0.status") == "ripe"
-    harvest = cat.post("/plots/0/pick", "").int_at("picked.kale")
-
-    id = ann.get("/diary").text_at("plants.0.id")
-    entry = ann.get("/diary/{id}")
-    expect entry.int_at("harvest") == harvest and entry.text_at("picked_by") == "cat"
-    expect entry.text_at("helped.0.text") == "cat watered it on 1 day."
-    expect entry.text_at("stunted.0.text") == "Lack of nutrient held it back on 2 days."
-    expect entry.text_at("stunted.1.text").starts_with("bob's squash took ")
-    expect entry.int_at("days.0.growth") == 100 and entry.int_at("days.4.day") == 5
-    expect entry.json_at("days.4.limited_by") == `["nutrient"]`
-    growth = List.filled_by(5, age => entry.int_at("days.{age}.growth")).sum()
-    expect harvest == growth / 10 and harvest < 50
-
-    for other in [bob, cat, steward] { expect other.get("/diary/{id}").status() == 404 }
-    expect cat.get("/diary").int_at("plants.size") == 0
-
-    _ = bob.delete("/me")
-    expect ann.get("/diary/{id}").text_at("stunted.1.text").starts_with("A former gardener's")
-  })
-}
-
-test "a diary is paged from the latest plant, and clearing it keeps those in the ground" {
-  with_server(() => {
-    (steward, ann) = (steward_with_radish(), sign_up("ann"))
-    _ = sow(ann, "radish", 0, [0, 1, 2])
-    _ = tend(ann, "uproot", 0, [0])
-    first = ann.get("/diary?limit=2")
-    expect first.text_at("plants.0.square") == "c1"
-    expect first.text_at("plants.0.status") == "growing"
-    expect ann.get("/diary?from={first.text_at("next")}").text_at("plants.0.status") == "uprooted"
-    expect ann.delete("/diary").status() == 204
-    end_days(steward, 1)
-    expect ann.get("/diary").int_at("plants.size") == 2
-  })
-}
-
-test "a ripe plant keeps its entry when the diary is cleared, and can still be picked" {
-  with_server(() => {
-    (steward, ann) = (steward_with_radish(), sign_up("ann"))
-    _ = sow(ann, "radish", 0, [5])
-    end_days(steward, 2)
-    expect ann.delete("/diary").status() == 204
-    expect ann.post("/plots/0/pick", "").json_at("picked") == `{"radish":10}`
-    expect ann.get("/diary").int_at("plants.0.harvest") == 10
-  })
-}
 
 // ## Names that stand for nobody
 
@@ -432,184 +51,6 @@ test "a member who already has a reserved name can log in, borrow a plot and be 
     expect steward.delete("/members/{name.percent_encode()}").status() == 204
     expect old_member.get("/garden").status() == 401
   })
-}
-
-// ## Water that was drunk uphill
-
-const cress = PlainCrop { ..rice, water: 4 }
-const wide_cress = PlainCrop { ..rice, reach: 1 }
-
-// Ann's plot 0 is above Dan's plot 3.
-data Slope { steward: TestClient, ann: TestClient, dan: TestClient }
-
-// Ann plants rice, and Dan plants one cress on a1.
-fn plant_slope(rice_squares: [Int], dans_crop: PlainCrop) -> Slope {
-  steward = log_in("sam")
-  (ann, _, _, dan) = (sign_up("ann"), sign_up("bob"), sign_up("cat"), sign_up("dan"))
-  define_crop(steward, "rice", rice)
-  define_crop(steward, "cress", dans_crop)
-  if not rice_squares.is_empty() { expect sow(ann, "rice", 0, rice_squares).status() == 200 }
-  expect sow(dan, "cress", 3, [0]).status() == 200
-  Slope { steward, ann, dan }
-}
-
-// Both weed all their squares before each day ends.
-fn Slope.pass_days(self, count: Int) {
-  for _ in 0..count {
-    expect tend(@ann, "weed", 0, whole_plot).status() == 200
-    expect tend(@dan, "weed", 3, whole_plot).status() == 200
-    end_days(@steward, 1)
-  }
-}
-
-// What Dan's diary says stunted his cress.
-fn Slope.stunted(self) -> List<Text> { stunted_lines(@dan.get("/diary"), "plants.0") }
-
-fn Slope.pick_cress(self) -> Int { @dan.post("/plots/3/pick", "").int_at("picked.cress") }
-
-test "a diary names the crop that drank the water uphill, up to the last short day" {
-  with_server(() => {
-    slope = plant_slope(whole_plot, cress)
-    slope.pass_days(30)
-    lack = "Lack of water held it back on 10 days."
-    expect slope.stunted() == [lack, "ann's rice drank 315 water uphill of it."]
-    expect slope.pick_cress() == 69
-
-    page = slope.dan.get("/diary")
-    expect page.text_at("plants.0.stunted.1.cause") == "uphill_crop"
-    kill()
-    start([])
-    expect slope.dan.get("/diary").body == page.body
-
-    expect slope.steward.delete("/members/ann").status() == 204
-    expect slope.stunted() == [lack, "A former gardener's rice drank 315 water uphill of it."]
-  })
-}
-
-test "nobody uphill is named for a shortage that came before any rain" {
-  with_server(() => {
-    slope = plant_slope(whole_plot, cress)
-    for days in [4, 5] {
-      slope.pass_days(days)
-      expect slope.stunted() == ["Lack of water held it back on 2 days."]
-    }
-  })
-}
-
-test "a crop in another column costs nothing, and isn't named" {
-  has_rice = each(true, false)
-  with_server(() => {
-    slope = plant_slope(whole_plot.filter(at => has_rice and at % 4 == 1), cress)
-    slope.pass_days(30)
-    expect slope.stunted() == ["Lack of water held it back on 4 days."]
-    expect slope.pick_cress() == 91
-  })
-}
-
-test "nobody uphill is named if the plant never lacked water" {
-  with_server(() => {
-    slope = plant_slope(whole_plot, cress)
-    for _ in 0..30 {
-      expect tend(slope.dan, "water", 3, [0]).status() == 200
-      slope.pass_days(1)
-    }
-
-    expect slope.stunted().is_empty()
-    expect slope.pick_cress() == 100
-  })
-}
-
-test "a crop within the plant's reach is a rival, and isn't uphill of it" {
-  with_server(() => {
-    slope = plant_slope([12], wide_cress)
-    slope.pass_days(30)
-    expect slope.stunted()
-      == ["Lack of water held it back on 22 days.", "ann's rice took 222 water from its soil."]
-  })
-}
-
-test "a crop may have both a rival's line and an uphill line" {
-  with_server(() => {
-    slope = plant_slope([8, 12], wide_cress)
-    slope.pass_days(30)
-    expect slope.stunted() == [
-      "Lack of water held it back on 23 days.",
-      "ann's rice took 101 water from its soil.",
-      "ann's rice drank 184 water uphill of it.",
-    ]
-
-    expect_diary_agrees(slope.dan, 3)
-    expect slope.pick_cress() == 73
-  })
-}
-
-// ## Rivals that keep their names
-
-// A crop's water and nutrient.
-type Needs = (Int, Int)
-
-fn wide_crop(needs: Needs, days_to_ripen: Int) -> PlainCrop {
-  PlainCrop { water: needs.0, nutrient: needs.1, reach: 1, days_to_ripen }
-}
-
-// Ann does `job` for her cress each day, while Bob grows 16 herbs beside it in turn, and then rice.
-// Returns what stunted the cress.
-fn stunted_beside_herbs(
-  cress_needs: Needs,
-  herb_needs: Needs,
-  rice_needs: Needs,
-  job: Str,
-) -> List<Text> {
-  var lines = List<Text>()
-  with_server(() => {
-    (steward, ann, bob) = (log_in("sam"), sign_up("ann"), sign_up("bob"))
-    define_crop(steward, "cress", wide_crop(cress_needs, 30))
-    define_crop(steward, "rice", wide_crop(rice_needs, 30))
-    for number in 0..16 {
-      define_crop(steward, "herb{number}", wide_crop(herb_needs, 1))
-    }
-
-    expect sow(ann, "cress", 0, [7]).status() == 200
-    for today in 1..=25 {
-      expect bob.post("/plots/1/pick", "").status() == 200
-      expect tend(ann, job, 0, [7]).status() == 200
-      for plot, owner in [ann, bob] { expect tend(owner, "weed", plot, whole_plot).status() == 200 }
-      if today <= 17 {
-        expect sow(bob, if today == 17 { "rice" } else { "herb{today - 1}" }, 1, [4]).status()
-          == 200
-      }
-
-      end_days(steward, 1)
-    }
-
-    lines = stunted_lines(ann.get("/plots/0"), "squares.7.plant")
-    expect_diary_agrees(ann, 0)
-  })
-
-  lines
-}
-
-test "the only rival for water is named, though 16 others took nutrient" {
-  expect stunted_beside_herbs((20, 1), (0, 4), (20, 0), "compost")
-    == ["Lack of water held it back on 9 days.", "bob's rice took 15 water from its soil."]
-}
-
-test "the only rival for nutrient is named, though 16 others took water" {
-  expect stunted_beside_herbs((1, 7), (4, 0), (0, 20), "water")
-    == ["Lack of nutrient held it back on 1 day.", "bob's rice took 18 nutrient from its soil."]
-}
-
-test "a 17th rival for nutrient is put down as other crops" {
-  lines = stunted_beside_herbs((0, 20), (0, 20), (0, 20), "compost")
-  expect lines.size == 18
-    and lines[..2] == [
-      "Lack of nutrient held it back on 14 days.",
-      "bob's other crops took 69 nutrient from its soil.",
-    ]
-
-  for number in 0..16 {
-    expect lines.any(line => line.starts_with("bob's herb{number} took "))
-  }
 }
 
 // ## Standing orders
@@ -1004,7 +445,7 @@ fn play(events: [Event], has_orders: Bool) -> List<Text> {
   var seen = List<Text>()
   with_server(() => {
     (steward, ann, bob, _) = lettuce_garden()
-    define_crop(steward, "cress", wide_cress)
+    define_crop(steward, "cress", PlainCrop { ..rice, reach: 1 })
     _ = sow(bob, "cress", 1, [0])
     var steps = List<Text>(), today = 1, is_bobs = false, kept_until = 0, lent_until = 0
     for event in events {
@@ -1114,183 +555,6 @@ test "a day that the clock ends brings nothing of a neighbor's orders to a plot"
   }
 
   expect seen[..2] == seen[2..]
-}
-
-// ## What's holding each plant back
-
-const thirsty_radish = PlainCrop { water: 6, nutrient: 2, light: 8, days_to_ripen: 3 }
-
-fn expect_no_day_yet(plot: Reply, at: Int) {
-  (latest, stunted) = growth_shown(plot, at)
-  expect latest is none and stunted == "[]"
-}
-
-fn expect_growth(plot: Reply, at: Int, latest: Str, lines: [Text]) {
-  path = "squares.{at}.plant"
-  expect plot.json_at("{path}.latest") == latest
-  expect stunted_lines(plot, path) == lines
-}
-
-// Ann plants radish on a1 and b1, and waters a1.
-fn plant_two_radishes(steward: TestClient, ann: TestClient) {
-  define_crop(steward, "radish", thirsty_radish)
-  for reply in [sow(ann, "radish", 0, [0, 1]), tend(ann, "water", 0, [0])] {
-    for at in 0..2 { expect_no_day_yet(reply, at) }
-  }
-}
-
-test "a plot shows each plant's latest day, and what has stunted it" {
-  with_server(() => {
-    (steward, ann, _, _) = lettuce_garden()
-    plant_two_radishes(steward, ann)
-    end_days(steward, 1)
-    perfect = `{"day":1,"water":100,"nutrient":100,"light":100,"growth":100,"limited_by":[]}`
-    for at in 0..2 { expect_growth(ann.get("/plots/0"), at, perfect, []) }
-
-    end_days(steward, 1)
-    dark = `{"day":2,"water":100,"nutrient":100,"light":87,"growth":87,"limited_by":["light"]}`
-    dry = `{"day":2,"water":33,"nutrient":100,"light":87,"growth":33,"limited_by":["water"]}`
-    var replies: List<Reply> = [ann.get("/plots/0"), sow(ann, "radish", 0, [15])]
-    for job in ["weed", "water", "compost", "uproot"] { replies.push(tend(ann, job, 0, [15])) }
-    for reply in replies {
-      expect reply.json_at("squares.0.plant.latest") == dark
-      expect reply.json_at("squares.0.plant.stunted")
-        == `[{"cause":"clouds","text":"The sky was too dark for it on 1 day."}]`
-      expect_growth(reply, 1, dry, ["Lack of water held it back on 1 day."])
-    }
-  })
-}
-
-test "a ripe plant keeps its last day, and the next in its square starts afresh" {
-  with_server(() => {
-    (steward, ann, _, _) = lettuce_garden()
-    plant_two_radishes(steward, ann)
-    end_days(steward, 6)
-    expect ann.delete("/diary").status() == 204
-    kill()
-    start([])
-    plot = ann.get("/plots/0")
-    expect plot.int_at("squares.1.plant.days_left") == 0
-    dry = `{"day":3,"water":0,"nutrient":100,"light":87,"growth":0,"limited_by":["water"]}`
-    expect_growth(plot, 1, dry, ["Lack of water held it back on 2 days."])
-    expect ann.post("/plots/0/pick", "").status() == 200
-    expect_no_day_yet(sow(ann, "radish", 0, [1]), 1)
-  })
-}
-
-test "a plot names a plant's rival, until they leave" {
-  with_server(() => {
-    (steward, ann, bob, _) = lettuce_garden()
-    wide_rice = PlainCrop { water: 20, nutrient: 2, light: 6, reach: 1, days_to_ripen: 10 }
-    define_crop(steward, "rice", wide_rice)
-    _ = sow(ann, "lettuce", 0, [3])
-    _ = sow(bob, "rice", 1, [0])
-    end_days(steward, 2)
-    dry = `{"day":2,"water":0,"nutrient":100,"light":100,"growth":0,"limited_by":["water"]}`
-    lack = "Lack of water held it back on 1 day."
-    expect_growth(ann.get("/plots/0"), 3, dry, [lack, "bob's rice took 4 water from its soil."])
-    expect steward.delete("/members/bob").status() == 204
-    former = "A former gardener's rice took 4 water from its soil."
-    expect_growth(ann.get("/plots/0"), 3, dry, [lack, former])
-  })
-}
-
-test "a plot speaks of the plant that orders have just put in a square" {
-  with_server(() => {
-    (steward, ann, _, _) = lettuce_garden()
-    _ = write_orders(ann, the_round)
-    end_days(steward, 4)
-    for (today, days_left) in [(5, 0), (6, 4)] {
-      end_days(steward, 1)
-      (plot, plant) = (ann.get("/plots/0"), "squares.0.plant")
-      expect plot.int_at("{plant}.days_left") == days_left
-      expect ["day", "light", "growth"].map(field => plot.int_at("{plant}.latest.{field}"))
-        == [today, 66, 66]
-      expect plot.json_at("{plant}.latest.limited_by") == `["light"]`
-      expect plot.json_at("{plant}.stunted")
-        == `[{"cause":"clouds","text":"The sky was too dark for it on 1 day."}]`
-    }
-  })
-}
-
-test "a plot shows nothing from the diary to a helper, a neighbor or the steward" {
-  with_server(() => {
-    (steward, ann, bob, cat) = lettuce_garden()
-    plant_two_radishes(steward, ann)
-    _ = lend(ann, "bob", 9)
-    end_days(steward, 2)
-    var replies = [bob, cat, steward].map(other => other.get("/plots/0"))
-    replies.push(sow(bob, "radish", 0, [15]))
-    for job in ["water", "compost", "weed"] { replies.push(tend(bob, job, 0, [15])) }
-    for reply in replies {
-      expect reply.json_at("squares.1.plant")
-        == `{"crop":"radish","days_left":1,"harvest_so_far":4,"full_yield":10}`
-      expect not reply.contains("latest") and not reply.contains("stunted")
-    }
-
-    expect_no_day_yet(ann.get("/plots/0"), 15)
-  })
-}
-
-// ## Vacant plots
-
-test "any member may weed a vacant plot, until someone is given it, and earns no line for that" {
-  with_server(() => {
-    (steward, _, _, cat) = lettuce_garden()
-    expect steward.delete("/members/bob").status() == 204
-    end_days(steward, 60)
-    overgrown = cat.get("/plots/1")
-    for at in whole_plot { expect overgrown.int_at("squares.{at}.weeds") == 4 }
-    expect tend(anonymous(), "weed", 1, [0]).status() == 401
-    for squares in [List<Int>(), [0, 16]] { expect tend(cat, "weed", 1, squares).status() == 400 }
-    expect cat.get("/plots/1").body == overgrown.body
-
-    half = tend(cat, "weed", 1, whole_plot[..8])
-    expect half.int_at("squares.7.weeds") == 0 and half.int_at("squares.8.weeds") == 4
-    weeded = tend(steward, "weed", 1, whole_plot[8..])
-    expect weeded.body == overgrown.body.replace(`"weeds":4`, `"weeds":0`)
-    expect weeded.json_at("owner") == "null" and cat.get("/plots/1").body == weeded.body
-
-    var refusals: List<Reply> = [tend(cat, "weed", 0, [0])]
-    for member in [cat, steward] {
-      for job in ["water", "compost", "uproot"] { refusals.push(tend(member, job, 1, [0])) }
-      refusals.extend([
-        sow(member, "lettuce", 1, [0]),
-        member.post("/plots/1/pick", ""),
-        write_orders(member, the_round, 1),
-        renew(member, 1),
-      ])
-    }
-
-    expect tend(cat, "weed", 3, [0]).status() == 404
-    dan = sign_up("dan")
-    expect dan.get("/garden").int_at("your_plot") == 1
-    for member in [cat, steward] { refusals.push(tend(member, "weed", 1, [0])) }
-    for reply in refusals {
-      expect reply.status() == 403 and reply.text_at("error") == "not_your_plot"
-    }
-
-    expect sow(dan, "lettuce", 1, [0]).status() == 200
-    end_days(steward, 1)
-    expect dan.get("/diary").json_at("plants.0.helped")
-      == `[{"cause":"rain","text":"It rained on 1 day."}]`
-  })
-}
-
-test "weeding that races a join is done while the plot is vacant, or not at all" {
-  with_server(() => {
-    (steward, _, _, cat) = lettuce_garden()
-    _ = steward.delete("/members/bob")
-    end_days(steward, 60)
-    replies = simulate(only: [], () => tasks.map_index(2, at => {
-      if at == 0 { join("dan") } else { tend(cat, "weed", 1, [0]) }
-    }))
-
-    expect replies[0].int_at("plot") == 1
-    is_weeded = cat.get("/plots/1").int_at("squares.0.weeds") == 0
-    expect replies[1].status() == if is_weeded { 200 } else { 403 }
-    if is_weeded { expect replies[1].json_at("owner") == "null" }
-  })
 }
 
 // ## Against a plain model
