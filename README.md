@@ -281,10 +281,10 @@ renewal doesn't shorten orders is checked at each one.
   other rows were measured once.
 - That a rival is put down as "other crops" only beside 16 other lines that give the same resource.
   src/diary.tests compares random entries with ones that have room for every name.
-- That fair requests are accepted, and others get the right refusal. src/main.tests compares the
+- That fair requests are accepted, and others get the right refusal. src/scenes/plain_model.tests compares the
   server with a plain model of planting, lending, picking and leaving.
 - That orders leave plots, diaries and baskets just as their keeper's requests would have.
-  src/main.tests plays random weeks both ways, and compares them. It also ends days across crashes.
+  src/scenes/orders_by_hand.tests plays random weeks both ways, and compares them. It also ends days across crashes.
 - That the replies to others' writes don't depend on your diary or basket, by playing a scene with
   and without a secret. There's one exception: a helper who tries to plant is told if your diary is
   full, and so is one who reads your orders' log. Anyone can see what they've left unplanted.

@@ -92,6 +92,9 @@ pub fn lend(owner: TestClient, helper: Str, days: Int) -> Reply {
   owner.put("/loans/{helper}", json.object().put("days", days).finish())
 }
 
+// For generated steps, which have to overlap.
+pub type FewDays = Int where 1 <= it <= 3
+
 pub fn end_days(steward: TestClient, count: Int) {
   for _ in 0..count { expect steward.post("/day/end", "").status() == 200 }
 }
