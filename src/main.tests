@@ -1,13 +1,34 @@
 // Starting the real server, on a simulated network, disk and clock. The tests of what it then does
 // are in src/scenes/.
-import server/scenarios
-import ./scenes/helpers { join, lend, log_in, sign_up, tend }
+import json
+import server/scenarios { anonymous, run_command, send_sigterm, start }
+import ./scenes/helpers { join, lend, lettuce_garden, log_in, sign_up, tend }
 
 with scenarios
 
 const usual_settings: List<Text> = ["SEED=7", "STEWARD_NAME=sam", "STEWARD_PASSWORD=sam password"]
 
 pub fn with_server(scene: fn()) { scenarios.run(main, settings: usual_settings, scene) }
+
+// ## Settings
+
+fn status_of_login(name: Str, password: Str) -> Int {
+  body = json.object().put("name", name).put("password", password).finish()
+  anonymous().post("/login", body).status()
+}
+
+test "a day can't be under a second, and a restart can't change the steward's password" {
+  with_server(() => {
+    _ = lettuce_garden()
+    send_sigterm()
+    refused = run_command("DAY_LENGTH=999ms")
+    expect refused.exit_code == 2 and refused.stderr.contains("DAY_LENGTH")
+
+    start(["STEWARD_PASSWORD=another password"])
+    expect status_of_login("sam", "another password") == 401
+    expect status_of_login("sam", "sam password") == 200
+  })
+}
 
 // ## Data from an earlier release
 

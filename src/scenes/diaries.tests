@@ -3,7 +3,7 @@ import server/scenarios { Reply, TestClient, kill, start }
 import /src/main { with_server }
 import ./helpers {
   PlainCrop, define_crop, end_days, growth_shown, lend, lettuce_garden, log_in, sign_up, sow,
-  steward_with_radish, stunted_lines, tend, the_round, write_orders,
+  steward_with_radish, stunted_lines, tend, the_round, whole_plot, write_orders,
 }
 
 with scenarios
@@ -62,6 +62,30 @@ test "a diary is paged from the latest plant, and clearing it keeps those in the
     expect ann.delete("/diary").status() == 204
     end_days(steward, 1)
     expect ann.get("/diary").int_at("plants.size") == 2
+  })
+}
+
+test "a page has 32 plants, unless it's asked for 1 to 100" {
+  with_server(() => {
+    (steward, ann, _, _) = lettuce_garden()
+    for _ in 0..2 {
+      expect sow(ann, "lettuce", 0, whole_plot).status() == 200
+      expect tend(ann, "uproot", 0, whole_plot).status() == 200
+    }
+
+    end_days(steward, 1)
+    expect sow(ann, "lettuce", 0, [5]).status() == 200
+    first = ann.get("/diary")
+    expect first.int_at("plants.size") == 32
+    expect first.text_at("plants.0.square") == "b2" and first.int_at("plants.0.planted_on") == 2
+
+    last = ann.get("/diary?from={first.text_at("next")}")
+    expect last.int_at("plants.size") == 1 and last.json_at("next") == "null"
+    expect last.text_at("plants.0.square") == "a1" and last.text_at("plants.0.status") == "uprooted"
+    expect last.int_at("plants.0.ended_on") == 1
+    expect not last.contains("harvest") and not last.contains("picked_by")
+
+    for limit in [0, 101] { expect ann.get("/diary?limit={limit}").status() == 400 }
   })
 }
 

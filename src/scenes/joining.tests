@@ -1,8 +1,10 @@
-// Joining, and the names that nobody may take.
+// Joining, logging in and out, and the names that nobody may take.
 import tasks
 import server/scenarios { anonymous, as_user }
 import /src/main { with_server }
-import ./helpers { end_days, join, lend, sign_up, sow, steward_with_radish, tend }
+import ./helpers {
+  end_days, join, lend, lettuce_garden, log_in, sign_up, sow, steward_with_radish, tend,
+}
 
 with scenarios
 
@@ -26,6 +28,16 @@ test "a repeated join is refused, even with the same key, and its sender can log
     expect repeat.status() == 409 and repeat.text_at("error") == "taken"
     ann = as_user("ann").with_login(anonymous().post("/login", form, :form))
     expect ann.get("/garden").int_at("plots.size") == 1
+  })
+}
+
+test "logging out ends one session, and leaves the member's other" {
+  with_server(() => {
+    (_, first, _, _) = lettuce_garden()
+    second = log_in("ann")
+    expect first.post("/logout", "").status() == 204
+    expect first.get("/garden").status() == 401
+    expect second.get("/garden").int_at("your_plot") == 0
   })
 }
 

@@ -57,6 +57,17 @@ test "a wrong password is refused just after joining, though none is needed" {
   })
 }
 
+test "a password may come in a form, and a body that can't be read erases nothing" {
+  with_server(() => {
+    (_, ann, _, _) = lettuce_garden()
+    refusal = ann.call("DELETE", "/me", "password=not+my+password", :form)
+    expect refusal.status() == 403 and refusal.text_at("error") == "bad_password"
+    expect ann.call("DELETE", "/me", `{"password":"not my password"`).status() == 400
+    expect ann.get("/plots/0").text_at("owner") == "ann"
+    expect ann.call("DELETE", "/me", "password=ann+password", :form).status() == 204
+  })
+}
+
 // What a request to leave gives as the password.
 type Offer = nothing | null | own | anothers | text(Text) | number(Int) | list
 

@@ -140,6 +140,34 @@ test "a short loan is enough to renew orders that have stopped, or would stop on
   })
 }
 
+test "a loan lasts up to a year, and a shorter one in its place cuts the keeper's week short" {
+  with_server(() => {
+    (steward, ann, _, _) = lettuce_garden()
+    expect lend(ann, "sam", 365).int_at("last_day") == 365
+    expect lend(ann, "sam", 366).status() == 400
+    expect write_orders(ann, the_round).status() == 200
+    expect keeping(renew(steward)) == ("sam", 7)
+    expect lend(ann, "sam", 2).status() == 200
+    expect keeping(ann.get(anns_orders)) == ("sam", 2)
+    end_days(steward, 4)
+    expect runs_in(ann.get(anns_orders)) == ["2 sam", "1 sam"]
+    expect steward.get("/garden").json_at("your_plot") == "null"
+  })
+}
+
+test "orders whose crop has been removed can be renewed, but not written again" {
+  with_server(() => {
+    (steward, ann, _, _) = lettuce_garden()
+    steps: List<Text> = [`{"do":"plant","crop":"lettuce","squares":["b1","a1"]}`]
+    expect write_orders(ann, steps).status() == 200
+    expect steward.delete("/crops/lettuce").status() == 204
+    end_days(steward, 1)
+    expect write_orders(ann, steps).status() == 400
+    expect keeping(renew(ann)) == ("ann", 8)
+    expect latest_run(ann) == [logged("plant", "", "b1 a1", "no_crop")]
+  })
+}
+
 test "orders run each day for a week, and then stop" {
   with_server(() => {
     (steward, ann, _, _) = lettuce_garden()
