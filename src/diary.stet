@@ -6,12 +6,6 @@ import ./plants { Met, Need }
 import ./plots { Resource }
 import ./reports { Report, Taking }
 
-// Every growing plant's entry is saved each day, so an entry has to stay small. Once one of its
-// lists is this long, a further crop is put down to its owner without its name. Gardeners are
-// always named, so only the cans, scoops and days of a season limit how many there are. Rivals for
-// water and rivals for nutrient count as two lists.
-const max_named = 16
-
 pub type Ending = picked(by: Text, day: Size, amount: Size) | uprooted(day: Size)
 
 // Soil is exhausted slowly, and on the day that it runs out a rival has nothing left to take. So
@@ -82,12 +76,124 @@ pub fn Entry.record(edit self, report: Report) {
   }
 
   @days.push(report.met)
-  @count_helps(report.helped)
+  count_helps(edit @helped, report.helped)
   count_harms(edit @stunted, report.stunted)
   add_takings(edit @rivals, report.taken)
   blame_rivals(edit @rivals, report.met)
   add_drinks(edit @uphill, report.drunk_uphill)
   if report.met.is_limited_by(:water) { blame_uphill(edit @uphill) }
+}
+
+// ## When a crop loses its name
+
+// Every growing plant's entry is saved each day, so an entry has to stay small. Once one of its
+// lists is this long, a further crop is put down as its owner's "other crops". Gardeners and weeds
+// count toward that length, but always get lines of their own. So only the cans, scoops and days of
+// a season limit how many gardeners an entry names.
+const max_named = 16
+
+// The rule for helps, and for those uphill. Each of those lists is shown whole or not at all, so
+// it's enough to count everything in it.
+fn keeps_name<K: Key, V>(key: K, list: Map<K, V>) -> Bool { list.size < max_named or list.has(key) }
+
+// The rule for rivals, which differs because only some of them may get lines: those who took what
+// the plant went short of. So each resource is counted as a list of its own, and rivals for one
+// can't crowd out the only rival for the other. All who have taken a resource are blamed for it at
+// once, so those that are counted here will have lines whenever "other crops" does.
+//
+// As with `keeps_name`, the answer never changes, so a crop's figure is all that it took.
+fn rival_keeps_name(feeder: Feeder, resource: Resource, rivals: Map<Feeder, Rivalry>) -> Bool {
+  if rivals.get(feeder) is some(rivalry) {
+    if rivalry.has_taken(resource) { return true }
+
+    // The first to be listed are named for both resources.
+    if rivals.keys().first_items(max_named).has(feeder) { return true }
+  }
+
+  // The line that it would otherwise go on doesn't count against it.
+  unnamed = feeder.unnamed()
+  rivals.count((other, rivalry) => rivalry.has_taken(resource) and other != unnamed) < max_named
+}
+
+// ## Helps and harms
+
+fn count_helps(edit days: Map<Help, Size>, helps: [Help]) {
+  var counted = List<Help>()  // Two crops that lose their names still helped on just one day.
+  for help in helps {
+    key = if keeps_name(help, days) { help } else { help.unnamed() }
+    if counted.has(key) { continue }
+    days.get_or_insert(key, 0) += 1
+    counted.push(key)
+  }
+}
+
+fn count_harms(edit days: Map<Harm, Size>, harms: [Harm]) {
+  claim every harm: Harm {
+    (days.get(harm) else 0) == ((old days).get(harm) else 0) + harms.count_of(harm)
+  }
+
+  claim every harm, _ in days { (old days).has(harm) or harms.has(harm) }
+
+  for harm in harms { days.get_or_insert(harm, 0) += 1 }
+}
+
+// ## Rivals
+
+fn add_takings(edit rivals: Map<Feeder, Rivalry>, takings: [Taking]) {
+  claim same_blame(:water, old rivals, rivals) and same_blame(:nutrient, old rivals, rivals)
+
+  for taking in takings {
+    invariant same_blame(:water, old rivals, rivals) and same_blame(:nutrient, old rivals, rivals)
+
+    add_taken(edit rivals, taking.by, :water, taking.water)
+    add_taken(edit rivals, taking.by, :nutrient, taking.nutrient)
+  }
+}
+
+fn add_taken(edit rivals: Map<Feeder, Rivalry>, by: Feeder, resource: Resource, units: Size) {
+  claim same_blame(:water, old rivals, rivals) and same_blame(:nutrient, old rivals, rivals)
+
+  if units == 0 { return }
+  key = if rival_keeps_name(by, resource, rivals) { by } else { by.unnamed() }
+  rivals.get_or_insert(key, Rivalry {}).toll(resource).taken += units
+}
+
+fn Rivalry.toll(self, resource: Resource) -> edit Toll {
+  match resource {
+    :water => @water
+    :nutrient => @nutrient
+  }
+}
+
+fn Rivalry.has_taken(self, resource: Resource) -> Bool { @toll(resource).taken > 0 }
+
+fn blame_rivals(edit rivals: Map<Feeder, Rivalry>, met: Met) {
+  claim met.is_limited_by(:water) or same_blame(:water, old rivals, rivals)
+  claim met.is_limited_by(:nutrient) or same_blame(:nutrient, old rivals, rivals)
+
+  for _, edit rivalry in rivals {
+    invariant met.is_limited_by(:water) or same_blame(:water, old rivals, rivals)
+    invariant met.is_limited_by(:nutrient) or same_blame(:nutrient, old rivals, rivals)
+
+    rivalry.assign_blame(met)
+  }
+}
+
+fn Rivalry.assign_blame(edit self, met: Met) {
+  // A rival is blamed for all that it has taken of the least-met need, and for no more of another.
+  spec lacks_water = met.water < 100 and met.water <= met.nutrient and met.water <= met.light
+  spec lacks_nutrient =
+    met.nutrient < 100 and met.nutrient <= met.water and met.nutrient <= met.light
+  claim @water.blamed == if lacks_water { @water.taken } else { old @water.blamed }
+  claim @nutrient.blamed == if lacks_nutrient { @nutrient.taken } else { old @nutrient.blamed }
+  claim @water.taken == old @water.taken and @nutrient.taken == old @nutrient.taken
+
+  // A rival is never blamed for taking what the plant had enough of.
+  claim if met.water == 100 { @water == old @water }
+  claim if met.nutrient == 100 { @nutrient == old @nutrient }
+
+  if met.is_limited_by(:water) { @water.blamed = @water.taken }
+  if met.is_limited_by(:nutrient) { @nutrient.blamed = @nutrient.taken }
 }
 
 spec fn same_blame(
@@ -105,56 +211,7 @@ spec fn blame_on(rivals: Map<Feeder, Rivalry>, feeder: Feeder, resource: Resourc
   if resource is :water { rivalry.water.blamed } else { rivalry.nutrient.blamed }
 }
 
-fn count_harms(edit days: Map<Harm, Size>, harms: [Harm]) {
-  claim every harm: Harm {
-    (days.get(harm) else 0) == ((old days).get(harm) else 0) + harms.count_of(harm)
-  }
-
-  claim every harm, _ in days { (old days).has(harm) or harms.has(harm) }
-
-  for harm in harms { days.get_or_insert(harm, 0) += 1 }
-}
-
-fn add_takings(edit rivals: Map<Feeder, Rivalry>, takings: [Taking]) {
-  claim same_blame(:water, old rivals, rivals) and same_blame(:nutrient, old rivals, rivals)
-
-  for taking in takings {
-    invariant same_blame(:water, old rivals, rivals) and same_blame(:nutrient, old rivals, rivals)
-
-    if taking.water > 0 {
-      edit rivalry = rivals.get_or_insert(rival_for(:water, taking.by, rivals), Rivalry {})
-      rivalry.water.taken += taking.water
-    }
-
-    if taking.nutrient > 0 {
-      edit rivalry = rivals.get_or_insert(rival_for(:nutrient, taking.by, rivals), Rivalry {})
-      rivalry.nutrient.taken += taking.nutrient
-    }
-  }
-}
-
-// Who is put down for what `feeder` takes of one resource. The answer never changes, so a crop's
-// figure is all that it took. All who have taken a resource are blamed for it at once, so those
-// that are counted here will have lines whenever "other crops" does.
-fn rival_for(resource: Resource, feeder: Feeder, rivals: Map<Feeder, Rivalry>) -> Feeder {
-  if rivals.get(feeder) is some(rivalry) {
-    // The first to be listed are named for both.
-    if rivalry.has_taken(resource) or rivals.keys().first_items(max_named).has(feeder) {
-      return feeder
-    }
-  }
-
-  unnamed = feeder.unnamed()
-  others = rivals.count((other, rivalry) => rivalry.has_taken(resource) and other != unnamed)
-  if others < max_named { feeder } else { unnamed }
-}
-
-fn Rivalry.has_taken(self, resource: Resource) -> Bool {
-  match resource {
-    :water => @water.taken > 0
-    :nutrient => @nutrient.taken > 0
-  }
-}
+// ## Those uphill
 
 fn add_drinks(edit uphill: Map<Feeder, Toll>, drinks: [Taking]) {
   claim has_added(drinks, old uphill, uphill)
@@ -163,7 +220,8 @@ fn add_drinks(edit uphill: Map<Feeder, Toll>, drinks: [Taking]) {
   }
 
   for drink in drinks {
-    uphill.get_or_insert(listed_as(drink.by, uphill), Toll {}).taken += drink.water
+    key = if keeps_name(drink.by, uphill) { drink.by } else { drink.by.unnamed() }
+    uphill.get_or_insert(key, Toll {}).taken += drink.water
   }
 }
 
@@ -193,47 +251,4 @@ spec fn has_added(drinks: [Taking], was: Map<Feeder, Toll>, now: Map<Feeder, Tol
         0
       })
   }
-}
-
-fn listed_as<V>(feeder: Feeder, listed: Map<Feeder, V>) -> Feeder {
-  if listed.size < max_named or listed.has(feeder) { feeder } else { feeder.unnamed() }
-}
-
-fn blame_rivals(edit rivals: Map<Feeder, Rivalry>, met: Met) {
-  claim met.is_limited_by(:water) or same_blame(:water, old rivals, rivals)
-  claim met.is_limited_by(:nutrient) or same_blame(:nutrient, old rivals, rivals)
-
-  for _, edit rivalry in rivals {
-    invariant met.is_limited_by(:water) or same_blame(:water, old rivals, rivals)
-    invariant met.is_limited_by(:nutrient) or same_blame(:nutrient, old rivals, rivals)
-
-    rivalry.assign_blame(met)
-  }
-}
-
-fn Entry.count_helps(edit self, helps: [Help]) {
-  var counted = List<Help>()  // Two crops that lose their names still helped on just one day.
-  for help in helps {
-    key = if @helped.size < max_named or @helped.has(help) { help } else { help.unnamed() }
-    if counted.has(key) { continue }
-    @helped.get_or_insert(key, 0) += 1
-    counted.push(key)
-  }
-}
-
-fn Rivalry.assign_blame(edit self, met: Met) {
-  // A rival is blamed for all that it has taken of the least-met need, and for no more of another.
-  spec lacks_water = met.water < 100 and met.water <= met.nutrient and met.water <= met.light
-  spec lacks_nutrient =
-    met.nutrient < 100 and met.nutrient <= met.water and met.nutrient <= met.light
-  claim @water.blamed == if lacks_water { @water.taken } else { old @water.blamed }
-  claim @nutrient.blamed == if lacks_nutrient { @nutrient.taken } else { old @nutrient.blamed }
-  claim @water.taken == old @water.taken and @nutrient.taken == old @nutrient.taken
-
-  // A rival is never blamed for taking what the plant had enough of.
-  claim if met.water == 100 { @water == old @water }
-  claim if met.nutrient == 100 { @nutrient == old @nutrient }
-
-  if met.is_limited_by(:water) { @water.blamed = @water.taken }
-  if met.is_limited_by(:nutrient) { @nutrient.blamed = @nutrient.taken }
 }
