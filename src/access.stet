@@ -3,7 +3,7 @@ import error
 import server/members { Member }
 import server/saved_state { Tx }
 import ./hillside { PlotNumber }
-import ./plots { Chore, Plot }
+import ./plots { Plot }
 import ./state { State, database, steward_role }
 
 // Finds any member. A name is only a label here, even if it looks like an email address.
@@ -30,33 +30,24 @@ pub fn remove_account(edit state: State, edit tx: Tx, id: Str, permission: membe
   state.remove_member(id)
 }
 
-// Returns a plot that the caller owns.
-pub fn own_plot(state: State, tx: Tx, number: PlotNumber) -> Plot {
+// What a route needs its caller to be allowed to do with a plot. Each includes those after it.
+pub type Right = own | tend | weed
+
+// Returns a plot on which `member` has this right. In a change, pass `tx.user_id`.
+pub fn plot_for(state: State, member: Str, number: PlotNumber, right: Right) -> Plot {
   plot = error.found(state.plots.get(number))
-  if plot.owner != tx.user_id {
-    fail error.forbidden("Only the plot's owner may do that.", code: "not_your_plot")
+  if has_right(state, member, plot, right) { return plot }
+  fail match right {
+    :own => error.forbidden("Only the plot's owner may do that.", code: "not_your_plot")
+    :tend | :weed =>
+      error.forbidden("This plot isn't yours, or on loan to you.", code: "not_your_plot")
   }
-
-  plot
 }
 
-// Returns a plot on which the caller may do this chore. Any member may weed one that's nobody's.
-pub fn plot_for_chore(state: State, tx: Tx, number: PlotNumber, chore: Chore) -> Plot {
-  if chore is :weed and state.plots.get(number) is some(plot) and plot.owner is none { return plot }
-  plot_to_tend(state, tx, number)
-}
-
-// Returns a plot that the caller owns or has on loan.
-pub fn plot_to_tend(state: State, tx: Tx, number: PlotNumber) -> Plot {
-  plot_tended_by(state, tx.user_id, number)
-}
-
-// The same for a read, which has no `tx`.
-pub fn plot_tended_by(state: State, member: Str, number: PlotNumber) -> Plot {
-  plot = error.found(state.plots.get(number))
-  if not (plot.owner is some(owner) and state.may_tend(member, owner)) {
-    fail error.forbidden("This plot isn't yours, or on loan to you.", code: "not_your_plot")
+fn has_right(state: State, member: Str, plot: Plot, right: Right) -> Bool {
+  owner = plot.owner else return right is :weed  // Any member may weed a plot that's nobody's.
+  match right {
+    :own => member == owner
+    :tend | :weed => state.may_tend(member, owner)
   }
-
-  plot
 }

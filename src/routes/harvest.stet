@@ -15,7 +15,7 @@ data Picking is Json { basket_of: Text?, picked: Map<Text, Int> }
 
 fn pick(caller: SignedIn<Text>, request: Request, plot: PlotNumber) -> Response {
   database.write(request, caller, (state, tx) => {
-    owner = access.plot_to_tend(state, tx, plot).tended_for()
+    owner = access.plot_for(state, tx.user_id, plot, :tend).tended_for()
     picked = state.pick_plot(plot, by: tx.user_id)
     http.json_of(200, Picking { basket_of: tx.members.get(owner)?.name, picked })
   })

@@ -26,7 +26,7 @@ fn show(caller: SignedIn<Text>, request: Request, plot: PlotNumber) -> OrdersVie
 }
 
 pub fn orders_for(state: State, people: Members, viewer: Str, plot: PlotNumber) -> OrdersView {
-  owner = access.plot_tended_by(state, viewer, plot).tended_for()
+  owner = access.plot_for(state, viewer, plot, :tend).tended_for()
   orders = error.found(state.orders.get(owner))
   last_day = state.last_day_of_orders(owner, people)
   OrdersView {
@@ -48,7 +48,7 @@ fn write(
   body: http.Later<Written>,
 ) -> Response {
   database.write(request, caller, (state, tx) => {
-    _ = access.own_plot(state, tx, plot)
+    _ = access.plot_for(state, tx.user_id, plot, :own)
     steps = body.read().steps
     for at, step in steps {
       if step is :plant(wanted) {
@@ -67,7 +67,7 @@ fn write(
 
 fn renew(caller: SignedIn<Text>, request: Request, plot: PlotNumber) -> Response {
   database.write(request, caller, (state, tx) => {
-    owner = access.plot_to_tend(state, tx, plot).tended_for()
+    owner = access.plot_for(state, tx.user_id, plot, :tend).tended_for()
     state.renew_orders(owner, tx.user_id, tx.members)
     http.json_of(200, orders_for(state, tx.members, tx.user_id, plot))
   })
@@ -75,7 +75,7 @@ fn renew(caller: SignedIn<Text>, request: Request, plot: PlotNumber) -> Response
 
 fn remove(caller: SignedIn<Text>, request: Request, plot: PlotNumber) -> Response {
   database.write(request, caller, (state, tx) => {
-    _ = access.own_plot(state, tx, plot)
+    _ = access.plot_for(state, tx.user_id, plot, :own)
     _ = error.found(state.orders.get(tx.user_id))
     state.remove_orders(tx.user_id)
     http.empty(204)

@@ -27,7 +27,7 @@ data Planting is Json { crop: CropName, squares: Squares }
 
 fn plant(caller: SignedIn<Text>, request: Request, plot: PlotNumber, wanted: Planting) -> Response {
   database.write(request, caller, (state, tx) => {
-    var tended = access.plot_to_tend(state, tx, plot)
+    var tended = access.plot_for(state, tx.user_id, plot, :tend)
     crop = error.check_field("crop", state.crops.get(wanted.crop), "isn't one of the crops")
     sown = sow(edit tended, edit tx, wanted, crop)
     begin_entries(edit state, plot, sown)
@@ -84,7 +84,7 @@ spec fn has_only_new_seedlings(before: Plot, after: Plot, crop_name: Str, crop: 
 // A helper may not do this, since it would throw away what the owner has grown.
 fn uproot(caller: SignedIn<Text>, request: Request, plot: PlotNumber, chosen: Chosen) -> Response {
   database.write(request, caller, (state, tx) => {
-    var tended = access.own_plot(state, tx, plot)
+    var tended = access.plot_for(state, tx.user_id, plot, :own)
     spec found = tended
     for square in chosen.squares {
       invariant tended.owner == found.owner and every at in 0..squares_per_plot {
@@ -115,7 +115,7 @@ fn weed(caller: SignedIn<Text>, request: Request, plot: PlotNumber, chosen: Chos
 }
 
 fn do_chore(edit state: State, tx: Tx, plot: PlotNumber, chore: Chore, chosen: Chosen) -> Response {
-  var tended = access.plot_for_chore(state, tx, plot, chore)
+  var tended = access.plot_for(state, tx.user_id, plot, if chore is :weed { :weed } else { :tend })
   spec found = tended
   for square in chosen.squares {
     invariant if found.owner is none { tended.is_only_weeded(found) }
