@@ -51,12 +51,9 @@ fn log_out(caller: SignedIn<Text>, request: Request) -> Response {
 // For ten minutes after logging in, a member may leave their password out. One that's sent has to
 // be right.
 fn leave(caller: SignedIn<Text>, request: Request, body: http.Later<json.Doc>) -> Response {
-  if account.password_if_sent(request) is some(password) {
-    members.confirm_password(request, caller, password, database)
-  } else if has_json_password(body) {
-    fail error.forbidden("A password has to be a string.", code: "bad_password")
-  } else {
-    members.confirm_caller(request, caller, none, database, grace: 600s)
+  match sent_password(request, body) {
+    some(password) => members.confirm_password(request, caller, password, database)
+    none => members.confirm_caller(request, caller, none, database, grace: 600s)
   }
 
   database.write(request, caller, (state, tx) => {
@@ -65,10 +62,16 @@ fn leave(caller: SignedIn<Text>, request: Request, body: http.Later<json.Doc>) -
   })
 }
 
-// `password_if_sent` overlooks one that isn't a string, as in {"password":1234}.
-fn has_json_password(body: http.Later<json.Doc>) -> Bool {
-  sent = body.read() catch _ { return false }
-  sent.at("password").has_value()
+// Returns the password in a form or in JSON, or none if the body really has none. The library takes
+// one that isn't a string, as in {"password":1234}, for none, but that has to count as a wrong one.
+fn sent_password(request: Request, body: http.Later<json.Doc>) -> account.Password? {
+  if account.password_if_sent(request) is some(password) { return password }
+  sent = body.read() catch _ { return none }  // It's empty, or is a form.
+  if sent.at("password").has_value() {
+    fail error.forbidden("A password has to be a string.", code: "bad_password")
+  }
+
+  none
 }
 
 // This is how the steward frees a plot whose gardener isn't coming back.
