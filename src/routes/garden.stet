@@ -4,8 +4,7 @@ import json { Json }
 import server/http { Request, Response, SignedIn }
 import server/members { Members }
 import server/verbs { Verbs }
-import /src/diary { Entry }
-import /src/hillside { PlotNumber, SquareName, name_of, squares_per_plot }
+import /src/hillside { PlotNumber, SquareName, SquareNumber, name_of, squares_per_plot }
 import /src/plants { Plant }
 import /src/plots { Plot, Square }
 import /src/sketch
@@ -97,73 +96,59 @@ pub fn view_plot(
     }
   }
 
-  view_with_entries(number, plot, own_entries(state, viewer, plot), people)
-}
-
-// The entry of each square's plant, if it's the viewer's. This is all that a plot reads of diaries.
-fn own_entries(state: State, viewer: Str, plot: Plot) -> List<Entry?> {
-  claim result.size == squares_per_plot and every at in 0..squares_per_plot {
-    if plot.squares[at].plant is some(plant) and plant.owner == viewer {
-      result[at] is not none and identical(result[at], state.diaries.row((viewer, plant.id)))
-    } else {
-      result[at] is none
-    }
+  // What anyone may see of a square comes from that square.
+  claim every at in 0..squares_per_plot {
+    result.squares.get(at) is some(shown) and shows_square(shown, at, plot.squares[at])
   }
-
-  var entries = List<Entry?>()
-  for square in plot.squares {
-    if square.plant is some(plant) and plant.owner == viewer {
-      entries.push(state.diaries.get((viewer, plant.id)) else panic("every plant has an entry"))
-    } else {
-      entries.push(none)
-    }
-  }
-
-  entries
-}
-
-fn view_with_entries(
-  number: PlotNumber,
-  plot: Plot,
-  entries: [Entry?],
-  people: Members,
-) -> PlotView {
-  claim result.squares.size == squares_per_plot and every at in 0..squares_per_plot {
-    entries.get(at) is some(entry)
-      and result.squares[at] == view_square(at, plot.squares[at], entry, people)
-  }
-
-  var squares = List<SquareView>()
-  for at, square in plot.squares { squares.push(view_square(at, square, entries[at], people)) }
 
   PlotView {
     plot: number,
     owner: owner_name(plot, people),
     cans: plot.cans,
     scoops: plot.scoops,
-    squares,
+    squares: List.filled_by(squares_per_plot, at => {
+      square = plot.squares[at]
+      SquareView {
+        square: name_of(at),
+        water: square.water,
+        nutrient: square.nutrient,
+        weeds: square.weed_height(),
+        plant: square.plant.map(plant => view_plant(state, people, viewer, plant)),
+      }
+    }),
   }
 }
 
-fn view_square(number: Int, square: Square, entry: Entry?, people: Members) -> SquareView {
-  SquareView {
-    square: name_of(number),
-    water: square.water,
-    nutrient: square.nutrient,
-    weeds: square.weed_height(),
-    plant: square.plant.map(plant => view_plant(plant, entry, people)),
-  }
-}
-
-fn view_plant(plant: Plant, entry: Entry?, people: Members) -> PlantView {
-  PlantView {
+// This is all that a plot reads of diaries, and it reads only the viewer's own.
+fn view_plant(state: State, people: Members, viewer: Str, plant: Plant) -> PlantView {
+  over_the_fence = PlantView {
     crop: plant.crop_name,
     days_left: plant.crop.days_to_ripen - plant.age,
     harvest_so_far: plant.harvest(),
     full_yield: plant.crop.full_yield,
-    latest: if entry is some(own) { diaries.latest_day(own) } else { none },
-    stunted: entry.map(own => wording.stunted(own, people)),
+    latest: none,
+    stunted: none,
   }
+
+  if plant.owner != viewer { return over_the_fence }
+  entry = state.diaries.get((viewer, plant.id)) else panic("every plant has an entry")
+  PlantView {
+    ..over_the_fence,
+    latest: diaries.latest_day(entry),
+    stunted: wording.stunted(entry, people),
+  }
+}
+
+spec fn shows_square(shown: SquareView, number: SquareNumber, square: Square) -> Bool {
+  Int(shown.square) == number
+    and (shown.water, shown.nutrient) == (square.water, square.nutrient)
+    and shown.weeds == (square.weeds?.height else 0)
+    and if square.plant is some(plant) {
+      shown.plant is some(seen)
+        and (seen.crop == plant.crop_name and seen.full_yield == plant.crop.full_yield)
+        and seen.days_left == plant.crop.days_to_ripen - plant.age
+        and seen.harvest_so_far == plant.harvest()
+    }
 }
 
 // Whether the plant's owner is shown the last day and the lines that `GET /diary/:id` gives them,
