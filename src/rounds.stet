@@ -65,7 +65,8 @@ fn State.do_step(edit self, edit tx: Tx, number: PlotNumber, step: Step, keeper:
 
   claim did_step((old @plots).row(number), @plots.row(number), step, keeper)
 
-  due = step.due_in(@plots.get(number) else panic("the caller has found this plot"))
+  plot = @plots.get(number) else panic("the caller has found this plot")
+  due = step.due_in(plot)
   match step {
     :pick => {
       _ = @pick_plot(number, keeper)
@@ -73,45 +74,17 @@ fn State.do_step(edit self, edit tx: Tx, number: PlotNumber, step: Step, keeper:
     }
     :plant(wanted) => {
       crop = @crops.get(wanted.crop) else return Outcome(:plant, due, 0, :no_crop)
-      Outcome(:plant, due, @plant_some(edit tx, number, due, wanted.crop, crop), :diary_full)
+      sown = due.first_items(@room_in_diary(plot.tended_for()))
+      @sow(edit tx, number, sown, wanted.crop, crop) catch _ {
+        panic("each square is empty, and is listed once")
+      }
+
+      Outcome(:plant, due, sown.size, :diary_full)
     }
     :weed(_) => Outcome(:weed, due, @tend_some(number, due, :weed, keeper))
     :water(_) => Outcome(:water, due, @tend_some(number, due, :water, keeper), :no_water)
     :compost(_) => Outcome(:compost, due, @tend_some(number, due, :compost, keeper), :no_compost)
   }
-}
-
-// Plants squares until the diary is full, and returns how many.
-fn State.plant_some(
-  edit self,
-  edit tx: Tx,
-  number: PlotNumber,
-  squares: [SquareName],
-  crop_name: Str,
-  crop: Crop,
-) -> Size {
-  proved require @crops.row(crop_name) == crop
-  claim identical(tx.members, old tx.members)
-  claim if (old @plots).row(number)?.owner is some(owner) {
-    has_tended(old self, self, number, owner, false)
-  }
-
-  claim only_sows((old @plots).row(number), @plots.row(number), squares, crop_name)
-
-  if not @plots.has(number) { panic("the caller has found this plot") }
-  for done, square in squares {
-    invariant only_sows((old @plots).row(number), @plots.row(number), squares, crop_name)
-
-    var plot = @plots.get(number) else panic("the caller has found this plot")
-    owner = plot.tended_for()
-    if @diaries.count_under(owner) >= max_entries { return done }
-    seedling = Plant { id: tx.new_id(), owner, crop_name, crop }
-    plot.plant(Int(square), seedling) catch _ { panic("each square is empty, and is listed once") }
-    @plots.put(number, plot)
-    @begin_entry(seedling, number, Int(square))
-  }
-
-  squares.size
 }
 
 // Returns how many of the squares the cans or scoops were enough for.

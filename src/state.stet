@@ -329,9 +329,54 @@ pub fn ripe_in(plot: Plot?, crop_name: Str) -> Int {
   if plot is some(found) { found.squares.sum(square => square.ripe_amount(crop_name)) } else { 0 }
 }
 
+// ## Planting
+
+// Puts a seedling in each of these squares, and begins its entry. Fails if a square has a plant.
+pub fn State.sow(
+  edit self,
+  edit tx: Tx,
+  number: PlotNumber,
+  squares: [SquareName],
+  crop_name: Str,
+  crop: Crop,
+) {
+  proved require @crops.row(crop_name) == crop
+  claim identical(tx.members, old tx.members)
+  claim only_begins_entries(old self, self, (old @plots).row(number)?.owner)
+  claim if succeeds {
+    only_sows((old @plots).row(number), @plots.row(number), squares, crop_name)
+  }
+
+  claim if succeeds {
+    (old @plots).row(number)?.owner is some(owner)
+      and has_tended(old self, self, number, owner, false)
+  }
+
+  claim every other: Text {
+    ripe_in(@plots.row(number), other) == ripe_in((old @plots).row(number), other)
+  }
+
+  var plot = @plots.get(number) else panic("the caller has found this plot")
+  owner = plot.tended_for()
+  for square in squares {
+    invariant only_sows(@plots.row(number), plot, squares, crop_name)
+
+    seedling = Plant { id: tx.new_id(), owner, crop_name, crop }
+    plot.plant(Int(square), seedling)
+    @begin_entry(seedling, number, Int(square))
+  }
+
+  @plots.put(number, plot)
+}
+
 // ## Diaries
 
-pub fn State.begin_entry(edit self, plant: Plant, plot: PlotNumber, square: SquareNumber) {
+// How many more plants `owner`'s diary can take.
+fn State.room_in_diary(self, owner: Str) -> Size {
+  max(max_entries - @diaries.count_under(owner), 0)
+}
+
+fn State.begin_entry(edit self, plant: Plant, plot: PlotNumber, square: SquareNumber) {
   entry = Entry { crop_name: plant.crop_name, crop: plant.crop, plot, square, planted_on: @day }
   @diaries.insert((plant.owner, plant.id), entry)
 }
@@ -339,6 +384,17 @@ pub fn State.begin_entry(edit self, plant: Plant, plot: PlotNumber, square: Squa
 pub fn State.end_entry(edit self, owner: Str, plant_id: Str, ending: Ending) {
   is_found = @diaries.update((owner, plant_id), entry => entry.ending = ending)
   if not is_found { panic("every plant has an entry") }
+}
+
+// Whether the diaries are as they were, but for some new, fair entries in `owner`'s.
+spec fn only_begins_entries(before: State, after: State, owner: Text?) -> Bool {
+  every key: (Text, Text) {
+    identical(after.diaries.row(key), before.diaries.row(key))
+      or (key.0 == owner
+        and before.diaries.row(key) is none
+        and after.diaries.row(key) is some(entry)
+        and entry.is_fair())
+  }
 }
 
 // Whether the diaries are as they were, but for the endings of some entries in `owner`'s.

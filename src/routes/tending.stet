@@ -5,9 +5,8 @@ import server/http { Request, Response, SignedIn }
 import server/saved_state { Tx }
 import server/verbs { Verbs }
 import /src/access
-import /src/crops { Crop, CropName }
-import /src/hillside { PlotNumber, SquareName, SquareNumber, squares_per_plot }
-import /src/plants { Plant }
+import /src/crops { CropName }
+import /src/hillside { PlotNumber, SquareName, squares_per_plot }
 import /src/plots { Chore, Plot }
 import /src/state { State, database, ripe_in }
 import ./garden
@@ -27,58 +26,11 @@ data Planting is Json { crop: CropName, squares: Squares }
 
 fn plant(caller: SignedIn<Text>, request: Request, plot: PlotNumber, wanted: Planting) -> Response {
   database.write(request, caller, (state, tx) => {
-    var tended = access.plot_for(state, tx.user_id, plot, :tend)
+    _ = access.plot_for(state, tx.user_id, plot, :tend)
     crop = error.check_field("crop", state.crops.get(wanted.crop), "isn't one of the crops")
-    sown = sow(edit tended, edit tx, wanted, crop)
-    begin_entries(edit state, plot, sown)
-    save(edit state, tx, plot, tended)
+    state.sow(edit tx, plot, wanted.squares, wanted.crop, crop)
+    http.json_of(200, garden.find_plot(state, tx.members, tx.user_id, plot))
   })
-}
-
-fn begin_entries(edit state: State, plot: PlotNumber, sown: [(SquareNumber, Plant)]) {
-  claim has_only_new_entries(old state, state, sown)
-
-  for (square, seedling) in sown { state.begin_entry(seedling, plot, square) }
-}
-
-spec fn has_only_new_entries(before: State, after: State, sown: [(SquareNumber, Plant)]) -> Bool {
-  every key: (Text, Text) {
-    identical(after.diaries.row(key), before.diaries.row(key))
-      or (before.diaries.row(key) is none
-        and after.diaries.row(key) is some(entry)
-        and entry.is_fair()
-        and any (_, seedling) in sown { seedling.owner == key.0 })
-  }
-}
-
-// Returns each new plant, with its square.
-fn sow(edit plot: Plot, edit tx: Tx, wanted: Planting, crop: Crop) -> List<(SquareNumber, Plant)> {
-  claim has_only_new_seedlings(old plot, plot, wanted.crop, crop)
-  claim if succeeds {
-    every (_, seedling) in result { seedling.owner == plot.owner }
-  }
-
-  owner = plot.tended_for()
-  var sown = List<(SquareNumber, Plant)>()
-  for square in wanted.squares {
-    seedling = Plant { id: tx.new_id(), owner, crop_name: wanted.crop, crop }
-    plot.plant(Int(square), seedling)
-    sown.push((Int(square), seedling))
-  }
-
-  sown
-}
-
-spec fn has_only_new_seedlings(before: Plot, after: Plot, crop_name: Str, crop: Crop) -> Bool {
-  after.owner == before.owner and every at in 0..squares_per_plot {
-    after.squares[at].plant == before.squares[at].plant
-      or (before.squares[at].plant is none
-        and after.squares[at].plant is some(plant)
-        and plant.age == 0
-        and plant.owner == before.owner
-        and plant.crop_name == crop_name
-        and plant.crop == crop)
-  }
 }
 
 // A helper may not do this, since it would throw away what the owner has grown.
