@@ -2,7 +2,7 @@
 // of ground, in which a square's index is its spot.
 import ./hillside { squares_per_plot }
 import ./luck { Luck }
-import ./plants { Supply, is_a_day_on }
+import ./plants { Supply, has_aged_a_day }
 import ./plots { Plot, Resource, Square }
 import ./reports { Feeding, Report }
 import ./roots { Roots }
@@ -14,7 +14,7 @@ import ./weeds
 // Returns a report on each plant that was growing.
 pub fn pass(edit plots: [Plot], luck: Luck) -> List<Report> {
   claim every number in 0..plots.size { plots[number].owner == (old plots)[number].owner }
-  claim every number in 0..plots.size { plots[number].is_a_day_on((old plots)[number]) }
+  claim every number in 0..plots.size { plots[number].has_plants_aged_from((old plots)[number]) }
   claim every report in result { report.is_fair() }
 
   // The plants that it leaves, and the reports, are those of one feeding in today's weather.
@@ -76,7 +76,10 @@ fn join(plots: [Plot]) -> List<Square> {
 }
 
 fn feed_and_grow(edit ground: [Square], today: Weather, luck: Luck) -> List<Report> {
-  claim every spot in 0..ground.size { is_a_day_on((old ground)[spot].plant, ground[spot].plant) }
+  claim every spot in 0..ground.size {
+    has_aged_a_day((old ground)[spot].plant, ground[spot].plant)
+  }
+
   claim every report in result { report.is_fair() }
 
   // The plants grow by what their own roots took out of the soil.
@@ -159,7 +162,7 @@ fn grow_plants(edit ground: [Square], feeding: Feeding) -> List<Report> {
   claim have_grown(old ground, ground, feeding, result)
   claim every report in result { report.is_fair() }
   claim every spot in 0..ground.size {
-    is_a_day_on((old ground)[spot].plant, ground[spot].plant)
+    has_aged_a_day((old ground)[spot].plant, ground[spot].plant)
       and ground[spot] == Square { ..(old ground)[spot], plant: ground[spot].plant }
   }
 
@@ -217,5 +220,5 @@ spec fn has_grown(
     and report.plant_id == was.id
     and report.met.measures(Supply { water, nutrient, light }, was.crop)
     and now.growth == was.growth + report.met.least()
-    and is_a_day_on(was, now)
+    and has_aged_a_day(was, now)
 }

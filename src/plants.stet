@@ -61,7 +61,7 @@ pub fn Plant.grow(edit self, supply: Supply) -> Met {
 
 // Whether a square's plant is just as one day may leave it. A growing plant is a day older and has
 // grown by at most a day's worth, a ripe one is as it was, and none has come or gone.
-pub fn is_a_day_on(before: Plant?, after: Plant?) -> Bool {
+pub fn has_aged_a_day(before: Plant?, after: Plant?) -> Bool {
   was = before else return after is none
   now = after else return false
   if was.age == was.crop.days_to_ripen { return now == was }

@@ -109,9 +109,9 @@ pub fn Plot.restock(edit self) {
 }
 
 // Whether it has the owner and the plants that `before` had, as one day leaves them.
-pub fn Plot.is_a_day_on(self, before: Plot) -> Bool {
+pub fn Plot.has_plants_aged_from(self, before: Plot) -> Bool {
   @owner == before.owner and every at in 0..squares_per_plot {
-    plants.is_a_day_on(before.squares[at].plant, @squares[at].plant)
+    plants.has_aged_a_day(before.squares[at].plant, @squares[at].plant)
   }
 }
 

@@ -122,12 +122,12 @@ fn orders_picked(before: State, after: State, owner: Text?) -> Bool {
 }
 
 // Whether a plot has the owner and the plants that it had, as any orders and then a day leave them.
-fn is_a_day_on(before: State, after: State, was: Plot, now: Plot) -> Bool {
-  if not orders_ran(before, after, was.owner) { return now.is_a_day_on(was) }
+fn is_aged_after_orders(before: State, after: State, was: Plot, now: Plot) -> Bool {
+  if not orders_ran(before, after, was.owner) { return now.has_plants_aged_from(was) }
   is_picked = orders_picked(before, after, was.owner)
   now.owner == was.owner and every at in 0..squares_per_plot {
     if was.squares[at].plant is some(plant) and not (is_picked and plant.is_ripe()) {
-      plants.is_a_day_on(plant, now.squares[at].plant)
+      plants.has_aged_a_day(plant, now.squares[at].plant)
     } else {
       now.squares[at].plant is not some(sown)
         or (sown.age == 1
@@ -412,6 +412,6 @@ spec fn diaries_show_runs(before: State, after: State) -> Bool {
 proof fn plot_follows_the_rule(before: State, after: State, was: Plot, at_dusk: Plot, now: Plot) {
   require orders_ran(before, after, was.owner)
   require is_left_by_orders(was, at_dusk, orders_picked(before, after, was.owner), before)
-  require now.is_a_day_on(at_dusk)
-  claim is_a_day_on(before, after, was, now)
+  require now.has_plants_aged_from(at_dusk)
+  claim is_aged_after_orders(before, after, was, now)
 }

@@ -143,7 +143,7 @@ pub State is saved_state.Stored {
       or (plots.size() == before.plots.size() and every number in 0..plots.size() {
         before.plots.get(number) is some(was)
           and plots.get(number) is some(now)
-          and is_a_day_on(before, after, was, now)
+          and is_aged_after_orders(before, after, was, now)
       })
 
     kept_all_aged =
@@ -630,7 +630,7 @@ pub fn State.end_day(edit self, edit tx: Tx) {
   claim every number in 0..@plots.size() {
     (old @plots).row(number) is some(was)
       and @plots.row(number) is some(now)
-      and is_a_day_on(old self, self, was, now)
+      and is_aged_after_orders(old self, self, was, now)
   }
 
   claim every key: (Text, Text) {
@@ -646,7 +646,7 @@ pub fn State.end_day(edit self, edit tx: Tx) {
   prove every number in 0..@plots.size() {
     (old @plots).row(number) is some(was)
       and @plots.row(number) is some(now)
-      and is_a_day_on(old self, self, was, now)
+      and is_aged_after_orders(old self, self, was, now)
   } by {
     if (old @plots).row(number) is some(was)
         and dusk.plots.row(number) is some(at_dusk)
@@ -666,7 +666,7 @@ fn State.pass_day(edit self) {
   claim every number in 0..@plots.size() {
     (old @plots).row(number) is some(was)
       and @plots.row(number) is some(now)
-      and now.is_a_day_on(was)
+      and now.has_plants_aged_from(was)
   }
 
   var plots = @plot_list()
