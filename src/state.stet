@@ -1,5 +1,5 @@
 // The stored data, and the rules that every change to it has to follow.
-part rounds
+part state/days, state/day_proofs, state/day_rules, state/rounds
 
 import error
 import server/members { Members }
@@ -408,17 +408,6 @@ spec fn only_ends_entries(before: State, after: State, owner: Text?) -> Bool {
   }
 }
 
-// Whether the diaries have the same entries, each of which has at most had days added, fairly.
-spec fn only_adds_days(before: State, after: State) -> Bool {
-  every key: (Text, Text) {
-    identical(after.diaries.row(key), before.diaries.row(key))
-      or (before.diaries.row(key) is some(was)
-        and after.diaries.row(key) is some(now)
-        and now.continues(was)
-        and (now.is_fair() or not was.is_fair()))
-  }
-}
-
 // ## Harvest
 
 fn State.in_basket(self, owner: Str, crop_name: Str) -> Size {
@@ -531,160 +520,6 @@ fn State.pick(edit self, number: PlotNumber, square: SquareNumber, by: Str) -> P
 
 spec fn plant_at(state: State, number: PlotNumber, square: SquareNumber) -> Plant? {
   (try state.plots.row(number)).squares[square].plant
-}
-
-// ## Standing orders
-
-// The last day that `owner`'s orders will run as loans now stand, or none if they won't run today.
-pub fn State.last_day_of_orders(self, owner: Str, people: Members) -> Int? {
-  claim (result is not none) == is_due(self, owner, people)
-  claim if result is some(last) {
-    is_kept_on(self, owner, last) and not is_kept_on(self, owner, last + 1)
-  }
-
-  orders = try @orders.get(owner)
-
-  // Orders outlast their keeper, and an earlier release may have left those of a removed owner.
-  if people.get(owner) is none or people.get(orders.keeper) is none { return none }
-
-  var last_day = orders.kept_until()
-  if orders.keeper != owner {
-    last_day = min(last_day, try @loans.get((owner, orders.keeper))?.last_day)
-  }
-
-  if @day <= last_day { last_day } else { none }
-}
-
-// Makes `keeper` the keeper of `owner`'s orders, for a week from today.
-pub fn State.renew_orders(edit self, owner: Str, keeper: Str, people: Members) {
-  promised = @last_day_of_orders(owner, people)
-  orders = error.found(@orders.get(owner))
-  @orders.put(owner, Orders { ..orders, keeper, renewed_on: @day })
-
-  // A failure undoes the renewal.
-  if promised is some(was)
-      and not (@last_day_of_orders(owner, people) is some(now) and now >= was) {
-    fail error.conflict("Your loan ends before the orders would have.", code: "would_shorten")
-  }
-}
-
-pub fn State.remove_orders(edit self, owner: Str) {
-  @orders.remove(owner)
-  _ = @runs.remove_range(:under(owner))
-}
-
-// ## Days
-
-pub fn State.luck(self) -> Luck {
-  // The weather is worked out from this alone, so nothing that a gardener does can change it.
-  claim result.seed == @seed and result.day == @day
-
-  Luck { seed: @seed else panic("main sets the seed before serving"), day: @day }
-}
-
-fn State.plot_list(self) -> List<Plot> {
-  List.filled_by(@plots.size(), number => @plots.get(number) else panic("plots have no gaps"))
-}
-
-// For claims: the plots as they'll be when this day has ended.
-fn State.next_plots(self) -> List<Plot> {
-  var plots = @plot_list()
-  _ = day.pass(edit plots, @luck())
-  plots
-}
-
-spec fn has_plots(state: State, plots: [Plot]) -> Bool {
-  state.plots.size() == plots.size
-    and every number in 0..plots.size { state.plots.row(number) == plots[number] }
-}
-
-// Whether the plots are what one day makes of those in `before`, once each has had its own orders.
-// A rule can only call code that's known to return, which is why this and `did_chore` say
-// `returns`.
-spec fn has_passed_day(before: State, after: State) -> Bool {
-  opaque
-  any dusk: State {
-    (dusk.seed, dusk.day) == (before.seed, before.day)
-      and only_orders_tended(before, dusk, after, before.plots.size())
-      and if dusk.next_plots() returns plots { has_plots(after, plots) }
-  }
-}
-
-spec fn has_same_owners(before: State, after: State) -> Bool {
-  every number: Int {
-    identical(after.plots.row(number), before.plots.row(number))
-      or (before.plots.row(number) is some(was)
-        and after.plots.row(number) is some(now)
-        and now.owner == was.owner)
-  }
-}
-
-// The orders and the day are one change, so a crash can't save either without the other.
-pub fn State.end_day(edit self, edit tx: Tx) {
-  claim @day == old @day + 1
-  claim has_same_owners(old self, self)
-  claim logs_show_runs(old self, self, @plots.size(), old tx.members)
-  claim has_passed_day(old self, self)
-  claim baskets_show_runs(old self, self, @plots.size())
-  claim @plots.size() == (old @plots).size()
-  claim every number in 0..@plots.size() {
-    (old @plots).row(number) is some(was)
-      and @plots.row(number) is some(now)
-      and is_aged_after_orders(old self, self, was, now)
-  }
-
-  claim every key: (Text, Text) {
-    identical(@diaries.row(key), (old @diaries).row(key))
-      or (@diaries.row(key) is some(now)
-        and may_follow((old @diaries).row(key), now, orders_ran(old self, self, key.0))
-        and (now.is_fair() or ((old @diaries).row(key) is some(was) and not was.is_fair())))
-  }
-
-  @run_due_orders(edit tx)
-  spec dusk = self
-  @pass_day()
-  prove every number in 0..@plots.size() {
-    (old @plots).row(number) is some(was)
-      and @plots.row(number) is some(now)
-      and is_aged_after_orders(old self, self, was, now)
-  } by {
-    if (old @plots).row(number) is some(was)
-        and dusk.plots.row(number) is some(at_dusk)
-        and @plots.row(number) is some(now)
-        and orders_ran(old self, self, was.owner) {
-      plot_follows_the_rule(old self, self, was, at_dusk, now)
-    }
-  }
-}
-
-fn State.pass_day(edit self) {
-  claim @day == old @day + 1
-  claim has_same_owners(old self, self)
-  claim has_plots(self, (old self).next_plots())
-  claim only_adds_days(old self, self)
-  claim @plots.size() == (old @plots).size()
-  claim every number in 0..@plots.size() {
-    (old @plots).row(number) is some(was)
-      and @plots.row(number) is some(now)
-      and now.has_plants_aged_from(was)
-  }
-
-  var plots = @plot_list()
-  reports = day.pass(edit plots, @luck())
-  for number, plot in plots {
-    invariant @plots.size() == plots.size
-    invariant every done in 0..number { @plots.row(done) == plots[done] }
-    invariant every later in number..plots.size { @plots.row(later) is not none }
-
-    @plots.put(number, plot)
-  }
-
-  for report in reports {
-    is_found = @diaries.update((report.owner, report.plant_id), entry => entry.record(report))
-    if not is_found { panic("every plant has an entry") }
-  }
-
-  @day += 1
 }
 
 // ## Coming and going
