@@ -13,5 +13,5 @@ limits src/main.stet
   // So that a garden never loses its last steward.
   only src/access may use members.remove_account
   nobody may use members.delete_account, members.disable, members.set_role
-  // So that the rules in src/state.stet are proved for every change.
+  // So that the rules in src/state/rules.stet are proved for every change.
   nobody may use saved_state.Tx.skip_proof

@@ -1,5 +1,5 @@
-// The stored data, and the rules that every change to it has to follow.
-part state/days, state/day_proofs, state/day_rules, state/rounds
+// The stored data, and the changes that are made to it. Its rules, days and orders are in state/.
+part state/days, state/day_proofs, state/day_rules, state/rounds, state/rules
 
 import error
 import server/members { Members }
@@ -61,250 +61,43 @@ pub State is saved_state.Stored {
   keeps_jobs = true
 
   fn rules(before: State, after: State, edit tx: Tx) {
-    // A new table won't compile until it's listed here.
-    State { seed, day: today, crops, plots, baskets, loans, diaries, orders, runs } = after
+    // A new table won't compile until it's listed here. Give it its rules in state/rules.stet.
+    State {
+      seed: _,
+      day: _,
+      crops: _,
+      plots: _,
+      baskets: _,
+      loans: _,
+      diaries: _,
+      orders: _,
+      runs: _,
+    } = after
 
-    is_steward = tx.role >= steward_role
-    kept_seed = tx.keeps_rule("the seed never changes", before.seed is none or seed == before.seed)
-    proved require kept_seed
+    // The proofs depend on this order. With the loans ahead of the tending, the prover runs out of
+    // room on a member's removal.
+    calendar_rules(before, after, edit tx)
+    crop_rules(before, after, edit tx)
+    ownership_rules(before, after, edit tx)
+    if ends_day(before, after) {
+      day_end_rules(before, after, edit tx)
 
-    ends_day = today != before.day
-    is_clock = tx.user_id == ""
-    kept_days = tx.keeps_rule(
-      "days pass one at a time, by the clock or the steward",
-      not ends_day or (today == before.day + 1 and (is_clock or is_steward)),
-    )
-    proved require kept_days
-
-    only_steward = crops.all_changes(before.crops, (_, _, _) => is_steward)
-    kept_only_steward = tx.keeps_rule("only the steward defines crops", only_steward)
-    proved require kept_only_steward
-
-    tx.guard_rule(
-      "there are at most 200 crops",
-      crops.size() <= 200,
-      message: "There are too many crops. Remove one first.",
-    )
-
-    stays_with_owner = plots.all_changes(before.plots, (_, old_plot, new_plot) => {
-      new_plot is some(plot) and may_hand_over(tx, from: old_plot?.owner, to: plot.owner)
-    })
-
-    kept_stays_with_owner = tx.keeps_rule("nobody's plot is taken from them", stays_with_owner)
-    proved require kept_stays_with_owner
-
-    none_inherited = plots.all_changes(before.plots, (_, old_plot, new_plot) => {
-      new_plot is not some(plot) or plot.owner == old_plot?.owner or plot.is_unplanted()
-    })
-
-    kept_none_inherited = tx.keeps_rule("plants go with their owner", none_inherited)
-    proved require kept_none_inherited
-
-    only_tenders = plots.all_changes(before.plots, (_, old_plot, new_plot) => {
-      match old_plot?.owner {
-        some(owner) =>
-          before.may_tend(tx.user_id, owner) or (new_plot?.owner is none and may_give_up(tx, owner))
-        none => new_plot?.owner == tx.user_id
-          or (old_plot is some(was) and new_plot is some(now) and now.is_only_weeded(was))
+      // Nobody slips some tending into the change that ends a day. Testing this as the server runs
+      // would mean working the day out twice. It has to stay in this function, since one with no
+      // `proved require` of its own doesn't pass those in its calls on to the routes.
+      if not tx.skips_proof {
+        proved require has_passed_day(before, after)
       }
-    })
-
-    kept_only_tenders =
-      tx.keeps_rule("only its owner and their helpers tend a plot", ends_day or only_tenders)
-    proved require kept_only_tenders
-
-    stands = ends_day
-      or all_plant_changes(before, after, (_, was, now) => { was is none or was?.id != now?.id })
-
-    kept_stands = tx.keeps_rule("only a day changes a standing plant", stands)
-    proved require kept_stands
-
-    only_owner_uproots = ends_day or all_plant_changes(before, after, (number, was, _) => {
-      is_growing = was is some(plant) and plant.age < plant.crop.days_to_ripen
-      not is_growing or (before.plots.get(number)?.owner is some(owner) and may_give_up(tx, owner))
-    })
-
-    kept_only_owner_uproots = tx.keeps_rule("only its owner uproots a plant", only_owner_uproots)
-    proved require kept_only_owner_uproots
-
-    only_seedlings = ends_day or all_plant_changes(before, after, (number, _, now) => {
-      plant = now else return true
-      plant.age == 0
-        and plots.get(number)?.owner == plant.owner
-        and crops.get(plant.crop_name) == plant.crop
-    })
-
-    kept_only_seedlings =
-      tx.keeps_rule("a new plant is the owner's seedling of one of the crops", only_seedlings)
-    proved require kept_only_seedlings
-
-    // This looks at every plot, since one that a day skipped wouldn't be among the changes.
-    all_aged = not ends_day
-      or (plots.size() == before.plots.size() and every number in 0..plots.size() {
-        before.plots.get(number) is some(was)
-          and plots.get(number) is some(now)
-          and is_aged_after_orders(before, after, was, now)
-      })
-
-    kept_all_aged =
-      tx.keeps_rule("a day ages each growing plant, and only orders pick or plant", all_aged)
-    proved require kept_all_aged
-
-    // Nobody slips some tending into the change that ends a day. Testing this as the server runs
-    // would mean working the day out twice.
-    if not tx.skips_proof {
-      proved require if ends_day { has_passed_day(before, after) }
+    } else {
+      tending_rules(before, after, edit tx)
+      harvest_rules(before, after, edit tx)
+      writing_rules(before, after, edit tx)
     }
 
-    none_picked =
-      not ends_day or (orders_lost_none(before, after) and orders_made_none(before, after))
-    kept_none_picked = tx.keeps_rule("a day adds to baskets just what orders pick", none_picked)
-    proved require kept_none_picked
-
-    only_lender = loans.all_changes(before.loans, ((owner, helper), _, loan) => {
-      owner == tx.user_id or (loan is none and (may_give_up(tx, owner) or may_give_up(tx, helper)))
-    })
-
-    kept_only_lender = tx.keeps_rule("only its owner lends a plot", only_lender)
-    proved require kept_only_lender
-
-    // Plants ripen as a day ends, which has its own rule above, and go with an owner who leaves.
-    // Otherwise a plot's ripe crop and its owner's basket change by opposite amounts.
-    none_lost = ends_day or plots.all_changes(before.plots, (_, old_plot, new_plot) => {
-      owner = new_plot?.owner else return true
-      (old_plot?.squares else []).all(square => {
-        crop_name = square.plant?.crop_name else return true
-        gained(before, after, owner, crop_name) == picked_from(old_plot, new_plot, crop_name)
-      })
-    })
-
-    none_made = ends_day or baskets.all_changes(before.baskets, ((owner, crop_name), _, amount) => {
-      has_left = may_give_up(tx, owner) and amount is none and after.plot_owned_by(owner) is none
-      gain = gained(before, after, owner, crop_name)
-      has_left
-        or gain == 0
-        or (after.plot_owned_by(owner) is some(number)
-          and gain == picked_from(before.plots.get(number), plots.get(number), crop_name))
-    })
-
-    kept_harvest = tx.keeps_rule("what's picked goes to the plot's owner", none_lost and none_made)
-    proved require kept_harvest
-
-    own_diary = diaries.all_changes(before.diaries, ((owner, _), _, entry) => {
-      if entry is none { may_give_up(tx, owner) } else { before.may_tend(tx.user_id, owner) }
-    })
-
-    kept_own_diary = tx.keeps_rule(
-      "only tenders write in a diary, and only its owner erases",
-      ends_day or own_diary,
-    )
-    proved require kept_own_diary
-
-    // Otherwise a helper could erase an entry by writing over it.
-    only_ended = ends_day or diaries.all_changes(before.diaries, (_, old_entry, new_entry) => {
-      was = old_entry else return true
-      new_entry is not some(now) or now == Entry { ..was, ending: now.ending }
-    })
-
-    kept_only_ended = tx.keeps_rule("only a day changes an entry, but for its ending", only_ended)
-    proved require kept_only_ended
-
-    entries_stay = not ends_day
-      or diaries.all_changes(before.diaries, ((owner, _), old_entry, new_entry) => {
-        new_entry is some(now) and may_follow(old_entry, now, orders_ran(before, after, owner))
-      })
-
-    kept_entries_stay =
-      tx.keeps_rule("a day adds to entries, and only orders begin or end one", entries_stay)
-    proved require kept_entries_stay
-
-    is_fair = diaries.all_changes(before.diaries, (_, old_entry, new_entry) => {
-      new_entry is not some(now) or now.is_fair() or (old_entry is some(was) and not was.is_fair())
-    })
-
-    kept_is_fair = tx.keeps_rule("a diary blames only a need that held the plant back", is_fair)
-    proved require kept_is_fair
-
-    // A plant without an entry couldn't be picked, and would stop every day from ending.
-    has_entry = all_plant_changes(before, after, (_, _, now) => {
-      now is not some(plant) or diaries.has((plant.owner, plant.id))
-    })
-
-    keeps_entry = diaries.all_changes(before.diaries, ((_, id), old_entry, new_entry) => {
-      was = old_entry else return true
-      is_open = new_entry is some(now) and now.ending is none
-      is_open or plant_in(plots.get(was.plot), was.square)?.id != id
-    })
-
-    tx.guard_rule("a plant in the ground has an open entry", has_entry and keeps_entry)
-
-    tx.guard_rule(
-      "a diary has at most 2,000 plants",
-      diaries.all_changes(
-        before.diaries,
-        ((owner, _), _, _) => diaries.count_under(owner) <= max_entries,
-      ),
-      message: "The plot's diary is full. Its owner has to clear it.",
-    )
-
-    own_orders = orders.all_changes(before.orders, (owner, was, now) => {
-      if now is none {
-        may_give_up(tx, owner)
-      } else {
-        owner == tx.user_id or was?.steps == now?.steps
-      }
-    })
-
-    kept_own_orders = tx.keeps_rule("only their owner writes or removes orders", own_orders)
-    proved require kept_own_orders
-
-    called_in = orders.all_changes(before.orders, (owner, _, now) => {
-      renewed = now else return true
-      renewed.keeper == tx.user_id
-        and renewed.renewed_on == before.day
-        and before.may_tend(tx.user_id, owner)
-    })
-
-    kept_called_in = tx.keeps_rule("a tender renews orders for themselves, from today", called_in)
-    proved require kept_called_in
-
-    only_kept = runs.all_changes(before.runs, ((owner, run_day), was, now) => {
-      run = now else return may_give_up(tx, owner) or orders_ran(before, after, owner)
-      due = before.orders.get(owner) else return false
-      (ends_day and was is none and run_day == before.day)
-        and (run.keeper == due.keeper and before.may_tend(run.keeper, owner))
-        and before.day <= due.kept_until()
-    })
-
-    kept_only_kept = tx.keeps_rule("orders run as a day ends, for a keeper who may tend", only_kept)
-    proved require kept_only_kept
+    loan_rules(before, after, edit tx)
+    diary_rules(before, after, edit tx)
+    order_rules(before, after, edit tx)
   }
-}
-
-// Whether `rule` holds for each square whose plant has changed. It's given the plot's number, and
-// the plant before and after.
-fn all_plant_changes(before: State, after: State, rule: fn(Int, Plant?, Plant?) -> Bool) -> Bool {
-  after.plots.all_changes(before.plots, (number, old_plot, new_plot) => {
-    every square in 0..squares_per_plot {
-      was = plant_in(old_plot, square)
-      now = plant_in(new_plot, square)
-      was == now or rule(number, was, now)
-    }
-  })
-}
-
-fn plant_in(plot: Plot?, square: SquareNumber) -> Plant? { (try plot).squares[square].plant }
-
-// Whether this change may erase what's `member`'s. They may, and so may a steward, if the change
-// leaves them with no account.
-fn may_give_up(tx: Tx, member: Str) -> Bool {
-  member == tx.user_id or (tx.role >= steward_role and tx.members.get(member) is none)
-}
-
-// A member can take a plot that has no owner. Any other has to be given up first.
-fn may_hand_over(tx: Tx, from: Text?, to: Text?) -> Bool {
-  from == to
-    or if from is some(owner) { to is none and may_give_up(tx, owner) } else { to == tx.user_id }
 }
 
 pub fn State.may_tend(self, member: Str, owner: Str) -> Bool {
@@ -313,20 +106,6 @@ pub fn State.may_tend(self, member: Str, owner: Str) -> Bool {
     == (member == owner or (@loans.row((owner, member)) is some(loan) and @day <= loan.last_day))
 
   member == owner or (@loans.get((owner, member)) is some(loan) and loan.covers(@day))
-}
-
-// How much of a crop `owner`'s basket has gained.
-fn gained(before: State, after: State, owner: Str, crop_name: Str) -> Int {
-  after.in_basket(owner, crop_name) - before.in_basket(owner, crop_name)
-}
-
-// How much less ripe crop a plot has than it had.
-fn picked_from(was: Plot?, now: Plot?, crop_name: Str) -> Int {
-  ripe_in(was, crop_name) - ripe_in(now, crop_name)
-}
-
-pub fn ripe_in(plot: Plot?, crop_name: Str) -> Int {
-  if plot is some(found) { found.squares.sum(square => square.ripe_amount(crop_name)) } else { 0 }
 }
 
 // ## Planting
@@ -409,6 +188,10 @@ spec fn only_ends_entries(before: State, after: State, owner: Text?) -> Bool {
 }
 
 // ## Harvest
+
+pub fn ripe_in(plot: Plot?, crop_name: Str) -> Int {
+  if plot is some(found) { found.squares.sum(square => square.ripe_amount(crop_name)) } else { 0 }
+}
 
 fn State.in_basket(self, owner: Str, crop_name: Str) -> Size {
   @baskets.get((owner, crop_name)) else 0
