@@ -66,7 +66,10 @@ fn ownership_rules(before: State, after: State, edit tx: Tx) {
     new_plot is some(plot) and may_hand_over(tx, from: old_plot?.owner, to: plot.owner)
   })
 
-  kept_owners = tx.keeps_rule("nobody's plot is taken from them", stays_with_owner)
+  kept_owners = tx.keeps_rule(
+    "a member takes only a free plot, and keeps it until they give it up or are removed",
+    stays_with_owner,
+  )
   proved require kept_owners
 
   no_plant_is_inherited = after.plots.all_changes(before.plots, (_, old_plot, new_plot) => {
@@ -129,7 +132,10 @@ fn tending_rules(before: State, after: State, edit tx: Tx) {
     }
   })
 
-  kept_tenders = tx.keeps_rule("only its owner and their helpers tend a plot", is_by_tender)
+  kept_tenders = tx.keeps_rule(
+    "only tenders change a plot, except to take or weed a vacant one, or remove its owner",
+    is_by_tender,
+  )
   proved require kept_tenders
 
   plants_only_come_or_go =
@@ -142,7 +148,8 @@ fn tending_rules(before: State, after: State, edit tx: Tx) {
     not is_growing or (before.plots.get(number)?.owner is some(owner) and may_give_up(tx, owner))
   })
 
-  kept_growing = tx.keeps_rule("only its owner uproots a plant", is_uprooted_by_owner)
+  kept_growing =
+    tx.keeps_rule("only its owner uproots a plant, unless they're removed", is_uprooted_by_owner)
   proved require kept_growing
 
   new_plants_are_seedlings = all_plant_changes(before, after, (number, _, now) => {
@@ -202,8 +209,10 @@ fn writing_rules(before: State, after: State, edit tx: Tx) {
     if entry is none { may_give_up(tx, owner) } else { before.may_tend(tx.user_id, owner) }
   })
 
-  kept_writers =
-    tx.keeps_rule("only tenders write in a diary, and only its owner erases", is_written_by_tender)
+  kept_writers = tx.keeps_rule(
+    "only tenders write in a diary, and only its owner erases, unless they're removed",
+    is_written_by_tender,
+  )
   proved require kept_writers
 
   // Otherwise a helper could erase an entry by writing over it.
@@ -277,7 +286,10 @@ fn order_rules(before: State, after: State, edit tx: Tx) {
     }
   })
 
-  kept_steps = tx.keeps_rule("only their owner writes or removes orders", steps_are_the_owners)
+  kept_steps = tx.keeps_rule(
+    "only their owner writes or removes orders, unless the owner is removed",
+    steps_are_the_owners,
+  )
   proved require kept_steps
 
   is_renewed_by_keeper = after.orders.all_changes(before.orders, (owner, _, now) => {
