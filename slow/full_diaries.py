@@ -7,7 +7,7 @@ import os
 import sys
 
 sys.path.insert(0, os.path.join(os.path.dirname(os.path.abspath(__file__)), "..", "test"))
-from full_garden import PASSWORD, PLOTS, SQUARES, call, join, send, start_ready
+from client import PLOTS, SQUARES, call, join, log_in_steward, read_log, send, serving
 
 ENOUGH, TOO_LITTLE = "1G", "512M"
 DAYS = 130
@@ -19,10 +19,6 @@ STEPS = [
     {"do": "water", "squares": SQUARES, "below": 10},
     {"do": "compost", "squares": SQUARES, "below": 15},
 ]
-
-
-def start(data, memory):
-    return start_ready(SEED="7", DAY_LENGTH="87600h", DATA=data, STET_MEMORY=memory)
 
 
 def pass_days(steward, tokens):
@@ -40,19 +36,16 @@ def pass_days(steward, tokens):
 
 def fill_diaries(memory):
     data = "data-" + memory
-    server = start(data, memory)
-    try:
-        steward = call(None, "POST", "/login", {"name": "steward", "password": PASSWORD})["token"]
+    with serving(SEED="7", DATA=data, STET_MEMORY=memory):
+        steward = log_in_steward()
         call(steward, "PUT", "/crops/cress", CRESS)
         tokens = [join(number)["token"] for number in range(PLOTS)]
         for plot, token in enumerate(tokens):
             call(token, "PUT", f"/plots/{plot}/orders", {"steps": STEPS})
         assert pass_days(steward, tokens) == (memory == ENOUGH)
 
-        # The full garden has to fit after a restart too.
-        server.kill()
-        server.wait()
-        server = start(data, ENOUGH)
+    # The full garden has to fit after a restart too.
+    with serving(SEED="7", DATA=data, STET_MEMORY=ENOUGH):
         assert pass_days(steward, tokens)
         assert call(steward, "GET", "/day")["day"] == DAYS + 1
         assert call(tokens[0], "GET", "/basket")["basket"] == {"cress": 18_468}
@@ -63,12 +56,9 @@ def fill_diaries(memory):
 
         call(steward, "DELETE", "/members/gardener0", status=204)
         assert join(PLOTS)["plot"] == 0
-    finally:
-        server.kill()
-        server.wait()
 
 
 fill_diaries(ENOUGH)
-assert "half of memory is used" not in open("log").read()
+assert "half of memory is used" not in read_log()
 fill_diaries(TOO_LITTLE)
-assert "half of memory is used" in open("log").read()
+assert "half of memory is used" in read_log()

@@ -1,10 +1,13 @@
 #!/usr/bin/env python3
-"""Runs test/full_garden.py, and then its longest orders until every log is full."""
+"""Runs the longest orders in the largest garden, after its season, until every log is full.
+
+It takes the built server from PROGRAM and a free port from PORT, and writes in the current folder."""
 import os
 import sys
 
 sys.path.insert(0, os.path.join(os.path.dirname(os.path.abspath(__file__)), "..", "test"))
-from full_garden import SQUARES, call, run
+from client import SQUARES, call, log_in_steward, print_slowest, serving, stop_cleanly
+from largest_garden import fill_garden, pass_season, replace_gardeners, write_longest_orders
 
 LOG = 30
 
@@ -21,4 +24,19 @@ def fill_logs(steward, tokens):
         assert [step["done"] for step in log[0]["steps"][:2]] == [SQUARES, SQUARES]
 
 
-run(fill_logs)
+def main():
+    with serving(SEED="1"):
+        steward = log_in_steward()
+        tokens = fill_garden(steward)
+        pass_season(steward)
+        write_longest_orders(steward, tokens)
+
+    with serving() as server:
+        fill_logs(steward, tokens)
+        replace_gardeners(steward, tokens)
+        stop_cleanly(server)
+
+    print_slowest()
+
+
+main()
