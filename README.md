@@ -1,63 +1,32 @@
 # Gardens Over the Fence
 
-A shared garden game, served as a JSON API. Each member tends one plot on a hillside, and water,
-roots and weeds pay no attention to the fences. Come back after a while, and your diary says who and
-what helped or stunted each plant.
-
-## Running it
-
-    stet build
-    STEWARD_NAME=sam STEWARD_PASSWORD='a long password' SEED=7 tmp/main
-
-| Setting | Meaning | Default |
-|-|-|-|
-| `STEWARD_NAME`, `STEWARD_PASSWORD` | Add the steward's account | |
-| `SEED` | Decides the weather and all other chance, from the first start on | random |
-| `DAY_LENGTH` | How often a day ends, such as `10m` | `24h`, at midnight UTC |
-| `HOST`, `PORT`, `DATA` | Where it listens, and the folder for its data | `127.0.0.1`, `8080`, `data` |
-| `STET_MEMORY` | The most memory that it may use | All of the machine's or container's |
-
-### Memory
-
-Every diary is kept in memory, and days stop if that runs out. **A full garden with full diaries
-needs `STET_MEMORY=1G`** if its crops ripen in a day, and more if they take longer. That's 120
-members with 2,000 plants each, which orders can bring about in 125 days.
-
-An entry keeps each day of its plant's life, and each neighbor who helped or stunted it. So crops
-make it larger by a longer `days_to_ripen` and a wider `reach`, and so do many different crops side
-by side, long names, crops that enrich, and many helpers. These were measured with full diaries:
-
-| Crops | Most memory used | Set `STET_MEMORY` to |
-|-|-|-|
-| One, with 1 day to ripen and reach 0 | 240 MB | `1G` |
-| One, with 1 day and reach 1 | 420 MB | `1G` |
-| One, with 1 day and reach 2 | 520 MB | `1G` |
-| One, with 5 days and reach 1 | 530 MB | `2G` |
-| One, with 30 days and reach 1 | 780 MB | `2G` |
-| 200 that enrich, with the longest names, 120 days and reach 2 | About 4 GB, as 24 plots used 760 MB | `8G` |
-
-The server stops adding data at three quarters of its limit, so allow about twice what's used. None
-of these gardens had helpers or sent idempotency keys, whose replies stay in memory for a day.
-
-**How to tell.** The log warns "half of memory is used" well beforehand. Once memory has run out,
-`POST /day/end` gets 507 `memory`, and other writes may too. If it's the clock that can't end a day,
-the log says `"end the day" is stuck`, and that it ran out of memory. Either way the number in
-`GET /day` stays as it was, and none of that day's orders have run. `/healthz` still says `ok`.
-
-**What to do.** Restart the server with a larger `STET_MEMORY`, on a machine that has that much.
-Nothing is lost, and the days go on from the one that was stuck. If there's no more to give, ask
-members to clear their diaries with `DELETE /diary`, which still works. The steward can't do that for
-them.
+This is the server for a garden game that a small online community plays together, through a JSON
+API. Each member tends one plot on a hillside, and water, roots and weeds pay no attention to the
+fences. A steward defines the crops. When you come back after some days, you pick your harvest, and
+your diary says who and what helped or stunted each plant.
 
 ## A first harvest
 
-    token() { sed 's/.*"token":"\([^"]*\)".*/\1/'; }
+You need `stet`, and curl 7.82 or later. Build the server, which takes a few minutes, and start it
+with a steward called sam:
+
+    stet build
+    STEWARD_NAME=sam STEWARD_PASSWORD='a long password' SEED=7 tmp/main > garden.log 2>&1 &
+    server=$!
     api=127.0.0.1:8080
+    curl -s --retry 10 --retry-connrefused $api/healthz
+
+sam logs in and defines a crop. ann joins, and is given plot 0:
+
+    token() { sed 's/.*"token":"\([^"]*\)".*/\1/'; }
     sam=$(curl -s $api/login --json '{"name":"sam","password":"a long password"}' | token)
     ann=$(curl -s $api/join --json '{"name":"ann","password":"a long password"}' | token)
-
     curl --oauth2-bearer $sam -X PUT $api/crops/radish \
       --json '{"water":6,"nutrient":2,"light":8,"reach":0,"days_to_ripen":3,"full_yield":10}'
+
+She plants two radishes, and waters only one. A day usually ends at midnight UTC, but sam ends three
+now, so that she can look at the garden, pick them and read her diary:
+
     curl --oauth2-bearer $ann $api/plots/0/plant --json '{"crop":"radish","squares":["a1","b1"]}'
     curl --oauth2-bearer $ann $api/plots/0/water --json '{"squares":["a1"]}'
     for day in 1 2 3; do curl --oauth2-bearer $sam -X POST $api/day/end; done
@@ -66,9 +35,13 @@ them.
     curl --oauth2-bearer $ann -X POST $api/plots/0/pick
     curl --oauth2-bearer $ann $api/diary
 
+Picking answers `{"basket_of":"ann","picked":{"radish":10}}`, where two perfect radishes would have
+given 20. Of the one on `b1`, the diary says "Lack of water held it back on 2 days."
+
 ## Going away for a month
 
-Write down your daily round, and lend your plot to a neighbor:
+Before ann goes away, she writes down her daily round as standing orders, and lends her plot to a
+neighbor. In the same shell as above:
 
     bob=$(curl -s $api/join --json '{"name":"bob","password":"a long password"}' | token)
     curl --oauth2-bearer $ann -X PUT $api/plots/0/orders --json '{"steps":[
@@ -81,12 +54,16 @@ Write down your daily round, and lend your plot to a neighbor:
 
 These orders run for seven days, counting today. To keep them going, bob calls in once a week:
 
+    for day in 1 2 3 4 5 6 7; do curl --oauth2-bearer $sam -X POST $api/day/end; done
     curl --oauth2-bearer $bob -X POST $api/plots/0/orders/renew
 
-When you're back, the log says what was done and missed on each day:
+When she's back, the log says what was done and missed on each day:
 
     curl --oauth2-bearer $ann $api/plots/0/orders
     curl --oauth2-bearer $ann $api/basket
+
+Stop the server with `kill $server`. The garden stays in the folder `data`, so remove that before you
+try these examples again.
 
 ## The game
 
@@ -156,7 +133,7 @@ such as `{"do":"water","done":["d1","c1"],"missed":["b1"],"why":"no_water"}`.
 
 ## Routes
 
-`/join` and `/login` return the bearer token that the others need. A write may have an
+`/join` and `/login` return the bearer token that the other routes need. A write may have an
 `idempotency-key` header, which makes it safe to send again. Joining is the exception: a repeat gets
 409 `taken`, even with the same key, so if you lose the reply, log in.
 
@@ -196,98 +173,152 @@ map and diaries use those for nobody.
 The last steward's `DELETE /me` gets 409 `last_steward`. To add another, restart the server with a
 `STEWARD_NAME` that nobody has used, and a `STEWARD_PASSWORD`.
 
-## What's proved, and what isn't
+## Running a garden
 
-**Proved.** These rules hold for every request that's answered, and every day that ends. The proofs
-trust the server library to store the data, and to say who is calling.
-- **Growth.** Each day a plant grows by exactly the percentage of its least-met need. What counts is
-  the water and nutrient that its own roots took, and the day's sunshine less its square's weeds. If
-  the soil in its reach has none of something that it needs, it doesn't grow. Its harvest is in
-  proportion to its growth.
-- **Roots** draw only from squares within their crop's reach, and get no more than they need. Those
-  in a square never take more than it holds, and it loses just what they take. They lose out to
-  others only in a square that's emptied, which is shared in proportion to what each asked of it, to
-  within one unit. How much they ask of each square is only tested.
-- **Harvest.** Picking takes every ripe plant of a plot and no other, and puts their whole harvest in
-  the owner's basket, whoever picks. Nothing else adds to a basket. Ripe crop and baskets are lost
-  only when their owner leaves or is removed.
-- **Plots.** Only you and your current helpers can tend your plot, and only you can uproot a plant,
-  or make or extend a loan. Your plot stays yours until you leave or are removed, and your plants
-  then go too. All that anyone can do to a vacant plot is take it, or pull its weeds, which leaves
-  no credit on its squares. Working out a loan's last day is only tested.
-- **Leaving.** Your plot, plants, basket, diary, orders, log and loans, both ways, go in the same
-  change as your account, so neither a request nor a crash can come between. The steward can erase
-  those only once your account has gone, and that's the one exception to each "only you" here.
-- **Crops.** Only the steward changes crops. A new plant belongs to the plot's owner, and keeps its
-  crop as it was defined at planting. Nothing but a day changes its age or growth.
-- **Days** pass one at a time, and the seed never changes. Apart from what orders do, a day keeps
-  every plant, ages each growing one by exactly one day, and leaves ripe ones and baskets alone.
-  When days end is only tested.
-- **A day's end brings no other tending,** on any day, whether the steward or the clock ends it, and
-  whoever's orders run. Your plot gets each step of your own orders, once and in order, if they run.
-  Then it gets the day itself, and nothing else. A step that picks or plants changes only plants, and
-  plants only its own crop, in empty squares that it lists. Any other step only weeds, waters or
-  composts the squares that are due.
-- **Orders.** Only you can write or remove your orders. Only you or a current helper can become
-  their keeper, and only by asking. They run, and are logged in the keeper's name, once as each day
-  ends and at no other time. They stop exactly when the keeper's week or loan is over, or the keeper
-  or you leave, and `last_day` is worked out to match. A run touches nobody else's plot, basket or
-  diary, and uproots nothing. It picks all your ripe crop into your basket if it has a step that
-  picks, and otherwise picks nothing.
-- **Blame.** A diary blames the soil, the sky, weeds, a rival or someone uphill only for a need that
-  fell short, and was the least met, on one of the days that the entry lists. A rival's blame grows
-  only on a day when lack of what it took held the plant back.
-- **Uphill.** On a day with rain, just what each crop or weed drew from the squares uphill of a plant
-  is put down to that drinker, or to its owner's "other crops". On other days nothing is. No square
-  counts both as uphill and as a rival's. A drinker is blamed for its total up to the last day
-  that lack of water held the plant back.
-- **Diaries.** Only you, your helpers and the passing days write in your diary, and only you erase
-  an entry. A day never rewrites an entry's earlier days, and begins or ends one only if your
-  orders run. Nothing else changes an entry, apart from how it ended.
-- **A plot agrees with the diary.** For the plant in each of your squares, `latest` and `stunted` are
-  just what `GET /diary/:id` gives you, and anyone else gets neither. That `days_left` and
-  `harvest_so_far` agree with the diary too is only tested.
-- **Privacy.** Nothing in your diary or basket changes what the GET routes above tell anyone else,
-  and their own diary and basket show only what's theirs. Where their diary's pages end is only
-  tested. The proof doesn't cover how long a reply takes, or what a full diary made your orders miss.
-  And your plot is no secret: any member who watches `harvest_so_far` can add up your harvest.
+The server reads these settings from its environment.
 
-**Where those proofs stop.** Several of the rules rest on these, which are only tested:
-- **The soil.** Growth and roots are proved from the soil as the roots find it. Rain, runoff,
-  enriching, weeds, the daily cans and scoops, and saving the soil afterward aren't proved. So a
-  mistake there would count as "the day itself".
-- **The steps.** Which squares are due, what weeding, watering and composting do to them, that a
-  step plants all that it can, and what the log says was done and missed.
-- **The diary's figures and words.** A day's percentages and uphill water are proved as they're
-  worked out, and again as they're added to an entry, but not that the one reaches the other. Nor is
-  it proved which rival is named and for how much, which crops keep their names, how the lines are
-  worded and ordered, or what an entry says of its ending, such as who picked it.
-- **Who gets a reply.** That each route builds its reply for the real caller, from the garden as it
-  now is.
-- **Accounts.** That nobody but you or the steward can remove your account, and that a wrong password
-  never does.
+| Setting | Meaning | Default |
+|-|-|-|
+| `STEWARD_NAME`, `STEWARD_PASSWORD` | Add the steward's account | |
+| `SEED` | Decides the weather and all other chance, from the first start on | random |
+| `DAY_LENGTH` | How often a day ends, such as `10m` | `24h`, at midnight UTC |
+| `HOST`, `PORT`, `DATA` | Where it listens, and the folder for its data | `127.0.0.1`, `8080`, `data` |
+| `STET_MEMORY` | The most memory that it may use | All of the machine's or container's |
 
-**Checked on every change,** which isn't saved otherwise: nobody has two plots, a vacant plot has no
-plants when it's handed on, a plant in the ground has an open diary entry, and the limits on crops
-and on a diary's size. That a steward is left is checked whenever an account is removed, and that a
-renewal doesn't shorten orders is checked at each one.
+### Memory
 
-**Also only tested:**
-- That a seed always brings the same skies, rain and other luck.
-- Whole days, with fallow soil and who gets credit or blame. src/day_model.tests compares them with
-  a plain version, in random gardens.
-- That nobody's orders can stop a day from ending, so long as the server has the memory given above.
-  slow/full_diaries.py fills the table's second garden within `1G`, and runs it out of `512M`. The
-  other rows were measured once.
-- That a rival is put down as "other crops" only beside 16 other lines that give the same resource.
-  src/diary.tests compares random entries with ones that have room for every name.
-- That fair requests are accepted, and others get the right refusal. src/scenes/plain_model.tests compares the
-  server with a plain model of planting, lending, picking and leaving.
-- That orders leave plots, diaries and baskets just as their keeper's requests would have.
-  src/scenes/orders_by_hand.tests plays random weeks both ways, and compares them. It also ends days across crashes.
-- That the replies to others' writes don't depend on your diary or basket, by playing a scene with
-  and without a secret. There's one exception: a helper who tries to plant is told if your diary is
-  full, and so is one who reads your orders' log. Anyone can see what they've left unplanted.
-- That the reserved names are refused, and that one stays if two stewards try to leave at once.
-- Watering and compost, the map, crashes and races. test/full_garden.py runs a full garden through
-  the longest season, and slow/month_of_orders.py goes on through a month of the longest orders.
+Every diary is kept in memory, and days stop if that runs out. **A full garden with full diaries
+needs `STET_MEMORY=1G`** if its crops ripen in a day, and more if they take longer. That's 120
+members with 2,000 plants each, which orders can bring about in 125 days.
+
+An entry keeps each day of its plant's life, and each neighbor who helped or stunted it. So crops
+make it larger by a longer `days_to_ripen` and a wider `reach`, and so do many different crops side
+by side, long names, crops that enrich, and many helpers. These were measured with full diaries:
+
+| Crops | Most memory used | Set `STET_MEMORY` to |
+|-|-|-|
+| One, with 1 day to ripen and reach 0 | 240 MB | `1G` |
+| One, with 1 day and reach 1 | 420 MB | `1G` |
+| One, with 1 day and reach 2 | 520 MB | `1G` |
+| One, with 5 days and reach 1 | 530 MB | `2G` |
+| One, with 30 days and reach 1 | 780 MB | `2G` |
+| 200 that enrich, with the longest names, 120 days and reach 2 | About 4 GB, as 24 plots used 760 MB | `8G` |
+
+The server stops adding data at three quarters of its limit, so allow about twice what's used. None
+of these gardens had helpers or sent idempotency keys, whose replies stay in memory for a day.
+
+**How to tell.** The log warns "half of memory is used" well beforehand. Once memory has run out,
+`POST /day/end` gets 507 `memory`, and other writes may too. If it's the clock that can't end a day,
+the log says `"end the day" is stuck`, and that it ran out of memory. Either way the number in
+`GET /day` stays as it was, and none of that day's orders have run. `/healthz` still says `ok`.
+
+**What to do.** Restart the server with a larger `STET_MEMORY`, on a machine that has that much.
+Nothing is lost, and the days go on from the one that was stuck. If there's no more to give, ask
+members to clear their diaries with `DELETE /diary`, which still works. The steward can't do that for
+them.
+
+## What's proved, and what's only tested
+
+A rule that's **proved** holds for every request that's answered, and every day that ends. The proofs
+trust the server library to store the data, and to say who is calling. One that's **checked** is
+tested as the server runs, and a change that breaks it isn't saved. One that's only **tested** has
+held in the cases that the tests try. Wherever it says "only you" below, the steward can also erase
+what's yours, but only along with your account.
+
+### Growth
+- **Proved:** Each day a plant grows by exactly the percentage of its least-met need. What counts is
+  what its own roots took, and the sunshine less its square's weeds. Its harvest is in proportion to
+  its growth.
+- **Tested:** The soil that the roots find is right. That covers rain, runoff, enriching, fallow
+  soil, weeds, watering, compost, the daily cans and scoops, and saving the soil afterward.
+
+### Roots
+- **Proved:** Roots draw only within their crop's reach, and get no more than they need. They never
+  take more than a square holds, and it loses just what they take. They lose out to others only in a
+  square that's emptied, which is shared in proportion to what each asked, to within one unit.
+- **Tested:** They ask the right amount of each square.
+
+### Harvest
+- **Proved:** Picking puts all of a plot's ripe crop, and nothing else, in its owner's basket, whoever
+  picks. Nothing else adds to a basket. Your ripe crop and basket are lost only along with your plot.
+
+### Plots and loans
+- **Proved:** Only you and your current helpers can tend your plot. Only you can uproot a plant, make
+  or extend a loan, or give up the plot, and your plants then go too. A vacant plot can only be taken,
+  or weeded for no credit.
+- **Checked:** Nobody has two plots, and a plot has no plants when it's handed on.
+- **Tested:** A loan's last day is worked out correctly.
+
+### Crops
+- **Proved:** Only the steward changes crops. A new plant belongs to the plot's owner, and keeps its
+  crop as it was at planting. Nothing but a day changes its age or growth.
+- **Checked:** There are at most 200 crops.
+
+### Days
+- **Proved:** Days pass one at a time, and the seed never changes. As one ends, your plot gets each
+  step of your own orders, once and in order, if they run. Then it gets the day itself, and nothing
+  else. The day itself keeps every plant, ages each growing one by one day, and leaves ripe ones and
+  baskets alone.
+- **Tested:** Days end on time, and just once across a crash. A seed always brings the same weather
+  and luck. What the day itself does to the soil is tested, as under Growth.
+
+### Standing orders
+- **Proved:** Only you can write or remove your orders. Only you or a current helper can become their
+  keeper, and only by asking. They run once as each day ends, and are logged in the keeper's name,
+  until the keeper's week or loan is over or one of you has gone. `last_day` is worked out to match.
+- **Proved:** A run touches nobody else's plot, basket or diary, and uproots nothing. It picks all your
+  ripe crop if it has a step that picks, and otherwise none. A step plants only its own crop, in empty
+  squares that it lists, and weeds, waters or composts only the squares that are due.
+- **Checked:** A renewal never makes orders stop sooner.
+- **Tested:** The right squares are due, each step does all that it can, and the log says what was done
+  and missed. Orders leave the garden as their keeper's requests would have. They can't stop a day
+  from ending, given the memory above.
+
+### Diaries
+- **Proved:** Only you, your helpers and the passing days write in your diary, and only you erase an
+  entry. A day never rewrites an entry's earlier days, and begins or ends one only if your orders run.
+  Nothing else changes an entry, apart from how it ended. Your plot's `latest` and `stunted` are just
+  what `GET /diary/:id` gives you, and anyone else gets neither.
+- **Checked:** A plant in the ground has an open entry, and a diary has at most 2,000.
+- **Tested:** An entry's ending is right, and a plot's `days_left` and `harvest_so_far` agree with it.
+
+### Blame
+- **Proved:** A diary blames only a need that fell short, and was the least met, on one of the entry's
+  days. A rival's blame grows only on a day when lack of what it took held the plant back.
+- **Proved:** On a day with rain, and on no other, just what each crop or weed drew uphill of a plant
+  is put down to it, or to its owner's "other crops". It's blamed for its total up to the last day that
+  lack of water held the plant back. No square counts both as uphill and as a rival's.
+- **Tested:** A day's figures reach the right entry. They're proved as they're worked out and as
+  they're added to it, but not in between. The diary credits the right helps, names the right rivals
+  for the right amounts, keeps the right crops' names, and words and orders its lines correctly.
+
+### Privacy
+- **Proved:** Nothing in your diary or basket changes what the GET routes above tell anyone else, and
+  their own diary and basket show only what's theirs.
+- **Tested:** Each route builds its reply for the real caller, from the garden as it now is. Neither
+  the replies to others' writes nor where their diary's pages end depend on your diary or basket.
+- **Not hidden:** A helper who plants, or reads your orders' log, is told if your diary is full, and
+  anyone can see what was left unplanted. Any member who watches `harvest_so_far` can add up your
+  harvest. Nothing covers how long a reply takes.
+
+### Accounts and leaving
+- **Proved:** Your plot, plants, basket, diary, orders, log and loans, both ways, go in the same change
+  as your account, so neither a request nor a crash can come between.
+- **Checked:** A steward is left whenever an account is removed.
+- **Tested:** Only you or the steward can remove your account, and a wrong password never does. The
+  reserved names are refused.
+
+### Where the tests are
+
+That fair requests are accepted and others get the right refusal is only tested, and so is the map.
+`stet prove --thorough` runs the proofs, and `stet test --thorough --scripts` runs all the tests but
+those in slow/.
+
+| Where | What it does |
+|-|-|
+| src/scenes/ | Runs the real server with crashes and races, against a plain model, and with orders against work by hand |
+| src/day_model.tests | Compares whole days with a plain version, in random gardens |
+| src/state.tests | Breaks the stored data's rules on purpose |
+| test/full_garden.py | Runs the largest garden through the longest season |
+| slow/month_of_orders.py | Runs that garden through a month of the longest orders |
+| slow/full_diaries.py | Fills the memory table's second garden within `1G`, and runs it out of `512M`. The other rows were measured once |
