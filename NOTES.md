@@ -25,65 +25,63 @@ None.
 13. When a day ends, nothing happens to my plot but my own orders and the day itself, whoever else's
     orders run.
 14. A wrong password never erases an account.
-15. Once I'm told that a member has gone, no request finds them still holding a plot or a loan, even
-    after a crash.
+15. A member who leaves or is removed loses their plot, plants, basket, diary, orders and loans before
+    the 204. No request then finds them still holding any, even after a crash.
 
 ## Other rules
+
+### Members
+- Anyone who can reach the server may join, until the plots run out. A steward has no plot.
+- A name is only a label, which every member can see, and it may look like an email address or like
+  another's name. Only joining refuses the two reserved names, so `STEWARD_NAME` or an older account
+  may have one, and it then works as any other does.
+- Other diaries call a member who has gone "A former gardener". Their plot keeps its soil and weeds,
+  and goes to the next to join.
+- `DELETE /me` reads `password` from its body alone. A null counts as none, and any other value that
+  isn't a string is a wrong one.
+- No password can be changed, even by a new `STEWARD_PASSWORD`. One steward can't remove another.
+
+### Days
 - The garden stands still while the server is down. However many days were missed, only one passes
-  when it's back.
-- Anyone who can reach the server may join, until the plots run out.
-- A steward's account has no plot.
-- Neglect stunts a plant but never kills it, and a ripe plant waits until it's picked.
+  when it's back. Ending a day early doesn't move the clock's next one.
+- The server refuses to start if `SEED` isn't the one that its garden began with, or if `DAY_LENGTH`
+  is under a second.
+
+### Plots and plants
+- There are at most 200 crops. A name has 1 to 30 of a to z, 0 to 9 and -.
+- A new plot has 4 scoops, and each of its squares has 12 water and 30 nutrient. Cans and scoops
+  belong to the plot, so helpers share them. A plot that hasn't been laid out gets 404.
 - A request that names several squares is done for all of them or for none. A square may be named
   twice, to give it two cans or scoops. What a square has no room for is lost.
-- Cans and compost belong to the plot, so helpers share them. A new plot has 4 scoops, and each of
-  its squares has 12 water and 30 nutrient.
+- Neglect stunts a plant but never kills it. A ripe plant waits until it's picked, and neither takes
+  from the soil nor adds to it.
 - A square with no plant and no weeds regains 1 nutrient a day, up to 30.
 - Weeds need half their height in water and in nutrient, rounded down, and take their height from
   the day's sunshine. Wild seed reaches a square about once in 60 days. Weeding is free.
-- A ripe plant takes nothing from the soil, and adds nothing to it.
 - Water that runs off the lowest plots is gone, and roots and seeds stay within the plots.
 - Where units don't divide evenly, the seed decides who gets the odd one.
+
+### Loans and orders
 - A loan is for 1 to 365 garden days, counting the day that it's made. A new loan to the same helper
   replaces the old one.
+- Orders stop the moment that their keeper's loan ends, or their keeper or owner has gone. A new loan
+  within that keeper's week starts them again.
+- A renewal succeeds, and changes the keeper, even if it leaves `last_day` as it is or one of the
+  orders' crops has been removed.
+- A step with a field that it doesn't take is a bad step. Anyone but the owner gets 403 for writing
+  orders, even bad ones.
+
+### Diaries
+- A diary holds 2,000 plants, and a helper may fill it. Planting is then refused until its owner
+  clears it.
 - When needs tie for least met, the diary blames each of them.
 - The diary names a rival for the water or nutrient that it took from the squares that a plant
   reaches, between the planting and the last day that a lack of it held the plant back.
+- A gardener's own crops get uphill lines too, if their roots reach the squares uphill. A plant from
+  before diaries named those uphill is counted from that upgrade on.
 - The diary credits water, compost, runoff and an enriching crop on the day that they're given, if
   the plant drew the same thing from that square. Weeding counts only on the plant's own square.
-- Once an entry lists 16 helps or 16 who drank uphill, that list puts further crops down as their
-  owner's "other crops". Weeds always have lines of their own.
-- An entry puts a rival's water down to "other crops" only if 16 other rival lines give water, and
-  likewise for nutrient. So a crop may be named for one, and be among the "other crops" for the
-  other. The first 16 rivals to take anything are named for both. What an earlier release put down
-  to "other crops" stays there.
-- A gardener's own crops get uphill lines too, if their roots reach the squares uphill.
-- A plant that was in the ground before diaries named those uphill is counted from that upgrade on.
-- A diary holds 2,000 plants. Planting is then refused until its owner clears it. A helper may fill
-  it, and is told when it's full, by a refusal or by the orders' log. Anyone can see that orders
-  have left a square unplanted. Nothing else about a diary or a basket shows to others.
-- Anyone but a plot's owner, even a helper or the steward, gets its plants with neither `latest` nor
-  `stunted`. An empty `stunted` always means that the diary has no such lines.
-- A diary names every helper, with a line for each, even once they've left.
-- Orders stop running the moment that their keeper or their owner leaves or is removed.
-- Orders that stopped with their keeper's loan start again if a new one is made within that keeper's
-  week.
-- A renewal that leaves `last_day` as it is succeeds, and changes the keeper.
-- A step with a field that it doesn't take is a bad step. Anyone but the owner gets 403 for writing
-  orders, even bad ones. A plot that hasn't been laid out gets 404, as on other routes.
-- Orders can be renewed even if one of their crops has been removed.
-- There are at most 200 crops. A name has 1 to 30 of a to z, 0 to 9 and -.
-- A member who leaves or is removed loses their plants, basket, diary, orders and loans before the
-  204, and other diaries call them "A former gardener". Their plot keeps its soil and weeds, and goes
-  to the next to join.
-- A member's name is only a label, which every member can see. Apart from the two reserved names, it
-  may mislead: it may be an email address that nobody has checked, or look like another's name.
-- Only joining refuses a reserved name, and `STEWARD_NAME` doesn't. A member who already has one
-  keeps it, and can log in, borrow a plot and be removed.
-- `DELETE /me` reads `password` from its body alone. A null counts as none, and any other value that
-  isn't a string is a wrong one.
-- No password can be changed, even by a new `STEWARD_PASSWORD`. A new `STEWARD_NAME` adds a second
-  steward, and neither can remove the other. Either may leave, which retires their password.
-- Ending a day early doesn't move the clock's next one.
-- The server refuses to start if `SEED` isn't the one that its garden began with, or if `DAY_LENGTH`
-  is under a second.
+- An entry has room for 16 helps, 16 who drank uphill, 16 rivals for water and 16 for nutrient. Once
+  one of those has 16 other lines, a further crop goes there as its owner's "other crops". So a crop
+  may be named for water and not for nutrient, though the first 16 rivals to take anything are named
+  for both. Weeds and helpers always have lines of their own, even a helper who has left.
