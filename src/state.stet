@@ -74,8 +74,8 @@ pub State is saved_state.Stored {
       runs: _,
     } = after
 
-    // The proofs depend on this order. With the loans ahead of the tending, the prover runs out of
-    // room on a member's removal.
+    // The proofs depend on this order. With the loans ahead of the tending, the prover doesn't find
+    // that removing a member keeps the rules on plants.
     calendar_rules(before, after, edit tx)
     crop_rules(before, after, edit tx)
     ownership_rules(before, after, edit tx)
